@@ -1,0 +1,102 @@
+// The demos and shared services that the relay knows, and the operator's file that lists them.
+import json { Json }
+import net
+import settings
+
+pub const max_environments = 1000
+
+const name_characters = ascii_set("abcdefghijklmnopqrstuvwxyz0123456789-_.")
+
+// An amount of a host's capacity. The operator chooses the unit, such as a gigabyte of memory.
+pub type Units = Int where 0 <= it <= 1_000_000_000
+
+type StartSeconds = Int where 1 <= it <= 86_400
+
+pub type Kind = demo | service
+
+// Something that a host can run.
+pub data Environment {
+  name: Text,
+  kind: Kind,
+  size: Units,
+  start_time: Duration,
+  services: List<Text> = [],
+}
+
+data ServiceEntry { size: Units, start_seconds: StartSeconds }
+data DemoEntry { size: Units, start_seconds: StartSeconds, services: List<Text> = [] }
+
+pub data CatalogFile is Json {
+  hosts: Map<Text, net.Host>,
+  services: Map<Text, ServiceEntry> = Map(),
+  demos: Map<Text, DemoEntry>,
+}
+
+pub type Catalog { pub readonly environments: Map<Text, Environment> }
+
+// A name has to be one word of the protocol, and safe to print.
+pub fn is_name(text: Str) -> Bool {
+  1 <= text.size <= 64 and text.bytes.all(byte => name_characters.has(byte))
+}
+
+fn invalid(reason: LogLine) -> settings.Invalid { settings.invalid("--catalog", reason) }
+
+pub fn CatalogFile.catalog(self) -> Catalog {
+  if not @hosts.all((name, _) => is_name(name)) { fail invalid("a host has a bad name") }
+
+  services = @services.map((name, entry) => Environment {
+    name,
+    kind: :service,
+    size: entry.size,
+    start_time: Duration.from_seconds(entry.start_seconds),
+  })
+
+  demos = @demos.map((name, entry) => Environment {
+    name,
+    kind: :demo,
+    size: entry.size,
+    start_time: Duration.from_seconds(entry.start_seconds),
+    services: entry.services,
+  })
+
+  Catalog(services + demos)
+}
+
+pub fn Catalog.new(listed: [Environment]) -> Catalog {
+  if listed.size > max_environments {
+    fail invalid("there are over {max_environments} demos and services")
+  }
+
+  var environments = Map<Text, Environment>()
+  for environment in listed {
+    name = environment.name
+    if not is_name(name) { fail invalid("{name} is a bad name") }
+    if environments.has(name) { fail invalid("{name} is listed twice") }
+    environments[name] = environment
+  }
+
+  for demo in listed {
+    for at, service in demo.services {
+      if environments.get(service)?.kind != some(:service) {
+        fail invalid("{demo.name} uses {service}, which isn't a service")
+      }
+
+      if demo.services[..at].has(service) { fail invalid("{demo.name} uses {service} twice") }
+    }
+  }
+
+  Catalog { environments }
+}
+
+pub fn Catalog.has_demo(self, name: Str) -> Bool { @environments.get(name)?.kind == some(:demo) }
+
+pub fn Catalog.at(self, name: Str) -> read Environment {
+  @environments.get(name) else panic("a name is looked up in the catalog when it comes in")
+}
+
+// Everything that has to run for a visit to the demo: its services, and then the demo itself.
+pub fn Catalog.needs(self, demo: Str) -> List<Environment> {
+  var needs: List<Environment> = @at(demo).services.map(service => copy @at(service))
+  needs.push(@at(demo))
+  needs
+}

@@ -1,0 +1,15 @@
+// Values that several files' tests build on.
+import ./catalog { Environment, Units }
+
+pub fn demo(
+  name: Str,
+  size: Units,
+  services: [Text] = [],
+  start_time: Duration = 30s,
+) -> Environment {
+  Environment { name, kind: :demo, size, start_time, services }
+}
+
+pub fn service(name: Str, size: Units, start_time: Duration = 10s) -> Environment {
+  Environment { name, kind: :service, size, start_time }
+}
