@@ -13,3 +13,5 @@ pub fn demo(
 pub fn service(name: Str, size: Units, start_time: Duration = 10s) -> Environment {
   Environment { name, kind: :service, size, start_time }
 }
+
+pub fn at(elapsed: Duration) -> MonotonicTime { MonotonicTime.distant_past() + 24h + elapsed }

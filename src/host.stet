@@ -1,0 +1,192 @@
+// One host as the relay knows it: what it runs, who is connected to it, and the orders that its
+// agent is owed. Every order comes from here, so these rules hold whatever a plan asks for.
+import net
+import ./catalog { Environment, Units }
+
+pub type Phase =
+  | to_start  // The agent has yet to be told.
+  | starting
+  | ready(net.Port)
+  | to_stop  // The agent has yet to be told.
+  | stopping
+  | unsettled  // It was starting or stopping when the agent dialed in.
+
+// A run takes up room from when it's ordered until the agent reports that it has stopped.
+pub data Run {
+  environment: Environment,
+  phase: Phase,
+  since: MonotonicTime,  // when it was last ordered, reported or left by a visitor
+}
+
+// The visitors who are connected to one demo.
+pub data Party { services: List<Text>, count: Int }
+
+pub type Order = start(name: Text, size: Units) | stop(name: Text)
+
+pub type Host {
+  pub readonly capacity: Units = 0,
+  pub readonly runs: Map<Text, Run> = Map(),
+  pub readonly parties: Map<Text, Party> = Map(),
+}
+  // Nothing that a visitor uses is being put to sleep.
+  claim every name, run in @runs {
+    if run.phase is :to_stop | :stopping { not is_visited(@parties, name) }
+  }
+
+  // Whenever the relay is starting something, everything on the host fits.
+  claim every _, run in @runs {
+    if run.phase is :to_start | :starting { total_size(@runs) <= @capacity }
+  }
+
+  // A visitor is counted until they leave.
+  claim every method except [admit, release] { identical(@parties, old @parties) }
+
+spec fn total_size(runs: Map<Text, Run>) -> Int { runs.values().sum(run => run.environment.size) }
+
+spec fn is_visited(parties: Map<Text, Party>, name: Str) -> Bool {
+  any demo, party in parties { demo == name or party.services.has(name) }
+}
+
+pub fn Run.is_leaving(self) -> Bool { @phase is :to_stop | :stopping }
+
+pub fn Host.load(self) -> Int {
+  claim result == total_size(@runs)
+
+  var load = 0
+  for _, run in @runs { load += run.environment.size }
+  load
+}
+
+pub fn Host.is_in_use(self, name: Str) -> Bool {
+  claim result == is_visited(@parties, name)
+
+  @parties.has(name) or @parties.any((_, party) => party.services.has(name))
+}
+
+pub fn Host.visitor_count(self, demo: Str) -> Int { @parties.get(demo)?.count else 0 }
+
+fn Host.is_ready(self, name: Str) -> Bool { @runs.get(name)?.phase is some(:ready(_)) }
+
+// The demo's port, once it and all of its services are ready.
+pub fn Host.open_port(self, demo: Str) -> net.Port? {
+  run = try @runs.get(demo)
+  :ready(port) = run.phase else return none
+  if run.environment.services.all(service => @is_ready(service)) { port } else { none }
+}
+
+// Takes the word of an agent that has just dialed in. Visitors stay, since their connections don't
+// pass through the agent's.
+pub fn Host.join(
+  edit self,
+  capacity: Units,
+  found: [(Environment, net.Port?)],
+  now: MonotonicTime,
+) {
+  var runs = Map<Text, Run>()
+  for (environment, port) in found {
+    invariant every _, run in runs { run.phase is :ready(_) | :unsettled }
+
+    phase: Phase = if port is some(number) { :ready(number) } else { :unsettled }
+    runs[environment.name] = Run { environment, phase, since: now }
+  }
+
+  @capacity = capacity
+  @runs = runs
+}
+
+// Orders a start, unless it has to wait for room, for a service or for its last run to end.
+pub fn Host.wake(edit self, environment: Environment, now: MonotonicTime) {
+  // What's already here isn't started again.
+  claim if (old @runs).has(environment.name) { identical(self, old self) }
+
+  if @runs.has(environment.name) or @load() + environment.size > @capacity { return }
+  if not environment.services.all(service => @is_ready(service)) { return }
+  @runs[environment.name] = Run { environment, phase: :to_start, since: now }
+}
+
+// Orders a stop, unless a visitor or a demo on this host still uses it.
+pub fn Host.put_away(edit self, name: Str, now: MonotonicTime) {
+  if @is_in_use(name) or @runs.any((_, other) => other.environment.services.has(name)) { return }
+  edit run = @runs.get(name) else return
+  match run.phase {
+    :to_start => _ = @runs.swap_remove(name)
+    :starting | :ready(_) | :unsettled => {
+      run.phase = :to_stop
+      run.since = now
+    }
+    :to_stop | :stopping => {}
+  }
+}
+
+pub fn Host.has_orders(self) -> Bool { @runs.any((_, run) => run.phase is :to_start | :to_stop) }
+
+pub fn Host.take_orders(edit self) -> List<Order> {
+  claim every order in result {
+    match order {
+      :start(name, size) => (old @runs).get(name)?.phase is some(:to_start)
+        and @runs.get(name)?.environment.size == some(size)
+        and total_size(@runs) <= @capacity
+      :stop(name) => not is_visited(@parties, name)
+    }
+  }
+
+  // No order is given twice.
+  claim every _, run in @runs { run.phase is not :to_start | :to_stop }
+
+  orders = @runs.filter_map((name, run) => match run.phase {
+    :to_start => some(Order.start(name, run.environment.size))
+    :to_stop => some(Order.stop(name))
+    :starting | :ready(_) | :stopping | :unsettled => none
+  })
+
+  for _, edit run in @runs {
+    if run.phase is :to_start { run.phase = :starting }
+    if run.phase is :to_stop { run.phase = :stopping }
+  }
+
+  orders
+}
+
+// A report that crossed with an order to stop changes nothing.
+pub fn Host.report_ready(edit self, name: Str, port: net.Port, now: MonotonicTime) {
+  edit run = @runs.get(name) else return
+  if run.phase is :starting | :unsettled | :ready(_) {
+    run.phase = :ready(port)
+    run.since = now
+  }
+}
+
+pub fn Host.report_stopped(edit self, name: Str) {
+  run = @runs.get(name) else return
+  if run.phase is not :to_start { @runs.swap_remove(name) }
+}
+
+// Counts a visitor in and returns the port for them, if the demo is open.
+pub fn Host.admit(edit self, demo: Str) -> net.Port? {
+  claim (result is not none)
+    == (@runs.get(demo) is some(run)
+      and run.phase is :ready(_)
+      and every service in run.environment.services {
+        @runs.get(service)?.phase is some(:ready(_))
+      })
+
+  claim if result is not none {
+    @visitor_count(demo) == old @visitor_count(demo) + 1
+      and is_visited(@parties, demo)
+      and every service in @runs[demo].environment.services { is_visited(@parties, service) }
+  }
+
+  port = try @open_port(demo)
+  services = @runs[demo].environment.services
+  @parties[demo] = Party { services, count: @visitor_count(demo) + 1 }
+  port
+}
+
+pub fn Host.release(edit self, demo: Str, now: MonotonicTime) {
+  require @parties.has(demo)
+  claim @visitor_count(demo) == old @visitor_count(demo) - 1
+
+  @parties[demo].count -= 1
+  if @parties[demo].count == 0 { @parties.swap_remove(demo) }
+  if edit @runs.get(demo) is some(run) { run.since = now }
+}
