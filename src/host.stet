@@ -23,7 +23,11 @@ pub data Party { services: List<Text>, count: Int }
 
 pub type Order = start(name: Text, size: Units) | stop(name: Text)
 
+// Whether the host's agent is connected.
+pub type Link = online | away
+
 pub type Host {
+  pub readonly link: Link = :away,
   pub readonly capacity: Units = 0,
   pub readonly runs: Map<Text, Run> = Map(),
   pub readonly parties: Map<Text, Party> = Map(),
@@ -48,6 +52,8 @@ spec fn is_visited(parties: Map<Text, Party>, name: Str) -> Bool {
 }
 
 pub fn Run.is_leaving(self) -> Bool { @phase is :to_stop | :stopping }
+
+pub fn Host.new() -> Host { Host {} }
 
 pub fn Host.load(self) -> Int {
   claim result == total_size(@runs)
@@ -90,9 +96,12 @@ pub fn Host.join(
     runs[environment.name] = Run { environment, phase, since: now }
   }
 
+  @link = :online
   @capacity = capacity
   @runs = runs
 }
+
+pub fn Host.hang_up(edit self) { @link = :away }
 
 // Orders a start, unless it has to wait for room, for a service or for its last run to end.
 pub fn Host.wake(edit self, environment: Environment, now: MonotonicTime) {

@@ -1,0 +1,113 @@
+// All the hosts, and the visitors who wait for them. An event only records a fact, and `advance`
+// then decides what to do about it.
+import net
+import ./catalog { Catalog, Environment, Units }
+import ./host { Host, Order }
+import ./plan { Demand }
+
+// Something that an agent was already running when it dialed in. It has a port if it's ready.
+pub data Found { name: Text, size: Units, port: net.Port? }
+
+pub type Report = ready(name: Text, port: net.Port) | stopped(name: Text)
+
+// Where a visitor is put through to.
+pub data Route { host: Text, port: net.Port }
+
+pub type Fleet {
+  pub readonly catalog: Frozen<Catalog>,
+  pub readonly hosts: Map<Text, Host>,
+  pub readonly waiting: Map<Text, Int> = Map(),  // visitors by demo, the longest wait first
+  destinations: Map<Text, Text> = Map(),
+}
+
+pub fn Fleet.new(take catalog: Catalog, host_names: [Text]) -> Fleet {
+  Fleet { catalog: Frozen.of(catalog), hosts: Map.of(host_names, name => (name, Host())) }
+}
+
+// Returns false if the host already has an agent.
+pub fn Fleet.join(
+  edit self,
+  host: Str,
+  capacity: Units,
+  found: [Found],
+  now: MonotonicTime,
+) -> Bool {
+  if @hosts[host].link is :online { return false }
+  runs = found.map(item => (@recognize(item), item.port))
+  @hosts[host].join(capacity, runs, now)
+  true
+}
+
+// The catalog may have changed since this was started, so the agent's size is the one that counts.
+fn Fleet.recognize(self, found: Found) -> Environment {
+  listed = @catalog.environments.get(found.name)
+    else return Environment { name: found.name, kind: :demo, size: found.size, start_time: 0s }
+  Environment { ..listed, size: found.size }
+}
+
+pub fn Fleet.hang_up(edit self, host: Str) { @hosts[host].hang_up() }
+
+pub fn Fleet.report(edit self, host: Str, report: Report, now: MonotonicTime) {
+  match report {
+    :ready(name, port) => @hosts[host].report_ready(name, port, now)
+    :stopped(name) => @hosts[host].report_stopped(name)
+  }
+}
+
+pub fn Fleet.take_orders(edit self, host: Str) -> List<Order> { @hosts[host].take_orders() }
+
+pub fn Fleet.arrive(edit self, demo: Str) {
+  require @catalog.has_demo(demo)
+
+  @waiting.increment(demo)
+}
+
+pub fn Fleet.stop_waiting(edit self, demo: Str) {
+  @waiting[demo] -= 1
+  @waiting.retain((_, count) => count > 0)
+}
+
+pub fn Fleet.open_host(self, demo: Str) -> Text? {
+  for name, host in @hosts {
+    if host.link is :online and host.open_port(demo) is not none { return name }
+  }
+
+  none
+}
+
+// Puts one waiting visitor through, if their demo is open.
+pub fn Fleet.admit(edit self, demo: Str) -> Route? {
+  host = try @open_host(demo)
+  port = @hosts[host].admit(demo) else panic("the demo is open on this host")
+  @stop_waiting(demo)
+  Route { host, port }
+}
+
+pub fn Fleet.release(edit self, host: Str, demo: Str, now: MonotonicTime) {
+  @hosts[host].release(demo, now)
+}
+
+// Makes a plan, and orders each step of it that can be taken now.
+pub fn Fleet.advance(edit self, now: MonotonicTime) {
+  demand = Demand { waiting: @waiting.keys(), destinations: @destinations }
+  next = plan.make(@catalog, @hosts, demand)
+  for demo, host in next.destinations {
+    for need in @catalog.needs(demo) { @wake(host, need, now) }
+  }
+
+  @destinations = next.destinations
+}
+
+fn Fleet.wake(edit self, host: Str, environment: Environment, now: MonotonicTime) {
+  // A demo isn't started while any host has a run of it, even one that's stopping.
+  claim if environment.kind is :demo
+      and (any _, other in old @hosts { other.runs.has(environment.name) }) {
+    identical(self, old self)
+  }
+
+  if environment.kind is :demo and @hosts.any((_, other) => other.runs.has(environment.name)) {
+    return
+  }
+
+  @hosts[host].wake(environment, now)
+}

@@ -1,0 +1,116 @@
+import ./samples { at, demo, service }
+
+// A fleet with a clock, whose hosts are named h0, h1 and so on.
+type Bench { fleet: Fleet, elapsed: Duration = 0s }
+
+fn Bench.new(listed: [Environment], capacities: [Units]) -> Bench {
+  names = List.filled_by(capacities.size, i => "h{i}")
+  var fleet = Fleet(Catalog(listed), names)
+  for i, capacity in capacities { expect fleet.join(names[i], capacity, [], at(0s)) }
+  Bench { fleet }
+}
+
+fn Bench.take_orders(edit self) -> List<(Text, Order)> {
+  @fleet.advance(at(@elapsed))
+  var orders = List<(Text, Order)>()
+  for host in @fleet.hosts.keys() {
+    if @fleet.hosts[host].link is not :online { continue }
+    for order in @fleet.take_orders(host) { orders.push((host, order)) }
+  }
+
+  orders
+}
+
+fn describe(orders: [(Text, Order)]) -> Text {
+  lines = orders.map(((host, order)) => match order {
+    :start(name, _) => "{host} start {name}"
+    :stop(name) => "{host} stop {name}"
+  })
+
+  lines.join(", ")
+}
+
+// The next orders, which the agents leave unanswered.
+fn Bench.step(edit self) -> Text { describe(@take_orders()) }
+
+fn Bench.report(edit self, host: Str, report: Report) { @fleet.report(host, report, at(@elapsed)) }
+
+// Has the agents obey until there are no more orders, and returns them all.
+fn Bench.settle(edit self) -> Text {
+  var given = List<(Text, Order)>()
+  for _ in 0..30 {
+    orders = @take_orders()
+    if orders.is_empty() { return describe(given) }
+    for (host, order) in orders {
+      match order {
+        :start(name, _) => @report(host, :ready(name, 9000))
+        :stop(name) => @report(host, :stopped(name))
+      }
+    }
+
+    given.append(orders)
+  }
+
+  panic("the orders never end")
+}
+
+// A visitor calls, is put through and stays. Returns the orders that this took.
+fn Bench.enter(edit self, name: Str) -> Text {
+  @fleet.arrive(name)
+  orders = @settle()
+  expect @fleet.admit(name) is not none
+  orders
+}
+
+fn Bench.leave(edit self, name: Str) {
+  @elapsed += 1s
+  host = @fleet.open_host(name) else panic("the demo is open")
+  @fleet.release(host, name, at(@elapsed))
+}
+
+// Like `enter`, but the visitor leaves again.
+fn Bench.drop_in(edit self, name: Str) -> Text {
+  orders = @enter(name)
+  @leave(name)
+  orders
+}
+
+test "a crowd causes one start" {
+  var bench = Bench([demo("crm", 2)], [4, 4])
+  for _ in 0..50 { bench.fleet.arrive("crm") }
+  expect bench.step() == "h0 start crm"
+  bench.fleet.arrive("crm")
+  expect bench.step() == "" and bench.fleet.admit("crm") is none
+
+  bench.report("h0", :ready("crm", 9001))
+  for _ in 0..51 {
+    expect bench.fleet.admit("crm") == Route { host: "h0", port: 9001 }
+  }
+
+  expect bench.fleet.waiting.is_empty()
+}
+
+test "a demo goes where its services already run, or else where it fits most tightly" {
+  listed = [service("db", 2), demo("crm", 2, ["db"]), demo("erp", 1, ["db"]), demo("wiki", 1)]
+  var bench = Bench(listed, [20, 3])
+  expect bench.drop_in("crm") == "h0 start db, h0 start crm"
+  expect bench.drop_in("erp") == "h0 start erp"
+  expect bench.drop_in("wiki") == "h1 start wiki"
+}
+
+test "a later visitor can't take the room of a demo that waits for its service" {
+  var bench = Bench([service("db", 1), demo("crm", 2, ["db"]), demo("wiki", 2)], [3])
+  bench.fleet.arrive("crm")
+  bench.fleet.arrive("wiki")
+  expect bench.settle() == "h0 start db, h0 start crm"
+}
+
+test "what an agent already runs is used, and takes the room that the agent says" {
+  var bench = Bench([demo("crm", 1), demo("wiki", 1)], [4])
+  expect not bench.fleet.join("h0", 9, [], at(0s))
+  bench.fleet.hang_up("h0")
+  expect bench.fleet.join("h0", 4, [Found { name: "crm", size: 4, port: 9000 }], at(0s))
+  expect bench.enter("crm") == ""
+  bench.fleet.arrive("wiki")
+  expect bench.step() == ""
+}
