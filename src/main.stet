@@ -3,27 +3,66 @@ import cli
 import net
 import settings
 import tasks
+import server/config
 import server/listener
 import ./catalog { CatalogFile }
+import ./control { Access }
+import ./fleet { Fleet }
+import ./hub { Hub }
+import ./scheduler
 import ./visitor
+import ./wire
 
 data Options is cli.Cli {
-  catalog: cli.File,    // the JSON file that lists the hosts, services and demos
-  listen: net.Address,  // where visitors connect
+  catalog: cli.File,     // the JSON file that lists the hosts, services and demos
+  listen: net.Address,   // where visitors connect
+  control: net.Address,  // where host agents connect
 }
 
 // The exit code is 2 for a bad option or catalog, and 1 for any other failure.
 fn main() {
   options = cli.read<Options>("wake-the-demo")
   file = settings.load(() => settings.read_json<CatalogFile>(cli.given<Options>().catalog.path()))
-  catalog = file.catalog()
+  fleet = Fleet(file.catalog(), file.hosts.keys())
+  access = read_access(file)
+  with Hub = hub.new(fleet) {
+    _ = tasks.all(
+      () => serve_visitors(options.listen),
+      () => serve_control(options.control, access),
+    )
+  }
+}
+
+fn read_access(file: CatalogFile) -> Access {
+  hosts = config.tokens_from_env("HOST_TOKENS")
+  if not hosts.names().all(name => file.hosts.has(name)) {
+    fail settings.invalid("HOST_TOKENS", "names a host that isn't in the catalog")
+  }
+
+  Access { hosts }
+}
+
+fn serve_visitors(address: net.Address) {
   has_listened = listener.serve(
-    options.listen.host,
-    options.listen.port,
+    address.host,
+    address.port,
     visitor.options,
-    port => Console.line("visitors on {options.listen.line_with_port(port)}"),
-    connection => visitor.handle_connection(edit connection, catalog),
-    visitor.send_goodbye,
+    port => Console.line("visitors on {address.line_with_port(port)}"),
+    connection => visitor.handle_connection(edit connection),
+    wire.send_goodbye,
+  )
+  if not has_listened { tasks.quit(1) }
+}
+
+fn serve_control(address: net.Address, access: Access) {
+  has_listened = listener.serve(
+    address.host,
+    address.port,
+    control.options,
+    port => Console.line("control on {address.line_with_port(port)}"),
+    connection => control.handle_connection(edit connection, access),
+    wire.send_goodbye,
+    background: scheduler.run,
   )
   if not has_listened { tasks.quit(1) }
 }
