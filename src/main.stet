@@ -14,9 +14,10 @@ import ./visitor
 import ./wire
 
 data Options is cli.Cli {
-  catalog: cli.File,     // the JSON file that lists the hosts, services and demos
-  listen: net.Address,   // where visitors connect
-  control: net.Address,  // where host agents connect
+  catalog: cli.File,         // the JSON file that lists the hosts, services and demos
+  listen: net.Address,       // where visitors connect
+  control: net.Address,      // where host agents connect
+  max_wait: Duration = 10m,  // how long a visitor is held at most
 }
 
 // The exit code is 2 for a bad option or catalog, and 1 for any other failure.
@@ -25,9 +26,10 @@ fn main() {
   file = settings.load(() => settings.read_json<CatalogFile>(cli.given<Options>().catalog.path()))
   fleet = Fleet(file.catalog(), file.hosts.keys())
   access = read_access(file)
+  visiting = visitor.Settings { addresses: file.hosts, max_wait: options.max_wait }
   with Hub = hub.new(fleet) {
     _ = tasks.all(
-      () => serve_visitors(options.listen),
+      () => serve_visitors(options.listen, visiting),
       () => serve_control(options.control, access),
     )
   }
@@ -42,13 +44,13 @@ fn read_access(file: CatalogFile) -> Access {
   Access { hosts }
 }
 
-fn serve_visitors(address: net.Address) {
+fn serve_visitors(address: net.Address, visiting: visitor.Settings) {
   has_listened = listener.serve(
     address.host,
     address.port,
     visitor.options,
     port => Console.line("visitors on {address.line_with_port(port)}"),
-    connection => visitor.handle_connection(edit connection),
+    connection => visitor.handle_connection(edit connection, visiting),
     wire.send_goodbye,
   )
   if not has_listened { tasks.quit(1) }

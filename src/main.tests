@@ -1,5 +1,8 @@
 // These tests run the real main on a simulated network, disk and clock.
-import server/scenarios { close, connect_to, run_command, wait, write_bytes }
+import tasks
+import server/scenarios {
+  checkpoint, close, connect_to, listen_at, run_command, send_sigterm, wait, write_bytes,
+}
 
 const catalog_json = """
   \{
@@ -37,6 +40,16 @@ fn send_last(connection: Str, text: Str) -> Text {
   reply = write_bytes(connection, text, 1s)
   expect reply.is_closed()
   reply.bytes().utf8_lossy()
+}
+
+fn receive(connection: Str) -> Text { send(connection, "") }
+
+// Lets time pass while the agent pings, and expects it to get no order.
+fn stay_quiet(time: Duration) {
+  for _ in 0..time / 20s {
+    wait(20s)
+    expect send("agent", "ping\n") == "pong\n"
+  }
 }
 
 // Connects the host's agent, and returns what it's told.
@@ -107,5 +120,84 @@ test "an agent that stops pinging is dropped" with scenarios {
     wait(31s)
     expect send_last("agent", "") == ""
     expect dial_in("capacity 4\n") == "ok\n"
+  })
+}
+
+test "a visitor is held while the demo wakes, and their early bytes arrive first" with scenarios {
+  with_relay(() => {
+    listen_at("crm", 9000)
+    expect dial_in("capacity 4\n") == "ok\n"
+    expect send("ann", "visit crm\r\nGET / HTTP/1.1\r\n") == ""
+    expect receive("agent") == "start db 1\n"
+    expect send("agent", "ready db 5432\n") == "start crm 2\n"
+    stay_quiet(1m)
+    expect write_bytes("ann", [0, 255, 10], 1s).bytes() == ""
+
+    expect send("agent", "ready crm 9000\n") == ""
+    expect send("ann", "late") == "ok\n"
+    expect write_bytes("crm", "hello", 1s).bytes()
+      == concat(["GET / HTTP/1.1\r\n", [0, 255, 10], "late"])
+    expect receive("ann") == "hello"
+    close("crm")
+    expect send_last("ann", "") == ""
+  })
+}
+
+test "early bytes keep their order when they race with the demo, or overflow the buffer"
+    with scenarios {
+  size = each(1, 65_536, 100_000)
+  early = List.filled_by(size, i => u8(i % 251))
+  with_relay(() => {
+    listen_at("wiki", 9000)
+    expect dial_in("capacity 4\n") == "ok\n"
+    _ = write_bytes("ann", concat(["visit wiki\n", early]), 1s)
+    _ = simulate(
+      only: [],
+      () => tasks.all(() => send("ann", "late"), () => send("agent", "ready wiki 9000\n")),
+    )
+    expect write_bytes("wiki", "", 1s).bytes() == concat([early, "late"])
+  })
+}
+
+test "visitors who call at once cause one start" with scenarios {
+  with_relay(() => {
+    for i in 0..3 { listen_at("wiki-{i}", 9000) }
+    expect dial_in("capacity 8\n") == "ok\n"
+    _ = simulate(only: [], () => tasks.map_index(3, i => send("visitor-{i}", "visit wiki\n{i}")))
+    expect send("agent", "ready wiki 9000\n") == "start wiki 2\n"
+    expect tasks.map_index(3, i => receive("wiki-{i}")).sorted() == ["0", "1", "2"]
+    expect receive("agent") == ""
+  })
+}
+
+test "a visit outlasts a long silence, a reader's pause and the agent's connection" with scenarios {
+  with_relay(() => {
+    listen_at("wiki", 9000)
+    expect dial_in("has wiki 2 9000\ncapacity 2\n") == "ok\n"
+    expect send("ann", "visit wiki\n") == "ok\n"
+    page = "x".repeat(100_000)
+    expect send("wiki", page) == ""
+    wait(5m)
+    expect send("ann", "still here") == page
+    expect receive("wiki") == "still here"
+  })
+}
+
+test "a visitor is told why they can't be put through" with scenarios {
+  with_relay(() => {
+    expect dial_in("has wiki 2 9000\ncapacity 2\n") == "ok\n"
+    expect send_last("ann", "visit wiki\n") == "error unreachable\n"
+
+    expect send("bo", "visit crm\n") == ""
+    stay_quiet(9m)
+    expect receive("bo") == ""
+    stay_quiet(1m)
+    expect send_last("bo", "") == "error timed-out\n"
+
+    expect send("cy", "visit crm\n") == ""
+    since = checkpoint()
+    send_sigterm()
+    expect send_last("cy", "") == "error shutting-down\n"
+    expect since.exit_codes() == [0]
   })
 }

@@ -1,19 +1,65 @@
-// A visitor's connection, which begins with the line `visit DEMO`.
+// A visitor's connection: the line `visit DEMO`, a wait, one line in answer, and then the demo.
+import net
 import tasks
 import server/listener
-import ./hub
-import ./wire
+import ./fleet { Route }
+import ./hub { Visit }
+import ./splice
+import ./wire { Refusal }
 
+const shutdown_check_interval = 1s
+
+// The timeouts are for the first line. A visit may then be silent for any length of time.
 pub const options: listener.Options = listener.Options {
   idle_timeout: 30s,
   request_read_timeout: 30s,
   shutdown_timeout: 5s,
-  limits: tasks.Limits { cpu: :per_slice(10s), memory: 16 << 20 },
+  memory_per_connection: 256 << 10,
+  limits: tasks.Limits { cpu: :per_slice(10s), memory: 64 << 20 },
 }
 
-pub fn handle_connection(edit connection: listener.Connection) {
+pub data Settings { addresses: Map<Text, net.Host>, max_wait: Duration }
+
+pub fn handle_connection(edit connection: listener.Connection, settings: Settings) {
+  serve(edit connection, settings) catch Refusal(refusal) { wire.refuse(edit connection, refusal) }
+}
+
+fn serve(edit connection: listener.Connection, settings: Settings) {
   line = wire.read_line(edit connection)
-  ["visit", demo] = line.words().list() else return wire.refuse(edit connection, :bad_line)
-  if not hub.has_demo(demo) { return wire.refuse(edit connection, :unknown_demo) }
-  wire.refuse(edit connection, :busy)
+  ["visit", demo] = line.words().list() else fail Refusal.bad_line
+  visit = hub.arrive(demo) else fail Refusal.unknown_demo
+  put_through(edit connection, visit, settings)
+}
+
+// The demo stays awake because `visit` outlives this call.
+fn put_through(edit connection: listener.Connection, visit: Visit, settings: Settings) {
+  route = hold(edit connection, visit, settings.max_wait)
+  socket = net.connect(settings.addresses[route.host], route.port) catch e {
+    Log.line("can't reach {visit.demo} on {route.host}: {e}")
+    fail Refusal.unreachable
+  }
+
+  connection.send("ok\n")
+  connection.flush()
+  splice.run(connection.socket, socket, connection.buffered()) catch _ {
+    fail listener.EndReason.aborted
+  }
+}
+
+// While this waits, the connection buffers the visitor's first 64 KB, and TCP holds back the rest.
+fn hold(edit connection: listener.Connection, visit: Visit, max_wait: Duration) -> Route {
+  deadline = Clock.monotonic() + max_wait
+  loop {
+    if visit.is_due() and visit.admit() is some(route) { return route }
+    if listener.is_draining() { fail Refusal.shutting_down }
+    time_left = deadline - Clock.monotonic()
+    if time_left <= 0s { fail Refusal.timed_out }
+
+    // A visitor who has finished sending may still want the answer, so `:peer_closed` waits on.
+    _ = connection.wait_for(
+      visit.news(),
+      min(time_left, shutdown_check_interval),
+      () => visit.is_due(),
+    )
+  }
 }

@@ -8,6 +8,9 @@ pub table Refusal | word: Str {
   bad_line        | "bad-line"
   busy            | "busy"
   unknown_demo    | "unknown-demo"
+  timed_out       | "timed-out"
+  unreachable     | "unreachable"
+  shutting_down   | "shutting-down"
   denied          | "denied"
   already_online  | "already-online"
 }
