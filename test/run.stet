@@ -1,0 +1,119 @@
+// Tries the built relay on real sockets, for what a simulation can't show: a crowd, a large
+// transfer, a half-closed connection and a reset. It plays the agent, and a demo that echoes.
+import exec
+import io
+import net
+import settings
+import streams
+import tasks
+
+const crowd_size = 300
+const token = "rack-0123456789abcdef"
+
+const catalog_json = `{"hosts": {"rack": "127.0.0.1"}, "demos": {`
+  + `"crm": {"size": 1, "start_seconds": 1}, "wiki": {"size": 1, "start_seconds": 1}}}`
+
+type Ports { visitors: net.Port, control: net.Port, demo: net.Port }
+type Agent { socket: net.Conn, lines: streams.LineReader = streams.LineReader.new(256) }
+
+fn Agent.hear(edit self, expected: Str) {
+  if not @socket.next_line(edit @lines) { panic("the relay hung up on the agent") }
+  if @lines.line() != expected { panic("the agent wasn't told {expected}") }
+}
+
+// The pause lets visitors' early bytes pile up.
+fn Agent.start_slowly(edit self, demo: Str, ports: Ports) {
+  @hear("start {demo} 1")
+  _ = tasks.sleep(1s)
+  @socket.add("ready {demo} {ports.demo.number()}\n")
+}
+
+fn echo(client: net.Conn) {
+  {
+    while client.next() is some(chunk) { client.add(chunk) }
+  } catch _ {}
+}
+
+// Sends everything without waiting for the demo, closes its sending side, and expects it all back.
+fn visit(ports: Ports, demo: Str, payload: [u8]) {
+  socket = net.connect("127.0.0.1", ports.visitors)
+  var received = List<u8>()
+  _ = tasks.all(
+    () => {
+      while socket.next() is some(chunk) { received.extend(chunk) }
+    },
+    () => {
+      socket.add(concat(["visit {demo}\n", payload]))
+      Net.shutdown(socket)
+    },
+  )
+  if received != concat(["ok\n", payload]) { panic("a visitor's bytes didn't come back intact") }
+}
+
+fn check_reset_is_passed_on(ports: Ports, demo_listener: net.Conn) {
+  visitor = net.connect("127.0.0.1", ports.visitors)
+  visitor.add("visit wiki\n!")
+  :ok(demo) = demo_listener.next_client() else panic("the visitor wasn't put through")
+  _ = demo.next()
+  net.reset(visitor)
+  _ = demo.next() catch e {
+    if e.cause is :gone { return }
+    fail e
+  }
+
+  panic("a reset looked like a clean end")
+}
+
+fn play(ports: Ports) {
+  demo_listener = net.listen("127.0.0.1", ports.demo)
+  var agent = Agent { socket: net.connect("127.0.0.1", ports.control) }
+  agent.socket.add("host {token}\ncapacity 2\n")
+  agent.hear("ok")
+
+  tasks.cancel_when(
+    () => {
+      _ = tasks.all(
+        () => agent.start_slowly("crm", ports),
+        () => tasks.each_index(crowd_size, i => visit(ports, "crm", "visitor {i}.".repeat(8000))),
+      )
+      _ = tasks.all(
+        () => agent.start_slowly("wiki", ports),
+        () => visit(ports, "wiki", List.filled_by(64 << 20, i => u8(i % 251))),
+      )
+    },
+    () => tasks.workers(() => demo_listener.next_client(), echo),
+  )
+  check_reset_is_passed_on(ports, demo_listener)
+
+  // There were no other orders.
+  agent.socket.add("ping\n")
+  agent.hear("pong")
+}
+
+fn port_at(offset: Int) -> net.Port {
+  first = settings.port("PORT") else panic("PORT isn't set")
+  net.Port.of(first.number() + offset) else panic("PORT is too high")
+}
+
+fn main() {
+  program = Env.get("PROGRAM") else panic("PROGRAM isn't set")
+  ports = Ports { visitors: port_at(0), control: port_at(1), demo: port_at(2) }
+  io.save("catalog.json", catalog_json)
+  command = exec.any_program(program, [
+    "--catalog=catalog.json",
+    "--listen=127.0.0.1:{ports.visitors.number()}",
+    "--control=127.0.0.1:{ports.control.number()}",
+  ])
+  tokens = exec.Variable { name: "HOST_TOKENS", value: "rack:{token}" }
+  start = exec.Start { output: :pipe, error: :inherit, env: [tokens] }
+  :started(relay) = exec.start(command, start) else panic("the relay didn't start")
+
+  output = Exec.stream(relay, :output) else panic("the relay has no output")
+  var lines = streams.LineReader.new(256)
+  for _ in 0..2 {
+    if not output.next_line(edit lines) { panic("the relay didn't listen") }
+  }
+
+  tasks.limit_waits(2m, () => play(ports))
+  if exec.stop(relay, :term, 10s) is not :exited(0) { panic("the relay didn't stop cleanly") }
+}
