@@ -91,6 +91,10 @@ pub fn Fleet.release(edit self, host: Str, demo: Str, now: MonotonicTime) {
 pub fn Fleet.advance(edit self, now: MonotonicTime) {
   demand = Demand { waiting: @waiting.keys(), destinations: @destinations }
   next = plan.make(@catalog, @hosts, demand)
+  for host, names in next.evictions {
+    for name in names { @hosts[host].put_away(name, now) }
+  }
+
   for demo, host in next.destinations {
     for need in @catalog.needs(demo) { @wake(host, need, now) }
   }

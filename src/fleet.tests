@@ -114,3 +114,51 @@ test "what an agent already runs is used, and takes the room that the agent says
   bench.fleet.arrive("wiki")
   expect bench.step() == ""
 }
+
+test "the idle demo that's quickest to restart is put away, on whichever host" {
+  var bench = Bench([demo("slow", 2, [], 5m), demo("quick", 2, [], 5s), demo("new", 2)], [2, 2])
+  expect bench.drop_in("slow") == "h0 start slow"
+  expect bench.drop_in("quick") == "h1 start quick"
+  expect bench.drop_in("new") == "h1 stop quick, h1 start new"
+}
+
+test "of two equal demos, the one that has been idle longer is put away" {
+  capacities: List<Units> = each([2], [1, 1])
+  var bench = Bench([demo("a", 1), demo("b", 1), demo("c", 1)], capacities)
+  for name in ["a", "b", "a"] { _ = bench.drop_in(name) }
+  expect bench.drop_in("c").contains("stop b")
+}
+
+test "a service is put away after its demos, and nothing is unless that makes enough room" {
+  listed = [service("db", 2), demo("crm", 1, ["db"]), demo("erp", 1, ["db"]), demo("big", 3)]
+  var bench = Bench(listed, [4])
+  _ = bench.drop_in("erp")
+  _ = bench.enter("crm")
+  bench.fleet.arrive("big")
+  expect bench.settle() == ""
+  bench.leave("crm")
+  expect bench.settle() == "h0 stop erp, h0 stop crm, h0 stop db, h0 start big"
+}
+
+test "a demo that's starting for one visitor isn't put away for an earlier one" {
+  var bench = Bench([demo("a", 1), demo("b", 1), demo("big", 2)], [2])
+  _ = bench.enter("a")
+  for name in ["big", "b"] { bench.fleet.arrive(name) }
+  expect bench.step() == "h0 start b"
+  bench.leave("a")
+  expect bench.step() == ""
+}
+
+test "a demo that's called while it stops is started again afterward" {
+  var bench = Bench([demo("a", 1), demo("b", 1), demo("big", 2)], [2, 1])
+  _ = bench.enter("b")
+  expect bench.drop_in("a") == "h0 start a"
+  bench.fleet.arrive("big")
+  expect bench.step() == "h0 stop a"
+
+  bench.leave("b")
+  bench.fleet.arrive("a")
+  expect bench.settle() == "h1 stop b" and bench.fleet.admit("a") is none
+  bench.report("h0", :stopped("a"))
+  expect bench.settle() == "h0 start big, h1 start a"
+}

@@ -201,3 +201,31 @@ test "a visitor is told why they can't be put through" with scenarios {
     expect since.exit_codes() == [0]
   })
 }
+
+test "a demo and its service make way only once their last visitor has left" with scenarios {
+  with_relay(() => {
+    for i in 0..2 { listen_at("crm-{i}", 9000) }
+    expect dial_in("has db 1 5432\nhas crm 1 9000\ncapacity 2\n") == "ok\n"
+    for name in ["ann", "bo"] { expect send(name, "visit crm\n") == "ok\n" }
+    expect send("cy", "visit shop\n") == ""
+    for i in 0..2 { _ = receive("crm-{i}") }
+
+    for name in ["ann", "crm-0"] { close(name) }
+    stay_quiet(1m)
+    for name in ["bo", "crm-1"] { close(name) }
+    expect receive("agent") == "stop crm\n"
+    expect send("agent", "stopped crm\n") == "stop db\n"
+    expect send("agent", "stopped db\n") == "start shop 2\n"
+  })
+}
+
+test "a visitor who races with an eviction is never put through to a stopping demo" with scenarios {
+  demos = each(["wiki", "shop"], ["shop", "wiki"])
+  with_relay(() => {
+    listen_at("backend", 9000)
+    expect dial_in("has wiki 2 9000\ncapacity 2\n") == "ok\n"
+    replies = simulate(only: [], () => tasks.map(demos, name => send(name, "visit {name}\n")))
+    outcome = replies.join("") + receive("agent")
+    expect outcome == "ok\n" or outcome == "stop wiki\n"
+  })
+}

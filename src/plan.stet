@@ -1,6 +1,7 @@
-// Chooses a host for each demo that's wanted. A plan is made afresh after every event, and gives no
-// orders itself.
+// Chooses a host for each demo that's wanted, and what to put away for it. A plan is made afresh
+// after every event, and gives no orders itself.
 import ./catalog { Catalog, Environment }
+import ./eviction { Eviction }
 import ./host { Host }
 import ./room { Room }
 
@@ -10,57 +11,78 @@ pub data Demand {
 }
 
 pub data Plan {
-  destinations: Map<Text, Text> = Map(),  // the host for each demo that has room, in order
+  destinations: Map<Text, Text>,     // the host for each demo that has room, in order
+  evictions: Map<Text, List<Text>>,  // what each host should put away
 }
 
-// What it would take to run a demo on one host. The least offer wins, compared field by field.
-data Offer {
+// What it would take to run a demo on one host.
+data Offer { host: Text, victims: Eviction, rank: Rank }
+
+// The offer with the least rank wins, compared field by field.
+data Rank {
   needs_start: Bool,
   changes_destination: Bool,  // Work that was done for the last plan shouldn't go to waste.
   cost: Duration,
-  spare_room: Int,  // The tightest fit leaves the larger gaps for larger demos.
-  host: Text,
+  victims_last_used: MonotonicTime,
+  free: Int,  // The tightest fit leaves the larger gaps for larger demos.
 }
 
-Offer is Ordered
+Rank is Ordered
 
 type Planner {
   catalog: read Catalog,
   demand: read Demand,
   rooms: Map<Text, Room>,
-  plan: Plan = Plan {},
+  destinations: Map<Text, Text> = Map(),
 }
 
 pub fn make(catalog: Catalog, hosts: Map<Text, Host>, demand: Demand) -> Plan {
   var rooms = Map<Text, Room>()
   for name, host in hosts {
-    if host.link is :online { rooms[name] = Room.of(host) }
+    if host.link is :online {
+      rooms[name] = Room.of(host, environment => environment.start_time)
+    }
   }
 
   var planner = Planner { catalog, demand, rooms }
+  for demo in demand.waiting { planner.protect(demo) }
   for demo in demand.waiting { planner.place(demo) }
-  take planner.plan
+  evictions = Map.of_pairs(planner.rooms.map((host, room) => (host, room.evicted)))
+  Plan { destinations: planner.destinations, evictions }
+}
+
+// Whether the demo is on this host, or was on its way there.
+fn Planner.is_bound_for(self, demo: Str, host: Str) -> Bool {
+  @rooms[host].has(demo) or @demand.destinations.get(demo) == host
+}
+
+// What has been started for one visitor isn't put away for another who has waited longer.
+fn Planner.protect(edit self, demo: Str) {
+  for host in @rooms.keys() {
+    if @is_bound_for(demo, host) { @rooms[host].pin(@catalog.needs(demo)) }
+  }
 }
 
 fn Planner.place(edit self, demo: Str) {
   needs = @catalog.needs(demo)
-  best = @rooms.filter_map((host, room) => @offer(host, room, demo, needs)).min() else return
-  @rooms[best.host].reserve(needs)
-  @plan.destinations[demo] = best.host
+  offers = @rooms.filter_map((host, _) => @offer(host, demo, needs))
+  best = offers.min_by(offer => offer.rank) else return
+  @rooms[best.host].reserve(needs, best.victims)
+  @destinations[demo] = best.host
 }
 
-fn Planner.offer(self, host: Str, room: Room, demo: Str, needs: [Environment]) -> Offer? {
-  missing = room.missing(needs)
-  spare_room = room.free() - missing.sum(need => Int(need.size))
-  if spare_room < 0 and not missing.is_empty() { return none }
-
-  var cost = 0s
-  for need in missing { cost += need.start_time }
-  Offer {
+fn Planner.offer(self, host: Str, demo: Str, needs: [Environment]) -> Offer? {
+  room = @rooms[host]
+  victims = try room.eviction_for(needs)
+  var cost = victims.cost()
+  for need in room.missing(needs) { cost += need.start_time }
+  rank = Rank {
     needs_start: not room.has(demo),
     changes_destination: @demand.destinations.get(demo) != host,
     cost,
-    spare_room,
-    host,
+    victims_last_used: victims.last_used(),
+    free: room.free,
   }
+
+  Offer { host, victims, rank }
 }

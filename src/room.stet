@@ -1,31 +1,64 @@
 // A host's room as a plan sees it: what will be there once the plan has been carried out.
 import ./catalog { Environment }
+import ./eviction { Eviction, Resident }
 import ./host { Host }
 
-pub type Room { capacity: Int, residents: Map<Text, Environment> = Map() }
+pub type Room {
+  // This is negative if an agent dialed in with more than it has room for.
+  pub readonly free: Int,
+  kept: Set<Text> = Set(),
+  idle: List<Resident> = [],  // those of `kept` that may still be put away
+  pub readonly evicted: List<Text> = [],
+}
 
-pub fn Room.of(host: Host) -> Room {
-  var room = Room { capacity: host.capacity }
+pub fn Room.of(host: Host, cost: fn(Environment) -> Duration) -> Room {
+  var room = Room { free: host.capacity }
   for name, run in host.runs {
-    if not run.is_leaving() { room.residents[name] = run.environment }
+    if run.is_leaving() { continue }
+    environment = run.environment
+    room.free -= environment.size
+    room.kept.add(name)
+    if not host.is_in_use(name) {
+      room.idle.push(Resident { environment, cost: cost(environment), last_used: run.since })
+    }
   }
 
   room
 }
 
-pub fn Room.has(self, name: Str) -> Bool { @residents.has(name) }
-
-// This is negative if an agent dialed in with more than it has room for.
-pub fn Room.free(self) -> Int {
-  var free = @capacity
-  for _, resident in @residents { free -= resident.size }
-  free
-}
+pub fn Room.has(self, name: Str) -> Bool { @kept.has(name) }
 
 pub fn Room.missing(self, needs: [Environment]) -> List<Environment> {
   needs.filter(need => not @has(need.name))
 }
 
-pub fn Room.reserve(edit self, needs: [Environment]) {
-  for need in @missing(needs) { @residents[need.name] = need }
+// What has to be put away for all of `needs` to fit, or none if that can't be done.
+pub fn Room.eviction_for(self, needs: [Environment]) -> Eviction? {
+  missing = @missing(needs)
+  shortfall = if missing.is_empty() { 0 } else { missing.sum(need => Int(need.size)) - @free }
+  if shortfall <= 0 { return Eviction.empty() }
+  spared = Set.of(needs.map(need => need.name))
+  eviction.choose(@idle.filter(resident => not spared.has(resident.environment.name)), shortfall)
+}
+
+// Keeps these from being put away by the rest of the plan.
+pub fn Room.pin(edit self, needs: [Environment]) {
+  pinned = Set.of(needs.map(need => need.name))
+  @idle.retain(resident => not pinned.has(resident.environment.name))
+}
+
+pub fn Room.reserve(edit self, needs: [Environment], victims: Eviction) {
+  for name in victims.names() {
+    @kept.swap_remove(name)
+    @evicted.push(name)
+  }
+
+  @idle = @idle.filter(resident => @has(resident.environment.name))
+  @free += victims.freed()
+  for need in @missing(needs) {
+    @kept.add(need.name)
+    @free -= need.size
+  }
+
+  @pin(needs)
 }
