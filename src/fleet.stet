@@ -20,8 +20,8 @@ pub type Fleet {
   destinations: Map<Text, Text> = Map(),
 }
 
-pub fn Fleet.new(take catalog: Catalog, host_names: [Text]) -> Fleet {
-  Fleet { catalog: Frozen.of(catalog), hosts: Map.of(host_names, name => (name, Host())) }
+pub fn Fleet.new(take catalog: Catalog, host_names: [Text], now: MonotonicTime) -> Fleet {
+  Fleet { catalog: Frozen.of(catalog), hosts: Map.of(host_names, name => (name, Host(now))) }
 }
 
 // Returns false if the host already has an agent.
@@ -45,7 +45,7 @@ fn Fleet.recognize(self, found: Found) -> Environment {
   Environment { ..listed, size: found.size }
 }
 
-pub fn Fleet.hang_up(edit self, host: Str) { @hosts[host].hang_up() }
+pub fn Fleet.hang_up(edit self, host: Str, now: MonotonicTime) { @hosts[host].hang_up(now) }
 
 pub fn Fleet.report(edit self, host: Str, report: Report, now: MonotonicTime) {
   match report {
@@ -67,12 +67,12 @@ pub fn Fleet.stop_waiting(edit self, demo: Str) {
   @waiting.retain((_, count) => count > 0)
 }
 
+// A host that comes back may bring a second copy of a demo. People who call the same demo expect to
+// meet, so the busiest copy gets them.
 pub fn Fleet.open_host(self, demo: Str) -> Text? {
-  for name, host in @hosts {
-    if host.link is :online and host.open_port(demo) is not none { return name }
-  }
-
-  none
+  open = @hosts.keys()
+    .filter(name => @hosts[name].link is :online and @hosts[name].open_port(demo) is not none)
+  open.max_by(name => @hosts[name].visitor_count(demo))
 }
 
 // Puts one waiting visitor through, if their demo is open.
@@ -89,6 +89,8 @@ pub fn Fleet.release(edit self, host: Str, demo: Str, now: MonotonicTime) {
 
 // Makes a plan, and orders each step of it that can be taken now.
 pub fn Fleet.advance(edit self, now: MonotonicTime) {
+  for _, edit host in @hosts { host.forget_if_overdue(now) }
+
   demand = Demand { waiting: @waiting.keys(), destinations: @destinations }
   next = plan.make(@catalog, @hosts, demand)
   for host, names in next.evictions {
@@ -103,15 +105,14 @@ pub fn Fleet.advance(edit self, now: MonotonicTime) {
 }
 
 fn Fleet.wake(edit self, host: Str, environment: Environment, now: MonotonicTime) {
-  // A demo isn't started while any host has a run of it, even one that's stopping.
-  claim if environment.kind is :demo
-      and (any _, other in old @hosts { other.runs.has(environment.name) }) {
-    identical(self, old self)
+  // A demo isn't started while any host has a run of it, or has yet to say what it runs.
+  claim every _, other in old @hosts {
+    if environment.kind is :demo
+        and (other.runs.has(environment.name) or other.link is :awaited(_)) {
+      identical(self, old self)
+    }
   }
 
-  if environment.kind is :demo and @hosts.any((_, other) => other.runs.has(environment.name)) {
-    return
-  }
-
-  @hosts[host].wake(environment, now)
+  may_be_running = @hosts.any((_, other) => other.may_be_running(environment.name))
+  if environment.kind is :service or not may_be_running { @hosts[host].wake(environment, now) }
 }

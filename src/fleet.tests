@@ -5,7 +5,7 @@ type Bench { fleet: Fleet, elapsed: Duration = 0s }
 
 fn Bench.new(listed: [Environment], capacities: [Units]) -> Bench {
   names = List.filled_by(capacities.size, i => "h{i}")
-  var fleet = Fleet(Catalog(listed), names)
+  var fleet = Fleet(Catalog(listed), names, at(0s))
   for i, capacity in capacities { expect fleet.join(names[i], capacity, [], at(0s)) }
   Bench { fleet }
 }
@@ -108,7 +108,7 @@ test "a later visitor can't take the room of a demo that waits for its service" 
 test "what an agent already runs is used, and takes the room that the agent says" {
   var bench = Bench([demo("crm", 1), demo("wiki", 1)], [4])
   expect not bench.fleet.join("h0", 9, [], at(0s))
-  bench.fleet.hang_up("h0")
+  bench.fleet.hang_up("h0", at(0s))
   expect bench.fleet.join("h0", 4, [Found { name: "crm", size: 4, port: 9000 }], at(0s))
   expect bench.enter("crm") == ""
   bench.fleet.arrive("wiki")
@@ -161,4 +161,53 @@ test "a demo that's called while it stops is started again afterward" {
   expect bench.settle() == "h1 stop b" and bench.fleet.admit("a") is none
   bench.report("h0", :stopped("a"))
   expect bench.settle() == "h0 start big, h1 start a"
+}
+
+const running_crm: List<Found> = [Found { name: "crm", size: 1, port: 9000 }]
+
+test "a new relay gives every host time to say what it runs" {
+  var bench = Bench { fleet: Fleet(Catalog([demo("crm", 1)]), ["h0", "h1"], at(0s)) }
+  expect bench.fleet.join("h0", 1, [], at(0s))
+  bench.fleet.arrive("crm")
+  bench.elapsed = 29s
+  expect bench.step() == ""
+
+  if each(true, false) {
+    expect bench.fleet.join("h1", 1, running_crm, at(29s))
+    expect bench.step() == "" and bench.fleet.open_host("crm") == "h1"
+  } else {
+    bench.elapsed = 30s
+    expect bench.step() == "h0 start crm"
+  }
+}
+
+test "a lost host's demo starts elsewhere, and its old visitor is still safe if it returns" {
+  var bench = Bench([demo("crm", 1), demo("wiki", 1)], [1, 1])
+  expect bench.enter("crm") == "h0 start crm"
+  bench.fleet.hang_up("h0", at(0s))
+  bench.fleet.arrive("crm")
+  expect bench.step() == "" and bench.fleet.admit("crm") is none
+
+  bench.elapsed = 30s
+  expect bench.enter("crm") == "h1 start crm" and bench.fleet.admit("crm") is not none
+  expect bench.fleet.join("h0", 1, running_crm, at(30s))
+  expect bench.fleet.open_host("crm") == "h1"
+
+  bench.fleet.arrive("wiki")
+  expect bench.step() == ""
+  bench.fleet.release("h0", "crm", at(30s))
+  expect bench.settle() == "h0 stop crm, h0 start wiki"
+}
+
+test "a host that returns overfull is cleared before anything starts on it" {
+  var bench = Bench([demo("crm", 1), demo("wiki", 1)], [9])
+  bench.fleet.hang_up("h0", at(0s))
+  expect bench.fleet.join(
+    "h0",
+    2,
+    running_crm + [Found { name: "retired", size: 5, port: 9001 }],
+    at(0s),
+  )
+  expect bench.drop_in("crm") == ""
+  expect bench.drop_in("wiki") == "h0 stop retired, h0 start wiki"
 }

@@ -3,6 +3,9 @@
 import net
 import ./catalog { Environment, Units }
 
+// How long an agent has to dial in, before its host's demos may be started elsewhere.
+const grace_period = 30s
+
 pub type Phase =
   | to_start  // The agent has yet to be told.
   | starting
@@ -24,10 +27,14 @@ pub data Party { services: List<Text>, count: Int }
 pub type Order = start(name: Text, size: Units) | stop(name: Text)
 
 // Whether the host's agent is connected.
-pub type Link = online | away
+pub type Link =
+  | awaited(since: MonotonicTime)  // The relay has just started, so the host may run anything.
+  | online
+  | away(since: MonotonicTime)  // The host probably still runs what it did.
+  | gone
 
 pub type Host {
-  pub readonly link: Link = :away,
+  pub readonly link: Link,
   pub readonly capacity: Units = 0,
   pub readonly runs: Map<Text, Run> = Map(),
   pub readonly parties: Map<Text, Party> = Map(),
@@ -53,7 +60,7 @@ spec fn is_visited(parties: Map<Text, Party>, name: Str) -> Bool {
 
 pub fn Run.is_leaving(self) -> Bool { @phase is :to_stop | :stopping }
 
-pub fn Host.new() -> Host { Host {} }
+pub fn Host.new(now: MonotonicTime) -> Host { Host { link: :awaited(now) } }
 
 pub fn Host.load(self) -> Int {
   claim result == total_size(@runs)
@@ -70,6 +77,8 @@ pub fn Host.is_in_use(self, name: Str) -> Bool {
 }
 
 pub fn Host.visitor_count(self, demo: Str) -> Int { @parties.get(demo)?.count else 0 }
+
+pub fn Host.may_be_running(self, name: Str) -> Bool { @link is :awaited(_) or @runs.has(name) }
 
 fn Host.is_ready(self, name: Str) -> Bool { @runs.get(name)?.phase is some(:ready(_)) }
 
@@ -101,7 +110,14 @@ pub fn Host.join(
   @runs = runs
 }
 
-pub fn Host.hang_up(edit self) { @link = :away }
+pub fn Host.hang_up(edit self, now: MonotonicTime) { @link = :away(now) }
+
+pub fn Host.forget_if_overdue(edit self, now: MonotonicTime) {
+  if @link is :awaited(since) | :away(since) and now - since >= grace_period {
+    @link = :gone
+    @runs.clear()
+  }
+}
 
 // Orders a start, unless it has to wait for room, for a service or for its last run to end.
 pub fn Host.wake(edit self, environment: Environment, now: MonotonicTime) {

@@ -2,13 +2,13 @@ import ./samples { at, demo, service }
 
 // A host with room for 4, of which crm and its database take 3.
 fn host_with_crm() -> Host {
-  var host = Host {}
+  var host = Host(at(0s))
   host.join(4, [(service("db", 1), 5432), (demo("crm", 2, ["db"]), 9000)], at(0s))
   host
 }
 
 test "a demo starts once, after its services" {
-  var host = Host {}
+  var host = Host(at(0s))
   host.join(4, [], at(0s))
   for _ in 0..2 {
     host.wake(service("db", 1), at(0s))

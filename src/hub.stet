@@ -72,7 +72,7 @@ pub fn join(host: Str, capacity: Units, found: [Found]) -> Session? {
 
 fn hang_up(host: Str) {
   shared_state.change(Hub, (state, tx) => {
-    state.fleet.hang_up(host)
+    state.fleet.hang_up(host, Clock.monotonic())
     state.ask_for_plan(edit tx)
     tx.log_after_commit("host {host} is offline")
   })

@@ -24,7 +24,7 @@ data Options is cli.Cli {
 fn main() {
   options = cli.read<Options>("wake-the-demo")
   file = settings.load(() => settings.read_json<CatalogFile>(cli.given<Options>().catalog.path()))
-  fleet = Fleet(file.catalog(), file.hosts.keys())
+  fleet = Fleet(file.catalog(), file.hosts.keys(), Clock.monotonic())
   access = read_access(file)
   visiting = visitor.Settings { addresses: file.hosts, max_wait: options.max_wait }
   with Hub = hub.new(fleet) {

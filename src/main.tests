@@ -1,7 +1,8 @@
 // These tests run the real main on a simulated network, disk and clock.
 import tasks
 import server/scenarios {
-  checkpoint, close, connect_to, listen_at, run_command, send_sigterm, wait, write_bytes,
+  checkpoint, close, connect_to, kill, listen_at, run_command, send_sigterm, start, wait,
+  write_bytes,
 }
 
 const catalog_json = """
@@ -227,5 +228,25 @@ test "a visitor who races with an eviction is never put through to a stopping de
     replies = simulate(only: [], () => tasks.map(demos, name => send(name, "visit {name}\n")))
     outcome = replies.join("") + receive("agent")
     expect outcome == "ok\n" or outcome == "stop wiki\n"
+  })
+}
+
+test "a start isn't repeated when the agent or the relay comes back" with scenarios {
+  restarts_relay = each(false, true)
+  with_relay(() => {
+    listen_at("wiki", 9000)
+    expect dial_in("capacity 4\n") == "ok\n"
+    expect send("ann", "visit wiki\n") == ""
+    expect receive("agent") == "start wiki 2\n"
+    close("agent")
+    if restarts_relay {
+      kill()
+      start([])
+    }
+
+    expect send("bo", "visit wiki\n") == ""
+    expect dial_in("has wiki 2\ncapacity 4\n") == "ok\n"
+    expect send("agent", "ready wiki 9000\n") == ""
+    expect receive("bo") == "ok\n"
   })
 }

@@ -20,7 +20,6 @@ data Offer { host: Text, victims: Eviction, rank: Rank }
 
 // The offer with the least rank wins, compared field by field.
 data Rank {
-  needs_start: Bool,
   changes_destination: Bool,  // Work that was done for the last plan shouldn't go to waste.
   cost: Duration,
   victims_last_used: MonotonicTime,
@@ -31,6 +30,7 @@ Rank is Ordered
 
 type Planner {
   catalog: read Catalog,
+  hosts: read Map<Text, Host>,
   demand: read Demand,
   rooms: Map<Text, Room>,
   destinations: Map<Text, Text> = Map(),
@@ -44,7 +44,7 @@ pub fn make(catalog: Catalog, hosts: Map<Text, Host>, demand: Demand) -> Plan {
     }
   }
 
-  var planner = Planner { catalog, demand, rooms }
+  var planner = Planner { catalog, hosts, demand, rooms }
   for demo in demand.waiting { planner.protect(demo) }
   for demo in demand.waiting { planner.place(demo) }
   evictions = Map.of_pairs(planner.rooms.map((host, room) => (host, room.evicted)))
@@ -65,10 +65,17 @@ fn Planner.protect(edit self, demo: Str) {
 
 fn Planner.place(edit self, demo: Str) {
   needs = @catalog.needs(demo)
-  offers = @rooms.filter_map((host, _) => @offer(host, demo, needs))
+  offers = @candidates(demo).filter_map(host => @offer(host, demo, needs))
   best = offers.min_by(offer => offer.rank) else return
   @rooms[best.host].reserve(needs, best.victims)
   @destinations[demo] = best.host
+}
+
+// A demo that's awake, or may be on a host that's out of touch, isn't started anywhere else.
+fn Planner.candidates(self, demo: Str) -> List<Text> {
+  holders = @rooms.keys().filter(host => @rooms[host].has(demo))
+  is_in_doubt = @hosts.any((_, host) => host.link is not :online and host.may_be_running(demo))
+  if holders.is_empty() and not is_in_doubt { @rooms.keys() } else { holders }
 }
 
 fn Planner.offer(self, host: Str, demo: Str, needs: [Environment]) -> Offer? {
@@ -77,7 +84,6 @@ fn Planner.offer(self, host: Str, demo: Str, needs: [Environment]) -> Offer? {
   var cost = victims.cost()
   for need in room.missing(needs) { cost += need.start_time }
   rank = Rank {
-    needs_start: not room.has(demo),
     changes_destination: @demand.destinations.get(demo) != host,
     cost,
     victims_last_used: victims.last_used(),
