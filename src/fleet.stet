@@ -18,6 +18,8 @@ pub type Fleet {
   pub readonly hosts: Map<Text, Host>,
   pub readonly waiting: Map<Text, Int> = Map(),  // visitors by demo, the longest wait first
   destinations: Map<Text, Text> = Map(),
+  // those of `waiting` that there's no point in waiting for
+  pub readonly failed: Set<Text> = Set(),
 }
 
 pub fn Fleet.new(take catalog: Catalog, host_names: [Text], now: MonotonicTime) -> Fleet {
@@ -50,7 +52,7 @@ pub fn Fleet.hang_up(edit self, host: Str, now: MonotonicTime) { @hosts[host].ha
 pub fn Fleet.report(edit self, host: Str, report: Report, now: MonotonicTime) {
   match report {
     :ready(name, port) => @hosts[host].report_ready(name, port, now)
-    :stopped(name) => @hosts[host].report_stopped(name)
+    :stopped(name) => @hosts[host].report_stopped(name, now)
   }
 }
 
@@ -89,10 +91,9 @@ pub fn Fleet.release(edit self, host: Str, demo: Str, now: MonotonicTime) {
 
 // Makes a plan, and orders each step of it that can be taken now.
 pub fn Fleet.advance(edit self, now: MonotonicTime) {
-  for _, edit host in @hosts { host.forget_if_overdue(now) }
-
+  @tidy(now)
   demand = Demand { waiting: @waiting.keys(), destinations: @destinations }
-  next = plan.make(@catalog, @hosts, demand)
+  next = plan.make(@catalog, @hosts, demand, now)
   for host, names in next.evictions {
     for name in names { @hosts[host].put_away(name, now) }
   }
@@ -102,6 +103,28 @@ pub fn Fleet.advance(edit self, now: MonotonicTime) {
   }
 
   @destinations = next.destinations
+  @failed = Set.of(@waiting.keys().filter(demo => @is_hopeless(demo)))
+}
+
+fn Fleet.tidy(edit self, now: MonotonicTime) {
+  // A failure is remembered while its visitors wait for another host, so each host gets one try.
+  waited_for = Set.of(@waiting.keys())
+  var still_needed = Set<Text>()
+  for demo in waited_for.difference(@failed) {
+    for need in @catalog.needs(demo) { still_needed.add(need.name) }
+  }
+
+  for _, edit host in @hosts {
+    host.forget_if_overdue(now)
+    host.forgive_failures(still_needed, now)
+    if host.link is :online { host.put_away_broken(waited_for, now) }
+  }
+}
+
+// Whether a start has failed, and no other host can take the demo.
+fn Fleet.is_hopeless(self, demo: Str) -> Bool {
+  not @destinations.has(demo)
+    and @catalog.needs(demo).any(need => @hosts.any((_, host) => host.has_failed(need.name)))
 }
 
 fn Fleet.wake(edit self, host: Str, environment: Environment, now: MonotonicTime) {

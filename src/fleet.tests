@@ -211,3 +211,50 @@ test "a host that returns overfull is cleared before anything starts on it" {
   expect bench.drop_in("crm") == ""
   expect bench.drop_in("wiki") == "h0 stop retired, h0 start wiki"
 }
+
+test "a failed start is tried once on each host, and again a minute later" {
+  var bench = Bench([service("db", 1, 1m), demo("crm", 1, ["db"])], [2, 2])
+  bench.fleet.arrive("crm")
+  for host in ["h0", "h1"] {
+    expect bench.step() == "{host} start db" and bench.fleet.failed.is_empty()
+    bench.elapsed += 2m
+    bench.report(host, :stopped("db"))
+  }
+
+  expect bench.step() == "" and bench.fleet.failed.has("crm")
+  bench.fleet.stop_waiting("crm")
+  bench.elapsed += 1m
+  expect bench.step() == ""
+  expect bench.enter("crm") == "h0 start db, h0 start crm"
+}
+
+test "a start that hangs is stopped, and only then tried elsewhere" {
+  var bench = Bench([demo("crm", 1, [], 20s)], [1, 1])
+  bench.fleet.arrive("crm")
+  expect bench.step() == "h0 start crm"
+  bench.elapsed = 179s
+  expect bench.step() == ""
+  bench.elapsed = 180s
+  expect bench.settle() == "h0 stop crm, h1 start crm"
+}
+
+test "a stop that's stuck keeps its room, and the visitor goes elsewhere" {
+  var bench = Bench([demo("a", 1), demo("b", 1), demo("c", 1)], [1, 1])
+  for name in ["a", "b"] { _ = bench.drop_in(name) }
+  bench.fleet.arrive("c")
+  expect bench.step() == "h0 stop a"
+  bench.elapsed += 119s
+  expect bench.step() == ""
+  bench.elapsed += 1s
+  expect bench.settle() == "h1 stop b, h1 start c"
+}
+
+test "a service that dies is restarted for a visited demo, and its idle demos are put away" {
+  var bench = Bench([service("db", 1), demo("crm", 1, ["db"]), demo("erp", 1, ["db"])], [3, 3])
+  _ = bench.enter("crm")
+  _ = bench.drop_in("erp")
+  bench.report("h0", :stopped("db"))
+  expect bench.fleet.open_host("crm") is none
+  expect bench.settle() == "h0 stop erp, h0 start db"
+  expect bench.fleet.open_host("crm") == "h0"
+}

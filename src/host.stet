@@ -6,6 +6,12 @@ import ./catalog { Environment, Units }
 // How long an agent has to dial in, before its host's demos may be started elsewhere.
 const grace_period = 30s
 
+// How long a stop may take. A start gets this too, on top of three times its usual time.
+const patience = 2m
+
+// How long a host is left alone after it has failed to start something.
+const retry_delay = 1m
+
 pub type Phase =
   | to_start  // The agent has yet to be told.
   | starting
@@ -38,6 +44,7 @@ pub type Host {
   pub readonly capacity: Units = 0,
   pub readonly runs: Map<Text, Run> = Map(),
   pub readonly parties: Map<Text, Party> = Map(),
+  failures: Map<Text, MonotonicTime> = Map(),  // when each recent start failed
 }
   // Nothing that a visitor uses is being put to sleep.
   claim every name, run in @runs {
@@ -59,6 +66,12 @@ spec fn is_visited(parties: Map<Text, Party>, name: Str) -> Bool {
 }
 
 pub fn Run.is_leaving(self) -> Bool { @phase is :to_stop | :stopping }
+
+pub fn Run.is_stuck(self, now: MonotonicTime) -> Bool { @is_leaving() and now - @since >= patience }
+
+fn Run.is_hung(self, now: MonotonicTime) -> Bool {
+  @phase is :starting | :unsettled and now - @since >= @environment.start_time * 3 + patience
+}
 
 pub fn Host.new(now: MonotonicTime) -> Host { Host { link: :awaited(now) } }
 
@@ -178,12 +191,40 @@ pub fn Host.report_ready(edit self, name: Str, port: net.Port, now: MonotonicTim
   if run.phase is :starting | :unsettled | :ready(_) {
     run.phase = :ready(port)
     run.since = now
+    @failures.swap_remove(name)
   }
 }
 
-pub fn Host.report_stopped(edit self, name: Str) {
+pub fn Host.report_stopped(edit self, name: Str, now: MonotonicTime) {
   run = @runs.get(name) else return
+  if run.phase is :starting { @failures[name] = now }
   if run.phase is not :to_start { @runs.swap_remove(name) }
+}
+
+pub fn Host.has_failed(self, name: Str) -> Bool { @failures.has(name) }
+
+pub fn Host.is_stuck_on(self, name: Str, now: MonotonicTime) -> Bool {
+  @runs.get(name) is some(run) and run.is_stuck(now)
+}
+
+pub fn Host.forgive_failures(edit self, still_needed: Set<Text>, now: MonotonicTime) {
+  @failures.retain((name, when) => still_needed.has(name) or now - when < retry_delay)
+}
+
+// Puts away each start that has hung, and each demo that has lost a service. If visitors want such
+// a demo, it stays while the service is started again.
+pub fn Host.put_away_broken(edit self, waited_for: Set<Text>, now: MonotonicTime) {
+  for name in @runs.filter((_, run) => run.is_hung(now)).keys() {
+    @failures[name] = now
+    @put_away(name, now)
+  }
+
+  broken = @runs.filter(
+    (name, run) => run.environment.services.any(
+      service => @has_failed(service) or not (@runs.has(service) or waited_for.has(name))
+    )
+  )
+  for name in broken.keys() { @put_away(name, now) }
 }
 
 // Counts a visitor in and returns the port for them, if the demo is open.

@@ -33,7 +33,7 @@ test "room is only free once the agent says so" {
   host.report_ready("crm", 9000, at(2s))
   expect host.admit("crm") is none
 
-  host.report_stopped("crm")
+  host.report_stopped("crm", at(2s))
   host.wake(demo("shop", 3), at(3s))
   expect host.take_orders() == [:start("shop", 3)]
 }
@@ -49,7 +49,7 @@ test "a demo stays until its last visitor has left, and a service until its last
 
   for name in ["crm", "db"] { host.put_away(name, at(2s)) }
   expect host.take_orders() == [:stop("crm")]
-  host.report_stopped("crm")
+  host.report_stopped("crm", at(2s))
   host.put_away("db", at(3s))
   expect host.take_orders() == [:stop("db")]
 }

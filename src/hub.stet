@@ -129,7 +129,9 @@ fn leave(ticket: Int, demo: Str) {
   })
 }
 
-fn State.is_wait_over(self, demo: Str) -> Bool { @fleet.open_host(demo) is not none }
+fn State.is_wait_over(self, demo: Str) -> Bool {
+  @fleet.failed.has(demo) or @fleet.open_host(demo) is not none
+}
 
 pub fn Visit.news(self) -> tasks.Notify { wait_ended.derive_from_text(@demo) }
 

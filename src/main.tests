@@ -250,3 +250,17 @@ test "a start isn't repeated when the agent or the relay comes back" with scenar
     expect receive("bo") == "ok\n"
   })
 }
+
+test "visitors are told when their demo fails to start" with scenarios {
+  with_relay(() => {
+    expect dial_in("capacity 4\n") == "ok\n"
+    expect send("ann", "visit wiki\n") == ""
+    expect send("agent", "stopped wiki\n") == "start wiki 2\n"
+    expect send_last("ann", "") == "error start-failed\n"
+    expect send_last("bo", "visit wiki\n") == "error start-failed\n"
+
+    stay_quiet(1m)
+    expect send("cy", "visit wiki\n") == ""
+    expect receive("agent") == "start wiki 2\n"
+  })
+}

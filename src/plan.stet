@@ -32,21 +32,26 @@ type Planner {
   catalog: read Catalog,
   hosts: read Map<Text, Host>,
   demand: read Demand,
+  now: MonotonicTime,
   rooms: Map<Text, Room>,
   destinations: Map<Text, Text> = Map(),
 }
 
-pub fn make(catalog: Catalog, hosts: Map<Text, Host>, demand: Demand) -> Plan {
+pub fn make(catalog: Catalog, hosts: Map<Text, Host>, demand: Demand, now: MonotonicTime) -> Plan {
   var rooms = Map<Text, Room>()
   for name, host in hosts {
     if host.link is :online {
-      rooms[name] = Room.of(host, environment => environment.start_time)
+      rooms[name] = Room.of(host, now, environment => environment.start_time)
     }
   }
 
-  var planner = Planner { catalog, hosts, demand, rooms }
+  var planner = Planner { catalog, hosts, demand, now, rooms }
   for demo in demand.waiting { planner.protect(demo) }
-  for demo in demand.waiting { planner.place(demo) }
+
+  // A demo that's being visited needs nothing, unless one of its services has died.
+  visited = hosts.map((_, host) => host.parties.keys().filter(demo => host.runs.has(demo))).join([])
+  for demo in visited + demand.waiting { planner.place(demo) }
+
   evictions = Map.of_pairs(planner.rooms.map((host, room) => (host, room.evicted)))
   Plan { destinations: planner.destinations, evictions }
 }
@@ -64,6 +69,7 @@ fn Planner.protect(edit self, demo: Str) {
 }
 
 fn Planner.place(edit self, demo: Str) {
+  if @destinations.has(demo) { return }
   needs = @catalog.needs(demo)
   offers = @candidates(demo).filter_map(host => @offer(host, demo, needs))
   best = offers.min_by(offer => offer.rank) else return
@@ -71,14 +77,22 @@ fn Planner.place(edit self, demo: Str) {
   @destinations[demo] = best.host
 }
 
-// A demo that's awake, or may be on a host that's out of touch, isn't started anywhere else.
+// A demo that's awake, or may be on a host that's out of touch or stuck, doesn't start elsewhere.
 fn Planner.candidates(self, demo: Str) -> List<Text> {
   holders = @rooms.keys().filter(host => @rooms[host].has(demo))
-  is_in_doubt = @hosts.any((_, host) => host.link is not :online and host.may_be_running(demo))
+  is_in_doubt = @hosts.any(
+    (_, host) => host.may_be_running(demo)
+      and (host.link is not :online or host.is_stuck_on(demo, @now))
+  )
   if holders.is_empty() and not is_in_doubt { @rooms.keys() } else { holders }
 }
 
 fn Planner.offer(self, host: Str, demo: Str, needs: [Environment]) -> Offer? {
+  machine = @hosts[host]
+  if needs.any(need => machine.has_failed(need.name) or machine.is_stuck_on(need.name, @now)) {
+    return none
+  }
+
   room = @rooms[host]
   victims = try room.eviction_for(needs)
   var cost = victims.cost()

@@ -11,18 +11,23 @@ pub type Room {
   pub readonly evicted: List<Text> = [],
 }
 
-pub fn Room.of(host: Host, cost: fn(Environment) -> Duration) -> Room {
-  var room = Room { free: host.capacity }
+// What's stopping counts as free, unless it's stuck.
+pub fn Room.of(host: Host, now: MonotonicTime, cost: fn(Environment) -> Duration) -> Room {
+  var room = Room { free: host.capacity }, held_by_stuck = Set<Text>()
   for name, run in host.runs {
-    if run.is_leaving() { continue }
     environment = run.environment
-    room.free -= environment.size
-    room.kept.add(name)
-    if not host.is_in_use(name) {
+    if run.is_stuck(now) {
+      room.free -= environment.size
+      held_by_stuck.extend(environment.services)
+    } else if not run.is_leaving() {
+      room.free -= environment.size
+      room.kept.add(name)
+      if host.is_in_use(name) { continue }
       room.idle.push(Resident { environment, cost: cost(environment), last_used: run.since })
     }
   }
 
+  room.idle.retain(resident => not held_by_stuck.has(resident.environment.name))
   room
 }
 

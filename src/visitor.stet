@@ -50,7 +50,7 @@ fn put_through(edit connection: listener.Connection, visit: Visit, settings: Set
 fn hold(edit connection: listener.Connection, visit: Visit, max_wait: Duration) -> Route {
   deadline = Clock.monotonic() + max_wait
   loop {
-    if visit.is_due() and visit.admit() is some(route) { return route }
+    if visit.is_due() { return visit.admit() else fail Refusal.start_failed }
     if listener.is_draining() { fail Refusal.shutting_down }
     time_left = deadline - Clock.monotonic()
     if time_left <= 0s { fail Refusal.timed_out }

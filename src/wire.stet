@@ -8,6 +8,7 @@ pub table Refusal | word: Str {
   bad_line        | "bad-line"
   busy            | "busy"
   unknown_demo    | "unknown-demo"
+  start_failed    | "start-failed"
   timed_out       | "timed-out"
   unreachable     | "unreachable"
   shutting_down   | "shutting-down"
