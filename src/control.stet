@@ -4,6 +4,7 @@ import server/auth_throttle
 import server/config
 import server/listener
 import ./agent
+import ./staff
 import ./wire
 
 // An agent that's silent for `idle_timeout` is taken to be gone.
@@ -15,7 +16,7 @@ pub const options: listener.Options = listener.Options {
   limits: tasks.Limits { cpu: :per_slice(10s), memory: 64 << 20 },
 }
 
-pub data Access { hosts: config.Tokens }
+pub data Access { hosts: config.Tokens, staff: config.Tokens }
 
 pub fn handle_connection(edit connection: listener.Connection, access: Access) {
   line = wire.read_line(edit connection)
@@ -23,6 +24,10 @@ pub fn handle_connection(edit connection: listener.Connection, access: Access) {
     ["host", token] => {
       host = sign_in(edit connection, token, access.hosts) else return
       agent.serve(edit connection, host)
+    }
+    ["staff", token] => {
+      person = sign_in(edit connection, token, access.staff) else return
+      staff.serve(edit connection, person)
     }
     else => wire.refuse(edit connection, :bad_line)
   }

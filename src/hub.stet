@@ -26,6 +26,10 @@ pub fn new(take fleet: Fleet) -> SharedState<State> {
   shared_state.new(State { fleet }, State.visit_tables)
 }
 
+pub fn has_demo(name: Str) -> Bool {
+  shared_state.read(Hub, state => state.fleet.catalog.has_demo(name))
+}
+
 // Planning
 
 // One task makes the plans, so a burst of events costs just one.

@@ -2,9 +2,12 @@
 import cli
 import net
 import settings
+import system
 import tasks
 import server/config
 import server/listener
+import server/saved_state
+import ./bookings { database }
 import ./catalog { CatalogFile }
 import ./control { Access }
 import ./fleet { Fleet }
@@ -16,21 +19,25 @@ import ./wire
 data Options is cli.Cli {
   catalog: cli.File,         // the JSON file that lists the hosts, services and demos
   listen: net.Address,       // where visitors connect
-  control: net.Address,      // where host agents connect
+  control: net.Address,      // where host agents and staff connect
+  data: cli.File,            // the folder that bookings are saved in
   max_wait: Duration = 10m,  // how long a visitor is held at most
 }
 
 // The exit code is 2 for a bad option or catalog, and 1 for any other failure.
 fn main() {
+  system.private_file_modes()  // so that this machine's other users can't read the bookings
   options = cli.read<Options>("wake-the-demo")
   file = settings.load(() => settings.read_json<CatalogFile>(cli.given<Options>().catalog.path()))
   fleet = Fleet(file.catalog(), file.hosts.keys(), Clock.monotonic())
   access = read_access(file)
   visiting = visitor.Settings { addresses: file.hosts, max_wait: options.max_wait }
-  with Hub = hub.new(fleet) {
-    _ = tasks.all(
-      () => serve_visitors(options.listen, visiting),
-      () => serve_control(options.control, access),
+  with Hub = hub.new(fleet), saved_state.Store = database.open_in(options.data.path()) {
+    database.upkeep().run(
+      () => _ = tasks.all(
+        () => serve_visitors(options.listen, visiting),
+        () => serve_control(options.control, access),
+      )
     )
   }
 }
@@ -41,7 +48,9 @@ fn read_access(file: CatalogFile) -> Access {
     fail settings.invalid("HOST_TOKENS", "names a host that isn't in the catalog")
   }
 
-  Access { hosts }
+  staff = config.tokens_from_env("STAFF_TOKENS")
+  if staff.overlaps(hosts) { fail settings.invalid("STAFF_TOKENS", "has a host's token") }
+  Access { hosts, staff }
 }
 
 fn serve_visitors(address: net.Address, visiting: visitor.Settings) {

@@ -1,8 +1,8 @@
 // These tests run the real main on a simulated network, disk and clock.
 import tasks
 import server/scenarios {
-  checkpoint, close, connect_to, kill, listen_at, run_command, send_sigterm, start, wait,
-  write_bytes,
+  checkpoint, close, connect_to, kill, listen_at, power_loss, run_command, send_sigterm, start,
+  wait, write_bytes,
 }
 
 const catalog_json = """
@@ -19,7 +19,9 @@ const catalog_json = """
 
 const host_token = "rack-0123456789abcdef"
 
-const command_line = "HOST_TOKENS=rack:{host_token} "
+const staff_token = "sam-0123456789abcdef"
+
+const command_line = "HOST_TOKENS=rack:{host_token} STAFF_TOKENS=sam:{staff_token} --data data "
   + "--catalog catalog.json --listen 127.0.0.1:8090 --control 127.0.0.1:7001"
 
 fn with_relay(scene: fn()) {
@@ -57,6 +59,11 @@ fn stay_quiet(time: Duration) {
 fn dial_in(inventory: Str) -> Text {
   connect_to("agent", 7001)
   send("agent", "host {host_token}\n{inventory}")
+}
+
+fn sign_in_staff(connection: Str) {
+  connect_to(connection, 7001)
+  expect send(connection, "staff {staff_token}\n") == "ok\n"
 }
 
 test "a visitor has to name a demo" with scenarios {
@@ -262,5 +269,44 @@ test "visitors are told when their demo fails to start" with scenarios {
     stay_quiet(1m)
     expect send("cy", "visit wiki\n") == ""
     expect receive("agent") == "start wiki 2\n"
+  })
+}
+
+// A scene begins just after 09:00 on 2027-03-01.
+test "staff book, list and cancel appointments" with scenarios {
+  with_relay(() => {
+    sign_in_staff("sam")
+    expect send("sam", "book crm 2027-03-01T12:00:00.0005+01:00 30\n") == "ok\n"
+    expect send("sam", "book db 2027-03-01T12:00:00Z 30\n") == "error unknown-demo\n"
+    expect send("sam", "book crm 2027-03-01T08:00:00Z 30\n") == "error already-over\n"
+    expect send("sam", "bookings\n") == "booking crm 2027-03-01T11:00:00.000Z 30 sam\nok\n"
+    expect send("sam", "cancel crm 2027-03-01T11:00:00.000Z\n") == "ok\n"
+    expect send("sam", "cancel crm 2027-03-01T11:00:00Z\n") == "error unknown-booking\n"
+    expect send_last("sam", "book crm 2027-03-01T12:00:00Z 0\n") == "error bad-line\n"
+  })
+}
+
+test "a token only works for its own role" with scenarios {
+  line = each("staff {host_token}\nbookings\n", "host {staff_token}\ncapacity 4\n")
+  with_relay(() => {
+    connect_to("caller", 7001)
+    expect send_last("caller", line) == "error denied\n"
+  })
+}
+
+test "whatever fails, bookings that were confirmed are kept" with scenarios {
+  with_relay(() => {
+    demos = ["crm", "wiki"]
+    for demo in demos { sign_in_staff(demo) }
+    replies =
+      simulate(() => tasks.map(demos, demo => send(demo, "book {demo} 2030-01-01T10:00:00Z 30\n")))
+
+    power_loss()
+    start([])
+    sign_in_staff("sam")
+    listed = send("sam", "bookings\n")
+    for i, demo in demos {
+      expect replies[i] != "ok\n" or listed.contains("booking {demo} ")
+    }
   })
 }

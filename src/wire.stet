@@ -14,6 +14,11 @@ pub table Refusal | word: Str {
   shutting_down   | "shutting-down"
   denied          | "denied"
   already_online  | "already-online"
+  already_over    | "already-over"
+  calendar_full   | "calendar-full"
+  unknown_booking | "unknown-booking"
+  not_saved       | "not-saved"
+  maybe_saved     | "maybe-saved"
 }
 
 pub fn Refusal.line(self) -> Text { "error {@word}\n" }

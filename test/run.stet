@@ -101,11 +101,13 @@ fn main() {
   io.save("catalog.json", catalog_json)
   command = exec.any_program(program, [
     "--catalog=catalog.json",
+    "--data=data",
     "--listen=127.0.0.1:{ports.visitors.number()}",
     "--control=127.0.0.1:{ports.control.number()}",
   ])
-  tokens = exec.Variable { name: "HOST_TOKENS", value: "rack:{token}" }
-  start = exec.Start { output: :pipe, error: :inherit, env: [tokens] }
+  hosts = exec.Variable { name: "HOST_TOKENS", value: "rack:{token}" }
+  staff = exec.Variable { name: "STAFF_TOKENS", value: "sam:sam-0123456789abcdef" }
+  start = exec.Start { output: :pipe, error: :inherit, env: [hosts, staff] }
   :started(relay) = exec.start(command, start) else panic("the relay didn't start")
 
   output = Exec.stream(relay, :output) else panic("the relay has no output")

@@ -1,0 +1,79 @@
+// A staff member's connection, once they've signed in. Each answer ends with `ok` or an error.
+import error
+import time
+import server/listener
+import server/rules
+import ./bookings { Booking, BookingError, Minutes, database }
+import ./hub
+import ./wire { Refusal }
+
+type Command =
+  | book(demo: Text, start: Moment, minutes: Minutes)
+  | cancel(demo: Text, start: Moment)
+  | bookings
+
+fn parse_command(line: Str) -> Command? {
+  match line.words().list() {
+    ["book", demo, start, minutes] =>
+      :book(demo, try parse_time(start), try Minutes.of(try minutes.parse_digits(10)))
+    ["cancel", demo, start] => :cancel(demo, try parse_time(start))
+    ["bookings"] => :bookings
+    else => none
+  }
+}
+
+// A time is kept to the second, so that the one in the list of bookings can be used to cancel.
+fn parse_time(word: Str) -> Moment? { time.parse(word)?.round_down(1s) }
+
+pub fn serve(edit connection: listener.Connection, person: Str) {
+  connection.idle_timeout = 10m  // They may be typing by hand.
+  connection.send("ok\n")
+  loop {
+    command = parse_command(wire.read_line(edit connection))
+      else return wire.refuse(edit connection, :bad_line)
+    connection.send((run(command, person) + "ok\n") catch refusal { refusal.line() })
+  }
+}
+
+// Returns the lines that come before the `ok`.
+fn run(command: Command, person: Str) -> Text {
+  match command {
+    :book(demo, start, minutes) => book(Booking { demo, start, minutes, booked_by: person })
+    :cancel(demo, start) => cancel(demo, start)
+    :bookings => return list_bookings()
+  }
+
+  ""
+}
+
+fn book(booking: Booking) {
+  if not hub.has_demo(booking.demo) { fail Refusal.unknown_demo }
+  database.change(rules.no_caller(), (calendar, tx) => calendar.book(booking, tx.now)) catch e {
+    match e {
+      BookingError(:already_over) => fail Refusal.already_over
+      BookingError(:calendar_full) => fail Refusal.calendar_full
+      error.Error(cause) => fail report_save_failure(cause)
+    }
+  }
+}
+
+fn cancel(demo: Str, start: Moment) {
+  was_booked = database.change(
+    rules.no_caller(),
+    (calendar, _) => calendar.cancel(demo, start),
+  ) catch e {
+    fail report_save_failure(e)
+  }
+
+  if not was_booked { fail Refusal.unknown_booking }
+}
+
+fn report_save_failure(cause: error.Error) -> Refusal {
+  Log.line("can't save the calendar: {cause}")
+  if cause.had_no_effect() { :not_saved } else { :maybe_saved }
+}
+
+fn list_bookings() -> Text {
+  upcoming = database.state().upcoming(Clock.now())
+  upcoming.map(one => "booking {one.demo} {one.start} {one.minutes} {one.booked_by}\n").join("")
+}
