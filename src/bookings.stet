@@ -3,8 +3,9 @@ import server/saved_state
 import server/store
 
 const max_bookings = 10_000
+const max_minutes = 24 * 60
 
-pub type Minutes = Int where 1 <= it <= 24 * 60
+pub type Minutes = Int where 1 <= it <= max_minutes
 
 // A booking is known by its demo and its start, so it's safe to send one again.
 pub data Booking { demo: Text, start: Moment, minutes: Minutes, booked_by: Text }
@@ -58,4 +59,19 @@ pub fn Calendar.upcoming(self, now: Moment) -> List<Booking> {
 
   upcoming.sort_by(booking => booking.start)
   upcoming
+}
+
+// The time until each of these demos' next appointment. It's negative once that has begun.
+pub fn Calendar.time_until_next(self, demos: [Text], now: Moment) -> Map<Text, Duration> {
+  var times = Map<Text, Duration>()
+  for demo in demos {
+    for row in @bookings.all().under(demo).from((demo, now - 1m * max_minutes)) {
+      (_, start) = row.key()
+      if is_over(start, row.value().minutes, now) { continue }
+      times[demo] = start - now
+      break
+    }
+  }
+
+  times
 }

@@ -22,3 +22,13 @@ test "a full calendar still takes changes, and has room again when a booking end
   calendar.book(booking("wiki", nine), nine + 5m, limit: 2)
   expect calendar.upcoming(nine).map(one => one.demo) == ["erp", "wiki"]
 }
+
+test "the next appointment is the earliest that isn't over" {
+  var calendar = Calendar {}
+  for start in [nine + 2h, nine] { calendar.book(booking("crm", start), nine) }
+  calendar.book(booking("crm2", nine, 1440), nine)
+  demos: List<Text> = ["crm", "crm2", "wiki"]
+  expect calendar.time_until_next(demos, nine + 29m).get("crm") == -29m
+  expect calendar.time_until_next(demos, nine + 30m).get("crm") == 90m
+  expect calendar.time_until_next(demos, nine + 1439m).keys() == ["crm2"]
+}

@@ -90,6 +90,10 @@ pub fn Catalog.new(listed: [Environment]) -> Catalog {
 
 pub fn Catalog.has_demo(self, name: Str) -> Bool { @environments.get(name)?.kind == some(:demo) }
 
+pub fn Catalog.demo_names(self) -> List<Text> {
+  @environments.keys().filter(name => @has_demo(name))
+}
+
 pub fn Catalog.at(self, name: Str) -> read Environment {
   @environments.get(name) else panic("a name is looked up in the catalog when it comes in")
 }

@@ -1,6 +1,7 @@
 // All the hosts, and the visitors who wait for them. An event only records a fact, and `advance`
 // then decides what to do about it.
 import net
+import ./agenda { Agenda }
 import ./catalog { Catalog, Environment, Units }
 import ./host { Host, Order }
 import ./plan { Demand }
@@ -89,10 +90,12 @@ pub fn Fleet.release(edit self, host: Str, demo: Str, now: MonotonicTime) {
   @hosts[host].release(demo, now)
 }
 
-// Makes a plan, and orders each step of it that can be taken now.
-pub fn Fleet.advance(edit self, now: MonotonicTime) {
+// Makes a plan, and orders each step of it that can be taken now. `appointments` has the time until
+// each booked demo's next one.
+pub fn Fleet.advance(edit self, appointments: Map<Text, Duration>, now: MonotonicTime) {
   @tidy(now)
-  demand = Demand { waiting: @waiting.keys(), destinations: @destinations }
+  agenda = Agenda(@catalog, appointments)
+  demand = Demand { waiting: @waiting.keys(), agenda, destinations: @destinations }
   next = plan.make(@catalog, @hosts, demand, now)
   for host, names in next.evictions {
     for name in names { @hosts[host].put_away(name, now) }

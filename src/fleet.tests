@@ -1,7 +1,7 @@
 import ./samples { at, demo, service }
 
 // A fleet with a clock, whose hosts are named h0, h1 and so on.
-type Bench { fleet: Fleet, elapsed: Duration = 0s }
+type Bench { fleet: Fleet, elapsed: Duration = 0s, appointments: Map<Text, Duration> = Map() }
 
 fn Bench.new(listed: [Environment], capacities: [Units]) -> Bench {
   names = List.filled_by(capacities.size, i => "h{i}")
@@ -11,7 +11,7 @@ fn Bench.new(listed: [Environment], capacities: [Units]) -> Bench {
 }
 
 fn Bench.take_orders(edit self) -> List<(Text, Order)> {
-  @fleet.advance(at(@elapsed))
+  @fleet.advance(@appointments, at(@elapsed))
   var orders = List<(Text, Order)>()
   for host in @fleet.hosts.keys() {
     if @fleet.hosts[host].link is not :online { continue }
@@ -257,4 +257,32 @@ test "a service that dies is restarted for a visited demo, and its idle demos ar
   expect bench.fleet.open_host("crm") is none
   expect bench.settle() == "h0 stop erp, h0 start db"
   expect bench.fleet.open_host("crm") == "h0"
+}
+
+test "a near appointment outweighs a slow restart, and a distant one doesn't" {
+  (time_left, victim) = each((20m, "slow"), (24h, "quick"))
+  var bench = Bench([demo("slow", 1, [], 5m), demo("quick", 1, [], 1m), demo("new", 1)], [2])
+  for name in ["slow", "quick"] { _ = bench.drop_in(name) }
+  bench.appointments["quick"] = time_left
+  expect bench.drop_in("new") == "h0 stop {victim}, h0 start new"
+}
+
+test "warming puts away idle demos, but not visited or warmed ones" {
+  var bench = Bench([demo("a", 1), demo("b", 1), demo("c", 1), demo("d", 1)], [2])
+  _ = bench.enter("a")
+  _ = bench.drop_in("b")
+  bench.appointments = Map.of_pairs([("d", 4m), ("c", 3m)])
+  expect bench.settle() == "h0 stop b, h0 start c"
+  bench.leave("a")
+  expect bench.settle() == "h0 stop a, h0 start d"
+}
+
+test "a visitor displaces a warmed demo only as a last resort, and it's warmed again afterward" {
+  var bench = Bench([demo("booked", 1, [], 1s), demo("slow", 1, [], 1h), demo("new", 1)], [2])
+  bench.appointments["booked"] = 4m
+  expect bench.drop_in("slow") == "h0 start slow, h0 start booked"
+  expect bench.enter("new") == "h0 stop slow, h0 start new"
+  expect bench.enter("slow") == "h0 stop booked, h0 start slow"
+  bench.leave("new")
+  expect bench.settle() == "h0 stop new, h0 start booked"
 }

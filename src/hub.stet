@@ -30,6 +30,10 @@ pub fn has_demo(name: Str) -> Bool {
   shared_state.read(Hub, state => state.fleet.catalog.has_demo(name))
 }
 
+pub fn demo_names() -> List<Text> {
+  shared_state.read(Hub, state => state.fleet.catalog.demo_names())
+}
+
 // Planning
 
 // One task makes the plans, so a burst of events costs just one.
@@ -45,10 +49,10 @@ pub fn wait_for_event(timeout: Duration) {
   )
 }
 
-pub fn advance() {
+pub fn advance(appointments: Map<Text, Duration>) {
   shared_state.change(Hub, (state, tx) => {
     state.is_plan_outdated = false
-    state.fleet.advance(Clock.monotonic())
+    state.fleet.advance(appointments, Clock.monotonic())
     for name, host in state.fleet.hosts {
       if host.has_orders() { tx.wake_all(orders_added.derive_from_text(name)) }
     }

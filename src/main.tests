@@ -310,3 +310,21 @@ test "whatever fails, bookings that were confirmed are kept" with scenarios {
     }
   })
 }
+
+test "a booked demo is awake before its appointment, even after a restart" with scenarios {
+  with_relay(() => {
+    sign_in_staff("sam")
+    expect send("sam", "book crm 2027-03-01T09:10:00Z 30\n") == "ok\n"
+    kill()
+    start([])
+
+    listen_at("crm", 9000)
+    expect dial_in("capacity 4\n") == "ok\n"
+    stay_quiet(220s)
+    wait(15s)
+    expect receive("agent") == "start db 1\n"
+    expect send("agent", "ready db 5432\n") == "start crm 2\n"
+    expect send("agent", "ready crm 9000\n") == ""
+    expect send("ann", "visit crm\n") == "ok\n"
+  })
+}

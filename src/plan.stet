@@ -1,12 +1,14 @@
 // Chooses a host for each demo that's wanted, and what to put away for it. A plan is made afresh
 // after every event, and gives no orders itself.
+import ./agenda { Agenda }
 import ./catalog { Catalog, Environment }
 import ./eviction { Eviction }
 import ./host { Host }
-import ./room { Room }
+import ./room { Evictable, Room }
 
 pub data Demand {
-  waiting: List<Text>,            // the demos that visitors wait for, the longest wait first
+  waiting: List<Text>,  // the demos that visitors wait for, the longest wait first
+  agenda: Agenda,
   destinations: Map<Text, Text>,  // the last plan's choices
 }
 
@@ -41,37 +43,48 @@ pub fn make(catalog: Catalog, hosts: Map<Text, Host>, demand: Demand, now: Monot
   var rooms = Map<Text, Room>()
   for name, host in hosts {
     if host.link is :online {
-      rooms[name] = Room.of(host, now, environment => environment.start_time)
+      rooms[name] =
+        Room.of(host, now, environment => demand.agenda.cost_of_putting_away(environment))
     }
   }
 
   var planner = Planner { catalog, hosts, demand, now, rooms }
-  for demo in demand.waiting { planner.protect(demo) }
+  planner.protect_work_done()
 
   // A demo that's being visited needs nothing, unless one of its services has died.
   visited = hosts.map((_, host) => host.parties.keys().filter(demo => host.runs.has(demo))).join([])
-  for demo in visited + demand.waiting { planner.place(demo) }
+  for demo in visited + demand.waiting {
+    planner.place(demo, :not_warmed)
+    planner.place(demo, :any_idle)
+  }
+
+  for demo in demand.agenda.due { planner.place(demo, :not_warmed) }
 
   evictions = Map.of_pairs(planner.rooms.map((host, room) => (host, room.evicted)))
   Plan { destinations: planner.destinations, evictions }
 }
 
-// Whether the demo is on this host, or was on its way there.
-fn Planner.is_bound_for(self, demo: Str, host: Str) -> Bool {
-  @rooms[host].has(demo) or @demand.destinations.get(demo) == host
+// The hosts that have the demo, and the one that it was on its way to.
+fn Planner.homes(self, demo: Str) -> List<Text> {
+  @rooms.keys().filter(host => @rooms[host].has(demo) or @demand.destinations.get(demo) == host)
 }
 
-// What has been started for one visitor isn't put away for another who has waited longer.
-fn Planner.protect(edit self, demo: Str) {
-  for host in @rooms.keys() {
-    if @is_bound_for(demo, host) { @rooms[host].pin(@catalog.needs(demo)) }
+// What has been started for one demo shouldn't be put away for another that's placed before it.
+fn Planner.protect_work_done(edit self) {
+  for demo in @demand.waiting {
+    for host in @homes(demo) { @rooms[host].pin(@catalog.needs(demo)) }
+  }
+
+  for demo in @demand.agenda.due {
+    for host in @homes(demo) { @rooms[host].keep_warm(@catalog.needs(demo)) }
   }
 }
 
-fn Planner.place(edit self, demo: Str) {
+// Does nothing if the demo has a place already, or none can be made.
+fn Planner.place(edit self, demo: Str, evictable: Evictable) {
   if @destinations.has(demo) { return }
   needs = @catalog.needs(demo)
-  offers = @candidates(demo).filter_map(host => @offer(host, demo, needs))
+  offers = @candidates(demo).filter_map(host => @offer(host, demo, needs, evictable))
   best = offers.min_by(offer => offer.rank) else return
   @rooms[best.host].reserve(needs, best.victims)
   @destinations[demo] = best.host
@@ -87,14 +100,14 @@ fn Planner.candidates(self, demo: Str) -> List<Text> {
   if holders.is_empty() and not is_in_doubt { @rooms.keys() } else { holders }
 }
 
-fn Planner.offer(self, host: Str, demo: Str, needs: [Environment]) -> Offer? {
+fn Planner.offer(self, host: Str, demo: Str, needs: [Environment], evictable: Evictable) -> Offer? {
   machine = @hosts[host]
   if needs.any(need => machine.has_failed(need.name) or machine.is_stuck_on(need.name, @now)) {
     return none
   }
 
   room = @rooms[host]
-  victims = try room.eviction_for(needs)
+  victims = try room.eviction_for(needs, evictable)
   var cost = victims.cost()
   for need in room.missing(needs) { cost += need.start_time }
   rank = Rank {

@@ -3,11 +3,15 @@ import ./catalog { Environment }
 import ./eviction { Eviction, Resident }
 import ./host { Host }
 
+// Whether what's being kept warm for an appointment may be put away too.
+pub type Evictable = not_warmed | any_idle
+
 pub type Room {
   // This is negative if an agent dialed in with more than it has room for.
   pub readonly free: Int,
   kept: Set<Text> = Set(),
   idle: List<Resident> = [],  // those of `kept` that may still be put away
+  warmed: Set<Text> = Set(),
   pub readonly evicted: List<Text> = [],
 }
 
@@ -38,11 +42,13 @@ pub fn Room.missing(self, needs: [Environment]) -> List<Environment> {
 }
 
 // What has to be put away for all of `needs` to fit, or none if that can't be done.
-pub fn Room.eviction_for(self, needs: [Environment]) -> Eviction? {
+pub fn Room.eviction_for(self, needs: [Environment], evictable: Evictable) -> Eviction? {
   missing = @missing(needs)
   shortfall = if missing.is_empty() { 0 } else { missing.sum(need => Int(need.size)) - @free }
   if shortfall <= 0 { return Eviction.empty() }
-  spared = Set.of(needs.map(need => need.name))
+
+  var spared = Set.of(needs.map(need => need.name))
+  if evictable is :not_warmed { spared.add_all(@warmed) }
   eviction.choose(@idle.filter(resident => not spared.has(resident.environment.name)), shortfall)
 }
 
@@ -50,6 +56,10 @@ pub fn Room.eviction_for(self, needs: [Environment]) -> Eviction? {
 pub fn Room.pin(edit self, needs: [Environment]) {
   pinned = Set.of(needs.map(need => need.name))
   @idle.retain(resident => not pinned.has(resident.environment.name))
+}
+
+pub fn Room.keep_warm(edit self, needs: [Environment]) {
+  for need in needs { @warmed.add(need.name) }
 }
 
 pub fn Room.reserve(edit self, needs: [Environment], victims: Eviction) {
