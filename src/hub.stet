@@ -4,6 +4,7 @@ import tasks
 import ./catalog { Units }
 import ./fleet { Fleet, Found, Report, Route }
 import ./host { Order }
+import ./status
 
 const plan_outdated = tasks.Notify.new()
 const orders_added = tasks.Notify.new()
@@ -32,6 +33,10 @@ pub fn has_demo(name: Str) -> Bool {
 
 pub fn demo_names() -> List<Text> {
   shared_state.read(Hub, state => state.fleet.catalog.demo_names())
+}
+
+pub fn describe() -> Text {
+  shared_state.read(Hub, state => status.describe(state.fleet))
 }
 
 // Planning

@@ -328,3 +328,22 @@ test "a booked demo is awake before its appointment, even after a restart" with 
     expect send("ann", "visit crm\n") == "ok\n"
   })
 }
+
+test "staff can see what runs, and who is visiting or waiting" with scenarios {
+  with_relay(() => {
+    sign_in_staff("sam")
+    expect send("sam", "status\n") == "host rack awaited 0/0\nok\n"
+
+    listen_at("wiki", 9000)
+    expect dial_in("has wiki 2 9000\ncapacity 5\n") == "ok\n"
+    expect send("ann", "visit wiki\n") == "ok\n"
+    expect send("bo", "visit crm\n") == ""
+    expect send("sam", "status\n").lines() == [
+      "host rack online 3/5",
+      "run rack wiki ready 1",
+      "run rack db starting 0",
+      "waiting crm 1",
+      "ok",
+    ]
+  })
+}

@@ -11,6 +11,7 @@ type Command =
   | book(demo: Text, start: Moment, minutes: Minutes)
   | cancel(demo: Text, start: Moment)
   | bookings
+  | status
 
 fn parse_command(line: Str) -> Command? {
   match line.words().list() {
@@ -18,6 +19,7 @@ fn parse_command(line: Str) -> Command? {
       :book(demo, try parse_time(start), try Minutes.of(try minutes.parse_digits(10)))
     ["cancel", demo, start] => :cancel(demo, try parse_time(start))
     ["bookings"] => :bookings
+    ["status"] => :status
     else => none
   }
 }
@@ -41,6 +43,7 @@ fn run(command: Command, person: Str) -> Text {
     :book(demo, start, minutes) => book(Booking { demo, start, minutes, booked_by: person })
     :cancel(demo, start) => cancel(demo, start)
     :bookings => return list_bookings()
+    :status => return hub.describe()
   }
 
   ""
