@@ -1,0 +1,185 @@
+// Plays random days against the fleet, and checks NOTES.md's rules from the outside: by what the
+// machines really run and who is really connected, and not by the fleet's own records. Reports
+// arrive late, starts fail, things crash and agents lose their connections.
+import random
+import ./catalog { Catalog, Environment, Units }
+import ./fleet { Fleet, Found, Report }
+import ./host { Order }
+import ./samples { at, demo, service }
+
+const demos: List<Environment> = [
+  demo("crm", 2, ["db"], 1m),
+  demo("erp", 1, ["db", "mail"], 2m),
+  demo("shop", 2, ["mail"], 10s),
+  demo("wiki", 1, [], 5s),
+  demo("big", 4, [], 30s),
+]
+
+const listed: List<Environment> = demos + [service("db", 1), service("mail", 1)]
+
+fn needs(name: Str) -> List<Text> {
+  found = demos.first_where(one => one.name == name) else panic("it's a demo")
+  found.services + [found.name]
+}
+
+type Activity = starting | ready | stopping
+data Process { size: Units, activity: Activity }
+
+data Machine {
+  capacity: Units,
+  is_connected: Bool = false,
+  processes: Map<Text, Process> = Map(),
+  unread_reports: Deque<Report> = Deque(),
+  visitors: List<Text> = [],
+}
+
+fn Machine.end(edit self, name: Str) {
+  @processes.swap_remove(name)
+  @unread_reports.push_back(:stopped(name))
+}
+
+fn Machine.finish(edit self, name: Str) {
+  match @processes[name].activity {
+    :starting => {
+      @processes[name].activity = :ready
+      @unread_reports.push_back(:ready(name, 9000))
+    }
+    :stopping => @end(name)
+    :ready => {}
+  }
+}
+
+type World {
+  fleet: Fleet,
+  machines: Map<Text, Machine>,
+  waiting: List<Text> = [],
+  appointments: Map<Text, Duration> = Map(),
+  elapsed: Duration = 0s,
+  has_lost_a_host: Bool = false,
+}
+
+fn World.new() -> World {
+  machines: Map<Text, Machine> =
+    Map.of_pairs([("h0", Machine { capacity: 4 }), ("h1", Machine { capacity: 3 })])
+  World { fleet: Fleet(Catalog(listed), machines.keys(), at(0s)), machines }
+}
+
+fn World.obey(edit self, host: Str, order: Order) {
+  match order {
+    :start(name, size) => {
+      expect not @machines[host].processes.has(name)
+      if demos.any(one => one.name == name) and not @has_lost_a_host {
+        expect @machines.all((_, machine) => not machine.processes.has(name))
+      }
+
+      edit machine = @machines[host]
+      machine.processes[name] = Process { size, activity: :starting }
+      expect machine.processes.values().sum(process => Int(process.size)) <= machine.capacity
+    }
+    :stop(name) => {
+      expect not @machines[host].visitors.any(visited => needs(visited).has(name))
+      if edit @machines[host].processes.get(name) is some(process) { process.activity = :stopping }
+    }
+  }
+}
+
+fn World.run_relay(edit self) {
+  @fleet.advance(@appointments, at(@elapsed))
+  for host in @machines.filter((_, machine) => machine.is_connected).keys() {
+    for order in @fleet.take_orders(host) { @obey(host, order) }
+  }
+
+  for name in replace(edit @waiting, []) {
+    if @fleet.admit(name) is some(route) {
+      edit machine = @machines[route.host]
+      machine.visitors.push(name)
+      for need in needs(name) {
+        has_just_crashed = machine.unread_reports.any(report => report == :stopped(need))
+        expect has_just_crashed or machine.processes[need].activity is :ready
+      }
+    } else if @fleet.failed.has(name) {
+      @fleet.stop_waiting(name)
+    } else {
+      @waiting.push(name)
+    }
+  }
+}
+
+fn World.connect(edit self, host: Str) {
+  edit machine = @machines[host]
+  if machine.is_connected { return }
+  found = machine.processes.map((name, process) => Found {
+    name,
+    size: process.size,
+    port: if process.activity is :ready { 9000 } else { none },
+  })
+
+  expect @fleet.join(host, machine.capacity, found, at(@elapsed))
+  machine.is_connected = true
+  machine.unread_reports = Deque()
+}
+
+fn World.deliver_report(edit self, host: Str) {
+  if @machines[host].is_connected and @machines[host].unread_reports.pop_front() is some(report) {
+    @fleet.report(host, report, at(@elapsed))
+  }
+}
+
+fn World.end_a_visit(edit self, host: Str) {
+  if @machines[host].visitors.pop() is some(name) { @fleet.release(host, name, at(@elapsed)) }
+}
+
+fn World.do_anything(edit self, edit rng: random.Rng) {
+  host = "h{rng.below(2)}"
+  name = demos[rng.below(demos.size)].name
+  running = @machines[host].processes.keys()
+  match rng.below(100) {
+    0..=9 => {
+      @fleet.arrive(name)
+      @waiting.push(name)
+    }
+    10..=24 => @end_a_visit(host)
+    25..=26 => if @waiting.pop() is some(abandoned) { @fleet.stop_waiting(abandoned) }
+    27..=29 => @appointments[name] = 1m * rng.below(20)
+    30..=32 => if rng.choice(running) is some(crashed) { @machines[host].end(crashed) }
+    33 => if replace(edit @machines[host].is_connected, false) {
+      @fleet.hang_up(host, at(@elapsed))
+    }
+    34..=35 => {
+      @elapsed += 1m
+      if @machines.any((_, machine) => not machine.is_connected) { @has_lost_a_host = true }
+    }
+    36..=44 => @connect(host)
+    45..=74 => if rng.choice(running) is some(busy) { @machines[host].finish(busy) }
+    else => @deliver_report(host)
+  }
+}
+
+fn World.calm_down(edit self) {
+  for _ in 0..100 {
+    for host in @machines.keys() {
+      @connect(host)
+      for name in @machines[host].processes.keys() { @machines[host].finish(name) }
+      @deliver_report(host)
+      @end_a_visit(host)
+    }
+
+    @run_relay()
+  }
+}
+
+test "the rules hold on a bad day, and afterward everyone is served and the hosts rest" (
+  seed: u32,
+) {
+  var world = World(), rng = random.new(seed)
+  for _ in 0..300 {
+    world.do_anything(edit rng)
+    world.run_relay()
+  }
+
+  world.calm_down()
+  expect world.waiting.is_empty()
+  for _, machine in world.machines {
+    expect machine.processes.all((_, process) => process.activity is :ready)
+  }
+}
