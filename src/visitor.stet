@@ -15,6 +15,9 @@ pub const options: listener.Options = listener.Options {
   request_read_timeout: 30s,
   shutdown_timeout: 5s,
   memory_per_connection: 256 << 10,
+
+  // The line for new callers turns a crowd away if they close their sending sides while they wait.
+  queues_new_callers: false,
   limits: tasks.Limits { cpu: :per_slice(10s), memory: 64 << 20 },
 }
 
