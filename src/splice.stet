@@ -19,7 +19,22 @@ pub fn run(visitor: net.Conn, demo: net.Conn, early: [u8]) {
 }
 
 fn pump(early: [u8], source: net.Conn, sink: net.Conn) {
-  if not early.is_empty() { sink.add(early) }
+  // The early bytes are written first. Each chunk is then written whole and once, before the next
+  // is read, and the end is only passed on when the source has ended.
+  claim before net.Conn.add(_, bytes) {
+    if next_chunk never called {
+      bytes == early
+    } else {
+      last next_chunk returned some(chunk) and bytes == chunk
+    }
+  }
+
+  claim before next_chunk(_, _) { net.Conn.add.calls.size == next_chunk.calls.size + 1 }
+  claim before Net.shutdown(_) {
+    last next_chunk returned none and net.Conn.add.calls.size == next_chunk.calls.size
+  }
+
+  sink.add(early)
   while next_chunk(source, sink) is some(chunk) { sink.add(chunk) }
   Net.shutdown(sink)
 }
