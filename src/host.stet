@@ -56,6 +56,11 @@ pub type Host {
     if run.phase is :to_start | :starting { total_size(@runs) <= @capacity }
   }
 
+  // Once the agent knows of a run, it keeps its room until the agent says otherwise or is given up.
+  claim every method except [report_stopped, join, forget_if_overdue] {
+    keeps_known_runs(old @runs, @runs)
+  }
+
   // A visitor is counted until they leave.
   claim every method except [admit, release] { identical(@parties, old @parties) }
 
@@ -63,6 +68,17 @@ spec fn total_size(runs: Map<Text, Run>) -> Int { runs.values().sum(run => run.e
 
 spec fn is_visited(parties: Map<Text, Party>, name: Str) -> Bool {
   any demo, party in parties { demo == name or party.services.has(name) }
+}
+
+// Each run that the agent had heard of has the same size, and isn't due to be started again.
+spec fn keeps_known_runs(was: Map<Text, Run>, now: Map<Text, Run>) -> Bool {
+  every name, run in was {
+    if run.phase is not :to_start {
+      now.get(name) is some(kept)
+        and kept.phase is not :to_start
+        and kept.environment.size == run.environment.size
+    }
+  }
 }
 
 pub fn Run.is_leaving(self) -> Bool { @phase is :to_stop | :stopping }
@@ -215,6 +231,8 @@ pub fn Host.forgive_failures(edit self, still_needed: Set<Text>, now: MonotonicT
 // a demo, it stays while the service is started again.
 pub fn Host.put_away_broken(edit self, waited_for: Set<Text>, now: MonotonicTime) {
   for name in @runs.filter((_, run) => run.is_hung(now)).keys() {
+    invariant keeps_known_runs(old @runs, @runs)
+
     @failures[name] = now
     @put_away(name, now)
   }
@@ -224,7 +242,11 @@ pub fn Host.put_away_broken(edit self, waited_for: Set<Text>, now: MonotonicTime
       service => @has_failed(service) or not (@runs.has(service) or waited_for.has(name))
     )
   )
-  for name in broken.keys() { @put_away(name, now) }
+  for name in broken.keys() {
+    invariant keeps_known_runs(old @runs, @runs)
+
+    @put_away(name, now)
+  }
 }
 
 // Counts a visitor in and returns the port for them, if the demo is open.
