@@ -8,6 +8,10 @@
   who can get room in no other way displaces a booked demo that nobody has joined.
 - **How does a visitor name a demo?** With one line before their own bytes. A browser can't send
   that line, so it needs a local forwarder that does.
+- **Who may visit?** Anyone who can reach the visitors' port, and for as long as they like. So a
+  forgotten connection keeps its demo awake.
+- **May a demo run twice?** Only if its host was out of touch for 30 seconds, and it was started
+  elsewhere. Waiting for the host would rule that out, but a dead host would take its demos with it.
 
 ## Rules that must always hold
 1. A demo that I'm connected to is never put to sleep, and neither is a service that it uses.
@@ -16,3 +20,41 @@
 4. What I send while I wait reaches the demo first, whole and in order.
 5. I'm only put through once the demo and all of its services are ready.
 6. A booking that was confirmed is kept, and if there's room its demo is awake on time.
+
+## Other rules
+Making room:
+- An idle environment stays awake until its room is needed.
+- Putting one away costs its start time, times 1 + 4 hours / the time until its next appointment
+  (at least a minute). A service goes by its most urgent demo. The relay looks for a cheap choice,
+  which isn't always the cheapest. Among equals, the one idle longest goes.
+- Nothing is put away unless that makes enough room. A service goes only after its demos have.
+- Room goes to waiting visitors in order, and then to bookings in order. A demo that can't fit yet
+  doesn't hold up smaller ones. Its visitors wait until they time out, since a host may dial in.
+
+Bookings:
+- A demo is warmed to be ready five minutes before its appointment, and kept warm until that ends.
+- Warming never displaces another warmed demo.
+- A booking lasts 1 to 1,440 minutes, and its time is kept to the second. Booking the same demo and
+  time again replaces it. Any staff member may change or cancel any booking.
+- A booking is taken whether or not there will be room.
+
+Failures:
+- A start has failed if the agent says `stopped` before `ready`, or after three times its start time
+  plus two minutes, when it's stopped. Other hosts with room are then tried, once each. If there are
+  none, its visitors get `start-failed`. The host isn't asked for it again for a minute.
+- If a service dies, it's restarted for the demos that are visited or waited for, and its other
+  demos are put away.
+- If a stop takes two minutes, the relay looks for room elsewhere. That demo can't start anywhere
+  until its agent says `stopped`, or its host is given up.
+- While an agent is disconnected, its host's visits go on, but new visitors are held. The host is
+  given up after 30 seconds. If it returns with a second copy of a demo, visitors join the busier.
+- A relay that has just started starts no demo until every host has dialed in, or for 30 seconds.
+- A visitor who closes their sending side may still want an answer, so their demo is still woken.
+- Stopping the relay ends all visits within five seconds, and leaves the demos running.
+
+Limits:
+- A name has 1 to 64 of `a-z`, `0-9`, `-`, `_` and `.`. A size or capacity is at most a billion, and
+  a start time is 1 to 86,400 seconds.
+- There may be 1,000 demos and services, and 10,000 bookings that aren't over.
+- The catalog is read at startup. What an agent runs that isn't in it takes room, and costs nothing
+  to put away.

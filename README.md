@@ -1,3 +1,99 @@
 # Wake the Demo
 
-A TCP relay that holds a visitor's connection while a sleeping demo environment starts.
+A TCP relay for a team with more demo environments than machines. A visitor calls a demo by name.
+The relay holds the connection, puts idle environments away if it needs room, has a host start the
+demo and its shared services, and then splices the visitor through. Booked demos are warmed ahead.
+
+## Running it
+
+Build it with `stet build`, and then:
+
+    export HOST_TOKENS=rack:rack-0123456789abcdef STAFF_TOKENS=sam:sam-0123456789abcdef
+    tmp/main --catalog example/catalog.json --data data \
+      --listen 127.0.0.1:7000 --control 127.0.0.1:7001
+
+The [catalog](example/catalog.json) gives each host's address, and each service's and demo's size
+and usual start time. Sizes and capacities are in any unit you like. The two variables hold
+`name:token` pairs, with commas between them. Make each real token from 16 random bytes. `--data` is
+where bookings are saved, and `--max-wait` (10m by default) is the longest that a visitor is held.
+Nothing is encrypted, so keep the control port on a private network.
+
+To try it, play the agent, the demo and a visitor from another bash:
+
+    exec 3<>/dev/tcp/127.0.0.1/7001 4<>/dev/tcp/127.0.0.1/7000
+    hear() { read -r line <&3; echo "$line"; }
+    printf 'host rack-0123456789abcdef\ncapacity 4\n' >&3; hear   # ok
+    printf 'visit crm\nHEAD / HTTP/1.0\r\n\r\n' >&4; hear         # start db 1
+    echo 'ready db 5432' >&3; hear                                # start crm 2
+    timeout 10 python3 -m http.server -b 127.0.0.1 -d example 9000 & sleep 1
+    echo 'ready crm 9000' >&3; cat <&4                            # ok, and the demo's answer
+
+## The protocol
+
+Each line is words with spaces between them, and has at most 256 bytes. One that makes no sense gets
+`error bad-line` and ends the connection. A wrong token gets `error denied`, and a caller that the
+relay can't take now gets `error busy`.
+
+### Visitors
+
+Send `visit DEMO` to the `--listen` port. All that follows that line is for the demo, and may be
+sent at once. The relay answers with one line. After `ok`, the connection is the demo's. Otherwise
+it's `error` with `unknown-demo`, `start-failed`, `timed-out`, `unreachable` or `shutting-down`.
+
+### Host agents
+
+An agent is a program of yours that starts and stops things on one host. It connects to the
+`--control` port, and sends:
+
+| Line | Meaning |
+|-|-|
+| `host TOKEN` | The first line. |
+| `has NAME SIZE [PORT]` | One for each thing it runs already. No port if that's starting or stopping. |
+| `capacity N` | Ends that list. The answer is `ok`, or `error already-online`. |
+| `ready NAME PORT` | It now takes connections at this port of the host's address. |
+| `stopped NAME` | Its room is free, because it was stopped, crashed or failed to start. |
+| `ping` | Answered by `pong`. An agent that's silent for 30 seconds is dropped. |
+
+The relay sends `start NAME SIZE` and `stop NAME`. A `stop` may come during a start. The relay
+trusts its agents, which have to:
+- send `stopped` exactly once for each run, and so ignore a `stop` for what isn't running
+- leave everything running if the connection is lost, close it, and dial in again with a new list
+
+### Staff
+
+Send `staff TOKEN` to the `--control` port. Each answer ends with a line that's `ok` or an error.
+
+| Line | Answer |
+|-|-|
+| `book DEMO TIME MINUTES` | `ok`, or `error` with `unknown-demo`, `already-over` or `calendar-full` |
+| `cancel DEMO TIME` | `ok`, or `error unknown-booking` |
+| `bookings` | Lines of `booking DEMO TIME MINUTES WHO` |
+| `status` | Lines of `host NAME STATE LOAD/CAPACITY`, `run HOST NAME STATE VISITORS` and `waiting DEMO VISITORS` |
+
+A time looks like `2027-03-01T14:00:00+01:00`. If the disk fails, the error is `not-saved` or
+`maybe-saved`, and it's safe to send the line again.
+
+[NOTES.md](NOTES.md) says how room is made, and what happens when something fails.
+
+## What's proved, and what's tested
+
+The proofs are about the relay's own records of its hosts and visitors. That those match the real
+machines and connections is only tested, with races, crashes, late reports and lost agents.
+
+| Proved | Only tested |
+|-|-|
+| No stop is ordered for a demo that has a visitor connected on that host, or for its services there. | A visitor is counted for as long as they're connected. A demo isn't put away for room while someone waits for it. |
+| When a start is ordered, all that the host has fits its capacity. Ordering a stop frees no room. | Room is made when it can be, and what's chosen to make it. |
+| The step that starts a demo does nothing while any host has it, or is still awaited after the relay's start. An order that was handed out is no longer pending. | A crowd causes exactly one start. |
+| A host admits a visitor exactly when the demo and all its services are recorded as ready. | Waiting visitors are put through, or told why not. |
+| The splice writes the early bytes it's given first, and then each chunk it reads, once and in order. | Buffering those bytes while the visitor waits, and that they go to the right socket. |
+
+Bookings, warming, tokens, timeouts, and reading and writing lines are only tested. `test/run.stet`
+runs the built program, and so does `PROGRAM=tmp/main slow/load.py`, with 3,000 held visitors.
+
+## The code
+
+`host.stet` has the rules that every order obeys. `plan.stet` proposes what to run where, with
+`room.stet`, `eviction.stet` and `agenda.stet`, and `fleet.stet` carries that out. None of those
+does any input or output. `hub.stet` shares the fleet among the connections, which are served by
+`visitor.stet`, `agent.stet` and `staff.stet`.

@@ -57,7 +57,8 @@ async def visit(number):
 
 async def play():
     await asyncio.start_server(echo, "127.0.0.1", DEMO_PORT, backlog=4096)
-    books = "".join(f"book d0 {2100 + i // 2}-01-0{1 + i % 2}T00:00:00Z 5\n" for i in range(BOOKINGS + 1))
+    days = [f"{2100 + i // 2}-01-0{1 + i % 2}" for i in range(BOOKINGS + 1)]
+    books = "".join(f"book d0 {day}T00:00:00Z 5\n" for day in days)
     reply = await exchange(CONTROL_PORT, f"staff sam{SECRET}\n{books}bookings\n".encode())
     assert reply.count(b"booking ") == BOOKINGS and reply.count(b"error calendar-full") == 1
 
@@ -75,7 +76,7 @@ def main():
         "hosts": {f"h{i}": "127.0.0.1" for i in range(HOSTS)},
         "services": {f"s{i}": {"size": 1, "start_seconds": 5} for i in range(SERVICES)},
         "demos": {
-            f"d{i}": {"size": 1 + i % 3, "start_seconds": 1 + i % 50, "services": [f"s{i % SERVICES}"]}
+            f"d{i}": {"size": 1 + i % 3, "start_seconds": 1 + i, "services": [f"s{i % SERVICES}"]}
             for i in range(DEMOS)
         },
     }

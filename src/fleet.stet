@@ -19,8 +19,7 @@ pub type Fleet {
   pub readonly hosts: Map<Text, Host>,
   pub readonly waiting: Map<Text, Int> = Map(),  // visitors by demo, the longest wait first
   destinations: Map<Text, Text> = Map(),
-  // those of `waiting` that there's no point in waiting for
-  pub readonly failed: Set<Text> = Set(),
+  pub readonly failed: Set<Text> = Set(),  // demos whose visitors wait in vain
 }
 
 pub fn Fleet.new(take catalog: Catalog, host_names: [Text], now: MonotonicTime) -> Fleet {
