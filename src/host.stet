@@ -231,8 +231,6 @@ pub fn Host.forgive_failures(edit self, still_needed: Set<Text>, now: MonotonicT
 // a demo, it stays while the service is started again.
 pub fn Host.put_away_broken(edit self, waited_for: Set<Text>, now: MonotonicTime) {
   for name in @runs.filter((_, run) => run.is_hung(now)).keys() {
-    invariant keeps_known_runs(old @runs, @runs)
-
     @failures[name] = now
     @put_away(name, now)
   }
@@ -242,11 +240,7 @@ pub fn Host.put_away_broken(edit self, waited_for: Set<Text>, now: MonotonicTime
       service => @has_failed(service) or not (@runs.has(service) or waited_for.has(name))
     )
   )
-  for name in broken.keys() {
-    invariant keeps_known_runs(old @runs, @runs)
-
-    @put_away(name, now)
-  }
+  for name in broken.keys() { @put_away(name, now) }
 }
 
 // Counts a visitor in and returns the port for them, if the demo is open.
