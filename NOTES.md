@@ -49,7 +49,10 @@ Failures:
 - While an agent is disconnected, its host's visits go on, but new visitors are held. The host is
   given up after 30 seconds. If it returns with a second copy of a demo, visitors join the busier.
 - A relay that has just started starts no demo until every host has dialed in, or for 30 seconds.
+- A waiting visitor who resets their connection is counted out within a second, however much
+  they've sent, and one who vanishes within about three minutes. Orders given for them stand.
 - A visitor who closes their sending side may still want an answer, so their demo is still woken.
+  An ordinary close looks the same to the relay.
 - Stopping the relay ends all visits within five seconds, and leaves the demos running.
 
 Limits:

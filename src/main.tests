@@ -1,8 +1,9 @@
 // These tests run the real main on a simulated network, disk and clock.
+import net
 import tasks
 import server/scenarios {
-  checkpoint, close, connect_to, kill, listen_at, power_loss, run_command, send_sigterm, start,
-  wait, write_bytes,
+  checkpoint, close, connect_to, host, kill, listen_at, partition, power_loss, run_command,
+  send_sigterm, start, wait, write_bytes,
 }
 
 const catalog_json = """
@@ -22,7 +23,7 @@ const host_token = "rack-0123456789abcdef"
 const staff_token = "sam-0123456789abcdef"
 
 const command_line = "HOST_TOKENS=rack:{host_token} STAFF_TOKENS=sam:{staff_token} --data data "
-  + "--catalog catalog.json --listen 127.0.0.1:8090 --control 127.0.0.1:7001"
+  + "--catalog catalog.json --listen 0.0.0.0:8090 --control 127.0.0.1:7001"
 
 fn with_relay(scene: fn()) {
   scenarios.run(
@@ -64,6 +65,17 @@ fn dial_in(inventory: Str) -> Text {
 fn sign_in_staff(connection: Str) {
   connect_to(connection, 7001)
   expect send(connection, "staff {staff_token}\n") == "ok\n"
+}
+
+// Calls a demo from another machine, on a bare socket that a test can half-close or reset.
+fn call_from_laptop(demo: Str, early: Str = "") -> net.Conn {
+  socket = host("laptop").run_function(() => net.connect("10.0.0.1", 8090) catch e {
+    panic("can't reach the relay: {e}")
+  })
+
+  socket.add("visit {demo}\n{early}")
+  wait(1s)
+  socket
 }
 
 test "a visitor has to name a demo" with scenarios {
@@ -207,6 +219,35 @@ test "a visitor is told why they can't be put through" with scenarios {
     send_sigterm()
     expect send_last("cy", "") == "error shutting-down\n"
     expect since.exit_codes() == [0]
+  })
+}
+
+test "nothing is put away for a waiting visitor who has reset their connection" with scenarios {
+  early_size = each(100, 100_000)
+  with_relay(() => {
+    sign_in_staff("sam")
+    ann = call_from_laptop("shop", "x".repeat(early_size))
+    expect send("sam", "status\n") == "host rack awaited 0/0\nwaiting shop 1\nok\n"
+
+    net.reset(ann)
+    wait(1s)
+    expect send("sam", "status\n") == "host rack awaited 0/0\nok\n"
+    expect dial_in("has wiki 2 9000\ncapacity 2\n") == "ok\n"
+    stay_quiet(20s)
+  })
+}
+
+test "a visitor who has finished sending waits on, until they vanish" with scenarios {
+  with_relay(() => {
+    sign_in_staff("sam")
+    ann = call_from_laptop("shop")
+    Net.shutdown(ann)
+    wait(4m)
+    expect send("sam", "status\n") == "host rack offline 0/0\nwaiting shop 1\nok\n"
+
+    partition([host("laptop")])
+    wait(201s)  // TCP's keepalive gives up within 200 seconds.
+    expect send("sam", "status\n") == "host rack offline 0/0\nok\n"
   })
 }
 

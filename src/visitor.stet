@@ -7,7 +7,8 @@ import ./hub { Visit }
 import ./splice
 import ./wire { Refusal }
 
-const shutdown_check_interval = 1s
+// How often a held visitor's task looks for a shutdown or a broken connection.
+const check_interval = 1s
 
 // The timeouts are for the first line. A visit may then be silent for any length of time.
 pub const options: listener.Options = listener.Options {
@@ -53,16 +54,14 @@ fn put_through(edit connection: listener.Connection, visit: Visit, settings: Set
 fn hold(edit connection: listener.Connection, visit: Visit, max_wait: Duration) -> Route {
   deadline = Clock.monotonic() + max_wait
   loop {
+    // `wait_for` misses a reset once its buffer is full, or the visitor has finished sending.
+    if Net.peek(connection.socket) is :broken { fail listener.EndReason.aborted }
     if visit.is_due() { return visit.admit() else fail Refusal.start_failed }
     if listener.is_draining() { fail Refusal.shutting_down }
     time_left = deadline - Clock.monotonic()
     if time_left <= 0s { fail Refusal.timed_out }
 
     // A visitor who has finished sending may still want the answer, so `:peer_closed` waits on.
-    _ = connection.wait_for(
-      visit.news(),
-      min(time_left, shutdown_check_interval),
-      () => visit.is_due(),
-    )
+    _ = connection.wait_for(visit.news(), min(time_left, check_interval), () => visit.is_due())
   }
 }

@@ -1,5 +1,5 @@
 // Tries the built relay on real sockets, for what a simulation can't show: a crowd, a large
-// transfer, a half-closed connection and a reset. It plays the agent, and a demo that echoes.
+// transfer, a half-closed connection and resets. It plays the agent, and a demo that echoes.
 import exec
 import io
 import net
@@ -8,21 +8,48 @@ import streams
 import tasks
 
 const crowd_size = 300
-const token = "rack-0123456789abcdef"
+const host_token = "rack-0123456789abcdef"
+const staff_token = "sam-0123456789abcdef"
 
 const catalog_json = `{"hosts": {"rack": "127.0.0.1"}, "demos": {`
+  + `"big": {"size": 3, "start_seconds": 1}, `
   + `"crm": {"size": 1, "start_seconds": 1}, "wiki": {"size": 1, "start_seconds": 1}}}`
 
 type Ports { visitors: net.Port, control: net.Port, demo: net.Port }
-type Agent { socket: net.Conn, lines: streams.LineReader = streams.LineReader.new(256) }
 
-fn Agent.hear(edit self, expected: Str) {
-  if not @socket.next_line(edit @lines) { panic("the relay hung up on the agent") }
-  if @lines.line() != expected { panic("the agent wasn't told {expected}") }
+// An agent's or a staff member's connection.
+type Control { socket: net.Conn, lines: streams.LineReader = streams.LineReader.new(256) }
+
+fn Control.sign_in(ports: Ports, greeting: Str) -> Control {
+  var control = Control { socket: net.connect("127.0.0.1", ports.control) }
+  control.socket.add(greeting)
+  control.hear("ok")
+  control
+}
+
+fn Control.next_line(edit self) -> Text {
+  if not @socket.next_line(edit @lines) { panic("the relay hung up") }
+  @lines.line().utf8_lossy()
+}
+
+fn Control.hear(edit self, expected: Str) {
+  if @next_line() != expected { panic("the relay didn't say {expected}") }
+}
+
+fn Control.wait_for_status(edit self, is_expected: fn(Str) -> Bool) {
+  for _ in 0..100 {
+    @socket.add("status\n")
+    var status = ""
+    while not status.ends_with("\nok") { status.add("\n{@next_line()}") }
+    if is_expected(status) { return }
+    _ = tasks.sleep(100ms)
+  }
+
+  panic("the status still wasn't as expected after ten seconds")
 }
 
 // The pause lets visitors' early bytes pile up.
-fn Agent.start_slowly(edit self, demo: Str, ports: Ports) {
+fn Control.start_slowly(edit self, demo: Str, ports: Ports) {
   @hear("start {demo} 1")
   _ = tasks.sleep(1s)
   @socket.add("ready {demo} {ports.demo.number()}\n")
@@ -64,11 +91,24 @@ fn check_reset_is_passed_on(ports: Ports, demo_listener: net.Conn) {
   panic("a reset looked like a clean end")
 }
 
+// `big` fits no host, so its visitors wait. The last of them sends until TCP holds it back.
+fn check_resets_end_waits(ports: Ports) {
+  var staff = Control.sign_in(ports, "staff {staff_token}\n")
+  visitors = [100, 100_000, 64 << 20].map(size => {
+    socket = net.connect("127.0.0.1", ports.visitors)
+    _ = Net.write_counted(socket, "visit big\n" + "x".repeat(size), 500ms)
+    socket
+  })
+
+  Net.shutdown(visitors[0])
+  staff.wait_for_status(status => status.contains("waiting big 3"))
+  for visitor in visitors { net.reset(visitor) }
+  staff.wait_for_status(status => not status.contains("waiting"))
+}
+
 fn play(ports: Ports) {
   demo_listener = net.listen("127.0.0.1", ports.demo)
-  var agent = Agent { socket: net.connect("127.0.0.1", ports.control) }
-  agent.socket.add("host {token}\ncapacity 2\n")
-  agent.hear("ok")
+  var agent = Control.sign_in(ports, "host {host_token}\ncapacity 2\n")
 
   tasks.cancel_when(
     () => {
@@ -84,6 +124,7 @@ fn play(ports: Ports) {
     () => tasks.workers(() => demo_listener.next_client(), echo),
   )
   check_reset_is_passed_on(ports, demo_listener)
+  check_resets_end_waits(ports)
 
   // There were no other orders.
   agent.socket.add("ping\n")
@@ -105,8 +146,8 @@ fn main() {
     "--listen=127.0.0.1:{ports.visitors.number()}",
     "--control=127.0.0.1:{ports.control.number()}",
   ])
-  hosts = exec.Variable { name: "HOST_TOKENS", value: "rack:{token}" }
-  staff = exec.Variable { name: "STAFF_TOKENS", value: "sam:sam-0123456789abcdef" }
+  hosts = exec.Variable { name: "HOST_TOKENS", value: "rack:{host_token}" }
+  staff = exec.Variable { name: "STAFF_TOKENS", value: "sam:{staff_token}" }
   start = exec.Start { output: :pipe, error: :inherit, env: [hosts, staff] }
   :started(relay) = exec.start(command, start) else panic("the relay didn't start")
 
