@@ -53,6 +53,8 @@ Failures:
   they've sent, and one who vanishes within about three minutes. Orders given for them stand.
 - A visitor who closes their sending side may still want an answer, so their demo is still woken.
   An ordinary close looks the same to the relay.
+- A connected visitor who vanishes is counted out within a minute of TCP giving up on them. That
+  takes up to 200 seconds on a silent connection, and about 15 minutes if bytes were on their way.
 - Stopping the relay ends all visits within five seconds, and leaves the demos running.
 
 Limits:

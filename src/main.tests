@@ -48,13 +48,19 @@ fn send_last(connection: Str, text: Str) -> Text {
 
 fn receive(connection: Str) -> Text { send(connection, "") }
 
-// Lets time pass while the agent pings, and expects it to get no order.
-fn stay_quiet(time: Duration) {
+// Lets time pass while the agent pings, and returns the orders that it gets.
+fn orders_during(time: Duration) -> Text {
+  var orders = ""
   for _ in 0..time / 20s {
     wait(20s)
-    expect send("agent", "ping\n") == "pong\n"
+    heard = send("agent", "ping\n")
+    orders.add(heard.strip_suffix("pong\n") else panic("the ping wasn't answered"))
   }
+
+  orders
 }
+
+fn stay_quiet(time: Duration) { expect orders_during(time) == "" }
 
 // Connects the host's agent, and returns what it's told.
 fn dial_in(inventory: Str) -> Text {
@@ -248,6 +254,23 @@ test "a visitor who has finished sending waits on, until they vanish" with scena
     partition([host("laptop")])
     wait(201s)  // TCP's keepalive gives up within 200 seconds.
     expect send("sam", "status\n") == "host rack offline 0/0\nok\n"
+  })
+}
+
+test "a silent demo stays awake for its visitor, until they vanish" with scenarios {
+  has_finished_sending = each(false, true)
+  with_relay(() => {
+    listen_at("wiki", 9000)
+    expect dial_in("has wiki 2 9000\ncapacity 2\n") == "ok\n"
+    ann = call_from_laptop("wiki")
+    expect ann.next() == some("ok\n".bytes)
+    if has_finished_sending { Net.shutdown(ann) }
+    expect send("bo", "visit shop\n") == ""
+    stay_quiet(4m)
+
+    // TCP's keepalive gives up within 200 seconds, and the relay then notices within a minute.
+    partition([host("laptop")])
+    expect orders_during(260s) == "stop wiki\n"
   })
 }
 
