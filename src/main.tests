@@ -274,6 +274,24 @@ test "a silent demo stays awake for its visitor, until they vanish" with scenari
   })
 }
 
+test "a reset ends a visit whose other side has stopped both sending and reading" with scenarios {
+  (stalled, broken) = each((0, 1), (1, 0))
+  with_relay(() => {
+    listener = net.listen("127.0.0.1", 9000)
+    expect dial_in("has wiki 2 9000\ncapacity 2\n") == "ok\n"
+    ann = call_from_laptop("wiki")
+    :ok(wiki) = listener.next_client() else panic("the visitor wasn't put through")
+    sides = [ann, wiki]
+    Net.shutdown(sides[stalled])
+    sides[broken].add("x".repeat(100_000))
+    expect send("bo", "visit shop\n") == ""
+    stay_quiet(2m)
+
+    net.reset(sides[broken])
+    expect orders_during(1m) == "stop wiki\n"
+  })
+}
+
 test "a demo and its service make way only once their last visitor has left" with scenarios {
   with_relay(() => {
     for i in 0..2 { listen_at("crm-{i}", 9000) }

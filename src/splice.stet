@@ -1,5 +1,4 @@
 // Carries bytes both ways between a visitor and a demo.
-import error
 import net
 import tasks
 
@@ -14,39 +13,38 @@ pub fn run(visitor: net.Conn, demo: net.Conn, early: [u8]) {
   // Either side may stop reading for as long as it likes, as it could without the relay.
   _ = tasks.idle_write_timeout(
     forever,
-    () => tasks.all(() => pump(early, visitor, demo), () => pump([], demo, visitor)),
+    () => tasks.cancel_when(
+      () => tasks.all(() => pump(early, visitor, demo), () => pump([], demo, visitor)),
+      () => wait_until_broken(visitor, demo),
+    ),
   )
+}
+
+// Nothing reads from a side that has finished sending, or whose bytes the other side won't take. So
+// without this its death would go unseen, and keep the demo awake.
+fn wait_until_broken(visitor: net.Conn, demo: net.Conn) {
+  while tasks.sleep(health_check_interval) is :woke {
+    if Net.peek(visitor) is :broken or Net.peek(demo) is :broken { return }
+  }
 }
 
 fn pump(early: [u8], source: net.Conn, sink: net.Conn) {
   // The early bytes are written first. Each chunk is then written whole and once, before the next
   // is read, and the end is only passed on when the source has ended.
   claim before net.Conn.add(_, bytes) {
-    if next_chunk never called {
+    if net.Conn.next never called {
       bytes == early
     } else {
-      last next_chunk returned some(chunk) and bytes == chunk
+      last net.Conn.next returned some(chunk) and bytes == chunk
     }
   }
 
-  claim before next_chunk(_, _) { net.Conn.add.calls.size == next_chunk.calls.size + 1 }
+  claim before net.Conn.next(_) { net.Conn.add.calls.size == net.Conn.next.calls.size + 1 }
   claim before Net.shutdown(_) {
-    last next_chunk returned none and net.Conn.add.calls.size == next_chunk.calls.size
+    last net.Conn.next returned none and net.Conn.add.calls.size == net.Conn.next.calls.size
   }
 
   sink.add(early)
-  while next_chunk(source, sink) is some(chunk) { sink.add(chunk) }
+  while source.next() is some(chunk) { sink.add(chunk) }
   Net.shutdown(sink)
-}
-
-// Nothing reads from a side that has finished sending, so its death would go unseen, and keep the
-// demo awake. So while the source is quiet, this looks at the sink now and then.
-fn next_chunk(source: net.Conn, sink: net.Conn) -> List<u8>? {
-  loop {
-    return tasks.limit_waits(health_check_interval, () => source.next()) catch e {
-      if e.cause is not :timed_out or tasks.is_canceled() { fail e }
-      if Net.peek(sink) is :broken { fail error.other("the other side is gone") }
-      continue
-    }
-  }
 }
