@@ -84,6 +84,16 @@ fn call_from_laptop(demo: Str, early: Str = "") -> net.Conn {
   socket
 }
 
+fn listen_on(machine: Str, port: net.Port) -> net.Conn {
+  host(machine).run_function(() => net.listen("0.0.0.0", port) catch _ { panic("can't listen") })
+}
+
+fn accept(listener: net.Conn) -> net.Conn {
+  :ok(socket) = tasks.limit_waits(1s, () => listener.next_client())
+    else panic("no visitor was put through to this listener")
+  socket
+}
+
 test "a visitor has to name a demo" with scenarios {
   with_relay(() => {
     expect send_last("ann", "visit erp\n") == "error unknown-demo\n"
@@ -167,6 +177,36 @@ test "a visitor is held while the demo wakes, and their early bytes arrive first
     close("crm")
     expect send_last("ann", "") == ""
   })
+}
+
+test "each visitor reaches the machine and the port that their demo is on" with scenarios {
+  shelf_token = "shelf-0123456789abcdef"
+  settings = command_line.replace("HOST_TOKENS=", "HOST_TOKENS=shelf:{shelf_token},")
+  two_hosts = catalog_json.replace(`"rack": "127.0.0.1"`, `"rack": "rack", "shelf": "shelf"`)
+  scenarios.run(
+    main,
+    settings: settings.words().list(),
+    files: [("catalog.json", two_hosts)],
+    () => {
+      places: List<(Text, Text, net.Port)> = [
+        ("wiki", "rack", 9000),
+        ("shop", "shelf", 9000),
+        ("crm", "shelf", 9001),
+      ]
+      listeners = places.map(((_, machine, port)) => listen_on(machine, port))
+      for (demo, _, _) in places { expect send(demo, "visit {demo}\nhello {demo}") == "" }
+
+      expect dial_in("has wiki 2 9000\ncapacity 2\n") == "ok\n"
+      connect_to("shelf", 7001)
+      inventory = "has db 1 5432\nhas crm 2 9001\ncapacity 5\n"
+      expect send("shelf", "host {shelf_token}\n{inventory}") == "ok\nstart shop 2\n"
+      expect send("shelf", "ready shop 9000\n") == ""
+
+      for i, (demo, _, _) in places {
+        expect accept(listeners[i]).next() == some("hello {demo}".bytes)
+      }
+    },
+  )
 }
 
 test "early bytes keep their order when they race with the demo, or overflow the buffer"
@@ -279,9 +319,7 @@ test "a reset ends a visit whose other side has stopped both sending and reading
   with_relay(() => {
     listener = net.listen("127.0.0.1", 9000)
     expect dial_in("has wiki 2 9000\ncapacity 2\n") == "ok\n"
-    ann = call_from_laptop("wiki")
-    :ok(wiki) = listener.next_client() else panic("the visitor wasn't put through")
-    sides = [ann, wiki]
+    sides = [call_from_laptop("wiki"), accept(listener)]
     Net.shutdown(sides[stalled])
     sides[broken].add("x".repeat(100_000))
     expect send("bo", "visit shop\n") == ""

@@ -37,6 +37,13 @@ fn serve(edit connection: listener.Connection, settings: Settings) {
 
 // The demo stays awake because `visit` outlives this call.
 fn put_through(edit connection: listener.Connection, visit: Visit, settings: Settings) {
+  // The relay only dials the host that the visitor was counted on, at the port that it gave.
+  claim before net.connect(address, port) {
+    last Visit.admit returned some(route)
+      and settings.addresses.get(route.host) == address
+      and route.port == port
+  }
+
   route = hold(edit connection, visit, settings.max_wait)
   socket = net.connect(settings.addresses[route.host], route.port) catch e {
     Log.line("can't reach {visit.demo} on {route.host}: {e}")
