@@ -61,6 +61,9 @@ pub type Host {
     keeps_known_runs(old @runs, @runs)
   }
 
+  // A demo stops being held awake when its last visitor leaves.
+  claim every _, party in @parties { party.count > 0 }
+
   // A visitor is counted until they leave.
   claim every method except [admit, release] { identical(@parties, old @parties) }
 
@@ -68,6 +71,10 @@ spec fn total_size(runs: Map<Text, Run>) -> Int { runs.values().sum(run => run.e
 
 spec fn is_visited(parties: Map<Text, Party>, name: Str) -> Bool {
   any demo, party in parties { demo == name or party.services.has(name) }
+}
+
+spec fn keeps_other_parties(was: Map<Text, Party>, now: Map<Text, Party>, demo: Str) -> Bool {
+  every other: Text { other == demo or now.get(other) == was.get(other) }
 }
 
 // Each run that the agent had heard of has the same size, and isn't due to be started again.
@@ -258,6 +265,14 @@ pub fn Host.admit(edit self, demo: Str) -> net.Port? {
       and every service in @runs[demo].environment.services { is_visited(@parties, service) }
   }
 
+  claim match result {
+    some(port) => @runs[demo].phase == :ready(port)
+      and @parties[demo].services == @runs[demo].environment.services
+    none => identical(self, old self)
+  }
+
+  claim keeps_other_parties(old @parties, @parties, demo)
+
   port = try @open_port(demo)
   services = @runs[demo].environment.services
   @parties[demo] = Party { services, count: @visitor_count(demo) + 1 }
@@ -267,6 +282,10 @@ pub fn Host.admit(edit self, demo: Str) -> net.Port? {
 pub fn Host.release(edit self, demo: Str, now: MonotonicTime) {
   require @parties.has(demo)
   claim @visitor_count(demo) == old @visitor_count(demo) - 1
+  claim keeps_other_parties(old @parties, @parties, demo)
+
+  // Those who stay keep their services.
+  claim if @parties.get(demo) is some(party) { party.services == (old @parties)[demo].services }
 
   @parties[demo].count -= 1
   if @parties[demo].count == 0 { @parties.swap_remove(demo) }
