@@ -33,6 +33,7 @@ pub data CatalogFile is Json {
 }
 
 pub type Catalog { pub readonly environments: Map<Text, Environment> }
+  claim every name, environment in @environments { environment.name == name }
 
 // A name has to be one word of the protocol, and safe to print.
 pub fn is_name(text: Str) -> Bool {
@@ -98,8 +99,15 @@ pub fn Catalog.at(self, name: Str) -> read Environment {
   @environments.get(name) else panic("a name is looked up in the catalog when it comes in")
 }
 
+// What isn't in the catalog uses no services.
+pub spec fn Catalog.services_of(self, name: Str) -> [Text] {
+  if @environments.get(name) is some(environment) { environment.services } else { [] }
+}
+
 // Everything that has to run for a visit to the demo: its services, and then the demo itself.
 pub fn Catalog.needs(self, demo: Str) -> List<Environment> {
+  claim every need in result { @environments.get(need.name) == need }
+
   var needs: List<Environment> = @at(demo).services.map(service => copy @at(service))
   needs.push(@at(demo))
   needs

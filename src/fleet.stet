@@ -21,6 +21,19 @@ pub type Fleet {
   destinations: Map<Text, Text> = Map(),
   pub readonly failed: Set<Text> = Set(),  // demos whose visitors wait in vain
 }
+  claim every _, host in @hosts { host.follows(@catalog) }
+  claim every method { identical(@catalog, old @catalog) }
+
+  // Nothing but a visitor's own admission and departure changes a count.
+  claim every method except [admit, release] {
+    every host: Text, demo: Text {
+      @connected_count(host, demo) == (old self).connected_count(host, demo)
+    }
+  }
+
+pub spec fn Fleet.connected_count(self, host: Str, demo: Str) -> Int {
+  if @hosts.get(host) is some(found) { found.visitor_count(demo) } else { 0 }
+}
 
 pub fn Fleet.new(take catalog: Catalog, host_names: [Text], now: MonotonicTime) -> Fleet {
   Fleet { catalog: Frozen.of(catalog), hosts: Map.of(host_names, name => (name, Host(now))) }
@@ -56,7 +69,19 @@ pub fn Fleet.report(edit self, host: Str, report: Report, now: MonotonicTime) {
   }
 }
 
-pub fn Fleet.take_orders(edit self, host: Str) -> List<Order> { @hosts[host].take_orders() }
+pub fn Fleet.take_orders(edit self, host: Str) -> List<Order> {
+  // No stop is for a demo that has a visitor on this host, or for a service that the catalog lists
+  // for it.
+  claim every order in result {
+    every demo: Text {
+      if order is :stop(name) and @connected_count(host, demo) > 0 {
+        name != demo and not @catalog.services_of(demo).has(name)
+      }
+    }
+  }
+
+  @hosts[host].take_orders()
+}
 
 pub fn Fleet.arrive(edit self, demo: Str) {
   require @catalog.has_demo(demo)
@@ -97,7 +122,7 @@ pub fn Fleet.advance(edit self, appointments: Map<Text, Duration>, now: Monotoni
   demand = Demand { waiting: @waiting.keys(), agenda, destinations: @destinations }
   next = plan.make(@catalog, @hosts, demand, now)
   for host, names in next.evictions {
-    for name in names { @hosts[host].put_away(name, now) }
+    for name in names { @put_away(host, name, now) }
   }
 
   for demo, host in next.destinations {
@@ -129,7 +154,13 @@ fn Fleet.is_hopeless(self, demo: Str) -> Bool {
     and @catalog.needs(demo).any(need => @hosts.any((_, host) => host.has_failed(need.name)))
 }
 
+fn Fleet.put_away(edit self, host: Str, name: Str, now: MonotonicTime) {
+  @hosts[host].put_away(name, now)
+}
+
 fn Fleet.wake(edit self, host: Str, environment: Environment, now: MonotonicTime) {
+  proved require @catalog.environments.get(environment.name) == environment
+
   // A demo isn't started while any host has a run of it, or has yet to say what it runs.
   claim every _, other in old @hosts {
     if environment.kind is :demo

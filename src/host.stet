@@ -1,7 +1,7 @@
 // One host as the relay knows it: what it runs, who is connected to it, and the orders that its
 // agent is owed. Every order comes from here, so these rules hold whatever a plan asks for.
 import net
-import ./catalog { Environment, Units }
+import ./catalog { Catalog, Environment, Units }
 
 // How long an agent has to dial in, before its host's demos may be started elsewhere.
 const grace_period = 30s
@@ -61,6 +61,8 @@ pub type Host {
     keeps_known_runs(old @runs, @runs)
   }
 
+  claim every method except [join, wake] { adds_no_run(old @runs, @runs) }
+
   // A demo stops being held awake when its last visitor leaves.
   claim every _, party in @parties { party.count > 0 }
 
@@ -77,6 +79,12 @@ spec fn keeps_other_parties(was: Map<Text, Party>, now: Map<Text, Party>, demo: 
   every other: Text { other == demo or now.get(other) == was.get(other) }
 }
 
+spec fn adds_no_run(was: Map<Text, Run>, now: Map<Text, Run>) -> Bool {
+  every name, run in now {
+    was.get(name) is some(earlier) and earlier.environment == run.environment
+  }
+}
+
 // Each run that the agent had heard of has the same size, and isn't due to be started again.
 spec fn keeps_known_runs(was: Map<Text, Run>, now: Map<Text, Run>) -> Bool {
   every name, run in was {
@@ -86,6 +94,12 @@ spec fn keeps_known_runs(was: Map<Text, Run>, now: Map<Text, Run>) -> Bool {
         and kept.environment.size == run.environment.size
     }
   }
+}
+
+// The services that are recorded with each run and each party are the ones that the catalog lists.
+pub spec fn Host.follows(self, catalog: Catalog) -> Bool {
+  (every name, run in @runs { run.environment.services == catalog.services_of(name) })
+    and every demo, party in @parties { party.services == catalog.services_of(demo) }
 }
 
 pub fn Run.is_leaving(self) -> Bool { @phase is :to_stop | :stopping }
@@ -125,6 +139,10 @@ pub fn Host.open_port(self, demo: Str) -> net.Port? {
   if run.environment.services.all(service => @is_ready(service)) { port } else { none }
 }
 
+spec fn was_found(name: Str, run: Run, found: [(Environment, net.Port?)]) -> Bool {
+  run.environment.name == name and any item in found { item.0 == run.environment }
+}
+
 // Takes the word of an agent that has just dialed in. Visitors stay, since their connections don't
 // pass through the agent's.
 pub fn Host.join(
@@ -133,8 +151,11 @@ pub fn Host.join(
   found: [(Environment, net.Port?)],
   now: MonotonicTime,
 ) {
+  claim every name, run in @runs { was_found(name, run, found) }
+
   var runs = Map<Text, Run>()
   for (environment, port) in found {
+    invariant every name, run in runs { was_found(name, run, found) }
     invariant every _, run in runs { run.phase is :ready(_) | :unsettled }
 
     phase: Phase = if port is some(number) { :ready(number) } else { :unsettled }
