@@ -31,8 +31,39 @@ pub type Fleet {
     }
   }
 
+  claim every method except [arrive, stop_waiting, admit] { identical(@waiting, old @waiting) }
+
+  // A demo stops being wanted when its last visitor stops waiting.
+  claim every _, count in @waiting { count > 0 }
+
+pub spec fn Fleet.waiting_count(self, demo: Str) -> Int { @waiting.get(demo) else 0 }
+
 pub spec fn Fleet.connected_count(self, host: Str, demo: Str) -> Int {
   if @hosts.get(host) is some(found) { found.visitor_count(demo) } else { 0 }
+}
+
+// This demo's count changes by `change`, and no other does.
+spec fn adds_waiting(was: Fleet, now: Fleet, demo: Str, change: Int) -> Bool {
+  every name: Text {
+    now.waiting_count(name) == was.waiting_count(name) + if name == demo { change } else { 0 }
+  }
+}
+
+spec fn adds_connected(was: Fleet, now: Fleet, host: Str, demo: Str, change: Int) -> Bool {
+  every place: Text, name: Text {
+    now.connected_count(place, name)
+      == was.connected_count(place, name) + if place == host and name == demo { change } else { 0 }
+  }
+}
+
+// On the route's host, the demo is ready at that port, and so are the services in the catalog.
+pub spec fn Fleet.leads_to_ready(self, route: Route, demo: Str) -> Bool {
+  @hosts.get(route.host) is some(host)
+    and host.link is :online
+    and host.runs.get(demo)?.phase == some(:ready(route.port))
+    and every service in @catalog.services_of(demo) {
+      host.runs.get(service)?.phase is some(:ready(_))
+    }
 }
 
 pub fn Fleet.new(take catalog: Catalog, host_names: [Text], now: MonotonicTime) -> Fleet {
@@ -85,11 +116,14 @@ pub fn Fleet.take_orders(edit self, host: Str) -> List<Order> {
 
 pub fn Fleet.arrive(edit self, demo: Str) {
   require @catalog.has_demo(demo)
+  claim adds_waiting(old self, self, demo, 1)
 
-  @waiting.increment(demo)
+  @waiting.get_or_insert(demo, 0) += 1
 }
 
 pub fn Fleet.stop_waiting(edit self, demo: Str) {
+  claim adds_waiting(old self, self, demo, -1)
+
   @waiting[demo] -= 1
   @waiting.retain((_, count) => count > 0)
 }
@@ -104,6 +138,14 @@ pub fn Fleet.open_host(self, demo: Str) -> Text? {
 
 // Puts one waiting visitor through, if their demo is open.
 pub fn Fleet.admit(edit self, demo: Str) -> Route? {
+  claim match result {
+    some(route) =>
+      adds_waiting(old self, self, demo, -1) and adds_connected(old self, self, route.host, demo, 1)
+    none => identical(self, old self)
+  }
+
+  claim if result is some(route) { @leads_to_ready(route, demo) }
+
   host = try @open_host(demo)
   port = @hosts[host].admit(demo) else panic("the demo is open on this host")
   @stop_waiting(demo)
@@ -111,6 +153,8 @@ pub fn Fleet.admit(edit self, demo: Str) -> Route? {
 }
 
 pub fn Fleet.release(edit self, host: Str, demo: Str, now: MonotonicTime) {
+  claim adds_connected(old self, self, host, demo, -1)
+
   @hosts[host].release(demo, now)
 }
 

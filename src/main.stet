@@ -10,7 +10,6 @@ import server/saved_state
 import ./bookings { database }
 import ./catalog { CatalogFile }
 import ./control { Access }
-import ./fleet { Fleet }
 import ./hub { Hub }
 import ./scheduler
 import ./visitor
@@ -29,10 +28,11 @@ fn main() {
   system.private_file_modes()  // so that this machine's other users can't read the bookings
   options = cli.read<Options>("wake-the-demo")
   file = settings.load(() => settings.read_json<CatalogFile>(cli.given<Options>().catalog.path()))
-  fleet = Fleet(file.catalog(), file.hosts.keys(), Clock.monotonic())
+  listed = file.catalog()
   access = read_access(file)
   visiting = visitor.Settings { addresses: file.hosts, max_wait: options.max_wait }
-  with Hub = hub.new(fleet), saved_state.Store = database.open_in(options.data.path()) {
+  with Hub = hub.new(listed, file.hosts.keys()),
+      saved_state.Store = database.open_in(options.data.path()) {
     database.upkeep().run(
       () => _ = tasks.all(
         () => serve_visitors(options.listen, visiting),
