@@ -35,6 +35,15 @@ pub data CatalogFile is Json {
 pub type Catalog { pub readonly environments: Map<Text, Environment> }
   claim every name, environment in @environments { environment.name == name }
 
+  // Only demos use others, and they only use services.
+  claim every _, user in @environments { uses_only_services(user, @environments) }
+
+spec fn uses_only_services(user: Environment, environments: Map<Text, Environment>) -> Bool {
+  every name in user.services {
+    user.kind is :demo and environments.get(name)?.kind == some(:service)
+  }
+}
+
 // A name has to be one word of the protocol, and safe to print.
 pub fn is_name(text: Str) -> Bool {
   1 <= text.size <= 64 and text.bytes.all(byte => name_characters.has(byte))
@@ -76,17 +85,24 @@ pub fn Catalog.new(listed: [Environment]) -> Catalog {
     environments[name] = environment
   }
 
-  for demo in listed {
-    for at, service in demo.services {
-      if environments.get(service)?.kind != some(:service) {
-        fail invalid("{demo.name} uses {service}, which isn't a service")
-      }
-
-      if demo.services[..at].has(service) { fail invalid("{demo.name} uses {service} twice") }
-    }
-  }
-
+  for _, environment in environments { check_services(environment, environments) }
   Catalog { environments }
+}
+
+fn check_services(user: Environment, environments: Map<Text, Environment>) {
+  claim if succeeds { uses_only_services(user, environments) }
+
+  for at, service in user.services {
+    if user.kind is :service {
+      fail invalid("{user.name} is a service, so it can't use one")
+    }
+
+    if environments.get(service)?.kind != some(:service) {
+      fail invalid("{user.name} uses {service}, which isn't a service")
+    }
+
+    if user.services[..at].has(service) { fail invalid("{user.name} uses {service} twice") }
+  }
 }
 
 pub fn Catalog.has_demo(self, name: Str) -> Bool { @environments.get(name)?.kind == some(:demo) }
@@ -102,6 +118,12 @@ pub fn Catalog.at(self, name: Str) -> read Environment {
 // What isn't in the catalog uses no services.
 pub spec fn Catalog.services_of(self, name: Str) -> [Text] {
   if @environments.get(name) is some(environment) { environment.services } else { [] }
+}
+
+// Whether this is as the catalog describes it, but for its size and start time.
+pub spec fn Catalog.agrees_with(self, environment: Environment) -> Bool {
+  environment.services == @services_of(environment.name)
+    and (@environments.get(environment.name)?.kind else :demo) == environment.kind
 }
 
 // Everything that has to run for a visit to the demo: its services, and then the demo itself.

@@ -98,8 +98,9 @@ spec fn keeps_known_runs(was: Map<Text, Run>, now: Map<Text, Run>) -> Bool {
 
 // The services that are recorded with each run and each party are the ones that the catalog lists.
 pub spec fn Host.follows(self, catalog: Catalog) -> Bool {
-  (every name, run in @runs { run.environment.services == catalog.services_of(name) })
-    and every demo, party in @parties { party.services == catalog.services_of(demo) }
+  (every name, run in @runs {
+    run.environment.name == name and catalog.agrees_with(run.environment)
+  }) and every demo, party in @parties { party.services == catalog.services_of(demo) }
 }
 
 pub fn Run.is_leaving(self) -> Bool { @phase is :to_stop | :stopping }

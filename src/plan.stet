@@ -40,11 +40,13 @@ type Planner {
 }
 
 pub fn make(catalog: Catalog, hosts: Map<Text, Host>, demand: Demand, now: MonotonicTime) -> Plan {
+  proved require every _, host in hosts { host.follows(catalog) }
+
   var rooms = Map<Text, Room>()
   for name, host in hosts {
     if host.link is :online {
       rooms[name] =
-        Room.of(host, now, environment => demand.agenda.cost_of_putting_away(environment))
+        Room.of(host, catalog, now, environment => demand.agenda.cost_of_putting_away(environment))
     }
   }
 

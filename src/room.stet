@@ -1,5 +1,5 @@
 // A host's room as a plan sees it: what will be there once the plan has been carried out.
-import ./catalog { Environment }
+import ./catalog { Catalog, Environment }
 import ./eviction { Eviction, Resident }
 import ./host { Host }
 
@@ -13,12 +13,28 @@ pub type Room {
   idle: List<Resident> = [],  // those of `kept` that may still be put away
   warmed: Set<Text> = Set(),
   pub readonly evicted: List<Text> = [],
+  pub readonly catalog: ProofOnly<Catalog>,
 }
+  claim eviction.has_distinct_names(@idle)
+  claim every resident in @idle { @catalog.agrees_with(resident.environment) }
 
 // What's stopping counts as free, unless it's stuck.
-pub fn Room.of(host: Host, now: MonotonicTime, cost: fn(Environment) -> Duration) -> Room {
-  var room = Room { free: host.capacity }, held_by_stuck = Set<Text>()
+pub fn Room.of(
+  host: Host,
+  catalog: Catalog,
+  now: MonotonicTime,
+  cost: fn(Environment) -> Duration,
+) -> Room {
+  proved require host.follows(catalog)
+
+  var room = Room { free: host.capacity, catalog: proof_only(catalog) }, held_by_stuck = Set<Text>()
   for name, run in host.runs {
+    invariant identical(room.catalog, catalog)
+    invariant eviction.has_distinct_names(room.idle)
+    invariant every resident in room.idle {
+      catalog.agrees_with(resident.environment) and not _rest.has(resident.environment.name)
+    }
+
     environment = run.environment
     if run.is_stuck(now) {
       room.free -= environment.size
