@@ -126,9 +126,22 @@ pub spec fn Catalog.agrees_with(self, environment: Environment) -> Bool {
     and (@environments.get(environment.name)?.kind else :demo) == environment.kind
 }
 
+pub spec fn lists(environments: [Environment], name: Str) -> Bool {
+  any environment in environments { environment.name == name }
+}
+
+// Each demo among these comes with all of its services.
+pub spec fn Catalog.is_self_contained(self, needs: [Environment]) -> Bool {
+  every need in needs {
+    every service in @services_of(need.name) { lists(needs, service) }
+  }
+}
+
 // Everything that has to run for a visit to the demo: its services, and then the demo itself.
 pub fn Catalog.needs(self, demo: Str) -> List<Environment> {
   claim every need in result { @environments.get(need.name) == need }
+  claim result.map(need => need.name) == @services_of(demo) + [demo]
+  claim @is_self_contained(result)
 
   var needs: List<Environment> = @at(demo).services.map(service => copy @at(service))
   needs.push(@at(demo))

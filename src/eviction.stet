@@ -36,6 +36,10 @@ pub spec fn total_size(residents: [Resident]) -> Int {
   residents.sum(resident => resident.environment.size)
 }
 
+pub spec fn has_name(residents: [Resident], name: Str) -> Bool {
+  any resident in residents { resident.environment.name == name }
+}
+
 pub spec fn has_distinct_names(residents: [Resident]) -> Bool {
   residents.all_distinct(resident => resident.environment.name)
 }

@@ -189,6 +189,11 @@ pub fn Host.wake(edit self, environment: Environment, now: MonotonicTime) {
 
 // Orders a stop, unless a visitor or a demo on this host still uses it.
 pub fn Host.put_away(edit self, name: Str, now: MonotonicTime) {
+  // A service stays until its last demo has gone, whatever a plan asks for.
+  claim every _, demo in old @runs {
+    if demo.environment.services.has(name) { identical(self, old self) }
+  }
+
   if @is_in_use(name) or @runs.any((_, other) => other.environment.services.has(name)) { return }
   edit run = @runs.get(name) else return
   match run.phase {

@@ -38,6 +38,7 @@ type Planner {
   rooms: Map<Text, Room>,
   destinations: Map<Text, Text> = Map(),
 }
+  claim every _, room in @rooms { identical(room.catalog, @catalog) }
 
 pub fn make(catalog: Catalog, hosts: Map<Text, Host>, demand: Demand, now: MonotonicTime) -> Plan {
   proved require every _, host in hosts { host.follows(catalog) }
@@ -103,6 +104,8 @@ fn Planner.candidates(self, demo: Str) -> List<Text> {
 }
 
 fn Planner.offer(self, host: Str, demo: Str, needs: [Environment], evictable: Evictable) -> Offer? {
+  proved require @catalog.is_self_contained(needs)
+
   machine = @hosts[host]
   if needs.any(need => machine.has_failed(need.name) or machine.is_stuck_on(need.name, @now)) {
     return none

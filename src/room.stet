@@ -1,5 +1,5 @@
 // A host's room as a plan sees it: what will be there once the plan has been carried out.
-import ./catalog { Catalog, Environment }
+import ./catalog { Catalog, Environment, lists }
 import ./eviction { Eviction, Resident }
 import ./host { Host }
 
@@ -17,6 +17,23 @@ pub type Room {
 }
   claim eviction.has_distinct_names(@idle)
   claim every resident in @idle { @catalog.agrees_with(resident.environment) }
+  claim every demo in @warmed {
+    every service in @catalog.services_of(demo) { @warmed.has(service) }
+  }
+  claim every method { identical(@catalog, old @catalog) }
+
+  // A service may only be put away if all of its demos may.
+  claim takes_users_along(@idle, @kept, @catalog)
+
+spec fn takes_users_along(residents: [Resident], kept: Set<Text>, catalog: Catalog) -> Bool {
+  every service in residents {
+    every demo in kept {
+      if catalog.services_of(demo).has(service.environment.name) {
+        eviction.has_name(residents, demo)
+      }
+    }
+  }
+}
 
 // What's stopping counts as free, unless it's stuck.
 pub fn Room.of(
@@ -26,29 +43,35 @@ pub fn Room.of(
   cost: fn(Environment) -> Duration,
 ) -> Room {
   proved require host.follows(catalog)
+  claim identical(result.catalog, catalog)
 
-  var room = Room { free: host.capacity, catalog: proof_only(catalog) }, held_by_stuck = Set<Text>()
+  var free: Int = host.capacity, kept = Set<Text>(), idle = List<Resident>()
+  var held_by_stuck = Set<Text>()
   for name, run in host.runs {
-    invariant identical(room.catalog, catalog)
-    invariant eviction.has_distinct_names(room.idle)
-    invariant every resident in room.idle {
-      catalog.agrees_with(resident.environment) and not _rest.has(resident.environment.name)
+    invariant eviction.has_distinct_names(idle)
+    invariant every resident in idle {
+      catalog.agrees_with(resident.environment)
+        and not _rest.has(resident.environment.name)
+        and not host.is_in_use(resident.environment.name)
     }
+
+    invariant every demo in kept { host.is_in_use(demo) or eviction.has_name(idle, demo) }
+    invariant every service in held_by_stuck { catalog.services_of(service).is_empty() }
 
     environment = run.environment
     if run.is_stuck(now) {
-      room.free -= environment.size
+      free -= environment.size
       held_by_stuck.extend(environment.services)
     } else if not run.is_leaving() {
-      room.free -= environment.size
-      room.kept.add(name)
+      free -= environment.size
+      kept.add(name)
       if host.is_in_use(name) { continue }
-      room.idle.push(Resident { environment, cost: cost(environment), last_used: run.since })
+      idle.push(Resident { environment, cost: cost(environment), last_used: run.since })
     }
   }
 
-  room.idle.retain(resident => not held_by_stuck.has(resident.environment.name))
-  room
+  idle.retain(resident => not held_by_stuck.has(resident.environment.name))
+  Room { free, kept, idle, catalog: proof_only(catalog) }
 }
 
 pub fn Room.has(self, name: Str) -> Bool { @kept.has(name) }
@@ -57,39 +80,77 @@ pub fn Room.missing(self, needs: [Environment]) -> List<Environment> {
   needs.filter(need => not @has(need.name))
 }
 
+fn names_of(needs: [Environment]) -> Set<Text> {
+  claim every name: Text { result.has(name) == lists(needs, name) }
+
+  Set.of(needs.map(need => need.name))
+}
+
+// All that may be put away for the sake of `needs`.
+fn Room.candidates(self, needs: [Environment], evictable: Evictable) -> List<Resident> {
+  claim result == @idle.filter(
+    resident => not lists(needs, resident.environment.name)
+      and (evictable is :any_idle or not @warmed.has(resident.environment.name))
+  )
+
+  claim if @catalog.is_self_contained(needs) { takes_users_along(result, @kept, @catalog) }
+
+  var spared = names_of(needs)
+  if evictable is :not_warmed { spared.add_all(@warmed) }
+  @idle.filter(resident => not spared.has(resident.environment.name))
+}
+
+spec fn Room.would_fit(self, needs: [Environment], gone: [Resident]) -> Bool {
+  @missing(needs).is_empty()
+    or @missing(needs).sum(need => need.size) <= @free + eviction.total_size(gone)
+}
+
 // What has to be put away for all of `needs` to fit, or none if that can't be done.
 pub fn Room.eviction_for(self, needs: [Environment], evictable: Evictable) -> Eviction? {
+  proved require @catalog.is_self_contained(needs)
+
+  // There's an answer whenever putting away all that may go would make room.
+  claim (result is not none) == @would_fit(needs, @candidates(needs, evictable))
+
+  // It makes room, and no demo that stays loses a service, whether it's idle, warmed or in use.
+  claim if result is some(victims) {
+    @would_fit(needs, victims.residents)
+      and eviction.is_drawn_from(victims.residents, @candidates(needs, evictable))
+      and takes_users_along(victims.residents, @kept, @catalog)
+  }
+
   missing = @missing(needs)
   shortfall = if missing.is_empty() { 0 } else { missing.sum(need => Int(need.size)) - @free }
   if shortfall <= 0 { return Eviction.empty() }
-
-  var spared = Set.of(needs.map(need => need.name))
-  if evictable is :not_warmed { spared.add_all(@warmed) }
-  eviction.choose(@idle.filter(resident => not spared.has(resident.environment.name)), shortfall)
+  eviction.choose(@candidates(needs, evictable), shortfall)
 }
 
 // Keeps these from being put away by the rest of the plan.
 pub fn Room.pin(edit self, needs: [Environment]) {
-  pinned = Set.of(needs.map(need => need.name))
+  proved require @catalog.is_self_contained(needs)
+
+  pinned = names_of(needs)
   @idle.retain(resident => not pinned.has(resident.environment.name))
 }
 
 pub fn Room.keep_warm(edit self, needs: [Environment]) {
-  for need in needs { @warmed.add(need.name) }
+  proved require @catalog.is_self_contained(needs)
+
+  @warmed.add_all(names_of(needs))
 }
 
 pub fn Room.reserve(edit self, needs: [Environment], victims: Eviction) {
+  proved require @catalog.is_self_contained(needs)
+
   for name in victims.names() {
+    invariant every demo in @kept { (old @kept).has(demo) }
+
     @kept.swap_remove(name)
     @evicted.push(name)
   }
 
+  @free += victims.freed() - @missing(needs).sum(need => Int(need.size))
   @idle = @idle.filter(resident => @has(resident.environment.name))
-  @free += victims.freed()
-  for need in @missing(needs) {
-    @kept.add(need.name)
-    @free -= need.size
-  }
-
   @pin(needs)
+  @kept.add_all(names_of(needs))
 }

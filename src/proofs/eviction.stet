@@ -32,10 +32,6 @@ spec fn is_without(was: [Resident], now: [Resident], taken: [Resident]) -> Bool 
   now == was.filter(resident => not has_name(taken, resident.environment.name))
 }
 
-pub spec fn has_name(residents: [Resident], name: Str) -> Bool {
-  any resident in residents { resident.environment.name == name }
-}
-
 proof fn part_is_smaller(part: [Resident], whole: [Resident]) {
   require has_distinct_names(part)
   require every resident in part { resident.environment.size == 0 or whole.has(resident) }
