@@ -43,7 +43,8 @@ Failures:
   plus two minutes, when it's stopped. Other hosts with room are then tried, once each. If there are
   none, its visitors get `start-failed`. The host isn't asked for it again for a minute.
 - If a service dies, it's restarted for the demos that are visited or waited for, and its other
-  demos are put away.
+  demos are put away. If there's no room to restart it, a demo that's only waited for is put away
+  too, and starts wherever there is room.
 - If a stop takes two minutes, the relay looks for room elsewhere. That demo can't start anywhere
   until its agent says `stopped`, or its host is given up.
 - While an agent is disconnected, its host's visits go on, but new visitors are held. The host is

@@ -173,7 +173,10 @@ pub fn Fleet.advance(edit self, appointments: Map<Text, Duration>, now: Monotoni
     for need in @catalog.needs(demo) { @wake(host, need, now) }
   }
 
+  // A demo with no room for the service that it has lost has to stop, so that it can start
+  // elsewhere.
   @destinations = next.destinations
+  @put_away_broken(Set.of(@waiting.keys().filter(demo => @destinations.has(demo))), now)
   @failed = Set.of(@waiting.keys().filter(demo => @is_hopeless(demo)))
 }
 
@@ -188,6 +191,13 @@ fn Fleet.tidy(edit self, now: MonotonicTime) {
   for _, edit host in @hosts {
     host.forget_if_overdue(now)
     host.forgive_failures(still_needed, now)
+  }
+
+  @put_away_broken(waited_for, now)
+}
+
+fn Fleet.put_away_broken(edit self, waited_for: Set<Text>, now: MonotonicTime) {
+  for _, edit host in @hosts {
     if host.link is :online { host.put_away_broken(waited_for, now) }
   }
 }

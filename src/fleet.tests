@@ -259,6 +259,15 @@ test "a service that dies is restarted for a visited demo, and its idle demos ar
   expect bench.fleet.open_host("crm") == "h0"
 }
 
+test "a demo that's waited for moves, if its lost service no longer fits beside it" {
+  (capacity, orders) = each((3, "h0 start db"), (2, "h0 stop crm, h1 start db, h1 start crm"))
+  var bench = Bench([service("db", 2), demo("crm", 1, ["db"])], [3, 3])
+  bench.fleet.hang_up("h0", at(0s))
+  bench.fleet.arrive("crm")
+  expect bench.fleet.join("h0", Units(capacity), running_crm, at(0s))
+  expect bench.enter("crm") == orders
+}
+
 test "a near appointment outweighs a slow restart, and a distant one doesn't" {
   (time_left, victim) = each((20m, "slow"), (24h, "quick"))
   var bench = Bench([demo("slow", 1, [], 5m), demo("quick", 1, [], 1m), demo("new", 1)], [2])

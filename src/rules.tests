@@ -1,6 +1,7 @@
 // Plays random days against the fleet, and checks NOTES.md's rules from the outside: by what the
 // machines really run and who is really connected, and not by the fleet's own records. Reports
-// arrive late, starts fail, things crash and agents lose their connections.
+// arrive late, starts fail, things crash and agents lose their connections, and may then return
+// with another capacity.
 import random
 import ./catalog { Catalog, Environment, Units }
 import ./fleet { Fleet, Found, Report }
@@ -17,9 +18,15 @@ const demos: List<Environment> = [
 
 const listed: List<Environment> = demos + [service("db", 1), service("mail", 1)]
 
-fn needs(name: Str) -> List<Text> {
-  found = demos.first_where(one => one.name == name) else panic("it's a demo")
-  found.services + [found.name]
+fn needs(name: Str) -> List<Text> { entry(name).services + [name] }
+
+fn entry(name: Str) -> Environment {
+  listed.first_where(one => one.name == name) else panic("it's listed")
+}
+
+// The room that these demos take on one machine, where they share their services.
+fn room_taken(names: [Text]) -> Int {
+  Set.of(names.flat_map(name => needs(name))).keys().sum(name => Int(entry(name).size))
 }
 
 type Activity = starting | ready | stopping
@@ -119,6 +126,16 @@ fn World.connect(edit self, host: Str) {
   machine.unread_reports = Deque()
 }
 
+fn World.disconnect(edit self, host: Str) {
+  if replace(edit @machines[host].is_connected, false) { @fleet.hang_up(host, at(@elapsed)) }
+}
+
+// What it runs stays, even if that no longer fits.
+fn World.resize(edit self, host: Str, capacity: Units) {
+  @disconnect(host)
+  @machines[host].capacity = capacity
+}
+
 fn World.deliver_report(edit self, host: Str) {
   if @machines[host].is_connected and @machines[host].unread_reports.pop_front() is some(report) {
     @fleet.report(host, report, at(@elapsed))
@@ -142,15 +159,14 @@ fn World.do_anything(edit self, edit rng: random.Rng) {
     25..=26 => if @waiting.pop() is some(abandoned) { @fleet.stop_waiting(abandoned) }
     27..=29 => @appointments[name] = 1m * rng.below(20)
     30..=32 => if rng.choice(running) is some(crashed) { @machines[host].end(crashed) }
-    33 => if replace(edit @machines[host].is_connected, false) {
-      @fleet.hang_up(host, at(@elapsed))
-    }
+    33 => @disconnect(host)
     34..=35 => {
       @elapsed += 1m
       if @machines.any((_, machine) => not machine.is_connected) { @has_lost_a_host = true }
     }
     36..=44 => @connect(host)
     45..=74 => if rng.choice(running) is some(busy) { @machines[host].finish(busy) }
+    75 => @resize(host, Units(rng.below(8)))
     else => @deliver_report(host)
   }
 }
@@ -166,6 +182,10 @@ fn World.calm_down(edit self) {
 
     @run_relay()
   }
+
+  for _, machine in @machines {
+    expect machine.processes.all((_, process) => process.activity is :ready)
+  }
 }
 
 test "the rules hold on a bad day, and afterward everyone is served and the hosts rest" (
@@ -178,8 +198,11 @@ test "the rules hold on a bad day, and afterward everyone is served and the host
   }
 
   world.calm_down()
-  expect world.waiting.is_empty()
-  for _, machine in world.machines {
-    expect machine.processes.all((_, process) => process.activity is :ready)
+  for name in world.waiting {
+    expect world.machines.all((_, machine) => machine.capacity < room_taken([name]))
   }
+
+  world.resize("h0", 4)  // Any demo fits that.
+  world.calm_down()
+  expect world.waiting.is_empty()
 }
