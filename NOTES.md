@@ -12,6 +12,9 @@
   forgotten connection keeps its demo awake.
 - **May a demo run twice?** Only if its host was out of touch for 30 seconds, and it was started
   elsewhere. Waiting for the host would rule that out, but a dead host would take its demos with it.
+- **What if a visited demo loses a service, and there's no room to restart it on that host?** The
+  demo stays for its visitors, and isn't started a second time. So until they leave, new visitors
+  wait and its booking isn't met, even if another host has room.
 
 ## Rules that must always hold
 1. A demo that I'm connected to is never put to sleep, and neither is a service that it uses.
@@ -41,7 +44,8 @@ Bookings:
 Failures:
 - A start has failed if the agent says `stopped` before `ready`, or after three times its start time
   plus two minutes, when it's stopped. Other hosts with room are then tried, once each. If there are
-  none, its visitors get `start-failed`. The host isn't asked for it again for a minute.
+  none, its visitors get `start-failed`. The host isn't asked for it again for a minute. After that
+  it's asked for a booking, but not for a waiting visitor while anyone who needs it is still waiting.
 - If a service dies, it's restarted for the demos that are visited or waited for, and its other
   demos are put away. If there's no room to restart it, a demo that's only waited for is put away
   too, and starts wherever there is room.
@@ -49,6 +53,7 @@ Failures:
   until its agent says `stopped`, or its host is given up.
 - While an agent is disconnected, its host's visits go on, but new visitors are held. The host is
   given up after 30 seconds. If it returns with a second copy of a demo, visitors join the busier.
+  Only that one is kept warm or has its services restarted. The other may be put away once idle.
 - A relay that has just started starts no demo until every host has dialed in, or for 30 seconds.
 - A waiting visitor who resets their connection is counted out within a second, however much
   they've sent, and one who vanishes within about three minutes. Orders given for them stand.

@@ -22,6 +22,8 @@ pub Calendar is saved_state.Stored {
   fn rules(_before: Calendar, _after: Calendar, edit _tx: saved_state.Tx) {}
 }
 
+pub fn Calendar.new() -> Calendar { Calendar {} }
+
 fn is_over(start: Moment, minutes: Minutes, now: Moment) -> Bool { start + 1m * minutes <= now }
 
 pub fn Calendar.book(edit self, booking: Booking, now: Moment, limit: Int = max_bookings) {

@@ -199,6 +199,25 @@ test "a lost host's demo starts elsewhere, and its old visitor is still safe if 
   expect bench.settle() == "h0 stop crm, h0 start wiki"
 }
 
+test "the spare copy of a demo that's visited or booked makes way for a booking" {
+  var bench = Bench([demo("crm", 1), demo("wiki", 1)], [1, 1])
+  expect bench.enter("crm") == "h0 start crm"
+  bench.fleet.hang_up("h0", at(0s))
+  bench.elapsed = 30s
+  expect bench.drop_in("crm") == "h1 start crm"
+  expect bench.fleet.join("h0", 1, running_crm, at(31s))
+
+  bench.appointments["wiki"] = 4m
+  is_still_visited = each(true, false)
+  if is_still_visited {
+    expect bench.settle() == "h1 stop crm, h1 start wiki"
+  } else {
+    bench.fleet.release("h0", "crm", at(31s))
+    bench.appointments["crm"] = 3m
+    expect bench.settle() == "h0 stop crm, h0 start wiki"
+  }
+}
+
 test "a host that returns overfull is cleared before anything starts on it" {
   var bench = Bench([demo("crm", 1), demo("wiki", 1)], [9])
   bench.fleet.hang_up("h0", at(0s))
@@ -226,6 +245,21 @@ test "a failed start is tried once on each host, and again a minute later" {
   bench.elapsed += 1m
   expect bench.step() == ""
   expect bench.enter("crm") == "h0 start db, h0 start crm"
+}
+
+test "a failed service holds up a booking for a minute, however long others wait for it elsewhere" {
+  listed = [service("db", 1, 5m), demo("crm", 1, ["db"]), demo("erp", 1, ["db"])]
+  var bench = Bench(listed, [2, 2])
+  bench.fleet.arrive("erp")
+  expect bench.step() == "h0 start db"
+  bench.report("h0", :stopped("db"))
+  expect bench.step() == "h1 start db"
+
+  bench.appointments["crm"] = 8m
+  bench.elapsed = 59s
+  expect bench.step() == ""
+  bench.elapsed = 1m
+  expect bench.step() == "h0 start db"
 }
 
 test "a start that hangs is stopped, and only then tried elsewhere" {

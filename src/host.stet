@@ -253,6 +253,10 @@ pub fn Host.report_stopped(edit self, name: Str, now: MonotonicTime) {
 
 pub fn Host.has_failed(self, name: Str) -> Bool { @failures.has(name) }
 
+pub fn Host.has_just_failed(self, name: Str, now: MonotonicTime) -> Bool {
+  @failures.get(name) is some(when) and now - when < retry_delay
+}
+
 pub fn Host.is_stuck_on(self, name: Str, now: MonotonicTime) -> Bool {
   @runs.get(name) is some(run) and run.is_stuck(now)
 }

@@ -22,7 +22,7 @@ data Offer { host: Text, victims: Eviction, rank: Rank }
 
 // The offer with the least rank wins, compared field by field.
 data Rank {
-  changes_destination: Bool,  // Work that was done for the last plan shouldn't go to waste.
+  leaves_home: Bool,  // Work that was done for the last plan shouldn't go to waste.
   cost: Duration,
   victims_last_used: MonotonicTime,
   free: Int,  // The tightest fit leaves the larger gaps for larger demos.
@@ -72,6 +72,19 @@ fn Planner.homes(self, demo: Str) -> List<Text> {
   @rooms.keys().filter(host => @rooms[host].has(demo) or @demand.destinations.get(demo) == host)
 }
 
+// A host that returns may bring a second copy of a demo. Only the one that's used most keeps its
+// room.
+fn Planner.main_home(self, demo: Str) -> Text? {
+  @homes(demo).max_by(
+    host => (
+      @rooms[host].has(demo),
+      @hosts[host].visitor_count(demo),
+      @hosts[host].open_port(demo) is not none,
+      @demand.destinations.get(demo) == host,
+    )
+  )
+}
+
 // What has been started for one demo shouldn't be put away for another that's placed before it.
 fn Planner.protect_work_done(edit self) {
   for demo in @demand.waiting {
@@ -79,7 +92,7 @@ fn Planner.protect_work_done(edit self) {
   }
 
   for demo in @demand.agenda.due {
-    for host in @homes(demo) { @rooms[host].keep_warm(@catalog.needs(demo)) }
+    if @main_home(demo) is some(host) { @rooms[host].keep_warm(@catalog.needs(demo)) }
   }
 }
 
@@ -87,7 +100,10 @@ fn Planner.protect_work_done(edit self) {
 fn Planner.place(edit self, demo: Str, evictable: Evictable) {
   if @destinations.has(demo) { return }
   needs = @catalog.needs(demo)
-  offers = @candidates(demo).filter_map(host => @offer(host, demo, needs, evictable))
+  home = @main_home(demo)
+  offers = @candidates(demo)
+    .filter(host => not @is_barred(@hosts[host], demo, needs))
+    .filter_map(host => @offer(host, home, needs, evictable))
   best = offers.min_by(offer => offer.rank) else return
   @rooms[best.host].reserve(needs, best.victims)
   @destinations[demo] = best.host
@@ -103,20 +119,30 @@ fn Planner.candidates(self, demo: Str) -> List<Text> {
   if holders.is_empty() and not is_in_doubt { @rooms.keys() } else { holders }
 }
 
-fn Planner.offer(self, host: Str, demo: Str, needs: [Environment], evictable: Evictable) -> Offer? {
-  proved require @catalog.is_self_contained(needs)
+// An old failure is only remembered so that waiting visitors try each host once.
+fn Planner.is_barred(self, host: Host, demo: Str, needs: [Environment]) -> Bool {
+  needs.any(
+    need => host.is_stuck_on(need.name, @now)
+      or host.has_just_failed(need.name, @now)
+      or (host.has_failed(need.name) and @demand.waiting.has(demo))
+  )
+}
 
-  machine = @hosts[host]
-  if needs.any(need => machine.has_failed(need.name) or machine.is_stuck_on(need.name, @now)) {
-    return none
-  }
+fn Planner.offer(
+  self,
+  host: Str,
+  home: Text?,
+  needs: [Environment],
+  evictable: Evictable,
+) -> Offer? {
+  proved require @catalog.is_self_contained(needs)
 
   room = @rooms[host]
   victims = try room.eviction_for(needs, evictable)
   var cost = victims.cost()
   for need in room.missing(needs) { cost += need.start_time }
   rank = Rank {
-    changes_destination: @demand.destinations.get(demo) != host,
+    leaves_home: home != host,
     cost,
     victims_last_used: victims.last_used(),
     free: room.free,

@@ -3,6 +3,7 @@
 // arrive late, starts fail, things crash and agents lose their connections, and may then return
 // with another capacity.
 import random
+import ./bookings { Booking, Calendar, Minutes }
 import ./catalog { Catalog, Environment, Units }
 import ./fleet { Fleet, Found, Report }
 import ./host { Order }
@@ -18,10 +19,18 @@ const demos: List<Environment> = [
 
 const listed: List<Environment> = demos + [service("db", 1), service("mail", 1)]
 
+const stop_time = 10s
+const tick = 5s
+
 fn needs(name: Str) -> List<Text> { entry(name).services + [name] }
 
 fn entry(name: Str) -> Environment {
   listed.first_where(one => one.name == name) else panic("it's listed")
+}
+
+fn wake_time(name: Str) -> Duration {
+  slowest_service = entry(name).services.map(used => entry(used).start_time).max() else 0s
+  slowest_service + entry(name).start_time
 }
 
 // The room that these demos take on one machine, where they share their services.
@@ -30,7 +39,7 @@ fn room_taken(names: [Text]) -> Int {
 }
 
 type Activity = starting | ready | stopping
-data Process { size: Units, activity: Activity }
+data Process { size: Units, activity: Activity, done_at: Duration }
 
 data Machine {
   capacity: Units,
@@ -56,11 +65,16 @@ fn Machine.finish(edit self, name: Str) {
   }
 }
 
+fn Machine.has_awake(self, name: Str) -> Bool {
+  needs(name).all(need => @processes.get(need)?.activity == some(:ready))
+}
+
 type World {
   fleet: Fleet,
   machines: Map<Text, Machine>,
   waiting: List<Text> = [],
-  appointments: Map<Text, Duration> = Map(),
+  calendar: Calendar = Calendar(),
+  confirmed: List<Booking> = [],
   elapsed: Duration = 0s,
   has_lost_a_host: Bool = false,
 }
@@ -71,6 +85,8 @@ fn World.new() -> World {
   World { fleet: Fleet(Catalog(listed), machines.keys(), at(0s)), machines }
 }
 
+fn World.now(self) -> Moment { Moment.epoch() + @elapsed }
+
 fn World.obey(edit self, host: Str, order: Order) {
   match order {
     :start(name, size) => {
@@ -80,18 +96,26 @@ fn World.obey(edit self, host: Str, order: Order) {
       }
 
       edit machine = @machines[host]
-      machine.processes[name] = Process { size, activity: :starting }
+      machine.processes[name] = Process {
+        size,
+        activity: :starting,
+        done_at: @elapsed + entry(name).start_time,
+      }
+
       expect machine.processes.values().sum(process => Int(process.size)) <= machine.capacity
     }
     :stop(name) => {
       expect not @machines[host].visitors.any(visited => needs(visited).has(name))
-      if edit @machines[host].processes.get(name) is some(process) { process.activity = :stopping }
+      if edit @machines[host].processes.get(name) is some(process) {
+        process.activity = :stopping
+        process.done_at = @elapsed + stop_time
+      }
     }
   }
 }
 
 fn World.run_relay(edit self) {
-  @fleet.advance(@appointments, at(@elapsed))
+  @fleet.advance(@calendar.time_until_next(@fleet.catalog.demo_names(), @now()), at(@elapsed))
   for host in @machines.filter((_, machine) => machine.is_connected).keys() {
     for order in @fleet.take_orders(host) { @obey(host, order) }
   }
@@ -146,6 +170,62 @@ fn World.end_a_visit(edit self, host: Str) {
   if @machines[host].visitors.pop() is some(name) { @fleet.release(host, name, at(@elapsed)) }
 }
 
+fn World.book(edit self, name: Str, start: Moment, minutes: Minutes) {
+  booking = Booking { demo: name, start, minutes, booked_by: "sam" }
+  @calendar.book(booking, @now())
+  @confirmed.retain(other => other.demo != name or other.start != start)
+  @confirmed.push(booking)
+}
+
+// The demos whose appointment is under way, or at most `notice` away.
+fn World.booked(self, notice: fn(Str) -> Duration) -> List<Text> {
+  @confirmed
+    .filter(one => one.start - notice(one.demo) <= @now() < one.start + 1m * one.minutes)
+    .map(one => one.demo)
+}
+
+// Whether the demo fits on some machine, beside those that are visited, waited for or warmed.
+fn World.has_room_for(self, name: Str) -> Bool {
+  wanted = @waiting + @booked(other => wake_time(other) + 5m)
+
+  // A demo with a visitor is neither stopped nor started twice, so it can't move.
+  visited_on =
+    @machines.values().filter(machine => machine.visitors.has(name) and machine.processes.has(name))
+  options = if visited_on.is_empty() { @machines.values() } else { visited_on }
+  options.any(machine => {
+    staying = machine.visitors + wanted.filter(other => machine.processes.has(other))
+    room_taken(staying + [name]) <= machine.capacity
+  })
+}
+
+// Time passes in which nobody comes or goes, and the machines take their usual time. This checks
+// rule 6: a booked demo is awake from four minutes before its appointment until that ends, if there
+// has been room for as long as it takes to wake, and a minute in which to put others away.
+fn World.run_smoothly(edit self, time: Duration) {
+  // A host that has just failed a start is left alone for a minute.
+  var room_since = Map.of(demos, one => (one.name, @elapsed + 1m))
+  for host in @machines.keys() { @connect(host) }
+  for _ in 0..time / tick {
+    @elapsed += tick
+    for host in @machines.keys() {
+      done = @machines[host].processes.filter((_, process) => process.done_at <= @elapsed)
+      for name in done.keys() { @machines[host].finish(name) }
+      while not @machines[host].unread_reports.is_empty() { @deliver_report(host) }
+    }
+
+    @run_relay()
+    for one in demos {
+      if not @has_room_for(one.name) { room_since[one.name] = max(room_since[one.name], @elapsed) }
+    }
+
+    for name in @booked(_ => 4m) {
+      if @elapsed - room_since[name] >= wake_time(name) + 1m {
+        expect @machines.any((_, machine) => machine.has_awake(name))
+      }
+    }
+  }
+}
+
 fn World.do_anything(edit self, edit rng: random.Rng) {
   host = "h{rng.below(2)}"
   name = demos[rng.below(demos.size)].name
@@ -157,7 +237,7 @@ fn World.do_anything(edit self, edit rng: random.Rng) {
     }
     10..=24 => @end_a_visit(host)
     25..=26 => if @waiting.pop() is some(abandoned) { @fleet.stop_waiting(abandoned) }
-    27..=29 => @appointments[name] = 1m * rng.below(20)
+    27..=29 => @book(name, @now() + 1m * rng.below(20), Minutes(1 + rng.below(30)))
     30..=32 => if rng.choice(running) is some(crashed) { @machines[host].end(crashed) }
     33 => @disconnect(host)
     34..=35 => {
@@ -167,6 +247,7 @@ fn World.do_anything(edit self, edit rng: random.Rng) {
     36..=44 => @connect(host)
     45..=74 => if rng.choice(running) is some(busy) { @machines[host].finish(busy) }
     75 => @resize(host, Units(rng.below(8)))
+    76 => @run_smoothly(1m * rng.below(25))
     else => @deliver_report(host)
   }
 }
