@@ -24,6 +24,18 @@ pub type Fleet {
   claim every _, host in @hosts { host.follows(@catalog) }
   claim every method { identical(@catalog, old @catalog) }
 
+  // The relay never makes a second copy of a demo. Only an agent's list can bring one.
+  claim every method except [join] {
+    every demo: Text, first: Text, second: Text {
+      if @catalog.has_demo(demo)
+          and first != second
+          and @has_run(first, demo)
+          and @has_run(second, demo) {
+        (old self).has_run(first, demo) and (old self).has_run(second, demo)
+      }
+    }
+  }
+
   // Nothing but a visitor's own admission and departure changes a count.
   claim every method except [admit, release] {
     every host: Text, demo: Text {
@@ -35,6 +47,10 @@ pub type Fleet {
 
   // A demo stops being wanted when its last visitor stops waiting.
   claim every _, count in @waiting { count > 0 }
+
+spec fn Fleet.has_run(self, host: Str, name: Str) -> Bool {
+  @hosts.get(host) is some(found) and found.runs.has(name)
+}
 
 pub spec fn Fleet.waiting_count(self, demo: Str) -> Int { @waiting.get(demo) else 0 }
 

@@ -182,6 +182,15 @@ pub fn Host.wake(edit self, environment: Environment, now: MonotonicTime) {
   // What's already here isn't started again.
   claim if (old @runs).has(environment.name) { identical(self, old self) }
 
+  // Anything else is started exactly when it fits and its services are ready.
+  claim if not (old @runs).has(environment.name) {
+    (@runs.get(environment.name)?.phase == some(:to_start))
+      == (total_size(old @runs) + environment.size <= @capacity
+        and every service in environment.services {
+          (old @runs).get(service)?.phase is some(:ready(_))
+        })
+  }
+
   if @runs.has(environment.name) or @load() + environment.size > @capacity { return }
   if not environment.services.all(service => @is_ready(service)) { return }
   @runs[environment.name] = Run { environment, phase: :to_start, since: now }
@@ -218,7 +227,12 @@ pub fn Host.take_orders(edit self) -> List<Order> {
     }
   }
 
-  // No order is given twice.
+  // No order is lost or given twice.
+  claim every name, run in old @runs {
+    (run.phase is not :to_start or result.has(:start(name, run.environment.size)))
+      and (run.phase is not :to_stop or result.has(:stop(name)))
+  }
+
   claim every _, run in @runs { run.phase is not :to_start | :to_stop }
 
   orders = @runs.filter_map((name, run) => match run.phase {

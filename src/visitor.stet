@@ -44,6 +44,9 @@ fn put_through(edit connection: listener.Connection, visit: Visit, settings: Set
       and route.port == port
   }
 
+  // The visitor is spliced to that socket.
+  claim before splice.run(_, demo, _) { last net.connect returned dialed and dialed == demo }
+
   route = hold(edit connection, visit, settings.max_wait)
   socket = net.connect(settings.addresses[route.host], route.port) catch e {
     Log.line("can't reach {visit.demo} on {route.host}: {e}")
