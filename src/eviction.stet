@@ -156,7 +156,6 @@ fn remove_from_each(edit bundles: List<Eviction>, taken: Eviction) {
   names = Set.of(taken.names())
   prove every name: Text { names.has(name) == has_name(taken.residents, name) }
   for at in 0..bundles.size {
-    invariant bundles.size == old bundles.size
     invariant every i in 0..at {
       is_without((old bundles)[i].residents, bundles[i].residents, taken.residents)
     }

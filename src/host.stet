@@ -156,7 +156,6 @@ pub fn Host.join(
 
   var runs = Map<Text, Run>()
   for (environment, port) in found {
-    invariant every name, run in runs { was_found(name, run, found) }
     invariant every _, run in runs { run.phase is :ready(_) | :unsettled }
 
     phase: Phase = if port is some(number) { :ready(number) } else { :unsettled }

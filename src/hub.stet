@@ -53,10 +53,6 @@ spec fn count_of(ledger: SpecMap<Int, Ticket>, demo: Str, stage: Stage) -> Int {
   ledger.entry_list().count(entry => entry.value.demo == demo and entry.value.stage == stage)
 }
 
-proof fn ticket_is_counted(ledger: SpecMap<Int, Ticket>, number: Int) {
-  claim if ledger.get(number) is some(ticket) { count_of(ledger, ticket.demo, ticket.stage) > 0 }
-}
-
 spec fn keeps_other_tickets(was: State, now: State, number: Int) -> Bool {
   every other: Int {
     other == number or now.tickets.get(other) == was.tickets.get(other)
@@ -162,8 +158,6 @@ fn State.take_orders(edit self, host: Str) -> List<Order> {
     if @tickets.get(number) is some(ticket) and ticket.stage == :connected(host) {
       @fleet.connected_count(host, ticket.demo) > 0
     }
-  } by {
-    ticket_is_counted(@ledger, number)
   }
 
   @fleet.take_orders(host)
