@@ -45,7 +45,7 @@ Failures:
 - A start has failed if the agent says `stopped` before `ready`, or after three times its start time
   plus two minutes, when it's stopped. Other hosts with room are then tried, once each. If there are
   none, its visitors get `start-failed`. The host isn't asked for it again for a minute. After that
-  it's asked for a booking, but not for a waiting visitor while anyone who needs it is still waiting.
+  it's asked for a booking, but not for a waiting visitor while anyone who needs it still waits.
 - If a service dies, it's restarted for the demos that are visited or waited for, and its other
   demos are put away. If there's no room to restart it, a demo that's only waited for is put away
   too, and starts wherever there is room.

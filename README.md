@@ -77,23 +77,28 @@ A time looks like `2027-03-01T14:00:00+01:00`. If the disk fails, the error is `
 
 ## What's proved, and what's tested
 
-The proofs are about the relay's own records of its hosts and visitors. That those match the real
-machines and connections is only tested, with races, crashes, late reports and lost agents.
+The proofs are about the relay's own records: its hosts, and a ticket for each visitor. That those
+match the real machines and connections is only tested, with races, crashes, late reports and lost
+agents. They assume the claims of Stet's libraries, and that `shared_state` commits each change.
 
 | Proved | Only tested |
 |-|-|
-| No stop is ordered for a demo that has a visitor connected on that host, or for its services there. | A visitor is counted for as long as they're connected. A demo isn't put away for room while someone waits for it. |
-| When a start is ordered, all that the host has fits its capacity. Ordering a stop frees no room. | Room is made when it can be, and what's chosen to make it. |
-| The step that starts a demo does nothing while any host has it, or is still awaited after the relay's start. An order that was handed out is no longer pending. | A crowd causes exactly one start. |
-| A host admits a visitor exactly when the demo and all its services are recorded as ready. | Waiting visitors are put through, or told why not. |
-| The splice writes the early bytes it's given first, and then each chunk it reads, once and in order. | Buffering those bytes while the visitor waits, and that they go to the right socket. |
+| While a visitor's ticket says that they're on a host, it's given no stop for their demo, or for a service that the catalog lists for it. Only leaving takes that ticket away, and each count of visitors is exactly the number of such tickets. | A visitor holds their ticket for as long as they're connected, and loses it if they reset or vanish. A demo isn't put away for room while someone waits for it. |
+| The relay never records a second copy of a demo, unless an agent dials in with one. The step that starts a demo does nothing while a host is still awaited after the relay's start. Each pending order is handed out, and is then no longer pending. | A crowd causes exactly one start. Orders reach the agent. |
+| When a start is ordered, all that the host has fits its capacity. Ordering a stop frees no room. A start that a host's record is asked for is ordered, if it's new, fits and has its services ready. | The capacity is the one that the agent last gave. |
+| The splice writes the early bytes it's given first, and then each chunk it reads, once and in order. | Buffering those bytes while the visitor waits, and handing them to the splice in the right direction. |
+| A visitor is only admitted on an online host where the demo and all its services are recorded as ready. They're spliced to a connection to that host's address, at the demo's port. | Waiting visitors are put through, or told why not. |
+| A choice of what to put away on a host frees enough room, counts nothing twice, and takes no service from a demo that stays. One is found whenever putting away all that may go would be enough. The search always ends, and only a sum that overflowed could make it panic. | Working out how much room is free and what may go, picking the host, and carrying the choice out. The choice is cheap, and has nothing to spare. |
 
-Bookings, warming, tokens, timeouts, and reading and writing lines are only tested. `test/run.stet`
-runs the built program, and so does `PROGRAM=tmp/main slow/load.py`, with 3,000 held visitors.
+Bookings, warming, tokens, timeouts, and reading and writing lines are only tested.
+`src/rules.tests` plays random days, in which agents also return with other capacities. In their
+calm spells, it checks that a booked demo is awake four minutes ahead whenever there has been room.
+`test/run.stet` runs the built program, and so does `PROGRAM=tmp/main slow/load.py`, with 3,000 held
+visitors. Visitors who vanish are only tested on a simulated network.
 
 ## The code
 
 `host.stet` has the rules that every order obeys. `plan.stet` proposes what to run where, with
 `room.stet`, `eviction.stet` and `agenda.stet`, and `fleet.stet` carries that out. None of those
 does any input or output. `hub.stet` shares the fleet among the connections, which are served by
-`visitor.stet`, `agent.stet` and `staff.stet`.
+`visitor.stet`, `agent.stet` and `staff.stet`. `src/proofs/` has the lemmas for `eviction.stet`.
