@@ -20,9 +20,8 @@ pub data Plan {
 // What it would take to run a demo on one host.
 data Offer { host: Text, victims: Eviction, rank: Rank }
 
-// The offer with the least rank wins, compared field by field.
+// Unless the demo's home makes an offer, the one with the least rank wins, compared field by field.
 data Rank {
-  leaves_home: Bool,  // Work that was done for the last plan shouldn't go to waste.
   cost: Duration,
   victims_last_used: MonotonicTime,
   free: Int,  // The tightest fit leaves the larger gaps for larger demos.
@@ -100,11 +99,14 @@ fn Planner.protect_work_done(edit self) {
 fn Planner.place(edit self, demo: Str, evictable: Evictable) {
   if @destinations.has(demo) { return }
   needs = @catalog.needs(demo)
-  home = @main_home(demo)
   offers = @candidates(demo)
     .filter(host => not @is_barred(@hosts[host], demo, needs))
-    .filter_map(host => @offer(host, home, needs, evictable))
-  best = offers.min_by(offer => offer.rank) else return
+    .filter_map(host => @offer(host, needs, evictable))
+  cheapest = offers.min_by(offer => offer.rank) else return
+
+  // Work that was done for the last plan shouldn't go to waste.
+  home = @main_home(demo)
+  best = offers.first_where(offer => offer.host == home) else cheapest
   @rooms[best.host].reserve(needs, best.victims)
   @destinations[demo] = best.host
 }
@@ -128,25 +130,14 @@ fn Planner.is_barred(self, host: Host, demo: Str, needs: [Environment]) -> Bool 
   )
 }
 
-fn Planner.offer(
-  self,
-  host: Str,
-  home: Text?,
-  needs: [Environment],
-  evictable: Evictable,
-) -> Offer? {
+fn Planner.offer(self, host: Str, needs: [Environment], evictable: Evictable) -> Offer? {
   proved require @catalog.is_self_contained(needs)
 
   room = @rooms[host]
   victims = try room.eviction_for(needs, evictable)
   var cost = victims.cost()
   for need in room.missing(needs) { cost += need.start_time }
-  rank = Rank {
-    leaves_home: home != host,
-    cost,
-    victims_last_used: victims.last_used(),
-    free: room.free,
-  }
+  rank = Rank { cost, victims_last_used: victims.last_used(), free: room.free }
 
   Offer { host, victims, rank }
 }
