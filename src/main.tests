@@ -1,4 +1,5 @@
 // These tests run the real main on a simulated network, disk and clock.
+import error
 import net
 import tasks
 import server/scenarios {
@@ -327,6 +328,20 @@ test "a reset ends a visit whose other side has stopped both sending and reading
 
     net.reset(sides[broken])
     expect orders_during(1m) == "stop wiki\n"
+  })
+}
+
+test "neither side takes a visit that the relay cut short for a whole one" with scenarios {
+  is_killed = each(false, true)
+  with_relay(() => {
+    listener = net.listen("127.0.0.1", 9000)
+    expect dial_in("has wiki 2 9000\ncapacity 2\n") == "ok\n"
+    sides = [call_from_laptop("wiki"), accept(listener)]
+    expect sides[0].next() == some("ok\n".bytes)
+
+    if is_killed { kill() } else { send_sigterm() }
+    wait(5s)
+    for side in sides { expect side.next() fails error.Error { cause: :gone, .. } }
   })
 }
 
