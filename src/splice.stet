@@ -7,6 +7,9 @@ const health_check_interval = 1m
 // Returns once both sides have finished sending, and fails as soon as either breaks off. `early` is
 // what has already been read from the visitor.
 pub fn run(visitor: net.Conn, demo: net.Conn, early: [u8]) {
+  // Whoever is sent a stream mustn't take part of it for the whole, even if the relay dies.
+  claim before net.Conn.add(sink, _) { Net.reset_on_close(sink) called }
+
   // The demo mustn't mistake a stream that broke off for a whole one.
   Net.reset_on_close(demo)
 
