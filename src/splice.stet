@@ -10,7 +10,7 @@ pub fn run(visitor: net.Conn, demo: net.Conn, early: [u8]) {
   // Whoever is sent a stream mustn't take part of it for the whole, even if the relay dies.
   claim before net.Conn.add(sink, _) { Net.reset_on_close(sink) called }
 
-  // The demo mustn't mistake a stream that broke off for a whole one.
+  Net.reset_on_close(visitor)
   Net.reset_on_close(demo)
 
   // Either side may stop reading for as long as it likes, as it could without the relay.
