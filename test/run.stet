@@ -91,6 +91,23 @@ fn check_reset_is_passed_on(ports: Ports, demo_listener: net.Conn) {
   panic("a reset looked like a clean end")
 }
 
+// The relay is paused, so that it finds the upload, the answer and the reset all at once.
+fn check_last_words_arrive(relay: exec.Child, ports: Ports, demo_listener: net.Conn) {
+  visitor = net.connect("127.0.0.1", ports.visitors)
+  visitor.add("visit wiki\n")
+  :ok(demo) = demo_listener.next_client() else panic("the visitor wasn't put through")
+  _ = visitor.next()
+
+  _ = Exec.signal(relay, :stop, false)
+  _ = tasks.sleep(50ms)
+  visitor.add("more of an upload")
+  demo.add("too large")
+  net.reset(demo)
+  _ = Exec.signal(relay, :cont, false)
+  heard = visitor.next() catch _ { none }
+  if heard != some("too large".bytes) { panic("the last words before a reset were lost") }
+}
+
 // `big` fits no host, so its visitors wait. The last of them sends until TCP holds it back.
 fn check_resets_end_waits(ports: Ports) {
   var staff = Control.sign_in(ports, "staff {staff_token}\n")
@@ -106,7 +123,7 @@ fn check_resets_end_waits(ports: Ports) {
   staff.wait_for_status(status => not status.contains("waiting"))
 }
 
-fn play(ports: Ports) {
+fn play(relay: exec.Child, ports: Ports) {
   demo_listener = net.listen("127.0.0.1", ports.demo)
   var agent = Control.sign_in(ports, "host {host_token}\ncapacity 2\n")
 
@@ -124,6 +141,7 @@ fn play(ports: Ports) {
     () => tasks.workers(() => demo_listener.next_client(), echo),
   )
   check_reset_is_passed_on(ports, demo_listener)
+  check_last_words_arrive(relay, ports, demo_listener)
   check_resets_end_waits(ports)
 
   // There were no other orders.
@@ -157,6 +175,6 @@ fn main() {
     if not output.next_line(edit lines) { panic("the relay didn't listen") }
   }
 
-  tasks.limit_waits(2m, () => play(ports))
+  tasks.limit_waits(2m, () => play(relay, ports))
   if exec.stop(relay, :term, 10s) is not :exited(0) { panic("the relay didn't stop cleanly") }
 }
