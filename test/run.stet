@@ -83,7 +83,11 @@ fn check_reset_is_passed_on(ports: Ports, demo_listener: net.Conn) {
   :ok(demo) = demo_listener.next_client() else panic("the visitor wasn't put through")
   _ = demo.next()
   net.reset(visitor)
-  _ = demo.next() catch e {
+  expect_reset(demo)
+}
+
+fn expect_reset(socket: net.Conn) {
+  _ = socket.next() catch e {
     if e.cause is :gone { return }
     fail e
   }
@@ -91,21 +95,35 @@ fn check_reset_is_passed_on(ports: Ports, demo_listener: net.Conn) {
   panic("a reset looked like a clean end")
 }
 
-// The relay is paused, so that it finds the upload, the answer and the reset all at once.
-fn check_last_words_arrive(relay: exec.Child, ports: Ports, demo_listener: net.Conn) {
+type Side = visitor | demo
+type Chatter = silent | talks_first | talks_last
+
+// Whichever side quits, the other gets all that it sent and then the reset, even if it's talking
+// too. The relay is paused, so that it finds all of that at once.
+fn check_last_words_arrive(
+  relay: exec.Child,
+  ports: Ports,
+  demo_listener: net.Conn,
+  quitting: Side,
+  chatter: Chatter,
+) {
   visitor = net.connect("127.0.0.1", ports.visitors)
   visitor.add("visit wiki\n")
   :ok(demo) = demo_listener.next_client() else panic("the visitor wasn't put through")
   _ = visitor.next()
+  (quitter, other) = if quitting is :demo { (demo, visitor) } else { (visitor, demo) }
 
   _ = Exec.signal(relay, :stop, false)
   _ = tasks.sleep(50ms)
-  visitor.add("more of an upload")
-  demo.add("too large")
-  net.reset(demo)
+  if chatter is :talks_first { other.add("more") }
+  quitter.add("goodbye")
+  net.reset(quitter)
+  if chatter is :talks_last { other.add("more") }
   _ = Exec.signal(relay, :cont, false)
-  heard = visitor.next() catch _ { none }
-  if heard != some("too large".bytes) { panic("the last words before a reset were lost") }
+
+  heard = other.next() catch _ { none }
+  if heard != some("goodbye".bytes) { panic("the last words before a reset were lost") }
+  expect_reset(other)
 }
 
 // `big` fits no host, so its visitors wait. The last of them sends until TCP holds it back.
@@ -141,7 +159,12 @@ fn play(relay: exec.Child, ports: Ports) {
     () => tasks.workers(() => demo_listener.next_client(), echo),
   )
   check_reset_is_passed_on(ports, demo_listener)
-  check_last_words_arrive(relay, ports, demo_listener)
+  for quitting in Side.all {
+    for chatter in Chatter.all {
+      check_last_words_arrive(relay, ports, demo_listener, quitting, chatter)
+    }
+  }
+
   check_resets_end_waits(ports)
 
   // There were no other orders.
