@@ -3,6 +3,7 @@ import net
 import tasks
 
 const health_check_interval = 1m
+const last_words_time = 1s
 
 // Returns once both sides have finished sending, and fails as soon as either breaks off. `early` is
 // what has already been read from the visitor.
@@ -47,7 +48,16 @@ fn pump(early: [u8], source: net.Conn, sink: net.Conn) {
     last net.Conn.next returned none and net.Conn.add.calls.size == net.Conn.next.calls.size
   }
 
-  sink.add(early)
-  while source.next() is some(chunk) { sink.add(chunk) }
+  deliver(sink, early)
+  while source.next() is some(chunk) { deliver(sink, chunk) }
   Net.shutdown(sink)
+}
+
+// A side that has broken off may have said why first, as a demo does that refuses an upload. A
+// failure here cancels the other pump, so that gets a moment to pass those words on.
+fn deliver(sink: net.Conn, bytes: [u8]) {
+  sink.add(bytes) catch e {
+    _ = tasks.sleep(last_words_time)
+    fail e
+  }
 }
