@@ -164,6 +164,7 @@ test "a demo that's called while it stops is started again afterward" {
 }
 
 const running_crm: List<Found> = [Found { name: "crm", size: 1, port: 9000 }]
+const running_db: List<Found> = [Found { name: "db", size: 1, port: 5432 }]
 
 test "a new relay gives every host time to say what it runs" {
   var bench = Bench { fleet: Fleet(Catalog([demo("crm", 1)]), ["h0", "h1"], at(0s)) }
@@ -291,6 +292,31 @@ test "a service that dies is restarted for a visited demo, and its idle demos ar
   expect bench.fleet.open_host("crm") is none
   expect bench.settle() == "h0 stop erp, h0 start db"
   expect bench.fleet.open_host("crm") == "h0"
+}
+
+test "a visited demo's service keeps its room until it can be tried again" {
+  var bench = Bench([service("db", 1), demo("crm", 1, ["db"]), demo("wiki", 1)], [2])
+  _ = bench.enter("crm")
+  bench.fleet.arrive("wiki")
+  bench.report("h0", :stopped("db"))
+  expect bench.step() == "h0 start db"
+  bench.report("h0", :stopped("db"))
+  expect bench.step() == ""
+  bench.elapsed = 1m
+  expect bench.settle() == "h0 start db"
+}
+
+test "each visited copy of a demo has its service restarted" {
+  var bench = Bench([service("db", 1), demo("crm", 1, ["db"])], [2, 2])
+  _ = bench.enter("crm")
+  bench.fleet.hang_up("h0", at(0s))
+  bench.elapsed = 30s
+  expect bench.enter("crm") == "h1 start db, h1 start crm"
+  expect bench.fleet.join("h0", 2, running_db + running_crm, at(30s))
+
+  host = each("h0", "h1")
+  bench.report(host, :stopped("db"))
+  expect bench.settle() == "{host} start db"
 }
 
 test "a demo that's waited for moves, if its lost service no longer fits beside it" {
