@@ -44,6 +44,7 @@ data Process { size: Units, activity: Activity, done_at: Duration }
 data Machine {
   capacity: Units,
   is_connected: Bool = false,
+  has_shrunk: Bool = false,
   processes: Map<Text, Process> = Map(),
   unread_reports: Deque<Report> = Deque(),
   visitors: List<Text> = [],
@@ -68,6 +69,10 @@ fn Machine.finish(edit self, name: Str) {
 fn Machine.has_awake(self, name: Str) -> Bool {
   needs(name).all(need => @processes.get(need)?.activity == some(:ready))
 }
+
+fn Machine.visited_demos(self) -> List<Text> { @visitors.filter(name => @processes.has(name)) }
+
+fn Machine.has_room_for_visitors(self) -> Bool { room_taken(@visited_demos()) <= @capacity }
 
 type World {
   fleet: Fleet,
@@ -124,6 +129,9 @@ fn World.run_relay(edit self) {
     if @fleet.admit(name) is some(route) {
       edit machine = @machines[route.host]
       machine.visitors.push(name)
+
+      // Nobody is let into the room of a service that another visitor is missing.
+      expect machine.has_shrunk or machine.has_room_for_visitors()
       for need in needs(name) {
         has_just_crashed = machine.unread_reports.any(report => report == :stopped(need))
         expect has_just_crashed or machine.processes[need].activity is :ready
@@ -157,12 +165,26 @@ fn World.disconnect(edit self, host: Str) {
 // What it runs stays, even if that no longer fits.
 fn World.resize(edit self, host: Str, capacity: Units) {
   @disconnect(host)
+  if capacity < @machines[host].capacity { @machines[host].has_shrunk = true }
   @machines[host].capacity = capacity
 }
 
 fn World.deliver_report(edit self, host: Str) {
   if @machines[host].is_connected and @machines[host].unread_reports.pop_front() is some(report) {
     @fleet.report(host, report, at(@elapsed))
+  }
+}
+
+fn World.deliver_all_reports(edit self, host: Str) {
+  for _ in 0..@machines[host].unread_reports.size { @deliver_report(host) }
+}
+
+// It crashes, and so does its restart.
+fn World.crash_twice(edit self, host: Str, name: Str) {
+  for _ in 0..2 {
+    if @machines[host].processes.has(name) { @machines[host].end(name) }
+    @deliver_all_reports(host)
+    @run_relay()
   }
 }
 
@@ -210,7 +232,7 @@ fn World.run_smoothly(edit self, time: Duration) {
     for host in @machines.keys() {
       done = @machines[host].processes.filter((_, process) => process.done_at <= @elapsed)
       for name in done.keys() { @machines[host].finish(name) }
-      while not @machines[host].unread_reports.is_empty() { @deliver_report(host) }
+      @deliver_all_reports(host)
     }
 
     @run_relay()
@@ -224,9 +246,17 @@ fn World.run_smoothly(edit self, time: Duration) {
       }
     }
   }
+
+  if time >= 5m { @check_visited_demos_are_whole() }
 }
 
-fn World.do_anything(edit self, edit rng: random.Rng) {
+fn World.check_visited_demos_are_whole(self) {
+  for _, machine in @machines {
+    expect machine.has_shrunk or machine.visited_demos().all(name => machine.has_awake(name))
+  }
+}
+
+fn World.do_anything(edit self, edit rng: random.Rng, has_long_visits: Bool) {
   host = "h{rng.below(2)}"
   name = demos[rng.below(demos.size)].name
   running = @machines[host].processes.keys()
@@ -235,7 +265,7 @@ fn World.do_anything(edit self, edit rng: random.Rng) {
       @fleet.arrive(name)
       @waiting.push(name)
     }
-    10..=24 => @end_a_visit(host)
+    10..=24 => if not has_long_visits or rng.below(10) == 0 { @end_a_visit(host) }
     25..=26 => if @waiting.pop() is some(abandoned) { @fleet.stop_waiting(abandoned) }
     27..=29 => @book(name, @now() + 1m * rng.below(20), Minutes(1 + rng.below(30)))
     30..=32 => if rng.choice(running) is some(crashed) { @machines[host].end(crashed) }
@@ -248,6 +278,7 @@ fn World.do_anything(edit self, edit rng: random.Rng) {
     45..=74 => if rng.choice(running) is some(busy) { @machines[host].finish(busy) }
     75 => @resize(host, Units(rng.below(8)))
     76 => @run_smoothly(1m * rng.below(25))
+    77..=79 => if rng.choice(running) is some(crashed) { @crash_twice(host, crashed) }
     else => @deliver_report(host)
   }
 }
@@ -271,10 +302,11 @@ fn World.calm_down(edit self) {
 
 test "the rules hold on a bad day, and afterward everyone is served and the hosts rest" (
   seed: u32,
+  has_long_visits: Bool,
 ) {
   var world = World(), rng = random.new(seed)
   for _ in 0..300 {
-    world.do_anything(edit rng)
+    world.do_anything(edit rng, has_long_visits)
     world.run_relay()
   }
 
