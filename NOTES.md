@@ -13,8 +13,9 @@
 - **May a demo run twice?** Only if its host was out of touch for 30 seconds, and it was started
   elsewhere. Waiting for the host would rule that out, but a dead host would take its demos with it.
 - **What if a visited demo loses a service, and there's no room to restart it on that host?** The
-  demo stays for its visitors, and isn't started a second time. So until they leave, new visitors
-  wait and its booking isn't met, even if another host has room.
+  service's room is kept for it, but a host may return with less capacity. The demo then stays for
+  its visitors, and isn't started a second time. So until they leave, new visitors wait and its
+  booking isn't met, even if another host has room.
 
 ## Rules that must always hold
 1. A demo that I'm connected to is never put to sleep, and neither is a service that it uses.
@@ -49,11 +50,12 @@ Failures:
 - If a service dies, it's restarted for the demos that are visited or waited for, and its other
   demos are put away. If there's no room to restart it, a demo that's only waited for is put away
   too, and starts wherever there is room.
+- If a visited demo's service fails to restart, it keeps its room, and is tried again each minute.
 - If a stop takes two minutes, the relay looks for room elsewhere. That demo can't start anywhere
   until its agent says `stopped`, or its host is given up.
 - While an agent is disconnected, its host's visits go on, but new visitors are held. The host is
   given up after 30 seconds. If it returns with a second copy of a demo, visitors join the busier.
-  Only that one is kept warm or has its services restarted. The other may be put away once idle.
+  Only that one is kept warm. The other may be put away once idle.
 - A relay that has just started starts no demo until every host has dialed in, or for 30 seconds.
 - A waiting visitor who resets their connection is counted out within a second, however much
   they've sent, and one who vanishes within about three minutes. Orders given for them stand.

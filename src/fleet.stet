@@ -185,6 +185,7 @@ pub fn Fleet.advance(edit self, appointments: Map<Text, Duration>, now: Monotoni
     for name in names { @put_away(host, name, now) }
   }
 
+  for restart in next.restarts { @wake(restart.host, @catalog.at(restart.service), now) }
   for demo, host in next.destinations {
     for need in @catalog.needs(demo) { @wake(host, need, now) }
   }

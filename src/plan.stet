@@ -12,9 +12,13 @@ pub data Demand {
   destinations: Map<Text, Text>,  // the last plan's choices
 }
 
+// A service that a visited demo has lost.
+pub data Restart { host: Text, service: Text }
+
 pub data Plan {
   destinations: Map<Text, Text>,     // the host for each demo that has room, in order
   evictions: Map<Text, List<Text>>,  // what each host should put away
+  restarts: List<Restart>,
 }
 
 // What it would take to run a demo on one host.
@@ -36,6 +40,7 @@ type Planner {
   now: MonotonicTime,
   rooms: Map<Text, Room>,
   destinations: Map<Text, Text> = Map(),
+  restarts: List<Restart> = [],
 }
   claim every _, room in @rooms { identical(room.catalog, @catalog) }
 
@@ -52,10 +57,11 @@ pub fn make(catalog: Catalog, hosts: Map<Text, Host>, demand: Demand, now: Monot
 
   var planner = Planner { catalog, hosts, demand, now, rooms }
   planner.protect_work_done()
+  for host in planner.rooms.keys() {
+    for demo, _ in hosts[host].parties { planner.restore_services(host, demo) }
+  }
 
-  // A demo that's being visited needs nothing, unless one of its services has died.
-  visited = hosts.map((_, host) => host.parties.keys().filter(demo => host.runs.has(demo))).join([])
-  for demo in visited + demand.waiting {
+  for demo in demand.waiting {
     planner.place(demo, :not_warmed)
     planner.place(demo, :any_idle)
   }
@@ -63,7 +69,7 @@ pub fn make(catalog: Catalog, hosts: Map<Text, Host>, demand: Demand, now: Monot
   for demo in demand.agenda.due { planner.place(demo, :not_warmed) }
 
   evictions = Map.of_pairs(planner.rooms.map((host, room) => (host, room.evicted)))
-  Plan { destinations: planner.destinations, evictions }
+  Plan { destinations: planner.destinations, evictions, restarts: planner.restarts }
 }
 
 // The hosts that have the demo, and the one that it was on its way to.
@@ -93,6 +99,23 @@ fn Planner.protect_work_done(edit self) {
   for demo in @demand.agenda.due {
     if @main_home(demo) is some(host) { @rooms[host].keep_warm(@catalog.needs(demo)) }
   }
+}
+
+// A visited demo can't move, so a service that it has lost gets its room here, even while it's too
+// soon to try that again.
+fn Planner.restore_services(edit self, host: Str, demo: Str) {
+  edit room = @rooms[host]
+  if not room.has(demo) { return }
+  needs = @catalog.needs(demo)
+  victims =
+    room.eviction_for(needs, :not_warmed) else room.eviction_for(needs, :any_idle) else return
+  for lost in room.missing(needs) {
+    if not @hosts[host].has_just_failed(lost.name, @now) {
+      @restarts.push(Restart { host, service: lost.name })
+    }
+  }
+
+  room.reserve(needs, victims)
 }
 
 // Does nothing if the demo has a place already, or none can be made.
