@@ -263,6 +263,45 @@ test "a failed service holds up a booking for a minute, however long others wait
   expect bench.step() == "h0 start db"
 }
 
+test "a visitor who waits for room isn't turned away by someone else's failed start" {
+  listed = [service("db", 1), demo("crm", 3, ["db"]), demo("erp", 1, ["db"]), demo("wiki", 2)]
+  var bench = Bench(listed, [4])
+  _ = bench.enter("wiki")
+  for name in ["crm", "erp"] { bench.fleet.arrive(name) }
+  expect bench.step() == "h0 start db"
+  bench.report("h0", :stopped("db"))
+  expect bench.step() == "" and bench.fleet.failed.keys() == ["erp"]
+
+  bench.fleet.stop_waiting("erp")
+  bench.elapsed = 1m
+  bench.leave("wiki")
+  expect bench.settle() == "h0 stop wiki, h0 start db, h0 start crm"
+}
+
+test "a visitor is held if the second host that's tried is briefly out of touch" {
+  var bench = Bench([demo("crm", 1)], [1, 1])
+  bench.fleet.arrive("crm")
+  expect bench.step() == "h0 start crm"
+  bench.report("h0", :stopped("crm"))
+  expect bench.step() == "h1 start crm"
+  bench.fleet.hang_up("h1", at(0s))
+  expect bench.step() == "" and bench.fleet.failed.is_empty()
+  bench.elapsed = 30s
+  expect bench.step() == "" and bench.fleet.failed.has("crm")
+}
+
+test "a booking gets to a third host, though the first two are slow to fail" {
+  var bench = Bench([demo("crm", 1, [], 2m)], [1, 1, 1])
+  bench.appointments["crm"] = 7m
+  for host in ["h0", "h1"] {
+    expect bench.step() == "{host} start crm"
+    bench.elapsed += 90s
+    bench.report(host, :stopped("crm"))
+  }
+
+  expect bench.step() == "h2 start crm"
+}
+
 test "a start that hangs is stopped, and only then tried elsewhere" {
   var bench = Bench([demo("crm", 1, [], 20s)], [1, 1])
   bench.fleet.arrive("crm")
