@@ -302,6 +302,41 @@ test "a booking gets to a third host, though the first two are slow to fail" {
   expect bench.step() == "h2 start crm"
 }
 
+data Fault { is_in_service: Bool, seconds: u8 }
+
+test "whatever fails on the other hosts, each is tried once, and the demo reaches one that works" (
+  faults: [Fault?; 4],
+  is_booked: Bool,
+) {
+  var bench = Bench([service("db", 1, 2m), demo("crm", 1, ["db"], 2m)], [2, 2, 2, 2])
+  if is_booked { bench.appointments["crm"] = 0s } else { bench.fleet.arrive("crm") }
+  for i, drawn in faults {
+    host = "h{i}"
+    fault = drawn else {
+      expect bench.settle() == "{host} start db, {host} start crm"
+      return
+    }
+
+    expect bench.step() == "{host} start db" and bench.fleet.failed.is_empty()
+    if not fault.is_in_service {
+      bench.report(host, :ready("db", 5432))
+      expect bench.step() == "{host} start crm"
+    }
+
+    bench.elapsed += 1s * fault.seconds
+    bench.report(host, :stopped(if fault.is_in_service { "db" } else { "crm" }))
+  }
+
+  // No host works. Visitors are told, and a booking is tried again.
+  _ = bench.settle()
+  expect bench.fleet.failed.has("crm") != is_booked
+  if is_booked {
+    bench.elapsed += 1m
+    _ = bench.settle()
+    expect bench.fleet.open_host("crm") is not none
+  }
+}
+
 test "a start that hangs is stopped, and only then tried elsewhere" {
   var bench = Bench([demo("crm", 1, [], 20s)], [1, 1])
   bench.fleet.arrive("crm")

@@ -33,10 +33,10 @@ fn wake_time(name: Str) -> Duration {
   slowest_service + entry(name).start_time
 }
 
+fn size_of(names: [Text]) -> Int { Set.of(names).keys().sum(name => Int(entry(name).size)) }
+
 // The room that these demos take on one machine, where they share their services.
-fn room_taken(names: [Text]) -> Int {
-  Set.of(names.flat_map(name => needs(name))).keys().sum(name => Int(entry(name).size))
-}
+fn room_taken(names: [Text]) -> Int { size_of(names.flat_map(name => needs(name))) }
 
 type Activity = starting | ready | stopping
 data Process { size: Units, activity: Activity, done_at: Duration }
@@ -74,6 +74,12 @@ fn Machine.visited_demos(self) -> List<Text> { @visitors.filter(name => @process
 
 fn Machine.has_room_for_visitors(self) -> Bool { room_taken(@visited_demos()) <= @capacity }
 
+// Whether the demo would fit if everything that no visitor uses were put away.
+fn Machine.could_take(self, name: Str) -> Bool {
+  held = @visitors.flat_map(visited => needs(visited)).filter(need => @processes.has(need))
+  needs(name).all(need => @processes.has(need)) or size_of(held + needs(name)) <= @capacity
+}
+
 type World {
   fleet: Fleet,
   machines: Map<Text, Machine>,
@@ -82,6 +88,7 @@ type World {
   confirmed: List<Booking> = [],
   elapsed: Duration = 0s,
   has_lost_a_host: Bool = false,
+  let_down: Set<Text> = Set(),  // the wanted demos that a machine with room has failed
 }
 
 fn World.new() -> World {
@@ -119,12 +126,25 @@ fn World.obey(edit self, host: Str, order: Order) {
   }
 }
 
+fn World.note_failures(edit self) {
+  for host, machine in @machines {
+    for one in demos {
+      has_failed =
+        needs(one.name).any(need => @fleet.hosts[host].has_just_failed(need, at(@elapsed)))
+      if has_failed and machine.could_take(one.name) { @let_down.add(one.name) }
+    }
+  }
+
+  @let_down = @let_down.intersection(Set.of(@wanted()))
+}
+
 fn World.run_relay(edit self) {
   @fleet.advance(@calendar.time_until_next(@fleet.catalog.demo_names(), @now()), at(@elapsed))
   for host in @machines.filter((_, machine) => machine.is_connected).keys() {
     for order in @fleet.take_orders(host) { @obey(host, order) }
   }
 
+  @note_failures()
   for name in replace(edit @waiting, []) {
     if @fleet.admit(name) is some(route) {
       edit machine = @machines[route.host]
@@ -137,6 +157,9 @@ fn World.run_relay(edit self) {
         expect has_just_crashed or machine.processes[need].activity is :ready
       }
     } else if @fleet.failed.has(name) {
+      // Nobody is turned away without cause, or while a host may yet dial in with their demo.
+      expect @let_down.has(name)
+      expect @fleet.hosts.all((_, host) => host.link is :online | :gone)
       @fleet.stop_waiting(name)
     } else {
       @waiting.push(name)
@@ -206,9 +229,11 @@ fn World.booked(self, notice: fn(Str) -> Duration) -> List<Text> {
     .map(one => one.demo)
 }
 
+fn World.wanted(self) -> List<Text> { @waiting + @booked(name => wake_time(name) + 5m) }
+
 // Whether the demo fits on some machine, beside those that are visited, waited for or warmed.
 fn World.has_room_for(self, name: Str) -> Bool {
-  wanted = @waiting + @booked(other => wake_time(other) + 5m)
+  wanted = @wanted()
 
   // A demo with a visitor is neither stopped nor started twice, so it can't move.
   visited_on =
