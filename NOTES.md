@@ -45,8 +45,10 @@ Bookings:
 Failures:
 - A start has failed if the agent says `stopped` before `ready`, or after three times its start time
   plus two minutes, when it's stopped. Other hosts with room are then tried, once each. If there are
-  none, its visitors get `start-failed`. The host isn't asked for it again for a minute. After that
-  it's asked for a booking, but not for a waiting visitor while anyone who needs it still waits.
+  none, its visitors get `start-failed`, and a booking begins another round.
+- A host isn't asked for what it failed to start for a minute. In that minute, a visitor who needs
+  that gets `start-failed` too, if that host has room for their demo and no other has.
+- Nobody gets `start-failed` while a host is out of touch and not yet given up.
 - If a service dies, it's restarted for the demos that are visited or waited for, and its other
   demos are put away. If there's no room to restart it, a demo that's only waited for is put away
   too, and starts wherever there is room.

@@ -4,7 +4,7 @@ import net
 import ./agenda { Agenda }
 import ./catalog { Catalog, Environment, Units }
 import ./host { Host, Order }
-import ./plan { Demand }
+import ./plan { Demand, Destination }
 
 // Something that an agent was already running when it dialed in. It has a port if it's ready.
 pub data Found { name: Text, size: Units, port: net.Port? }
@@ -18,7 +18,7 @@ pub type Fleet {
   pub readonly catalog: Frozen<Catalog>,
   pub readonly hosts: Map<Text, Host>,
   pub readonly waiting: Map<Text, Int> = Map(),  // visitors by demo, the longest wait first
-  destinations: Map<Text, Text> = Map(),
+  destinations: Map<Text, Destination> = Map(),
   pub readonly failed: Set<Text> = Set(),  // demos whose visitors wait in vain
 }
   claim every _, host in @hosts { host.follows(@catalog) }
@@ -186,43 +186,30 @@ pub fn Fleet.advance(edit self, appointments: Map<Text, Duration>, now: Monotoni
   }
 
   for restart in next.restarts { @wake(restart.host, @catalog.at(restart.service), now) }
-  for demo, host in next.destinations {
-    for need in @catalog.needs(demo) { @wake(host, need, now) }
+  for demo, destination in next.destinations {
+    for need in @catalog.needs(demo) { @wake(destination.host, need, now) }
   }
 
   // A demo with no room for the service that it has lost has to stop, so that it can start
   // elsewhere.
   @destinations = next.destinations
   @put_away_broken(Set.of(@waiting.keys().filter(demo => @destinations.has(demo))), now)
-  @failed = Set.of(@waiting.keys().filter(demo => @is_hopeless(demo)))
+  @failed = next.failed
 }
 
 fn Fleet.tidy(edit self, now: MonotonicTime) {
-  // A failure is remembered while its visitors wait for another host, so each host gets one try.
-  waited_for = Set.of(@waiting.keys())
-  var still_needed = Set<Text>()
-  for demo in waited_for.difference(@failed) {
-    for need in @catalog.needs(demo) { still_needed.add(need.name) }
-  }
-
   for _, edit host in @hosts {
     host.forget_if_overdue(now)
-    host.forgive_failures(still_needed, now)
+    host.forgive_failures(now)
   }
 
-  @put_away_broken(waited_for, now)
+  @put_away_broken(Set.of(@waiting.keys()), now)
 }
 
 fn Fleet.put_away_broken(edit self, waited_for: Set<Text>, now: MonotonicTime) {
   for _, edit host in @hosts {
     if host.link is :online { host.put_away_broken(waited_for, now) }
   }
-}
-
-// Whether a start has failed, and no other host can take the demo.
-fn Fleet.is_hopeless(self, demo: Str) -> Bool {
-  not @destinations.has(demo)
-    and @catalog.needs(demo).any(need => @hosts.any((_, host) => host.has_failed(need.name)))
 }
 
 fn Fleet.put_away(edit self, host: Str, name: Str, now: MonotonicTime) {

@@ -266,16 +266,12 @@ pub fn Host.report_stopped(edit self, name: Str, now: MonotonicTime) {
 
 pub fn Host.has_failed(self, name: Str) -> Bool { @failures.has(name) }
 
-pub fn Host.has_just_failed(self, name: Str, now: MonotonicTime) -> Bool {
-  @failures.get(name) is some(when) and now - when < retry_delay
-}
-
 pub fn Host.is_stuck_on(self, name: Str, now: MonotonicTime) -> Bool {
   @runs.get(name) is some(run) and run.is_stuck(now)
 }
 
-pub fn Host.forgive_failures(edit self, still_needed: Set<Text>, now: MonotonicTime) {
-  @failures.retain((name, when) => still_needed.has(name) or now - when < retry_delay)
+pub fn Host.forgive_failures(edit self, now: MonotonicTime) {
+  @failures.retain((_, when) => now - when < retry_delay)
 }
 
 // Puts away each start that has hung, and each demo that has lost a service. If visitors want such

@@ -6,19 +6,24 @@ import ./eviction { Eviction }
 import ./host { Host }
 import ./room { Evictable, Room }
 
+// Where a demo is to run. Each plan hands `failed_on` to the next, until the demo is open or has
+// nowhere left to go, so that each host gets one try however long the others take.
+pub data Destination { host: Text, failed_on: Set<Text> }
+
 pub data Demand {
   waiting: List<Text>,  // the demos that visitors wait for, the longest wait first
   agenda: Agenda,
-  destinations: Map<Text, Text>,  // the last plan's choices
+  destinations: Map<Text, Destination>,  // the last plan's choices
 }
 
 // A service that a visited demo has lost.
 pub data Restart { host: Text, service: Text }
 
 pub data Plan {
-  destinations: Map<Text, Text>,     // the host for each demo that has room, in order
-  evictions: Map<Text, List<Text>>,  // what each host should put away
+  destinations: Map<Text, Destination>,  // the host for each demo that has room, in order
+  evictions: Map<Text, List<Text>>,      // what each host should put away
   restarts: List<Restart>,
+  failed: Set<Text>,  // the demos whose visitors wait in vain
 }
 
 // What it would take to run a demo on one host.
@@ -39,7 +44,7 @@ type Planner {
   demand: read Demand,
   now: MonotonicTime,
   rooms: Map<Text, Room>,
-  destinations: Map<Text, Text> = Map(),
+  destinations: Map<Text, Destination> = Map(),
   restarts: List<Restart> = [],
 }
   claim every _, room in @rooms { identical(room.catalog, @catalog) }
@@ -61,20 +66,23 @@ pub fn make(catalog: Catalog, hosts: Map<Text, Host>, demand: Demand, now: Monot
     for demo, _ in hosts[host].parties { planner.restore_services(host, demo) }
   }
 
+  var failed = Set<Text>()
   for demo in demand.waiting {
     planner.place(demo, :not_warmed)
     planner.place(demo, :any_idle)
+    if planner.is_hopeless(demo) { failed.add(demo) }
   }
 
   for demo in demand.agenda.due { planner.place(demo, :not_warmed) }
 
   evictions = Map.of_pairs(planner.rooms.map((host, room) => (host, room.evicted)))
-  Plan { destinations: planner.destinations, evictions, restarts: planner.restarts }
+  Plan { destinations: planner.destinations, evictions, restarts: planner.restarts, failed }
 }
 
 // The hosts that have the demo, and the one that it was on its way to.
 fn Planner.homes(self, demo: Str) -> List<Text> {
-  @rooms.keys().filter(host => @rooms[host].has(demo) or @demand.destinations.get(demo) == host)
+  @rooms.keys()
+    .filter(host => @rooms[host].has(demo) or @demand.destinations.get(demo)?.host == host)
 }
 
 // A host that returns may bring a second copy of a demo. Only the one that's used most keeps its
@@ -85,7 +93,7 @@ fn Planner.main_home(self, demo: Str) -> Text? {
       @rooms[host].has(demo),
       @hosts[host].visitor_count(demo),
       @hosts[host].open_port(demo) is not none,
-      @demand.destinations.get(demo) == host,
+      @demand.destinations.get(demo)?.host == host,
     )
   )
 }
@@ -110,7 +118,7 @@ fn Planner.restore_services(edit self, host: Str, demo: Str) {
   victims =
     room.eviction_for(needs, :not_warmed) else room.eviction_for(needs, :any_idle) else return
   for lost in room.missing(needs) {
-    if not @hosts[host].has_just_failed(lost.name, @now) {
+    if not @hosts[host].has_failed(lost.name) {
       @restarts.push(Restart { host, service: lost.name })
     }
   }
@@ -122,8 +130,9 @@ fn Planner.restore_services(edit self, host: Str, demo: Str) {
 fn Planner.place(edit self, demo: Str, evictable: Evictable) {
   if @destinations.has(demo) { return }
   needs = @catalog.needs(demo)
+  failed_on = @failed_on(demo)
   offers = @candidates(demo)
-    .filter(host => not @is_barred(@hosts[host], demo, needs))
+    .filter(host => not failed_on.has(host) and not @is_barred(@hosts[host], needs))
     .filter_map(host => @offer(host, needs, evictable))
   cheapest = offers.min_by(offer => offer.rank) else return
 
@@ -131,7 +140,7 @@ fn Planner.place(edit self, demo: Str, evictable: Evictable) {
   home = @main_home(demo)
   best = offers.first_where(offer => offer.host == home) else cheapest
   @rooms[best.host].reserve(needs, best.victims)
-  @destinations[demo] = best.host
+  @destinations[demo] = Destination { host: best.host, failed_on }
 }
 
 // A demo that's awake, or may be on a host that's out of touch or stuck, doesn't start elsewhere.
@@ -144,13 +153,35 @@ fn Planner.candidates(self, demo: Str) -> List<Text> {
   if holders.is_empty() and not is_in_doubt { @rooms.keys() } else { holders }
 }
 
-// An old failure is only remembered so that waiting visitors try each host once.
-fn Planner.is_barred(self, host: Host, demo: Str, needs: [Environment]) -> Bool {
-  needs.any(
-    need => host.is_stuck_on(need.name, @now)
-      or host.has_just_failed(need.name, @now)
-      or (host.has_failed(need.name) and @demand.waiting.has(demo))
-  )
+fn has_failed_any(host: Host, needs: [Environment]) -> Bool {
+  needs.any(need => host.has_failed(need.name))
+}
+
+fn Planner.is_barred(self, host: Host, needs: [Environment]) -> Bool {
+  has_failed_any(host, needs) or needs.any(need => host.is_stuck_on(need.name, @now))
+}
+
+// The hosts that have had their try at the demo.
+fn Planner.failed_on(self, demo: Str) -> Set<Text> {
+  last = @demand.destinations.get(demo) else return Set()
+  host = @hosts[last.host]
+  if host.open_port(demo) is not none { return Set() }
+
+  var failed_on = last.failed_on
+  if has_failed_any(host, @catalog.needs(demo)) { failed_on.add(last.host) }
+  failed_on
+}
+
+// Whether the demo has no place because a start has failed, and not just for lack of room. A host
+// that's out of touch may yet have one.
+fn Planner.is_hopeless(self, demo: Str) -> Bool {
+  is_any_awaited = @hosts.any((_, host) => host.link is :awaited(_) | :away(_))
+  if @destinations.has(demo) or is_any_awaited { return false }
+  if not @failed_on(demo).is_empty() { return true }
+
+  needs = @catalog.needs(demo)
+  @candidates(demo)
+    .any(host => has_failed_any(@hosts[host], needs) and @offer(host, needs, :any_idle) is not none)
 }
 
 fn Planner.offer(self, host: Str, needs: [Environment], evictable: Evictable) -> Offer? {

@@ -129,8 +129,7 @@ fn World.obey(edit self, host: Str, order: Order) {
 fn World.note_failures(edit self) {
   for host, machine in @machines {
     for one in demos {
-      has_failed =
-        needs(one.name).any(need => @fleet.hosts[host].has_just_failed(need, at(@elapsed)))
+      has_failed = needs(one.name).any(need => @fleet.hosts[host].has_failed(need))
       if has_failed and machine.could_take(one.name) { @let_down.add(one.name) }
     }
   }
@@ -140,11 +139,11 @@ fn World.note_failures(edit self) {
 
 fn World.run_relay(edit self) {
   @fleet.advance(@calendar.time_until_next(@fleet.catalog.demo_names(), @now()), at(@elapsed))
+  @note_failures()
   for host in @machines.filter((_, machine) => machine.is_connected).keys() {
     for order in @fleet.take_orders(host) { @obey(host, order) }
   }
 
-  @note_failures()
   for name in replace(edit @waiting, []) {
     if @fleet.admit(name) is some(route) {
       edit machine = @machines[route.host]
@@ -277,7 +276,8 @@ fn World.run_smoothly(edit self, time: Duration) {
 
 fn World.check_visited_demos_are_whole(self) {
   for _, machine in @machines {
-    expect machine.has_shrunk or machine.visited_demos().all(name => machine.has_awake(name))
+    services = machine.visited_demos().flat_map(name => entry(name).services)
+    expect machine.has_shrunk or services.all(name => machine.has_awake(name))
   }
 }
 
