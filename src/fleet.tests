@@ -337,6 +337,19 @@ test "whatever fails on the other hosts, each is tried once, and the demo reache
   }
 }
 
+test "a failure is forgotten if the agent returns with that service ready" {
+  var bench = Bench([service("db", 1), demo("crm", 1, ["db"]), demo("erp", 1, ["db"])], [3])
+  bench.fleet.arrive("erp")
+  expect bench.step() == "h0 start db"
+  bench.report("h0", :stopped("db"))
+  expect bench.step() == ""
+  bench.fleet.stop_waiting("erp")
+
+  bench.fleet.hang_up("h0", at(0s))
+  expect bench.fleet.join("h0", 3, running_db + running_crm, at(0s))
+  expect bench.enter("erp") == "h0 start erp"
+}
+
 test "a start that hangs is stopped, and only then tried elsewhere" {
   var bench = Bench([demo("crm", 1, [], 20s)], [1, 1])
   bench.fleet.arrive("crm")
