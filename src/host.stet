@@ -63,6 +63,11 @@ pub type Host {
 
   claim every method except [join, wake] { adds_no_run(old @runs, @runs) }
 
+  // Nothing that works is held to have failed.
+  claim every name, run in @runs {
+    if run.phase is :ready(_) { not @failures.has(name) }
+  }
+
   // A demo stops being held awake when its last visitor leaves.
   claim every _, party in @parties { party.count > 0 }
 
