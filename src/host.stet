@@ -169,6 +169,7 @@ pub fn Host.join(
 
   @link = :online
   @capacity = capacity
+  @failures.retain((name, _) => runs.get(name)?.phase is not some(:ready(_)))
   @runs = runs
 }
 
@@ -282,7 +283,10 @@ pub fn Host.forgive_failures(edit self, now: MonotonicTime) {
 // Puts away each start that has hung, and each demo that has lost a service. If visitors want such
 // a demo, it stays while the service is started again.
 pub fn Host.put_away_broken(edit self, waited_for: Set<Text>, now: MonotonicTime) {
-  for name in @runs.filter((_, run) => run.is_hung(now)).keys() {
+  hung = @runs.filter((_, run) => run.is_hung(now)).keys()
+  for name in hung {
+    invariant every other in hung { @runs.get(other)?.phase is not some(:ready(_)) }
+
     @failures[name] = now
     @put_away(name, now)
   }
