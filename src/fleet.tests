@@ -406,6 +406,14 @@ test "each visited copy of a demo has its service restarted" {
   expect bench.settle() == "{host} start db"
 }
 
+test "a warmed demo stays while its lost service is restarted" {
+  var bench = Bench([service("db", 1), demo("crm", 1, ["db"], 20m)], [2])
+  bench.appointments["crm"] = 3m
+  expect bench.settle() == "h0 start db, h0 start crm"
+  bench.report("h0", :stopped("db"))
+  expect bench.settle() == "h0 start db"
+}
+
 test "a demo that's waited for moves, if its lost service no longer fits beside it" {
   (capacity, orders) = each((3, "h0 start db"), (2, "h0 stop crm, h1 start db, h1 start crm"))
   var bench = Bench([service("db", 2), demo("crm", 1, ["db"])], [3, 3])
