@@ -414,6 +414,27 @@ test "a warmed demo stays while its lost service is restarted" {
   expect bench.settle() == "h0 start db"
 }
 
+type Want = visited | waited_for | booked
+
+test "however a demo is wanted, it's never stopped over services that can be restarted" (
+  want: Want,
+  crashes: List<(Bool, Bool)>,
+) {
+  var bench = Bench([service("db", 1), service("mail", 1), demo("crm", 1, ["db", "mail"])], [3, 3])
+  _ = bench.drop_in("crm")
+  match want {
+    :visited => _ = bench.enter("crm")
+    :waited_for => bench.fleet.arrive("crm")
+    :booked => bench.appointments["crm"] = 0s
+  }
+
+  for (is_db, is_mail) in crashes {
+    if is_db { bench.report("h0", :stopped("db")) }
+    if is_mail { bench.report("h0", :stopped("mail")) }
+    expect not bench.settle().contains("stop") and bench.fleet.open_host("crm") == "h0"
+  }
+}
+
 test "a demo that's waited for moves, if its lost service no longer fits beside it" {
   (capacity, orders) = each((3, "h0 start db"), (2, "h0 stop crm, h1 start db, h1 start crm"))
   var bench = Bench([service("db", 2), demo("crm", 1, ["db"])], [3, 3])
