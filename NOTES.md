@@ -49,8 +49,8 @@ Failures:
 - A host isn't asked for what it failed to start for a minute. In that minute, a visitor who needs
   that gets `start-failed` too, if that host has room for their demo and no other has.
 - Nobody gets `start-failed` while a host is out of touch and not yet given up.
-- If a service dies, it's restarted for the demos that are visited or waited for, and its other
-  demos are put away. If there's no room to restart it, a demo that's only waited for is put away
+- If a service dies, it's restarted for the demos that are visited, waited for or warmed, and its
+  other demos are put away. If there's no room to restart it, a demo with no visitor is put away
   too, and starts wherever there is room.
 - If a visited demo's service fails to restart, it keeps its room, and is tried again each minute.
 - If a stop takes two minutes, the relay looks for room elsewhere. That demo can't start anywhere

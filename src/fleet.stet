@@ -177,8 +177,8 @@ pub fn Fleet.release(edit self, host: Str, demo: Str, now: MonotonicTime) {
 // Makes a plan, and orders each step of it that can be taken now. `appointments` has the time until
 // each booked demo's next one.
 pub fn Fleet.advance(edit self, appointments: Map<Text, Duration>, now: MonotonicTime) {
-  @tidy(now)
   agenda = Agenda(@catalog, appointments)
+  @tidy(Set.of(@waiting.keys() + agenda.due), now)
   demand = Demand { waiting: @waiting.keys(), agenda, destinations: @destinations }
   next = plan.make(@catalog, @hosts, demand, now)
   for host, names in next.evictions {
@@ -193,22 +193,22 @@ pub fn Fleet.advance(edit self, appointments: Map<Text, Duration>, now: Monotoni
   // A demo with no room for the service that it has lost has to stop, so that it can start
   // elsewhere.
   @destinations = next.destinations
-  @put_away_broken(Set.of(@waiting.keys().filter(demo => @destinations.has(demo))), now)
+  @put_away_broken(Set.of(@destinations.keys()), now)
   @failed = next.failed
 }
 
-fn Fleet.tidy(edit self, now: MonotonicTime) {
+fn Fleet.tidy(edit self, wanted: Set<Text>, now: MonotonicTime) {
   for _, edit host in @hosts {
     host.forget_if_overdue(now)
     host.forgive_failures(now)
   }
 
-  @put_away_broken(Set.of(@waiting.keys()), now)
+  @put_away_broken(wanted, now)
 }
 
-fn Fleet.put_away_broken(edit self, waited_for: Set<Text>, now: MonotonicTime) {
+fn Fleet.put_away_broken(edit self, wanted: Set<Text>, now: MonotonicTime) {
   for _, edit host in @hosts {
-    if host.link is :online { host.put_away_broken(waited_for, now) }
+    if host.link is :online { host.put_away_broken(wanted, now) }
   }
 }
 

@@ -280,9 +280,9 @@ pub fn Host.forgive_failures(edit self, now: MonotonicTime) {
   @failures.retain((_, when) => now - when < retry_delay)
 }
 
-// Puts away each start that has hung, and each demo that has lost a service. If visitors want such
-// a demo, it stays while the service is started again.
-pub fn Host.put_away_broken(edit self, waited_for: Set<Text>, now: MonotonicTime) {
+// Puts away each start that has hung, and each demo that has lost a service. If such a demo is
+// wanted, it stays while the service is started again.
+pub fn Host.put_away_broken(edit self, wanted: Set<Text>, now: MonotonicTime) {
   hung = @runs.filter((_, run) => run.is_hung(now)).keys()
   for name in hung {
     invariant every other in hung { @runs.get(other)?.phase is not some(:ready(_)) }
@@ -293,7 +293,7 @@ pub fn Host.put_away_broken(edit self, waited_for: Set<Text>, now: MonotonicTime
 
   broken = @runs.filter(
     (name, run) => run.environment.services.any(
-      service => @has_failed(service) or not (@runs.has(service) or waited_for.has(name))
+      service => @has_failed(service) or not (@runs.has(service) or wanted.has(name))
     )
   )
   for name in broken.keys() { @put_away(name, now) }
