@@ -471,3 +471,20 @@ test "a visitor displaces a warmed demo only as a last resort, and it's warmed a
   bench.leave("new")
   expect bench.settle() == "h0 stop new, h0 start booked"
 }
+
+test "a warmed demo isn't displaced if an idle one can go in its place" {
+  listed = [demo("a", 1, [], 1s), demo("b", 2), demo("idle", 1, [], 5m), demo("big", 3)]
+  var bench = Bench(listed, [4])
+  bench.appointments = Map.of_pairs([("a", 4m), ("b", 4m)])
+  _ = bench.drop_in("idle")
+  expect bench.enter("big") == "h0 stop idle, h0 stop b, h0 start big"
+}
+
+test "a service isn't put away for one visitor and started again for the next" {
+  listed = [service("db", 1), demo("crm", 1, ["db"]), demo("idle", 2), demo("wiki", 1)]
+  var bench = Bench(listed, [3])
+  _ = bench.drop_in("crm")
+  expect bench.drop_in("idle") == "h0 stop crm, h0 start idle"
+  for name in ["wiki", "crm"] { bench.fleet.arrive(name) }
+  expect bench.settle() == "h0 stop idle, h0 start wiki, h0 start crm"
+}
