@@ -1,3 +1,4 @@
+import random
 import ./samples { at, demo, service }
 
 // A fleet with a clock, whose hosts are named h0, h1 and so on.
@@ -487,4 +488,26 @@ test "a service isn't put away for one visitor and started again for the next" {
   expect bench.drop_in("idle") == "h0 stop crm, h0 start idle"
   for name in ["wiki", "crm"] { bench.fleet.arrive(name) }
   expect bench.settle() == "h0 stop idle, h0 start wiki, h0 start crm"
+}
+
+test "nothing is put away only to be started again on the same host" (seed: u32) {
+  var rng = random.new(seed)
+  services: List<Environment> = [service("db", 1), service("mail", 2)]
+  var demos = List<Environment>()
+  for i in 0..6 {
+    used: List<Text> = if rng.below(2) == 0 { [] } else { [services[rng.below(2)].name] }
+    demos.push(demo("d{i}", Units(1 + rng.below(3)), used, 1s * (1 << rng.below(11))))
+  }
+
+  var bench = Bench(services + demos, [Units(5 + rng.below(5))])
+  for one in demos { _ = bench.drop_in(one.name) }
+  for one in demos {
+    if rng.below(3) == 0 { bench.appointments[one.name] = 1m * rng.below(6) }
+    if rng.below(4) == 0 { bench.fleet.arrive(one.name) }
+  }
+
+  orders = bench.settle()
+  for one in services + demos {
+    expect not (orders.contains("stop {one.name}") and orders.contains("start {one.name}"))
+  }
 }
