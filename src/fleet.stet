@@ -181,8 +181,8 @@ pub fn Fleet.advance(edit self, appointments: Map<Text, Duration>, now: Monotoni
   @tidy(Set.of(@waiting.keys() + agenda.due), now)
   demand = Demand { waiting: @waiting.keys(), agenda, destinations: @destinations }
   next = plan.make(@catalog, @hosts, demand, now)
-  for host, names in next.evictions {
-    for name in names { @put_away(host, name, now) }
+  for host, victims in next.evictions {
+    for victim in victims { @put_away(host, victim.name, now) }
   }
 
   for restart in next.restarts { @wake(restart.host, @catalog.at(restart.service), now) }

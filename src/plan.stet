@@ -20,8 +20,8 @@ pub data Demand {
 pub data Restart { host: Text, service: Text }
 
 pub data Plan {
-  destinations: Map<Text, Destination>,  // the host for each demo that has room, in order
-  evictions: Map<Text, List<Text>>,      // what each host should put away
+  destinations: Map<Text, Destination>,     // the host for each demo that has room, in order
+  evictions: Map<Text, List<Environment>>,  // what each host should put away
   restarts: List<Restart>,
   failed: Set<Text>,  // the demos whose visitors wait in vain
 }
@@ -62,6 +62,7 @@ pub fn make(catalog: Catalog, hosts: Map<Text, Host>, demand: Demand, now: Monot
 
   var planner = Planner { catalog, hosts, demand, now, rooms }
   planner.protect_work_done()
+  planner.protect_warmed()
   for host in planner.rooms.keys() {
     for demo, _ in hosts[host].parties { planner.restore_services(host, demo) }
   }
@@ -73,6 +74,7 @@ pub fn make(catalog: Catalog, hosts: Map<Text, Host>, demand: Demand, now: Monot
     if planner.is_hopeless(demo) { failed.add(demo) }
   }
 
+  planner.protect_warmed()
   for demo in demand.agenda.due { planner.place(demo, :not_warmed) }
 
   evictions = Map.of_pairs(planner.rooms.map((host, room) => (host, room.evicted)))
@@ -103,9 +105,15 @@ fn Planner.protect_work_done(edit self) {
   for demo in @demand.waiting {
     for host in @homes(demo) { @rooms[host].pin(@catalog.needs(demo)) }
   }
+}
 
+// Warming displaces no other warmed demo. One that a visitor has displaced no longer holds its
+// services.
+fn Planner.protect_warmed(edit self) {
+  for _, edit room in @rooms { room.keep_nothing_warm() }
   for demo in @demand.agenda.due {
-    if @main_home(demo) is some(host) { @rooms[host].keep_warm(@catalog.needs(demo)) }
+    host = @main_home(demo) else continue
+    if not @rooms[host].is_evicting(demo) { @rooms[host].keep_warm(@catalog.needs(demo)) }
   }
 }
 

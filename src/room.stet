@@ -12,7 +12,7 @@ pub type Room {
   kept: Set<Text> = Set(),
   idle: List<Resident> = [],  // those of `kept` that may still be put away
   warmed: Set<Text> = Set(),
-  pub readonly evicted: List<Text> = [],
+  pub readonly evicted: List<Environment> = [],
   pub readonly catalog: ProofOnly<Catalog>,
 }
   claim eviction.has_distinct_names(@idle)
@@ -75,6 +75,8 @@ pub fn Room.of(
 }
 
 pub fn Room.has(self, name: Str) -> Bool { @kept.has(name) }
+
+pub fn Room.is_evicting(self, name: Str) -> Bool { @evicted.any(victim => victim.name == name) }
 
 pub fn Room.missing(self, needs: [Environment]) -> List<Environment> {
   needs.filter(need => not @has(need.name))
@@ -139,16 +141,20 @@ pub fn Room.keep_warm(edit self, needs: [Environment]) {
   @warmed.add_all(names_of(needs))
 }
 
+pub fn Room.keep_nothing_warm(edit self) { @warmed = Set() }
+
 pub fn Room.reserve(edit self, needs: [Environment], victims: Eviction) {
   proved require @catalog.is_self_contained(needs)
 
-  for name in victims.names() {
+  for victim in victims.residents {
     invariant every demo in @kept { (old @kept).has(demo) }
 
-    @kept.swap_remove(name)
-    @evicted.push(name)
+    @kept.swap_remove(victim.environment.name)
+    @evicted.push(victim.environment)
   }
 
+  // What was to go for an earlier demo can stay, now that there's room for it after all.
+  @evicted.retain(environment => not needs.has(environment))
   @free += victims.freed() - @missing(needs).sum(need => Int(need.size))
   @idle = @idle.filter(resident => @has(resident.environment.name))
   @pin(needs)
