@@ -130,6 +130,15 @@ test "of two equal demos, the one that has been idle longer is put away" {
   expect bench.drop_in("c").contains("stop b")
 }
 
+test "of two equal services, the one whose last visitor left longer ago is put away" {
+  services: List<Environment> = [service("db", 2), service("mail", 2)]
+  demos: List<Environment> = [demo("crm", 1, ["db"]), demo("shop", 1, ["mail"]), demo("big", 3)]
+  var bench = Bench(services + demos, [5])
+  for name in ["crm", "shop", "crm"] { _ = bench.drop_in(name) }
+  bench.report("h0", :stopped("crm"))
+  expect bench.drop_in("big") == "h0 stop mail, h0 start big"
+}
+
 test "a service is put away after its demos, and nothing is unless that makes enough room" {
   listed = [service("db", 2), demo("crm", 1, ["db"]), demo("erp", 1, ["db"]), demo("big", 3)]
   var bench = Bench(listed, [4])
