@@ -333,6 +333,16 @@ pub fn Host.release(edit self, demo: Str, now: MonotonicTime) {
   claim @visitor_count(demo) == old @visitor_count(demo) - 1
   claim keeps_other_parties(old @parties, @parties, demo)
 
+  // All that the visitor used was in use until now.
+  claim every name, run in @runs {
+    if run.phase is :ready(_) and (name == demo or (old @parties)[demo].services.has(name)) {
+      run.since == now
+    }
+  }
+
+  // A visitor's leaving gives a hung start no more time.
+  claim every name, run in @runs { run.phase is :ready(_) or (old @runs).get(name) == run }
+
   // Those who stay keep their services.
   claim if @parties.get(demo) is some(party) { party.services == (old @parties)[demo].services }
 
