@@ -346,7 +346,11 @@ pub fn Host.release(edit self, demo: Str, now: MonotonicTime) {
   // Those who stay keep their services.
   claim if @parties.get(demo) is some(party) { party.services == (old @parties)[demo].services }
 
+  services = @parties[demo].services
+  for name, edit run in @runs {
+    if run.phase is :ready(_) and (name == demo or services.has(name)) { run.since = now }
+  }
+
   @parties[demo].count -= 1
   if @parties[demo].count == 0 { @parties.swap_remove(demo) }
-  if edit @runs.get(demo) is some(run) { run.since = now }
 }
