@@ -162,6 +162,11 @@ pub fn Fleet.admit(edit self, demo: Str) -> Route? {
 
   claim if result is some(route) { @leads_to_ready(route, demo) }
 
+  // Nobody is kept waiting for a demo that's ready.
+  claim if result is none {
+    every route: Route { not @leads_to_ready(route, demo) }
+  }
+
   host = try @open_host(demo)
   port = @hosts[host].admit(demo) else panic("the demo is open on this host")
   @stop_waiting(demo)

@@ -62,6 +62,7 @@ pub type Host {
   }
 
   claim every method except [join, wake] { adds_no_run(old @runs, @runs) }
+  claim every method except [join] { @capacity == old @capacity }
 
   // Nothing that works is held to have failed.
   claim every name, run in @runs {
@@ -159,6 +160,9 @@ pub fn Host.join(
 ) {
   claim every name, run in @runs { was_found(name, run, found) }
 
+  // The relay sees no room that the agent didn't give it.
+  claim @capacity == capacity and every item in found { @runs.has(item.0.name) }
+
   var runs = Map<Text, Run>()
   for (environment, port) in found {
     invariant every _, run in runs { run.phase is :ready(_) | :unsettled }
@@ -176,6 +180,10 @@ pub fn Host.join(
 pub fn Host.hang_up(edit self, now: MonotonicTime) { @link = :away(now) }
 
 pub fn Host.forget_if_overdue(edit self, now: MonotonicTime) {
+  // A host is only given up once it has been out of touch for 30 seconds.
+  claim identical(self, old self)
+    or ((old @link) is :awaited(since) | :away(since) and now - since >= 30s)
+
   if @link is :awaited(since) | :away(since) and now - since >= grace_period {
     @link = :gone
     @runs.clear()
@@ -265,6 +273,9 @@ pub fn Host.report_ready(edit self, name: Str, port: net.Port, now: MonotonicTim
 }
 
 pub fn Host.report_stopped(edit self, name: Str, now: MonotonicTime) {
+  // Only the room of what has stopped is freed.
+  claim every other: Text { other == name or @runs.get(other) == (old @runs).get(other) }
+
   run = @runs.get(name) else return
   if run.phase is :starting { @failures[name] = now }
   if run.phase is not :to_start { @runs.swap_remove(name) }

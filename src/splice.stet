@@ -8,6 +8,12 @@ const last_words_time = 1s
 // Returns once both sides have finished sending, and fails as soon as either breaks off. `early` is
 // what has already been read from the visitor.
 pub fn run(visitor: net.Conn, demo: net.Conn, early: [u8]) {
+  // The early bytes go to the demo, and each side only hears from the other.
+  claim before pump(first, source, sink) {
+    (source == visitor and sink == demo and first == early)
+      or (source == demo and sink == visitor and first.is_empty())
+  }
+
   // Whoever is sent a stream mustn't take part of it for the whole, even if the relay dies.
   claim before net.Conn.add(sink, _) { Net.reset_on_close(sink) called }
 
@@ -33,6 +39,13 @@ fn wait_until_broken(visitor: net.Conn, demo: net.Conn) {
 }
 
 fn pump(early: [u8], source: net.Conn, sink: net.Conn) {
+  claim before net.Conn.next(socket) { socket == source }
+  claim before net.Conn.add(socket, _) { socket == sink }
+  claim before Net.shutdown(socket) { socket == sink }
+
+  // It only returns once it has passed on the end.
+  claim if succeeds { Net.shutdown called }
+
   // The early bytes are written first. Each chunk is then written whole and once, before the next
   // is read, and the end is only passed on when the source has ended.
   claim before net.Conn.add(_, bytes) {

@@ -47,6 +47,11 @@ fn put_through(edit connection: listener.Connection, visit: Visit, settings: Set
   // The visitor is spliced to that socket.
   claim before splice.run(_, demo, _) { last net.connect returned dialed and dialed == demo }
 
+  // The splice is handed all that the connection has buffered.
+  claim before splice.run(_, _, early) {
+    last listener.Connection.buffered returned held and held == early
+  }
+
   route = hold(edit connection, visit, settings.max_wait)
   socket = net.connect(settings.addresses[route.host], route.port) catch e {
     Log.line("can't reach {visit.demo} on {route.host}: {e}")
