@@ -16,6 +16,15 @@
   service's room is kept for it, but a host may return with less capacity. The demo then stays for
   its visitors, and isn't started a second time. So until they leave, new visitors wait and its
   booking isn't met, even if another host has room.
+- **Should a waiting visitor who has closed their sending side count as gone?** They may still want
+  an answer, so their demo is woken. But an ordinary close looks the same for a minute or two. So
+  someone who has given up can still displace a booked demo, and a flood of such calls gets others
+  `busy`. Counting them out would stop that, and break callers such as `printf … | nc -N`.
+- **May an idle demo be put away while another host has free room?** Yes, if that costs less than
+  starting the new demo's services there. The alternative is always to use free room first.
+- **Should a crowd be put through gradually?** All of a demo's held visitors are dialed at once when
+  it's ready. Hundreds of them can overrun a demo with a short listen queue, and then stall after
+  their `ok`. Pacing them would slow every crowd down.
 
 ## Rules that must always hold
 1. A demo that I'm connected to is never put to sleep, and neither is a service that it uses.
@@ -30,7 +39,8 @@ Making room:
 - An idle environment stays awake until its room is needed.
 - Putting one away costs its start time, times 1 + 4 hours / the time until its next appointment
   (at least a minute). A service goes by its most urgent demo. The relay looks for a cheap choice,
-  which isn't always the cheapest. Among equals, the one idle longest goes.
+  which isn't always the cheapest. Among equals, the one idle longest goes, counting from no
+  earlier than when its agent last dialed in.
 - Nothing is put away unless that makes enough room. A service goes only after its demos have.
 - Room goes to waiting visitors in order, and then to bookings in order. A demo that can't fit yet
   doesn't hold up smaller ones. Its visitors wait until they time out, since a host may dial in.
@@ -46,6 +56,7 @@ Failures:
 - A start has failed if the agent says `stopped` before `ready`, or after three times its start time
   plus two minutes, when it's stopped. Other hosts with room are then tried, once each. If there are
   none, its visitors get `start-failed`, and a booking begins another round.
+- What an agent lists with no port may have been stopping, so its `stopped` isn't a failure.
 - A host isn't asked for what it failed to start for a minute. In that minute, a visitor who needs
   that gets `start-failed` too, if that host has room for their demo and no other has.
 - Nobody gets `start-failed` while a host is out of touch and not yet given up.
@@ -61,10 +72,10 @@ Failures:
 - A relay that has just started starts no demo until every host has dialed in, or for 30 seconds.
 - A waiting visitor who resets their connection is counted out within a second, however much
   they've sent, and one who vanishes within about three minutes. Orders given for them stand.
-- A visitor who closes their sending side may still want an answer, so their demo is still woken.
-  An ordinary close looks the same to the relay.
 - A connected visitor who vanishes is counted out within a minute of TCP giving up on them. That
   takes up to 200 seconds on a silent connection, and about 15 minutes if bytes were on their way.
+- If one side of a visit breaks off, or the relay dies, the other is reset. A side's last words are
+  passed on first, but a slow reader loses what it had no room for yet.
 - Stopping the relay ends all visits within five seconds, and leaves the demos running.
 
 Limits:
@@ -73,3 +84,4 @@ Limits:
 - There may be 1,000 demos and services, and 10,000 bookings that aren't over.
 - The catalog is read at startup. What an agent runs that isn't in it takes room, and costs nothing
   to put away.
+- A booking for a demo that has left the catalog is still listed, and warms nothing.

@@ -85,9 +85,9 @@ agents. They assume the claims of Stet's libraries, and that `shared_state` comm
 |-|-|
 | While a visitor's ticket says that they're on a host, it's given no stop for their demo, or for a service that the catalog lists for it. Only leaving takes that ticket away, and each count of visitors is exactly the number of such tickets. | A visitor holds their ticket for as long as they're connected, and loses it if they reset or vanish. A demo isn't put away for room while someone waits for it. |
 | The relay never records a second copy of a demo, unless an agent dials in with one. The step that starts a demo does nothing while a host is still awaited after the relay's start. Each pending order is handed out, and is then no longer pending. | A crowd causes exactly one start. Orders reach the agent. |
-| When a start is ordered, all that the host has fits its capacity. Ordering a stop frees no room. A start that a host's record is asked for is ordered, if it's new, fits and has its services ready. | The capacity is the one that the agent last gave. |
-| The splice writes the early bytes it's given first, and then each chunk it reads, once and in order. | Buffering those bytes while the visitor waits, and handing them to the splice in the right direction. |
-| A visitor is only admitted on an online host where the demo and all its services are recorded as ready. They're spliced to a connection to that host's address, at the demo's port. | Waiting visitors are put through, or told why not. |
+| When a start is ordered, all that the host has fits the capacity that it last joined with. What its agent knows of keeps its room until the agent says otherwise, or has been out of touch for 30 seconds. A start that a host's record is asked for is ordered, if it's new, fits and has its services ready. | An agent's capacity, list and reports get to its host's record. A visited demo's lost service keeps its room, and is restarted. |
+| The demo is first sent what the visitor's connection has buffered. Each chunk that's read from one side is then written to the other, once and in order. Both sockets are set to reset, and a clean end is only passed on once one has been read. | Buffering those bytes while the visitor waits. Both directions run until they end, and a side's last words arrive before its reset. |
+| A visitor is only admitted on an online host where the demo and all its services are recorded as ready, and their try succeeds whenever there is one. They're spliced to a connection to that host's address, at the demo's port. | Waiting visitors are woken to try, or told why not. A failed start is tried on each other host with room, and nobody gets `start-failed` without cause. |
 | A choice of what to put away on a host frees enough room, counts nothing twice, and takes no service from a demo that stays. One is found whenever putting away all that may go would be enough. The search always ends, and only a sum that overflowed could make it panic. | Working out how much room is free and what may go, picking the host, and carrying the choice out. The choice is cheap, and has nothing to spare. |
 
 Bookings, warming, tokens, timeouts, and reading and writing lines are only tested.

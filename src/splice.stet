@@ -5,8 +5,8 @@ import tasks
 const health_check_interval = 1m
 const last_words_time = 1s
 
-// Returns once both sides have finished sending, and fails as soon as either breaks off. `early` is
-// what has already been read from the visitor.
+// Returns once both sides have finished sending, and fails if either breaks off. `early` is what
+// has already been read from the visitor.
 pub fn run(visitor: net.Conn, demo: net.Conn, early: [u8]) {
   // The early bytes go to the demo, and each side only hears from the other.
   claim before pump(first, source, sink) {
