@@ -1,27 +1,6 @@
 # Notes
 
 ## Open questions
-- **Is a shared service shared by one host's demos, or by all?** SPEC.md has "a host" wake the demo
-  and its services, so a demo and its services run on the same host. Two hosts may each run a copy
-  of a service.
-- **Does a booking reserve its room?** SPEC.md only protects demos with live visitors. So a visitor
-  who can get room in no other way displaces a booked demo that nobody has joined.
-- **How does a visitor name a demo?** With one line before their own bytes. A browser can't send
-  that line, so it needs a local forwarder that does.
-- **Who may visit?** Anyone who can reach the visitors' port, and for as long as they like. So a
-  forgotten connection keeps its demo awake.
-- **May a demo run twice?** Only if its host was out of touch for 30 seconds, and it was started
-  elsewhere. Waiting for the host would rule that out, but a dead host would take its demos with it.
-- **What if a visited demo loses a service, and there's no room to restart it on that host?** The
-  service's room is kept for it, but a host may return with less capacity. The demo then stays for
-  its visitors, and isn't started a second time. So until they leave, new visitors wait and its
-  booking isn't met, even if another host has room.
-- **Should a waiting visitor who has closed their sending side count as gone?** They may still want
-  an answer, so their demo is woken. But an ordinary close looks the same for a minute or two. So
-  someone who has given up can still displace a booked demo, and a flood of such calls gets others
-  `busy`. Counting them out would stop that, and break callers such as `printf … | nc -N`.
-- **May an idle demo be put away while another host has free room?** Yes, if that costs less than
-  starting the new demo's services there. The alternative is always to use free room first.
 - **Should a crowd be put through gradually?** All of a demo's held visitors are dialed at once when
   it's ready. Hundreds of them can overrun a demo with a short listen queue, and then stall after
   their `ok`. Pacing them would slow every crowd down.
@@ -35,18 +14,30 @@
 6. A booking that was confirmed is kept, and if there's room its demo is awake on time.
 
 ## Other rules
+Visitors:
+- A visitor names the demo in one line, before their own bytes. Anyone who can reach the visitors'
+  port may visit, for as long as they like. So a forgotten connection keeps its demo awake.
+- A waiting visitor who has closed their sending side still counts, since they may want an answer.
+  An ordinary close looks the same for a minute or two, so someone who has given up can still
+  displace a booked demo.
+
 Making room:
+- A demo and its services run on one host. Two hosts may each run a copy of a service.
 - An idle environment stays awake until its room is needed.
 - Putting one away costs its start time, times 1 + 4 hours / the time until its next appointment
   (at least a minute). A service goes by its most urgent demo. The relay looks for a cheap choice,
   which isn't always the cheapest. Among equals, the one idle longest goes, counting from no
   earlier than when its agent last dialed in.
+- An idle demo may be put away while another host has room, if that costs less than starting the
+  new demo's services there.
 - Nothing is put away unless that makes enough room. A service goes only after its demos have.
 - Room goes to waiting visitors in order, and then to bookings in order. A demo that can't fit yet
   doesn't hold up smaller ones. Its visitors wait until they time out, since a host may dial in.
 
 Bookings:
 - A demo is warmed to be ready five minutes before its appointment, and kept warm until that ends.
+- A booking doesn't reserve its room. A visitor who can get room in no other way displaces a booked
+  demo that nobody has joined.
 - Warming never displaces another warmed demo.
 - A booking lasts 1 to 1,440 minutes, and its time is kept to the second. Booking the same demo and
   time again replaces it. Any staff member may change or cancel any booking.
@@ -64,11 +55,14 @@ Failures:
   other demos are put away. If there's no room to restart it, a demo with no visitor is put away
   too, and starts wherever there is room.
 - If a visited demo's service fails to restart, it keeps its room, and is tried again each minute.
+- A visited demo stays for its visitors, even if its host returns with no room for its lost service.
+  Until they leave, new visitors wait and its booking isn't met, even if another host has room.
 - If a stop takes two minutes, the relay looks for room elsewhere. That demo can't start anywhere
   until its agent says `stopped`, or its host is given up.
 - While an agent is disconnected, its host's visits go on, but new visitors are held. The host is
-  given up after 30 seconds. If it returns with a second copy of a demo, visitors join the busier.
-  Only that one is kept warm. The other may be put away once idle.
+  given up after 30 seconds, and its demos may then start elsewhere, which can leave a second copy.
+  If it returns with one, visitors join the busier. Only that one is kept warm. The other may be put
+  away once idle.
 - A relay that has just started starts no demo until every host has dialed in, or for 30 seconds.
 - A waiting visitor who resets their connection is counted out within a second, however much
   they've sent, and one who vanishes within about three minutes. Orders given for them stand.

@@ -40,6 +40,10 @@ Send `visit DEMO` to the `--listen` port. All that follows that line is for the 
 sent at once. The relay answers with one line. After `ok`, the connection is the demo's. Otherwise
 it's `error` with `unknown-demo`, `start-failed`, `timed-out`, `unreachable` or `shutting-down`.
 
+A waiting visitor who has closed their sending side still counts, and an ordinary close looks the
+same for a minute or two. So **a flood of callers who close while they wait gets others `busy`.**
+About 5,000 have been enough. It depends on the relay's file descriptors and memory.
+
 ### Host agents
 
 An agent is a program of yours that starts and stops things on one host. It connects to the
