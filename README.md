@@ -34,6 +34,11 @@ Each line is words with spaces between them, and has at most 256 bytes. One that
 `error bad-line` and ends the connection. A wrong token gets `error denied`, and a caller that the
 relay can't take now gets `error busy`.
 
+A browser is the exception. On either port, a connection that begins as HTTP, TLS or STUN does, such
+as with `GET / HTTP/1.1`, is closed with no answer, and nothing that it sent is acted on. If its
+first line is too long to arrive in one piece, it may get `error bad-line` first. To visit from a
+browser, use a local forwarder that sends the `visit` line.
+
 ### Visitors
 
 Send `visit DEMO` to the `--listen` port. All that follows that line is for the demo, and may be

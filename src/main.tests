@@ -104,6 +104,21 @@ test "a visitor has to name a demo" with scenarios {
   })
 }
 
+test "a browser is closed on with no answer, and what it sent isn't acted on" with scenarios {
+  port: net.Port = each(8090, 7001)
+  request = each(
+    "GET / HTTP/1.1\n",
+    "POST / HTTP/1.1\r\nHost: relay\r\n\r\nvisit wiki\n",
+    "POST / HTTP/1.1\r\nHost: relay\r\n\r\nstaff {staff_token}\nbook wiki 2027-03-01T09:00:00Z 30\n",
+  )
+  with_relay(() => {
+    expect dial_in("capacity 4\n") == "ok\n"
+    connect_to("browser", port)
+    expect send_last("browser", request) == ""
+    stay_quiet(20s)
+  })
+}
+
 test "a bad catalog stops the relay from starting" with scenarios {
   (right, wrong) =
     each((`["db"]`, `["bd"]`), (`"size": 1`, `"size": -1`), (`"services": [`, `"uses": [`))
