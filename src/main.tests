@@ -1,6 +1,7 @@
 // These tests run the real main on a simulated network, disk and clock.
 import error
 import net
+import sim
 import tasks
 import server/scenarios {
   checkpoint, close, connect_to, host, kill, listen_at, partition, power_loss, run_command,
@@ -75,13 +76,13 @@ fn sign_in_staff(connection: Str) {
 }
 
 // Calls a demo from another machine, on a bare socket that a test can half-close or reset.
-fn call_from_laptop(demo: Str, early: Str = "") -> net.Conn {
+fn call_from_laptop(demo: Str, early: Str = "", pause: Duration = 1s) -> net.Conn {
   socket = host("laptop").run_function(() => net.connect("10.0.0.1", 8090) catch e {
     panic("can't reach the relay: {e}")
   })
 
   socket.add("visit {demo}\n{early}")
-  wait(1s)
+  wait(pause)
   socket
 }
 
@@ -495,5 +496,157 @@ test "staff can see what runs, and who is visiting or waiting" with scenarios {
       "waiting crm 1",
       "ok",
     ]
+  })
+}
+
+// Crowds
+
+// The pace that README.md promises.
+const turn_time = 10ms
+
+// How long the relay may take to hear an agent in a scene.
+const transit_time = 1ms
+
+// The simulation adds no delays here, so that turns can be timed exactly.
+fn with_timed_relay(scene: fn()) {
+  sim.set_max_delay(0ms)
+  with_relay(scene)
+}
+
+fn hear(socket: net.Conn, expected: Str) {
+  var heard = List<u8>()
+  tasks.limit_waits(1s, () => {
+    while heard.size < expected.size and socket.next() is some(chunk) { heard.extend(chunk) }
+  })
+
+  expect heard.utf8_lossy() == expected
+}
+
+// Like `dial_in`, on a bare socket. It doesn't wait for the answer, since hearing takes time.
+fn connect_agent(inventory: Str) -> net.Conn {
+  agent = net.connect("127.0.0.1", 7001)
+  agent.add("host {host_token}\n{inventory}")
+  agent
+}
+
+// A scene's network passes on no reset once its sender has finished, so test/run.stet tries that.
+type Ending = stays_silent | finishes_sending | resets
+data Habits { overflows_buffer: Bool = false, ending: Ending = :stays_silent }
+
+type Caller { socket: net.Conn, early: Text, has_reset: Bool }
+
+fn Caller.new(demo: Str, number: Int, habits: Habits = Habits {}) -> Caller {
+  early = "{number},".repeat(if habits.overflows_buffer { 70_000 / "{number},".size } else { 1 })
+  socket = call_from_laptop(demo, early, 1ms)
+  match habits.ending {
+    :stays_silent => {}
+    :finishes_sending => Net.shutdown(socket)
+    :resets => net.reset(socket)
+  }
+
+  Caller { socket, early, has_reset: habits.ending is :resets }
+}
+
+fn Caller.expect_spliced_to(self, demo: net.Conn) {
+  hear(demo, @early)
+  hear(@socket, "ok\n")
+}
+
+// These callers have to reach the demo in order and a turn apart, the first at once. One who has
+// reset may cost a turn. Returns the demo's ends of their connections.
+fn expect_turns(listener: net.Conn, callers: [Caller]) -> List<net.Conn> {
+  var sockets = List<net.Conn>(), earliest = Clock.monotonic(), spare = transit_time
+  for caller in callers {
+    if caller.has_reset {
+      spare += turn_time
+      continue
+    }
+
+    demo = accept(listener)
+    expect 0s <= Clock.monotonic() - earliest <= spare
+    earliest = Clock.monotonic() + turn_time
+    spare = 0s
+    caller.expect_spliced_to(demo)
+    sockets.push(demo)
+  }
+
+  sockets
+}
+
+// What keeps crm from being open.
+type Outage = demo_died | service_died | agent_dropped | no_room
+
+const crm_inventory = "has db 1 5432\nhas crm 2 9000\ncapacity 3\n"
+
+fn Outage.begin(self, agent: net.Conn) {
+  match self {
+    :demo_died => agent.add("stopped crm\n")
+    :service_died => agent.add("stopped db\n")
+    :agent_dropped | :no_room => net.reset(agent)
+  }
+
+  wait(100ms)
+}
+
+// However many wait, this takes at most one start.
+fn Outage.end(self, edit agent: net.Conn) {
+  match self {
+    :demo_died => {
+      hear(agent, "start crm 2\n")
+      agent.add("ready crm 9000\n")
+    }
+    :service_died => {
+      hear(agent, "start db 1\n")
+      agent.add("ready db 5432\n")
+    }
+    :agent_dropped => agent = connect_agent(crm_inventory)
+    :no_room => {
+      agent = connect_agent("has db 1 5432\nhas wiki 2 9001\ncapacity 3\n")
+      hear(agent, "ok\nstop wiki\n")
+      agent.add("stopped wiki\n")
+      hear(agent, "start crm 2\n")
+      agent.add("ready crm 9000\n")
+    }
+  }
+}
+
+type Few = Int where 1 <= it <= 5
+
+// Some visitors call during an outage, and a few get their turns before the next one.
+data Round { outage: Outage, callers: [Habits?; 4], turns: Few }
+
+test "held visitors take turns in order, whatever held them and whatever the others do" (
+  rounds: [Round; 3],
+) with scenarios {
+  with_timed_relay(() => {
+    listener = net.listen("127.0.0.1", 9000)
+    var agent = connect_agent(crm_inventory)
+    hear(agent, "ok\n")
+
+    // An outage begins before its visitors call, and an idle demo would go with its service.
+    regular = Caller("crm", -1)
+    visit = accept(listener)
+    regular.expect_spliced_to(visit)
+
+    var callers = List<Caller>(), served = 0
+    for i, round in rounds {
+      round.outage.begin(agent)
+      for habits in round.callers.filter_map(drawn => drawn) + [Habits {}] {
+        callers.push(Caller("crm", callers.size, habits))
+      }
+
+      // A round ends on a visitor's turn, and the last one goes on until all have had theirs.
+      var end = if i == rounds.size - 1 {
+        callers.size
+      } else {
+        min(served + round.turns, callers.size)
+      }
+
+      while callers[end - 1].has_reset { end += 1 }
+      round.outage.end(edit agent)
+      _ = expect_turns(listener, callers[served..end])
+      served = end
+      if round.outage is :agent_dropped { hear(agent, "ok\n") }
+    }
   })
 }
