@@ -1,17 +1,18 @@
 # Notes
 
 ## Open questions
-- **Should a crowd be put through gradually?** All of a demo's held visitors are dialed at once when
-  it's ready. Hundreds of them can overrun a demo with a short listen queue, and then stall after
-  their `ok`. Pacing them would slow every crowd down.
+None.
 
 ## Rules that must always hold
 1. A demo that I'm connected to is never put to sleep, and neither is a service that it uses.
 2. However many of us call a demo at once, it's started once.
 3. My host is never asked to start more than it has room for.
-4. What I send while I wait reaches the demo first, whole and in order.
+4. However long I wait, even for my turn, what I've sent reaches the demo first, whole and in order.
 5. I'm only put through once the demo and all of its services are ready.
 6. A booking that was confirmed is kept, and if there's room its demo is awake on time.
+7. Once my demo is open, my turn comes, and nobody who was held after me gets theirs first.
+8. While any of us waits for a turn, the demo and its services aren't put away, even if all who went
+   before have left. The whole crowd costs one start.
 
 ## Other rules
 Visitors:
@@ -20,6 +21,11 @@ Visitors:
 - A waiting visitor who has closed their sending side still counts, since they may want an answer.
   An ordinary close looks the same for a minute or two, so someone who has given up can still
   displace a booked demo.
+- A held visitor's place is fixed when their `visit` line is read. One who leaves uses up no turn.
+- A turn is used up by its dial. If that fails or takes 10 seconds, the visitor gets `unreachable`,
+  even if the demo's death is reported just afterward.
+- A crowd whose demo or service dies midway, and then fails to start, is treated like any other
+  visitors of a failed start.
 
 Making room:
 - A demo and its services run on one host. Two hosts may each run a copy of a service.

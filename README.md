@@ -45,6 +45,16 @@ Send `visit DEMO` to the `--listen` port. All that follows that line is for the 
 sent at once. The relay answers with one line. After `ok`, the connection is the demo's. Otherwise
 it's `error` with `unknown-demo`, `start-failed`, `timed-out`, `unreachable` or `shutting-down`.
 
+Someone who calls an open demo is put through at once. Anyone else is held, and **a demo's held
+visitors take turns 10 ms apart,** in the order that they called, the first as soon as it opens. The
+next turn doesn't wait for the last one's dial or answer, and each demo has its own line. Until your
+turn you count as `waiting`, and can get `timed-out` or `shutting-down`. If the demo, a service or
+the agent drops out midway, the rest keep their places.
+
+The pace is fixed, and its limit is 100 held visitors a second for each demo. So the last of 1,000
+waits a little over 10 seconds, which counts toward `--max-wait`. A demo that takes connections more
+slowly than that can still be overrun, and so can one whose crowd calls when it's already open.
+
 A waiting visitor who has closed their sending side still counts, and an ordinary close looks the
 same for a minute or two. So **a flood of callers who close while they wait gets others `busy`.**
 About 5,000 have been enough. It depends on the relay's file descriptors and memory.

@@ -82,6 +82,10 @@ pub spec fn Fleet.leads_to_ready(self, route: Route, demo: Str) -> Bool {
     }
 }
 
+pub spec fn Fleet.is_closed(self, demo: Str) -> Bool {
+  every route: Route { not @leads_to_ready(route, demo) }
+}
+
 pub fn Fleet.new(take catalog: Catalog, host_names: [Text], now: MonotonicTime) -> Fleet {
   Fleet { catalog: Frozen.of(catalog), hosts: Map.of(host_names, name => (name, Host(now))) }
 }
@@ -147,9 +151,16 @@ pub fn Fleet.stop_waiting(edit self, demo: Str) {
 // A host that comes back may bring a second copy of a demo. People who call the same demo expect to
 // meet, so the busiest copy gets them.
 pub fn Fleet.open_host(self, demo: Str) -> Text? {
+  claim (result is none) == @is_closed(demo)
+
   open = @hosts.keys()
     .filter(name => @hosts[name].link is :online and @hosts[name].open_port(demo) is not none)
-  open.max_by(name => @hosts[name].visitor_count(demo))
+  busiest = open.max_by(name => @hosts[name].visitor_count(demo))
+  prove if busiest is some(host) and @hosts[host].open_port(demo) is some(port) {
+    @leads_to_ready(Route { host, port }, demo)
+  }
+
+  busiest
 }
 
 // Puts one waiting visitor through, if their demo is open.
@@ -163,9 +174,7 @@ pub fn Fleet.admit(edit self, demo: Str) -> Route? {
   claim if result is some(route) { @leads_to_ready(route, demo) }
 
   // Nobody is kept waiting for a demo that's ready.
-  claim if result is none {
-    every route: Route { not @leads_to_ready(route, demo) }
-  }
+  claim if result is none { @is_closed(demo) }
 
   host = try @open_host(demo)
   port = @hosts[host].admit(demo) else panic("the demo is open on this host")

@@ -2,24 +2,35 @@
 import shared_state { SharedState, Table, Tx }
 import tasks
 import ./catalog { Catalog, Units }
+import ./crowd { Crowd }
 import ./fleet { Fleet, Found, Report, Route }
 import ./host { Order }
 import ./status
 
 const plan_outdated = tasks.Notify.new()
 const orders_added = tasks.Notify.new()
-const wait_ended = tasks.Notify.new()
+const prospect_changed = tasks.Notify.new()
 
 pub shared port Hub = SharedState<State>
 
 type Stage = waiting | connected(host: Text)
-data Ticket { demo: Text, stage: Stage }
+
+// A visitor is held if their demo wasn't open when they called.
+data Ticket { demo: Text, is_held: Bool, stage: Stage }
+
+// What lies ahead for a waiting visitor.
+pub type Prospect =
+  | due  // They may go through now.
+  | next(turn: MonotonicTime)
+  | unknown  // The demo isn't open, or others are ahead.
+  | start_failed
 
 pub type State {
   fleet: Fleet,
   is_plan_outdated: Bool = false,
   tickets: Table<Int, Ticket> = Table(),  // one for each visitor, by its number
   last_number: Int = 0,
+  crowds: Table<Text, Crowd> = Table(),  // by demo
 
   // A copy of `tickets`, since a proof can't count a Table's rows.
   ledger: ProofOnly<SpecMap<Int, Ticket>> = proof_only(SpecMap<Int, Ticket>()),
@@ -35,6 +46,16 @@ pub type State {
   }
   claim every host: Text, demo: Text {
     @fleet.connected_count(host, demo) == count_of(@ledger, demo, :connected(host))
+  }
+
+  // A demo's crowd is exactly its held visitors who still wait.
+  claim every demo: Text, number: Int {
+    (@crowds.get(demo) is some(crowd) and crowd.numbers.has(number)) == @is_holding(demo, number)
+  }
+
+  // Nothing but a turn puts off the next one.
+  claim every method except [admit] {
+    every demo: Text { @next_turn(demo) == (old self).next_turn(demo) }
   }
 
   // No number is given out twice, even after its visitor has left.
@@ -53,6 +74,22 @@ spec fn count_of(ledger: SpecMap<Int, Ticket>, demo: Str, stage: Stage) -> Int {
   ledger.entry_list().count(entry => entry.value.demo == demo and entry.value.stage == stage)
 }
 
+spec fn State.is_holding(self, demo: Str, number: Int) -> Bool {
+  @tickets.get(number) is some(ticket)
+    and ticket.demo == demo
+    and ticket.is_held
+    and ticket.stage is :waiting
+}
+
+spec fn State.next_turn(self, demo: Str) -> MonotonicTime {
+  @crowds.get(demo)?.next_turn else MonotonicTime.distant_past()
+}
+
+// The next turn has come, and nobody who called earlier is still held for the demo.
+spec fn State.is_turn_of(self, demo: Str, number: Int, now: MonotonicTime) -> Bool {
+  now >= @next_turn(demo) and every other: Int { other >= number or not @is_holding(demo, other) }
+}
+
 spec fn keeps_other_tickets(was: State, now: State, number: Int) -> Bool {
   every other: Int {
     other == number or now.tickets.get(other) == was.tickets.get(other)
@@ -61,6 +98,7 @@ spec fn keeps_other_tickets(was: State, now: State, number: Int) -> Bool {
 
 fn State.visit_tables(edit self, edit visitor: shared_state.Visitor) {
   @tickets.visit(edit visitor)
+  @crowds.visit(edit visitor)
 }
 
 pub fn new(take catalog: Catalog, host_names: [Text]) -> SharedState<State> {
@@ -104,7 +142,12 @@ pub fn advance(appointments: Map<Text, Duration>) {
     }
 
     for demo, _ in state.fleet.waiting {
-      if state.is_wait_over(demo) { tx.wake_all(wait_ended.derive_from_text(demo)) }
+      crowd = state.crowds.get(demo) else continue
+      if state.fleet.open_host(demo) is not none {
+        wake_first(edit tx, crowd)
+      } else if state.fleet.failed.has(demo) {
+        for number in crowd.numbers { tx.wake_all(prospect_changed.derive(number)) }
+      }
     }
   })
 }
@@ -185,15 +228,20 @@ fn State.arrive(edit self, edit tx: Tx, demo: Str) -> Int? {
   claim (result is not none) == @fleet.catalog.has_demo(demo)
   claim if result is some(number) {
     number > old @last_number
-      and @tickets.get(number) == Ticket { demo, stage: :waiting }
+      and @tickets.get(number) is some(ticket)
+      and ticket.demo == demo
+      and ticket.stage is :waiting
+      and ticket.is_held == @fleet.is_closed(demo)
       and keeps_other_tickets(old self, self, number)
   }
 
   if not @fleet.catalog.has_demo(demo) { return none }
-  if not @fleet.waiting.has(demo) and @fleet.open_host(demo) is none { @ask_for_plan(edit tx) }
+  is_held = @fleet.open_host(demo) is none
+  if is_held and not @fleet.waiting.has(demo) { @ask_for_plan(edit tx) }
   @fleet.arrive(demo)
   @last_number += 1
-  ticket = Ticket { demo, stage: :waiting }
+  if is_held { @crowds.get_or_insert(demo, Crowd()).join(@last_number) }
+  ticket = Ticket { demo, is_held, stage: :waiting }
   @ledger = proof_only(@ledger.with_entry(@last_number, ticket))
   @tickets.put(@last_number, ticket)
   @last_number
@@ -213,23 +261,46 @@ fn State.leave(edit self, edit tx: Tx, number: Int, now: MonotonicTime) {
     :connected(host) => @fleet.release(host, ticket.demo, now)
   }
 
+  if ticket.is_held and ticket.stage is :waiting {
+    edit crowd = @crowds.at_to_edit(ticket.demo)
+    crowd.leave(number)
+    wake_first(edit tx, crowd)
+  }
+
   @ledger = proof_only(@ledger.without(number))
   @tickets.remove(number)
   @ask_for_plan(edit tx)
 }
 
-fn State.is_wait_over(self, demo: Str) -> Bool {
-  @fleet.failed.has(demo) or @fleet.open_host(demo) is not none
+fn State.prospect(self, number: Int, now: MonotonicTime) -> Prospect {
+  ticket = @tickets.at(number)
+  if @fleet.open_host(ticket.demo) is none {
+    return if @fleet.failed.has(ticket.demo) { :start_failed } else { :unknown }
+  }
+
+  if not ticket.is_held { return :due }
+  crowd = @crowds.at(ticket.demo)
+  if crowd.numbers[0] != number { return :unknown }
+  if now < crowd.next_turn { :next(crowd.next_turn) } else { :due }
 }
 
-pub fn Visit.news(self) -> tasks.Notify { wait_ended.derive_from_text(@demo) }
+// Only the first in line has a turn to look for, so the others sleep on.
+fn wake_first(edit tx: Tx, crowd: Crowd) {
+  if crowd.numbers.first() is some(number) { tx.wake_all(prospect_changed.derive(number)) }
+}
 
-pub fn Visit.is_due(self) -> Bool { shared_state.read(Hub, state => state.is_wait_over(@demo)) }
+pub fn Visit.news(self) -> tasks.Notify { prospect_changed.derive(@number) }
+
+pub fn Visit.prospect(self) -> Prospect {
+  shared_state.read(Hub, state => state.prospect(@number, Clock.monotonic()))
+}
 
 // The demo is found open and the visitor is counted in one change, so no stop can come between.
-pub fn Visit.admit(self) -> Route? { shared_state.change(Hub, (state, _) => state.admit(@number)) }
+pub fn Visit.admit(self) -> Route? {
+  shared_state.change(Hub, (state, tx) => state.admit(edit tx, @number, Clock.monotonic()))
+}
 
-fn State.admit(edit self, number: Int) -> Route? {
+fn State.admit(edit self, edit tx: Tx, number: Int, now: MonotonicTime) -> Route? {
   claim keeps_other_tickets(old self, self, number)
   claim if result is some(route) {
     (old @tickets).get(number) is some(ticket)
@@ -237,10 +308,36 @@ fn State.admit(edit self, number: Int) -> Route? {
       and @fleet.leads_to_ready(route, ticket.demo)
   }
 
-  some(Ticket { demo, stage: :waiting }) =
+  // An open demo admits me exactly when it's my turn, or I was never held.
+  claim if (old @tickets).get(number) is some(ticket) {
+    (result is not none)
+      == (not (old @fleet).is_closed(ticket.demo)
+        and (not ticket.is_held or (old self).is_turn_of(ticket.demo, number, now)))
+  }
+
+  // A turn lasts 10 ms, and only its own demo's crowd waits for that.
+  claim every demo: Text {
+    if result is not none and (old self).is_holding(demo, number) {
+      @next_turn(demo) == now + 10ms
+    } else {
+      @next_turn(demo) == (old self).next_turn(demo)
+    }
+  }
+
+  // A try that's too soon doesn't cost me my place.
+  claim if result is none { identical(self, old self) }
+
+  some(Ticket { demo, is_held, stage: :waiting }) =
     @tickets.get(number) else panic("a visit is only admitted once")
-  route = try @fleet.admit(demo)
-  ticket = Ticket { demo, stage: :connected(route.host) }
+  if @prospect(number, now) is not :due { return none }
+  route = @fleet.admit(demo) else panic("the demo is open")
+  if is_held {
+    edit crowd = @crowds.at_to_edit(demo)
+    crowd.take_turn(number, now)
+    wake_first(edit tx, crowd)
+  }
+
+  ticket = Ticket { demo, is_held, stage: :connected(route.host) }
   @ledger = proof_only(@ledger.with_entry(number, ticket))
   @tickets.put(number, ticket)
   route

@@ -71,12 +71,23 @@ fn hold(edit connection: listener.Connection, visit: Visit, max_wait: Duration) 
   loop {
     // `wait_for` misses a reset once its buffer is full, or the visitor has finished sending.
     if Net.peek(connection.socket) is :broken { fail listener.EndReason.aborted }
-    if visit.is_due() { return visit.admit() else fail Refusal.start_failed }
-    if listener.is_draining() { fail Refusal.shutting_down }
-    time_left = deadline - Clock.monotonic()
-    if time_left <= 0s { fail Refusal.timed_out }
+    now = Clock.monotonic()
+    prospect = visit.prospect()
+    pause = match prospect {
+      :due => return visit.admit() else panic("a visitor who is due is admitted")
+      :start_failed => fail Refusal.start_failed
+      :next(turn) => turn - now
+      :unknown => check_interval
+    }
+
+    if now >= deadline { fail Refusal.timed_out }
 
     // A visitor who has finished sending may still want the answer, so `:peer_closed` waits on.
-    _ = connection.wait_for(visit.news(), min(time_left, check_interval), () => visit.is_due())
+    _ = connection.wait_for(
+      visit.news(),
+      min(deadline - now, pause),
+      () => visit.prospect() != prospect,
+    )
+    if listener.is_draining() { fail Refusal.shutting_down }
   }
 }
