@@ -126,6 +126,33 @@ fn check_last_words_arrive(
   expect_reset(other)
 }
 
+// Each of these visitors has sent their line before the next one does. The relay is paused, so that
+// it finds the first line and the other connections at once.
+fn check_close_calls_keep_their_order(
+  relay: exec.Child,
+  ports: Ports,
+  demo_listener: net.Conn,
+  edit agent: Control,
+) {
+  agent.socket.add("stopped crm\n")
+  var visitors: List<net.Conn> = [net.connect("127.0.0.1", ports.visitors)]
+  _ = tasks.sleep(50ms)
+  agent.socket.add("ping\n")
+  agent.hear("pong")
+
+  _ = Exec.signal(relay, :stop, false)
+  _ = tasks.sleep(50ms)
+  for _ in 0..9 { visitors.push(net.connect("127.0.0.1", ports.visitors)) }
+  for i, visitor in visitors { visitor.add("visit crm\n{i}") }
+  _ = Exec.signal(relay, :cont, false)
+
+  agent.start_slowly("crm", ports)
+  for i in 0..visitors.size {
+    :ok(demo) = demo_listener.next_client() else panic("a visitor wasn't put through")
+    if demo.next() != some("{i}".bytes) { panic("visitor {i} lost their place") }
+  }
+}
+
 // `big` fits no host, so its visitors wait. The last of them sends until TCP holds it back.
 fn check_resets_end_waits(ports: Ports) {
   var staff = Control.sign_in(ports, "staff {staff_token}\n")
@@ -165,6 +192,7 @@ fn play(relay: exec.Child, ports: Ports) {
     }
   }
 
+  check_close_calls_keep_their_order(relay, ports, demo_listener, edit agent)
   check_resets_end_waits(ports)
 
   // There were no other orders.
