@@ -29,6 +29,9 @@ pub fn handle_connection(edit connection: listener.Connection, settings: Setting
 }
 
 fn serve(edit connection: listener.Connection, settings: Settings) {
+  // The listener accepts several connections in a row. This lets an earlier one whose line has
+  // arrived meanwhile take its place first.
+  _ = tasks.sleep(0s)
   line = wire.read_line(edit connection)
   ["visit", demo] = line.words().list() else fail Refusal.bad_line
   visit = hub.arrive(demo) else fail Refusal.unknown_demo
