@@ -14,6 +14,7 @@ const catalog_json = """
     "services": \{"db": \{"size": 1, "start_seconds": 10}},
     "demos": \{
       "crm": \{"size": 2, "start_seconds": 60, "services": ["db"]},
+      "erp": \{"size": 4, "start_seconds": 30},
       "shop": \{"size": 2, "start_seconds": 20},
       "wiki": \{"size": 2, "start_seconds": 10}
     }
@@ -98,7 +99,7 @@ fn accept(listener: net.Conn) -> net.Conn {
 
 test "a visitor has to name a demo" with scenarios {
   with_relay(() => {
-    expect send_last("ann", "visit erp\n") == "error unknown-demo\n"
+    expect send_last("ann", "visit blog\n") == "error unknown-demo\n"
     expect send_last("bo", "visit db\n") == "error unknown-demo\n"
     expect send_last("cy", "hello\n") == "error bad-line\n"
     expect send_last("di", "visit {"x".repeat(300)}\n") == "error bad-line\n"
@@ -547,6 +548,10 @@ fn Caller.new(demo: Str, number: Int, habits: Habits = Habits {}) -> Caller {
   Caller { socket, early, has_reset: habits.ending is :resets }
 }
 
+fn call_in_order(demo: Str, size: Size) -> List<Caller> {
+  List.filled_by(size, i => Caller(demo, i + 1))
+}
+
 fn Caller.expect_spliced_to(self, demo: net.Conn) {
   hear(demo, @early)
   hear(@socket, "ok\n")
@@ -647,6 +652,161 @@ test "held visitors take turns in order, whatever held them and whatever the oth
       _ = expect_turns(listener, callers[served..end])
       served = end
       if round.outage is :agent_dropped { hear(agent, "ok\n") }
+    }
+  })
+}
+
+// Gathers a crowd for wiki, which is then starting on the only host.
+fn with_crowd(size: Size, scene: fn(net.Conn, net.Conn, [Caller])) {
+  with_timed_relay(() => {
+    listener = net.listen("127.0.0.1", 9000)
+    agent = connect_agent("has db 1 5432\ncapacity 5\n")
+    crowd = call_in_order("wiki", size)
+    hear(agent, "ok\nstart wiki 2\n")
+    scene(agent, listener, crowd)
+    expect_no_order(agent)
+  })
+}
+
+fn expect_no_order(agent: net.Conn) {
+  agent.add("ping\n")
+  hear(agent, "pong\n")
+}
+
+test "a silent visitor and one who has reset hold up nobody" with scenarios {
+  with_crowd(20, (agent, listener, crowd) => {
+    net.reset(crowd[2].socket)
+    agent.add("ready wiki 9000\n")
+    first_visits = expect_turns(listener, crowd[..2])
+    wait(turn_time - transit_time)
+    other_visits = expect_turns(listener, crowd[3..])
+    expect first_visits.size + other_visits.size == 19
+  })
+}
+
+test "a demo isn't put away between turns, though all who went before have left" with scenarios {
+  with_timed_relay(() => {
+    listener = net.listen("127.0.0.1", 9000)
+    agent = connect_agent("capacity 4\n")
+    crowd = call_in_order("wiki", 200)
+    rival = Caller("erp", 0)
+    hear(agent, "ok\nstart wiki 2\n")
+    agent.add("ready wiki 9000\n")
+    for caller in crowd {
+      demo = accept(listener)
+      caller.expect_spliced_to(demo)
+      expect_no_order(agent)
+      Net.shutdown(demo)
+      Net.shutdown(caller.socket)
+    }
+
+    hear(agent, "stop wiki\n")
+    expect_no_order(agent)
+    agent.add("stopped wiki\n")
+    hear(agent, "start erp 4\n")
+    agent.add("ready erp 9000\n")
+    rival.expect_spliced_to(accept(listener))
+  })
+}
+
+test "a crowd delays neither another demo's visitor nor a new one of its own" with scenarios {
+  with_crowd(1000, (agent, listener, crowd) => {
+    crm_listener = net.listen("127.0.0.1", 9001)
+    other = Caller("crm", 0)
+    hear(agent, "start crm 2\n")
+
+    opened = Clock.monotonic()
+    agent.add("ready wiki 9000\nready crm 9001\n")
+    other.expect_spliced_to(accept(crm_listener))
+    crowd[0].expect_spliced_to(accept(listener))
+    Caller("wiki", 0).expect_spliced_to(accept(listener))
+    expect Clock.monotonic() - opened < turn_time
+
+    // Nor have they used up a turn.
+    _ = accept(listener)
+    expect Clock.monotonic() - opened <= transit_time + turn_time
+  })
+}
+
+test "if a demo dies midway, the rest of its crowd go on at its new port" with scenarios {
+  with_crowd(300, (agent, listener, crowd) => {
+    agent.add("ready wiki 9000\n")
+    _ = expect_turns(listener, crowd[..10])
+    agent.add("stopped wiki\n")
+    hear(agent, "start wiki 2\n")
+    wait(2s)
+
+    new_listener = net.listen("127.0.0.1", 9001)
+    agent.add("ready wiki 9001\n")
+    _ = expect_turns(new_listener, crowd[10..])
+  })
+}
+
+test "dials that hang don't hold up the turns behind them" with scenarios {
+  far_rack = catalog_json.replace(`"127.0.0.1"`, `"rack"`)
+  scenarios.run(
+    main,
+    settings: command_line.words().list(),
+    files: [("catalog.json", far_rack)],
+    () => {
+      _listener = listen_on("rack", 9000)
+      agent = connect_agent("capacity 4\n")
+      crowd = call_in_order("wiki", 100)
+      hear(agent, "ok\nstart wiki 2\n")
+      partition([host("rack")])
+      agent.add("ready wiki 9000\n")
+
+      wait(9s)
+      expect Net.peek(crowd[0].socket) is :quiet
+      wait(3s)
+      for caller in crowd { expect Net.peek(caller.socket) is :has_input }
+      for caller in crowd { hear(caller.socket, "error unreachable\n") }
+    },
+  )
+}
+
+test "visitors who wait for a turn count as waiting, and are told of a shutdown" with scenarios {
+  with_timed_relay(() => {
+    listener = net.listen("127.0.0.1", 9000)
+    staff = net.connect("127.0.0.1", 7001)
+    crowd = call_in_order("wiki", 20)
+    _agent = connect_agent("has wiki 2 9000\ncapacity 4\n")
+    _visits = expect_turns(listener, crowd[..3])
+    staff.add("staff {staff_token}\nstatus\n")
+    hear(staff, "ok\nhost rack online 2/4\nrun rack wiki ready 3\nwaiting wiki 17\nok\n")
+
+    send_sigterm()
+    for caller in crowd[3..] { hear(caller.socket, "error shutting-down\n") }
+  })
+}
+
+test "a visitor can time out while they wait for a turn, and the next one gets it" with scenarios {
+  with_timed_relay(() => {
+    listener = net.listen("127.0.0.1", 9000)
+    deadline = Clock.monotonic() + 10m
+    early = call_in_order("wiki", 2)
+    wait(1m)
+    late = Caller("wiki", 3)
+    wait(deadline - 2ms - Clock.monotonic())
+
+    _agent = connect_agent("has wiki 2 9000\ncapacity 4\n")
+    early[0].expect_spliced_to(accept(listener))
+    hear(early[1].socket, "error timed-out\n")
+    late.expect_spliced_to(accept(listener))
+    expect Clock.monotonic() <= deadline + turn_time
+  })
+}
+
+test "visits to an open demo take no turns" with scenarios {
+  with_timed_relay(() => {
+    listener = net.listen("127.0.0.1", 9000)
+    agent = connect_agent("has wiki 2 9000\ncapacity 4\n")
+    hear(agent, "ok\n")
+    for _ in 0..1000 {
+      called = Clock.monotonic()
+      _visitor = call_from_laptop("wiki", pause: 0s)
+      _ = accept(listener)
+      expect Clock.monotonic() - called <= transit_time
     }
   })
 }
