@@ -403,6 +403,22 @@ test "a visited demo's service keeps its room until it can be tried again" {
   expect bench.settle() == "h0 start db"
 }
 
+test "a service that dies between a crowd's turns doesn't lose its room to an earlier visitor" {
+  var bench = Bench([service("db", 1), demo("crm", 1, ["db"]), demo("wiki", 1)], [2])
+  _ = bench.enter("crm")
+  bench.fleet.arrive("wiki")
+  bench.fleet.hang_up("h0", at(0s))
+  bench.fleet.arrive("crm")
+  expect bench.fleet.join("h0", 2, running_db + running_crm, at(0s))
+  expect bench.drop_in("crm") == ""
+  bench.leave("crm")
+
+  bench.report("h0", :stopped("db"))
+  expect bench.settle() == "h0 start db" and bench.fleet.admit("crm") is not none
+  bench.leave("crm")
+  expect bench.settle() == "h0 stop crm, h0 start wiki"
+}
+
 test "each visited copy of a demo has its service restarted" {
   var bench = Bench([service("db", 1), demo("crm", 1, ["db"])], [2, 2])
   _ = bench.enter("crm")
