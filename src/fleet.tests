@@ -461,6 +461,33 @@ test "however a demo is wanted, it's never stopped over services that can be res
   }
 }
 
+test "whoever else wants the room, nothing of a crowd's is put away between its turns" (
+  want: Want,
+  crashes: List<(Bool, Bool)>,
+) {
+  services: List<Environment> = [service("db", 1), service("mail", 1), service("search", 1)]
+  var bench = Bench(services + [demo("crm", 1, ["db", "mail"]), demo("wiki", 1, ["search"])], [5])
+  _ = bench.drop_in("crm")
+  match want {
+    :visited => _ = bench.enter("wiki")
+    :waited_for => bench.fleet.arrive("wiki")
+    :booked => bench.appointments["wiki"] = 0s
+  }
+
+  // The host returns full, and without the service that wiki needs.
+  bench.fleet.hang_up("h0", at(0s))
+  for _ in 0..=crashes.size { bench.fleet.arrive("crm") }
+  running = ["db", "mail", "crm", "wiki"].map(name => Found { name, size: 1, port: 9000 })
+  expect bench.fleet.join("h0", 4, running, at(0s))
+  _ = bench.drop_in("crm")
+
+  for (is_db, is_mail) in crashes {
+    if is_db { bench.report("h0", :stopped("db")) }
+    if is_mail { bench.report("h0", :stopped("mail")) }
+    expect not bench.drop_in("crm").contains("stop")
+  }
+}
+
 test "a demo that's waited for moves, if its lost service no longer fits beside it" {
   (capacity, orders) = each((3, "h0 start db"), (2, "h0 stop crm, h1 start db, h1 start crm"))
   var bench = Bench([service("db", 2), demo("crm", 1, ["db"])], [3, 3])

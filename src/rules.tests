@@ -89,12 +89,14 @@ type World {
   elapsed: Duration = 0s,
   has_lost_a_host: Bool = false,
   let_down: Set<Text> = Set(),  // the wanted demos that a machine with room has failed
+  has_crowds: Bool,  // whether visitors come several at a time, and get in one by one
+  midway: Map<Text, Text> = Map(),  // the host of each demo whose visitors wait for their turns
 }
 
-fn World.new() -> World {
+fn World.new(has_crowds: Bool) -> World {
   machines: Map<Text, Machine> =
     Map.of_pairs([("h0", Machine { capacity: 4 }), ("h1", Machine { capacity: 3 })])
-  World { fleet: Fleet(Catalog(listed), machines.keys(), at(0s)), machines }
+  World { fleet: Fleet(Catalog(listed), machines.keys(), at(0s)), machines, has_crowds }
 }
 
 fn World.now(self) -> Moment { Moment.epoch() + @elapsed }
@@ -118,6 +120,7 @@ fn World.obey(edit self, host: Str, order: Order) {
     }
     :stop(name) => {
       expect not @machines[host].visitors.any(visited => needs(visited).has(name))
+      expect not @midway.any((awaited, place) => place == host and needs(awaited).has(name))
       if edit @machines[host].processes.get(name) is some(process) {
         process.activity = :stopping
         process.done_at = @elapsed + stop_time
@@ -137,15 +140,33 @@ fn World.note_failures(edit self) {
   @let_down = @let_down.intersection(Set.of(@wanted()))
 }
 
+// A crowd is back to waiting for a start once its demo has died, or can't be made whole where it
+// is.
+fn World.note_ended_turns(edit self) {
+  @midway = @midway.filter(
+    (name, host) => @waiting.has(name)
+      and @machines[host].processes.has(name)
+      and not @machines[host].has_shrunk
+      and not needs(name).any(need => @fleet.hosts[host].has_failed(need))
+      and @machines.count((_, machine) => machine.processes.has(name)) == 1
+  )
+}
+
 fn World.run_relay(edit self) {
   @fleet.advance(@calendar.time_until_next(@fleet.catalog.demo_names(), @now()), at(@elapsed))
   @note_failures()
+  @note_ended_turns()
   for host in @machines.filter((_, machine) => machine.is_connected).keys() {
     for order in @fleet.take_orders(host) { @obey(host, order) }
   }
 
+  var had_turn = Set<Text>()
   for name in replace(edit @waiting, []) {
-    if @fleet.admit(name) is some(route) {
+    if @has_crowds and had_turn.has(name) {
+      @waiting.push(name)
+    } else if @fleet.admit(name) is some(route) {
+      had_turn.add(name)
+      @midway[name] = route.host
       edit machine = @machines[route.host]
       machine.visitors.push(name)
 
@@ -155,6 +176,9 @@ fn World.run_relay(edit self) {
         has_just_crashed = machine.unread_reports.any(report => report == :stopped(need))
         expect has_just_crashed or machine.processes[need].activity is :ready
       }
+
+      // Most of a crowd leave as soon as they're answered.
+      if @has_crowds and @fleet.waiting.has(name) { @end_a_visit(route.host) }
     } else if @fleet.failed.has(name) {
       // Nobody is turned away without cause, or while a host may yet dial in with their demo.
       expect @let_down.has(name)
@@ -164,6 +188,8 @@ fn World.run_relay(edit self) {
       @waiting.push(name)
     }
   }
+
+  @note_ended_turns()
 }
 
 fn World.connect(edit self, host: Str) {
@@ -286,7 +312,7 @@ fn World.do_anything(edit self, edit rng: random.Rng, has_long_visits: Bool) {
   name = demos[rng.below(demos.size)].name
   running = @machines[host].processes.keys()
   match rng.below(100) {
-    0..=9 => {
+    0..=9 => for _ in 0..(if @has_crowds { 1 + rng.below(4) } else { 1 }) {
       @fleet.arrive(name)
       @waiting.push(name)
     }
@@ -328,8 +354,9 @@ fn World.calm_down(edit self) {
 test "the rules hold on a bad day, and afterward everyone is served and the hosts rest" (
   seed: u32,
   has_long_visits: Bool,
+  has_crowds: Bool,
 ) {
-  var world = World(), rng = random.new(seed)
+  var world = World(has_crowds), rng = random.new(seed)
   for _ in 0..300 {
     world.do_anything(edit rng, has_long_visits)
     world.run_relay()
