@@ -24,8 +24,9 @@ Visitors:
 - A held visitor's place is fixed when their `visit` line is read. One who leaves uses up no turn.
 - A turn is used up by its dial. If that fails or takes 10 seconds, the visitor gets `unreachable`,
   even if the demo's death is reported just afterward.
-- A crowd whose demo or service dies midway, and then fails to start, is treated like any other
-  visitors of a failed start.
+- If a service dies between a crowd's turns, it keeps its room ahead of everyone else. The crowd is
+  back to waiting for a start, as "Making room" and "Failures" describe, if the demo itself dies, or
+  the service fails to restart, or the host returns too small for it. They keep their order.
 
 Making room:
 - A demo and its services run on one host. Two hosts may each run a copy of a service.

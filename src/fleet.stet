@@ -18,6 +18,7 @@ pub type Fleet {
   pub readonly catalog: Frozen<Catalog>,
   pub readonly hosts: Map<Text, Host>,
   pub readonly waiting: Map<Text, Int> = Map(),  // visitors by demo, the longest wait first
+  taking_turns: List<Text> = [],  // those of `waiting` that have been open during the wait
   destinations: Map<Text, Destination> = Map(),
   pub readonly failed: Set<Text> = Set(),  // demos whose visitors wait in vain
 }
@@ -193,7 +194,15 @@ pub fn Fleet.release(edit self, host: Str, demo: Str, now: MonotonicTime) {
 pub fn Fleet.advance(edit self, appointments: Map<Text, Duration>, now: MonotonicTime) {
   agenda = Agenda(@catalog, appointments)
   @tidy(Set.of(@waiting.keys() + agenda.due), now)
-  demand = Demand { waiting: @waiting.keys(), agenda, destinations: @destinations }
+  @taking_turns =
+    @waiting.keys().filter(demo => @taking_turns.has(demo) or @open_host(demo) is not none)
+  demand = Demand {
+    waiting: @waiting.keys(),
+    taking_turns: @taking_turns,
+    agenda,
+    destinations: @destinations,
+  }
+
   next = plan.make(@catalog, @hosts, demand, now)
   for host, victims in next.evictions {
     for victim in victims { @put_away(host, victim.name, now) }

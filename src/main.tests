@@ -742,6 +742,37 @@ test "if a demo dies midway, the rest of its crowd go on at its new port" with s
   })
 }
 
+test "visitors who call at once, as their demo opens, are each put through once" with scenarios {
+  with_relay(() => {
+    for i in 0..4 { listen_at("wiki-{i}", 9000) }
+    expect dial_in("capacity 4\n") == "ok\n"
+    expect send("ann", "visit wiki\n3") == ""
+    expect receive("agent") == "start wiki 2\n"
+    _ = simulate(
+      only: [],
+      () => tasks.all(
+        () => tasks.map_index(3, i => send("visitor-{i}", "visit wiki\n{i}")),
+        () => send("agent", "ready wiki 9000\n"),
+      ),
+    )
+    expect tasks.map_index(4, i => receive("wiki-{i}")).sorted() == ["0", "1", "2", "3"]
+  })
+}
+
+test "the rest of a crowd are all told if their demo dies midway and fails to start"
+    with scenarios {
+  with_crowd(20, (agent, listener, crowd) => {
+    agent.add("ready wiki 9000\n")
+    _ = expect_turns(listener, crowd[..3])
+    agent.add("stopped wiki\n")
+    hear(agent, "start wiki 2\n")
+    agent.add("stopped wiki\n")
+    wait(turn_time)
+    for caller in crowd[3..] { expect Net.peek(caller.socket) is :has_input }
+    for caller in crowd[3..] { hear(caller.socket, "error start-failed\n") }
+  })
+}
+
 test "dials that hang don't hold up the turns behind them" with scenarios {
   far_rack = catalog_json.replace(`"127.0.0.1"`, `"rack"`)
   scenarios.run(

@@ -11,12 +11,13 @@ import ./room { Evictable, Room }
 pub data Destination { host: Text, failed_on: Set<Text> }
 
 pub data Demand {
-  waiting: List<Text>,  // the demos that visitors wait for, the longest wait first
+  waiting: List<Text>,       // the demos that visitors wait for, the longest wait first
+  taking_turns: List<Text>,  // those whose visitors have begun to go through
   agenda: Agenda,
   destinations: Map<Text, Destination>,  // the last plan's choices
 }
 
-// A service that a visited demo has lost.
+// A service that a demo has lost while it's visited, or between a crowd's turns.
 pub data Restart { host: Text, service: Text }
 
 pub data Plan {
@@ -63,6 +64,12 @@ pub fn make(catalog: Catalog, hosts: Map<Text, Host>, demand: Demand, now: Monot
   var planner = Planner { catalog, hosts, demand, now, rooms }
   planner.protect_work_done()
   planner.protect_warmed()
+
+  // These come first, since a demo with no visitor is put away if it can't have its services.
+  for demo in demand.taking_turns {
+    if planner.main_home(demo) is some(host) { planner.restore_services(host, demo) }
+  }
+
   for host in planner.rooms.keys() {
     for demo, _ in hosts[host].parties { planner.restore_services(host, demo) }
   }
@@ -117,7 +124,7 @@ fn Planner.protect_warmed(edit self) {
   }
 }
 
-// A visited demo can't move, so a service that it has lost gets its room here, even while it's too
+// A demo in use mustn't move, so a service that it has lost gets its room here, even while it's too
 // soon to try that again.
 fn Planner.restore_services(edit self, host: Str, demo: Str) {
   edit room = @rooms[host]
