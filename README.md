@@ -106,18 +106,23 @@ agents. They assume the claims of Stet's libraries, and that `shared_state` comm
 | The relay never records a second copy of a demo, unless an agent dials in with one. The step that starts a demo does nothing while a host is still awaited after the relay's start. Each pending order is handed out, and is then no longer pending. | A crowd causes exactly one start. Orders reach the agent. |
 | When a start is ordered, all that the host has fits the capacity that it last joined with. What its agent knows of keeps its room until the agent says otherwise, or has been out of touch for 30 seconds. A start that a host's record is asked for is ordered, if it's new, fits and has its services ready. | An agent's capacity, list and reports get to its host's record. A visited demo's lost service keeps its room, and is restarted. |
 | The demo is first sent what the visitor's connection has buffered. Each chunk that's read from one side is then written to the other, once and in order. Both sockets are set to reset, and a clean end is only passed on once one has been read. | Buffering those bytes while the visitor waits. Both directions run until they end, and a side's last words arrive before its reset. |
-| A visitor is only admitted on an online host where the demo and all its services are recorded as ready, and their try succeeds whenever there is one. They're spliced to a connection to that host's address, at the demo's port. | Waiting visitors are woken to try, or told why not. A failed start is tried on each other host with room, and nobody gets `start-failed` without cause. |
+| A visitor is only admitted on an online host where the demo and all its services are recorded as ready, and their try succeeds whenever there is one, unless they have to wait for a turn. They're spliced to a connection to that host's address, at the demo's port. | Waiting visitors are woken to try, or told why not. A failed start is tried on each other host with room, and nobody gets `start-failed` without cause. |
+| A visitor is held exactly if their demo isn't recorded as open when they get their ticket. An open demo admits a held visitor exactly when nobody with an earlier ticket is still held for it, and its last turn was at least 10 ms ago. Nothing else puts off a turn: not a departure, a new caller or another demo's crowd. | Tickets are given in the order of the calls. The first in line tries on time and is then dialed, whatever became of the dials before. Nothing of a crowd's is put away between its turns. |
 | A choice of what to put away on a host frees enough room, counts nothing twice, and takes no service from a demo that stays. One is found whenever putting away all that may go would be enough. The search always ends, and only a sum that overflowed could make it panic. | Working out how much room is free and what may go, picking the host, and carrying the choice out. The choice is cheap, and has nothing to spare. |
 
-Bookings, warming, tokens, timeouts, and reading and writing lines are only tested.
+Bookings, warming, tokens, timeouts, closing on browsers, and reading and writing lines are only
+tested.
+
 `src/rules.tests` plays random days, in which agents also return with other capacities. In their
 calm spells, it checks that a booked demo is awake four minutes ahead whenever there has been room.
 `test/run.stet` runs the built program, and so does `PROGRAM=tmp/main slow/load.py`, with 3,000 held
-visitors. Visitors who vanish are only tested on a simulated network.
+visitors. `test/crowd.py` has it put 300 through to Python's http.server. Visitors who vanish are
+only tested on a simulated network.
 
 ## The code
 
 `host.stet` has the rules that every order obeys. `plan.stet` proposes what to run where, with
-`room.stet`, `eviction.stet` and `agenda.stet`, and `fleet.stet` carries that out. None of those
-does any input or output. `hub.stet` shares the fleet among the connections, which are served by
-`visitor.stet`, `agent.stet` and `staff.stet`. `src/proofs/` has the lemmas for `eviction.stet`.
+`room.stet`, `eviction.stet` and `agenda.stet`, and `fleet.stet` carries that out. `crowd.stet` is
+one demo's line of held visitors. None of those does any input or output. `hub.stet` shares the
+fleet and the crowds among the connections, which are served by `visitor.stet`, `agent.stet` and
+`staff.stet`. `src/proofs/` has the lemmas for `eviction.stet`.
