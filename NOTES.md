@@ -1,7 +1,13 @@
 # Notes
 
 ## Open questions
-None.
+1. Should an idle demo make way for a reservation while other visitors still have the rest of its
+   room? It does, if the reserved demo has nowhere else to run. Otherwise two demos that are visited
+   by turns could keep the room for good. But that stop is in vain if the others never leave.
+2. If a host returns with room for a reserved demo or for a crowd's lost service, but not both, which
+   gives way? Rules 8 and 10 clash there. A crowd that's between turns wins, as rule 8 is the older.
+3. May `reserve` give out the room of a reservation that no longer fits its host? It doesn't, since
+   the new one would be at risk from the start.
 
 ## Rules that must always hold
 1. A demo that I'm connected to is never put to sleep, and neither is a service that it uses.
@@ -13,6 +19,10 @@ None.
 7. Once my demo is open, my turn comes, and nobody who was held after me gets theirs first.
 8. While any of us waits for a turn, the demo and its services aren't put away, even if all who went
    before have left. The whole crowd costs one start.
+9. `reserve` never promises more of a host than its capacity, for any moment.
+10. During my reservation's span, no walk-in or ordinary booking has my demo or its services put
+    away, or has another demo started in my room. Question 2 is the one exception.
+11. A reservation never ends anyone's visit.
 
 ## Other rules
 Visitors:
@@ -37,18 +47,35 @@ Making room:
   earlier than when its agent last dialed in.
 - An idle demo may be put away while another host has room, if that costs less than starting the
   new demo's services there.
-- Nothing is put away unless that makes enough room. A service goes only after its demos have.
-- Room goes to waiting visitors in order, and then to bookings in order. A demo that can't fit yet
-  doesn't hold up smaller ones. Its visitors wait until they time out, since a host may dial in.
+- Nothing is put away unless that makes enough room, but for a reserved demo's move and question 1.
+  A service goes only after its demos have.
+- Room goes to a host's reservations, then to waiting visitors, and then to bookings, each in order.
+  A demo that can't fit yet doesn't hold up smaller ones, except in its reserved room. Its visitors
+  wait until they time out, since a host may dial in.
 
 Bookings:
 - A demo is warmed to be ready five minutes before its appointment, and kept warm until that ends.
-- A booking doesn't reserve its room. A visitor who can get room in no other way displaces a booked
-  demo that nobody has joined.
-- Warming never displaces another warmed demo.
+- An ordinary booking doesn't reserve its room. A visitor who can get room in no other way displaces
+  its demo, if nobody has joined that.
+- Warming displaces no other warmed demo, except for a reservation on its own host.
 - A booking lasts 1 to 1,440 minutes, and its time is kept to the second. Booking the same demo and
-  time again replaces it. Any staff member may change or cancel any booking.
-- A booking is taken whether or not there will be room.
+  time again replaces an ordinary one. Any staff member may change or cancel any booking.
+- An ordinary booking is taken whether or not there will be room.
+
+Reservations:
+- Of several errors, `reserve` gives `book`'s first, then `unknown-host`, and then `no-room`.
+- A reservation that's over counts for nothing, even if a new span reaches back into its own.
+- A reserved demo displaces what's merely idle if it can, then ordinary bookings, and last a reserved
+  demo that has no room set aside on that host.
+- A demo isn't yet "starting" while only its services are, so it can't keep reserved room.
+- If visitors leave room for only some of a host's reservations, what already runs stays, and then
+  earlier appointments go first. Only those that are left out are at risk.
+- A demo only moves once it's ready, and if its next appointment is at least as far off as its start
+  time plus its slowest service's. A host that failed to start it counts as able after a minute.
+- A failed start or a stuck stop doesn't make a reservation `at-risk`.
+- Spans and sizes go by today's catalog. A reservation whose demo has left it sets nothing aside, and
+  one whose host has left it is at risk. If one demo's spans on two hosts come to overlap, the later
+  sets nothing aside until the earlier is over.
 
 Failures:
 - A start has failed if the agent says `stopped` before `ready`, or after three times its start time
@@ -69,7 +96,7 @@ Failures:
 - While an agent is disconnected, its host's visits go on, but new visitors are held. The host is
   given up after 30 seconds, and its demos may then start elsewhere, which can leave a second copy.
   If it returns with one, visitors join the busier. Only that one is kept warm. The other may be put
-  away once idle.
+  away once idle, but in a reservation's span only by a move or for another reservation.
 - A relay that has just started starts no demo until every host has dialed in, or for 30 seconds.
 - A waiting visitor who resets their connection is counted out within a second, however much
   they've sent, and one who vanishes within about three minutes. Orders given for them stand.
