@@ -15,3 +15,12 @@ pub fn service(name: Str, size: Units, start_time: Duration = 10s) -> Environmen
 }
 
 pub fn at(elapsed: Duration) -> MonotonicTime { MonotonicTime.distant_past() + 24h + elapsed }
+
+pub const showroom: List<Environment> = [
+  service("db", 1),
+  demo("shop", 1, ["db"], 1m),
+  demo("crm", 2, ["db"], 1m),
+  demo("wiki", 2, [], 10s),
+  demo("erp", 4, [], 1m),
+  demo("suite", 8, [], 1m),
+]
