@@ -18,7 +18,7 @@ pub fn Agenda.new(catalog: Catalog, appointments: Map<Text, Duration>) -> Agenda
   var agenda = Agenda {}
   for demo in appointments.keys().sorted_by(name => appointments[name]) {
     time_left = appointments[demo]
-    if time_left <= wake_time(catalog, demo) + warm_margin { agenda.due.push(demo) }
+    if time_left <= lead_time(catalog, demo) { agenda.due.push(demo) }
     for need in catalog.needs(demo) {
       if not agenda.needed_in.has(need.name) { agenda.needed_in[need.name] = time_left }
     }
@@ -26,6 +26,9 @@ pub fn Agenda.new(catalog: Catalog, appointments: Map<Text, Duration>) -> Agenda
 
   agenda
 }
+
+// How long before an appointment its demo's warming begins.
+pub fn lead_time(catalog: Catalog, demo: Str) -> Duration { wake_time(catalog, demo) + warm_margin }
 
 // Services start side by side, and the demo after them.
 fn wake_time(catalog: Catalog, name: Str) -> Duration {

@@ -114,6 +114,15 @@ fn Fleet.recognize(self, found: Found) -> Environment {
 
 pub fn Fleet.hang_up(edit self, host: Str, now: MonotonicTime) { @hosts[host].hang_up(now) }
 
+// Each host's capacity, or none if it isn't online.
+pub fn Fleet.capacities(self) -> Map<Text, Units?> {
+  Map.of_pairs(
+    @hosts.map(
+      (name, host) => (name, if host.link is :online { some(host.capacity) } else { none })
+    )
+  )
+}
+
 pub fn Fleet.report(edit self, host: Str, report: Report, now: MonotonicTime) {
   match report {
     :ready(name, port) => @hosts[host].report_ready(name, port, now)

@@ -114,6 +114,12 @@ pub fn demo_names() -> List<Text> {
   shared_state.read(Hub, state => state.fleet.catalog.demo_names())
 }
 
+pub fn shared_catalog() -> Frozen<Catalog> { shared_state.read(Hub, state => state.fleet.catalog) }
+
+pub fn capacities() -> Map<Text, Units?> {
+  shared_state.read(Hub, state => state.fleet.capacities())
+}
+
 pub fn describe() -> Text {
   shared_state.read(Hub, state => status.describe(state.fleet))
 }

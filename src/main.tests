@@ -841,3 +841,128 @@ test "visits to an open demo take no turns" with scenarios {
     }
   })
 }
+
+// Reservations
+
+const showroom_json = """
+  \{
+    "hosts": \{"big": "127.0.0.1", "small": "127.0.0.1"},
+    "services": \{"db": \{"size": 1, "start_seconds": 10}},
+    "demos": \{
+      "shop": \{"size": 1, "start_seconds": 60, "services": ["db"]},
+      "crm": \{"size": 2, "start_seconds": 60, "services": ["db"]},
+      "wiki": \{"size": 2, "start_seconds": 10},
+      "erp": \{"size": 4, "start_seconds": 60},
+      "suite": \{"size": 8, "start_seconds": 60}
+    }
+  }
+  """
+
+// An agent's connection has its host's name.
+fn bring_online(name: Str, inventory: Str) {
+  connect_to(name, 7001)
+  expect send(name, "host {name}-{host_token}\n{inventory}") == "ok\n"
+}
+
+// These hosts are online and empty, and sam has signed in.
+fn with_showroom(online: [Str], scene: fn()) {
+  settings = command_line.replace("rack:", "big:big-{host_token},small:small-")
+  scenarios.run(
+    main,
+    settings: settings.words().list(),
+    files: [("catalog.json", showroom_json)],
+    () => {
+      for name in online {
+        bring_online(name, "capacity {if name == "big" { 8 } else { 4 }}\n")
+      }
+
+      sign_in_staff("sam")
+      scene()
+    },
+  )
+}
+
+fn tomorrow(clock: Str) -> Text { "2027-03-02T{clock}.000Z" }
+
+fn ask(line: Str) -> Text { send("sam", "{line}\n") }
+
+fn expect_reserved(request: Str, name: Str) {
+  expect ask("reserve {request}") == "reserved {name}\nok\n"
+}
+
+// The lines of `bookings`, without their first word and their time.
+fn listing() -> List<Text> {
+  answer = ask("bookings")
+  lines = (answer.strip_suffix("ok\n") else panic("the list didn't end")).lines()
+  lines.map(line => {
+    words = line.words().list()
+    "{words[1]} {words[3..].join(" ")}"
+  })
+}
+
+test "a reservation takes the smallest host with room, and a booking needs none" with scenarios {
+  with_showroom(["big", "small"], () => {
+    two = tomorrow("14:00:00")
+    for demo in ["crm", "shop"] { expect_reserved("{demo} {two} 60", "small") }
+    expect_reserved("wiki {two} 60", "big")
+    expect ask("reserve erp {two} 60 attic") == "error unknown-host\n"
+    expect ask("reserve suite {two} 60") == "error no-room\n"
+    expect ask("book suite {two} 60") == "ok\n" and listing().has("suite 60 sam")
+
+    expect ask("cancel wiki {two}") == "ok\n"
+    expect_reserved("suite {two} 60", "big")
+    expect ask("book suite {two} 30") == "error reserved\n"
+    expect listing()
+      == ["crm 60 sam reserved small", "shop 60 sam reserved small", "suite 60 sam reserved big"]
+  })
+}
+
+test "a host has to have room at each moment of a span, and not for all at once" with scenarios {
+  with_showroom(["big", "small"], () => {
+    expect_reserved("erp {tomorrow("14:00:00")} 60 small", "small")
+    expect ask("reserve wiki {tomorrow("15:05:09")} 30 small") == "error no-room\n"
+    expect_reserved("wiki {tomorrow("15:05:10")} 30 small", "small")
+    expect ask("reserve erp {tomorrow("14:00:00")} 61 small") == "error no-room\n"
+    expect listing() == ["erp 60 sam reserved small", "wiki 30 sam reserved small"]
+
+    expect_reserved("erp {tomorrow("14:30:00")} 30 small", "small")
+    expect_reserved("wiki {tomorrow("10:00:00")} 30 small", "small")
+    expect_reserved("crm {tomorrow("11:00:00")} 30 small", "small")
+    expect_reserved("shop {tomorrow("10:00:00")} 120 small", "small")
+    expect ask("reserve erp {tomorrow("14:45:00")} 10 big") == "error no-room\n"
+  })
+}
+
+test "reserving refuses what booking does, and a host that isn't online" with scenarios {
+  with_showroom(["big"], () => {
+    two = tomorrow("14:00:00")
+    expect ask("reserve db {two} 60") == "error unknown-demo\n"
+    expect ask("reserve erp 2027-03-01T08:00:00Z 30 attic") == "error already-over\n"
+    expect ask("reserve erp {two} 60 small") == "error no-room\n"
+    expect_reserved("erp {two} 60", "big")
+    bring_online("small", "capacity 4\n")
+    expect_reserved("erp {two} 90", "big")
+    expect_reserved("erp 9999-12-31T23:59:59Z 1440", "small")
+    expect send_last("sam", "reserve erp {two} {each("0", "60 big small")}\n") == "error bad-line\n"
+  })
+}
+
+test "whatever fails, staff who race for a room aren't both promised it, and it's kept"
+    with scenarios {
+  with_showroom(["small"], () => {
+    demos = ["erp", "wiki"]
+    for demo in demos { sign_in_staff(demo) }
+    replies = simulate(
+      () => tasks.map(demos, demo => send(demo, "reserve {demo} 2030-01-01T10:00:00Z 30\n"))
+    )
+
+    power_loss()
+    start([])
+    sign_in_staff("sam")
+    listed = listing()
+    expect listed.size <= 1
+    for i, demo in demos {
+      if replies[i].starts_with("reserved") { expect listed == ["{demo} 30 sam reserved small"] }
+    }
+  })
+}

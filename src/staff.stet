@@ -9,14 +9,18 @@ import ./wire { Refusal }
 
 type Command =
   | book(demo: Text, start: Moment, minutes: Minutes)
+  | reserve(demo: Text, start: Moment, minutes: Minutes, host: Text?)
   | cancel(demo: Text, start: Moment)
   | bookings
   | status
 
 fn parse_command(line: Str) -> Command? {
   match line.words().list() {
-    ["book", demo, start, minutes] =>
-      :book(demo, try parse_time(start), try Minutes.of(try minutes.parse_digits(10)))
+    ["book", demo, start, minutes] => :book(demo, try parse_time(start), try parse_minutes(minutes))
+    ["reserve", demo, start, minutes] =>
+      :reserve(demo, try parse_time(start), try parse_minutes(minutes), none)
+    ["reserve", demo, start, minutes, host] =>
+      :reserve(demo, try parse_time(start), try parse_minutes(minutes), host)
     ["cancel", demo, start] => :cancel(demo, try parse_time(start))
     ["bookings"] => :bookings
     ["status"] => :status
@@ -26,6 +30,8 @@ fn parse_command(line: Str) -> Command? {
 
 // A time is kept to the second, so that the one in the list of bookings can be used to cancel.
 fn parse_time(word: Str) -> Moment? { time.parse(word)?.round_down(1s) }
+
+fn parse_minutes(word: Str) -> Minutes? { Minutes.of(try word.parse_digits(10)) }
 
 pub fn serve(edit connection: listener.Connection, person: Str) {
   connection.idle_timeout = 10m  // They may be typing by hand.
@@ -41,6 +47,8 @@ pub fn serve(edit connection: listener.Connection, person: Str) {
 fn run(command: Command, person: Str) -> Text {
   match command {
     :book(demo, start, minutes) => book(Booking { demo, start, minutes, booked_by: person })
+    :reserve(demo, start, minutes, host) =>
+      return "reserved {reserve(Booking { demo, start, minutes, booked_by: person, host })}\n"
     :cancel(demo, start) => cancel(demo, start)
     :bookings => return list_bookings()
     :status => return hub.describe()
@@ -49,12 +57,35 @@ fn run(command: Command, person: Str) -> Text {
   ""
 }
 
+table refusal_for(reason: BookingError) -> Refusal {
+  :already_over  => :already_over
+  :calendar_full => :calendar_full
+  :reserved      => :reserved
+  :unknown_host  => :unknown_host
+  :no_room       => :no_room
+}
+
 fn book(booking: Booking) {
   if not hub.has_demo(booking.demo) { fail Refusal.unknown_demo }
   database.change(rules.no_caller(), (calendar, tx) => calendar.book(booking, tx.now)) catch e {
     match e {
-      BookingError(:already_over) => fail Refusal.already_over
-      BookingError(:calendar_full) => fail Refusal.calendar_full
+      BookingError(reason) => fail refusal_for(reason)
+      error.Error(cause) => fail report_save_failure(cause)
+    }
+  }
+}
+
+// The room is checked and taken in one change, so two people can't both be promised it.
+fn reserve(booking: Booking) -> Text {
+  if not hub.has_demo(booking.demo) { fail Refusal.unknown_demo }
+  catalog = hub.shared_catalog()
+  capacities = hub.capacities()
+  database.change(
+    rules.no_caller(),
+    (calendar, tx) => calendar.reserve(booking, catalog, capacities, tx.now),
+  ) catch e {
+    match e {
+      BookingError(reason) => fail refusal_for(reason)
       error.Error(cause) => fail report_save_failure(cause)
     }
   }
@@ -78,5 +109,12 @@ fn report_save_failure(cause: error.Error) -> Refusal {
 
 fn list_bookings() -> Text {
   upcoming = database.state().upcoming(Clock.now())
-  upcoming.map(one => "booking {one.demo} {one.start} {one.minutes} {one.booked_by}\n").join("")
+  var lines = ""
+  for one in upcoming {
+    lines.add("booking {one.demo} {one.start} {one.minutes} {one.booked_by}")
+    if one.host is some(host) { lines.add(" reserved {host}") }
+    lines.add("\n")
+  }
+
+  lines
 }

@@ -17,6 +17,9 @@ pub table Refusal | word: Str {
   already_over    | "already-over"
   calendar_full   | "calendar-full"
   unknown_booking | "unknown-booking"
+  reserved        | "reserved"
+  unknown_host    | "unknown-host"
+  no_room         | "no-room"
   not_saved       | "not-saved"
   maybe_saved     | "maybe-saved"
 }
