@@ -176,3 +176,30 @@ pub fn Calendar.time_until_next(self, demos: [Text], now: Moment) -> Map<Text, D
 
   times
 }
+
+// The host of each demo that's in a reservation's span, the earliest appointment first and then by
+// name. `appointments` is from `time_until_next`, and saves looking at demos that aren't due.
+pub fn Calendar.reserved_hosts(
+  self,
+  catalog: Catalog,
+  appointments: Map<Text, Duration>,
+  now: Moment,
+) -> Map<Text, Text> {
+  var found = List<(Moment, Text, Text)>()
+  for demo, time_left in appointments {
+    lead_time = agenda.lead_time(catalog, demo)
+    if time_left > lead_time { continue }
+    for row in @bookings
+        .all_by(it => it.reserved)
+        .from((demo, now - 1m * max_minutes))
+        .through((demo, now + lead_time)) {
+      (_, start) = row.key()
+      Details { minutes, host: some(host), .. } = row.value() else panic("it's a reservation")
+      if is_over(start, minutes, now) { continue }
+      found.push((start, demo, host))
+      break
+    }
+  }
+
+  Map.of(found.sorted(), ((_, demo, host)) => (demo, host))
+}

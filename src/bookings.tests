@@ -107,3 +107,23 @@ test "a reservation is taken just when all that's promised would fit, or else ch
     expect listed.size == promised.size and promised.all(((_, one)) => listed.has(one))
   }
 }
+
+test "a demo is reserved from its warming to its end, and the earlier appointment comes first" {
+  var calendar = Calendar {}
+  calendar.book(booking("crm", nine - 1m), nine - 1h)
+  calendar.reserve_small(booking("shop", nine), nine - 1h)
+  calendar.reserve_small(booking("shop", nine + 1s, 60), nine - 1h)
+  calendar.reserve_small(booking("crm", nine + 1s), nine - 1h)
+
+  (elapsed, expected) = each(
+    (-371s, ""),
+    (-370s, "shop"),
+    (0s, "shop crm"),
+    (30m, "crm shop"),
+    (30m + 1s, "shop"),
+    (61m, ""),
+  )
+  appointments = calendar.time_until_next(["shop", "crm"], nine + elapsed)
+  reserved = calendar.reserved_hosts(Catalog(showroom), appointments, nine + elapsed)
+  expect reserved.keys().join(" ") == expected
+}

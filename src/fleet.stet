@@ -199,8 +199,13 @@ pub fn Fleet.release(edit self, host: Str, demo: Str, now: MonotonicTime) {
 }
 
 // Makes a plan, and orders each step of it that can be taken now. `appointments` has the time until
-// each booked demo's next one.
-pub fn Fleet.advance(edit self, appointments: Map<Text, Duration>, now: MonotonicTime) {
+// each booked demo's next one, and `reserved` the host of each one whose span has begun.
+pub fn Fleet.advance(
+  edit self,
+  appointments: Map<Text, Duration>,
+  reserved: Map<Text, Text>,
+  now: MonotonicTime,
+) {
   agenda = Agenda(@catalog, appointments)
   @tidy(Set.of(@waiting.keys() + agenda.due), now)
   @taking_turns =
@@ -209,6 +214,7 @@ pub fn Fleet.advance(edit self, appointments: Map<Text, Duration>, now: Monotoni
     waiting: @waiting.keys(),
     taking_turns: @taking_turns,
     agenda,
+    reserved,
     destinations: @destinations,
   }
 
@@ -217,9 +223,10 @@ pub fn Fleet.advance(edit self, appointments: Map<Text, Duration>, now: Monotoni
     for victim in victims { @put_away(host, victim.name, now) }
   }
 
-  for restart in next.restarts { @wake(restart.host, @catalog.at(restart.service), now) }
+  for restart in next.restarts { @wake(restart.host, @catalog.at(restart.service), [], now) }
   for demo, destination in next.destinations {
-    for need in @catalog.needs(demo) { @wake(destination.host, need, now) }
+    host = destination.host
+    for need in @catalog.needs(demo) { @wake(host, need, next.promised[host], now) }
   }
 
   // A demo with no room for the service that it has lost has to stop, so that it can start
@@ -248,7 +255,13 @@ fn Fleet.put_away(edit self, host: Str, name: Str, now: MonotonicTime) {
   @hosts[host].put_away(name, now)
 }
 
-fn Fleet.wake(edit self, host: Str, environment: Environment, now: MonotonicTime) {
+fn Fleet.wake(
+  edit self,
+  host: Str,
+  environment: Environment,
+  promised: [Environment],
+  now: MonotonicTime,
+) {
   proved require @catalog.environments.get(environment.name) == environment
 
   // A demo isn't started while any host has a run of it, or has yet to say what it runs.
@@ -260,5 +273,8 @@ fn Fleet.wake(edit self, host: Str, environment: Environment, now: MonotonicTime
   }
 
   may_be_running = @hosts.any((_, other) => other.may_be_running(environment.name))
-  if environment.kind is :service or not may_be_running { @hosts[host].wake(environment, now) }
+  if environment.kind is :demo and may_be_running { return }
+
+  // A plan counts what's stopping as free, but a reserved demo mustn't be left to wait for that.
+  if @hosts[host].leaves_room(environment, promised) { @hosts[host].wake(environment, now) }
 }

@@ -1,8 +1,13 @@
 import random
-import ./samples { at, demo, service }
+import ./samples { at, demo, service, showroom }
 
 // A fleet with a clock, whose hosts are named h0, h1 and so on.
-type Bench { fleet: Fleet, elapsed: Duration = 0s, appointments: Map<Text, Duration> = Map() }
+type Bench {
+  fleet: Fleet,
+  elapsed: Duration = 0s,
+  appointments: Map<Text, Duration> = Map(),
+  reserved: Map<Text, Text> = Map(),
+}
 
 fn Bench.new(listed: [Environment], capacities: [Units]) -> Bench {
   names = List.filled_by(capacities.size, i => "h{i}")
@@ -12,7 +17,7 @@ fn Bench.new(listed: [Environment], capacities: [Units]) -> Bench {
 }
 
 fn Bench.take_orders(edit self) -> List<(Text, Order)> {
-  @fleet.advance(@appointments, at(@elapsed))
+  @fleet.advance(@appointments, @reserved, at(@elapsed))
   var orders = List<(Text, Order)>()
   for host in @fleet.hosts.keys() {
     if @fleet.hosts[host].link is not :online { continue }
@@ -562,4 +567,127 @@ test "nothing is put away only to be started again on the same host" (seed: u32)
   for one in services + demos {
     expect not (orders.contains("stop {one.name}") and orders.contains("start {one.name}"))
   }
+}
+
+// Reservations
+
+// Those that are reserved first count as the earlier appointments.
+fn Bench.reserve(edit self, name: Str, host: Str, time_left: Duration = -1m) {
+  @appointments[name] = time_left
+  @reserved[name] = host
+}
+
+// The host's agent dials in again, and has these ready.
+fn Bench.return_with(edit self, host: Str, capacity: Units, running: [Text]) {
+  @fleet.hang_up(host, at(@elapsed))
+  found = running.map(name => Found { name, size: @fleet.catalog.at(name).size, port: 9000 })
+  expect @fleet.join(host, capacity, found, at(@elapsed))
+}
+
+test "a reserved demo goes ahead of a visitor whose services alone have started" {
+  var bench = Bench(showroom, [4])
+  bench.fleet.arrive("crm")
+  expect bench.step() == "h0 start db"
+  bench.reserve("erp", "h0")
+  expect bench.settle() == "h0 stop db, h0 start erp"
+}
+
+test "a demo that's starting for a visitor keeps reserved room until it's idle" {
+  var bench = Bench(showroom, [4])
+  bench.fleet.arrive("wiki")
+  expect bench.step() == "h0 start wiki"
+  bench.reserve("erp", "h0")
+  expect bench.step() == ""
+  bench.report("h0", :ready("wiki", 9000))
+  expect bench.step() == "" and bench.fleet.admit("wiki") is not none
+  expect bench.drop_in("wiki") == ""
+  bench.leave("wiki")
+  expect bench.settle() == "h0 stop wiki, h0 start erp"
+}
+
+test "a demo that's visited or waited for has its lost service restarted in reserved room" {
+  var bench = Bench(showroom, [4])
+  _ = bench.drop_in("crm")
+  if each(true, false) { _ = bench.enter("crm") } else { bench.fleet.arrive("crm") }
+  bench.reserve("wiki", "h0")
+  bench.report("h0", :stopped("db"))
+  expect bench.settle() == "h0 start db"
+}
+
+test "a reservation displaces a warmed demo only if an idle one can't go in its place" {
+  var bench =
+    Bench([demo("booked", 1, [], 1s), demo("slow", 1, [], 1h), demo("a", 1), demo("b", 1)], [2])
+  bench.appointments["booked"] = 0s
+  _ = bench.drop_in("slow")
+  bench.reserve("a", "h0")
+  expect bench.settle() == "h0 stop slow, h0 start a"
+  bench.reserve("b", "h0")
+  expect bench.settle() == "h0 stop booked, h0 start b"
+}
+
+test "reserved room stays free while its demo is down, and the rest can be used" {
+  var bench = Bench(showroom, [4])
+  bench.reserve("crm", "h0")
+  expect bench.step() == "h0 start db"
+  bench.report("h0", :ready("db", 5432))
+  expect bench.step() == "h0 start crm"
+  bench.report("h0", :stopped("crm"))
+  if each(true, false) { bench.fleet.arrive("wiki") } else { bench.appointments["wiki"] = -5m }
+  expect bench.enter("shop") == "h0 start shop"
+  bench.elapsed = 1m
+  expect bench.settle() == "h0 start crm"
+}
+
+test "a walk-in waits for a stop, and doesn't borrow the room of a demo whose service is starting" {
+  var bench = Bench(showroom, [7])
+  _ = bench.drop_in("erp")
+  bench.reserve("crm", "h0")
+  expect bench.step() == "h0 start db"
+  bench.fleet.arrive("wiki")
+  expect bench.step() == "h0 stop erp"
+  bench.report("h0", :ready("db", 5432))
+  expect bench.step() == "h0 start crm"
+  bench.report("h0", :stopped("erp"))
+  expect bench.step() == "h0 start wiki"
+}
+
+test "a reserved demo that runs at an older, smaller size keeps the room to restart" {
+  var bench = Bench(showroom, [4])
+  bench.fleet.hang_up("h0", at(0s))
+  expect bench.fleet.join("h0", 4, [Found { name: "erp", size: 2, port: 9000 }], at(0s))
+  bench.reserve("erp", "h0")
+  bench.fleet.arrive("wiki")
+  expect bench.step() == ""
+  bench.report("h0", :stopped("erp"))
+  expect bench.settle() == "h0 start erp"
+}
+
+test "a reserved demo whose stop is stuck takes its room just once" {
+  var bench = Bench(showroom, [6])
+  bench.reserve("erp", "h0")
+  expect bench.step() == "h0 start erp"
+  bench.elapsed += 5m
+  expect bench.step() == "h0 stop erp"
+  bench.elapsed += 2m
+  expect bench.enter("wiki") == "h0 start wiki"
+}
+
+test "on a host that returns too small, a reservation that doesn't fit sets nothing aside" {
+  var bench = Bench(showroom, [8])
+  for name in ["wiki", "erp", "shop"] { bench.reserve(name, "h0") }
+  bench.return_with("h0", 5, [])
+  expect bench.settle() == "h0 start wiki, h0 start db, h0 start shop"
+
+  bench.reserved = Map.of_pairs([("erp", "h0")])
+  bench.return_with("h0", 3, [])
+  expect bench.enter("crm") == "h0 start db, h0 start crm"
+}
+
+test "a reservation whose room is taken doesn't hold up one that fits" {
+  var bench = Bench(showroom, [6])
+  _ = bench.enter("crm")
+  for name in ["erp", "wiki"] { bench.reserve(name, "h0") }
+  expect bench.settle() == "h0 start wiki"
+  bench.leave("crm")
+  expect bench.settle() == "h0 stop crm, h0 stop db, h0 start erp"
 }

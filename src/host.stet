@@ -190,6 +190,13 @@ pub fn Host.forget_if_overdue(edit self, now: MonotonicTime) {
   }
 }
 
+// Whether this would fit beside what's here, and all that `promised` puts ahead of it.
+pub fn Host.leaves_room(self, environment: Environment, promised: [Environment]) -> Bool {
+  place = promised.find_where(other => other.name == environment.name) else promised.size
+  unused = promised[..place].sum(other => if @runs.has(other.name) { 0 } else { Int(other.size) })
+  @load() + environment.size + unused <= @capacity
+}
+
 // Orders a start, unless it has to wait for room, for a service or for its last run to end.
 pub fn Host.wake(edit self, environment: Environment, now: MonotonicTime) {
   // What's already here isn't started again.

@@ -110,10 +110,6 @@ pub fn has_demo(name: Str) -> Bool {
   shared_state.read(Hub, state => state.fleet.catalog.has_demo(name))
 }
 
-pub fn demo_names() -> List<Text> {
-  shared_state.read(Hub, state => state.fleet.catalog.demo_names())
-}
-
 pub fn shared_catalog() -> Frozen<Catalog> { shared_state.read(Hub, state => state.fleet.catalog) }
 
 pub fn capacities() -> Map<Text, Units?> {
@@ -132,6 +128,10 @@ fn State.ask_for_plan(edit self, edit tx: Tx) {
   tx.wake_all(plan_outdated)
 }
 
+pub fn ask_for_plan() {
+  shared_state.change(Hub, (state, tx) => state.ask_for_plan(edit tx))
+}
+
 pub fn wait_for_event(timeout: Duration) {
   _ = plan_outdated.wait_until(
     timeout,
@@ -139,10 +139,10 @@ pub fn wait_for_event(timeout: Duration) {
   )
 }
 
-pub fn advance(appointments: Map<Text, Duration>) {
+pub fn advance(appointments: Map<Text, Duration>, reserved: Map<Text, Text>) {
   shared_state.change(Hub, (state, tx) => {
     state.is_plan_outdated = false
-    state.fleet.advance(appointments, Clock.monotonic())
+    state.fleet.advance(appointments, reserved, Clock.monotonic())
     for name, host in state.fleet.hosts {
       if host.has_orders() { tx.wake_all(orders_added.derive_from_text(name)) }
     }

@@ -4,8 +4,8 @@ import net
 import sim
 import tasks
 import server/scenarios {
-  checkpoint, close, connect_to, host, kill, listen_at, partition, power_loss, run_command,
-  send_sigterm, start, wait, write_bytes,
+  checkpoint, close, connect_to, host, kill, listen_at, move_clock, partition, power_loss,
+  run_command, send_sigterm, start, wait, write_bytes,
 }
 
 const catalog_json = """
@@ -846,7 +846,7 @@ test "visits to an open demo take no turns" with scenarios {
 
 const showroom_json = """
   \{
-    "hosts": \{"big": "127.0.0.1", "small": "127.0.0.1"},
+    "hosts": \{ADDRESSES},
     "services": \{"db": \{"size": 1, "start_seconds": 10}},
     "demos": \{
       "shop": \{"size": 1, "start_seconds": 60, "services": ["db"]},
@@ -864,15 +864,17 @@ fn bring_online(name: Str, inventory: Str) {
   expect send(name, "host {name}-{host_token}\n{inventory}") == "ok\n"
 }
 
-// These hosts are online and empty, and sam has signed in.
-fn with_showroom(online: [Str], scene: fn()) {
-  settings = command_line.replace("rack:", "big:big-{host_token},small:small-")
+// These are the only hosts. They're online and empty, and sam has signed in.
+fn with_showroom(hosts: [Str], scene: fn()) {
+  tokens = hosts.map(name => "{name}:{name}-{host_token}").join(",")
+  settings = command_line.replace("rack:{host_token}", tokens)
+  addresses = hosts.map(name => "\"{name}\": \"127.0.0.1\"").join(", ")
   scenarios.run(
     main,
     settings: settings.words().list(),
-    files: [("catalog.json", showroom_json)],
+    files: [("catalog.json", showroom_json.replace("ADDRESSES", addresses))],
     () => {
-      for name in online {
+      for name in hosts {
         bring_online(name, "capacity {if name == "big" { 8 } else { 4 }}\n")
       }
 
@@ -934,7 +936,8 @@ test "a host has to have room at each moment of a span, and not for all at once"
 }
 
 test "reserving refuses what booking does, and a host that isn't online" with scenarios {
-  with_showroom(["big"], () => {
+  with_showroom(["big", "small"], () => {
+    close("small")
     two = tomorrow("14:00:00")
     expect ask("reserve db {two} 60") == "error unknown-demo\n"
     expect ask("reserve erp 2027-03-01T08:00:00Z 30 attic") == "error already-over\n"
@@ -964,5 +967,37 @@ test "whatever fails, staff who race for a room aren't both promised it, and it'
     for i, demo in demos {
       if replies[i].starts_with("reserved") { expect listed == ["{demo} 30 sam reserved small"] }
     }
+  })
+}
+
+const a_minute_ago = "2027-03-01T08:59:00Z"
+
+// The visitor's connection is named "guest", and the demo's end has the demo's name.
+fn begin_visit(demo: Str) {
+  listen_at(demo, 9000)
+  expect send("guest", "visit {demo}\nhello") == "ok\n" and receive(demo) == "hello"
+}
+
+fn end_visit(demo: Str) {
+  for name in ["guest", demo] { close(name) }
+}
+
+test "a walk-in doesn't get a reserved demo's room until the reservation ends" with scenarios {
+  is_canceled = each(true, false)
+  with_showroom(["small"], () => {
+    expect_reserved("erp {a_minute_ago} 30", "small")
+    expect receive("small") == "start erp 4\n" and send("small", "ready erp 9000\n") == ""
+    begin_visit("erp")
+    end_visit("erp")
+    expect send("ann", "visit wiki\n") == "" and receive("small") == ""
+    expect ask("status").contains("run small erp ready 0\nwaiting wiki 1\n")
+    expect send("small", "stopped erp\n") == "start erp 4\n"
+    expect send("small", "ready erp 9000\n") == ""
+
+    if is_canceled { expect ask("cancel erp {a_minute_ago}") == "ok\n" } else { move_clock(29m) }
+
+    wait(1s)
+    expect receive("small") == "stop erp\n"
+    expect send("small", "stopped erp\n") == "start wiki 2\n"
   })
 }

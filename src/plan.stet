@@ -1,6 +1,9 @@
 // Chooses a host for each demo that's wanted, and what to put away for it. A plan is made afresh
 // after every event, and gives no orders itself.
+part plan_reserved
+
 import ./agenda { Agenda }
+import ./allotment
 import ./catalog { Catalog, Environment }
 import ./eviction { Eviction }
 import ./host { Host }
@@ -14,17 +17,20 @@ pub data Demand {
   waiting: List<Text>,       // the demos that visitors wait for, the longest wait first
   taking_turns: List<Text>,  // those whose visitors have begun to go through
   agenda: Agenda,
+  reserved: Map<Text, Text>,             // the host of each demo whose span has begun, in order
   destinations: Map<Text, Destination>,  // the last plan's choices
 }
 
-// A service that a demo has lost while it's visited, or between a crowd's turns.
+// A service that has been lost by a demo that has to stay, such as one that's visited. It may be
+// started in reserved room.
 pub data Restart { host: Text, service: Text }
 
 pub data Plan {
   destinations: Map<Text, Destination>,     // the host for each demo that has room, in order
   evictions: Map<Text, List<Environment>>,  // what each host should put away
   restarts: List<Restart>,
-  failed: Set<Text>,  // the demos whose visitors wait in vain
+  promised: Map<Text, List<Environment>>,  // what each host keeps room for, in order
+  failed: Set<Text>,                       // the demos whose visitors wait in vain
 }
 
 // What it would take to run a demo on one host.
@@ -43,6 +49,7 @@ type Planner {
   catalog: read Catalog,
   hosts: read Map<Text, Host>,
   demand: read Demand,
+  granted: read Map<Text, List<Text>>,  // the demos with room set aside, for each host that has any
   now: MonotonicTime,
   rooms: Map<Text, Room>,
   destinations: Map<Text, Destination> = Map(),
@@ -53,31 +60,35 @@ type Planner {
 pub fn make(catalog: Catalog, hosts: Map<Text, Host>, demand: Demand, now: MonotonicTime) -> Plan {
   proved require every _, host in hosts { host.follows(catalog) }
 
-  var rooms = Map<Text, Room>()
+  var rooms = Map<Text, Room>(), granted = Map<Text, List<Text>>()
   for name, host in hosts {
     if host.link is :online {
       rooms[name] =
         Room.of(host, catalog, now, environment => demand.agenda.cost_of_putting_away(environment))
+      demos = allotment.granted(catalog, demand.reserved, name, host.capacity)
+      if not demos.is_empty() { granted[name] = demos }
     }
   }
 
-  var planner = Planner { catalog, hosts, demand, now, rooms }
-  planner.protect_work_done()
+  var planner = Planner { catalog, hosts, demand, granted, now, rooms }
+  planner.protect_work_done(:outside_reserved_room)
   planner.protect_warmed()
 
   // These come first, since a demo with no visitor is put away if it can't have its services.
   for demo in demand.taking_turns {
-    if planner.main_home(demo) is some(host) { planner.restore_services(host, demo) }
+    if planner.main_home(demo) is some(host) { planner.restore_services(host, demo, :any_idle) }
   }
 
   for host in planner.rooms.keys() {
-    for demo, _ in hosts[host].parties { planner.restore_services(host, demo) }
+    for demo, _ in hosts[host].parties { planner.restore_services(host, demo, :not_reserved) }
   }
+
+  if not demand.reserved.is_empty() { planner.honor_reservations() }
 
   var failed = Set<Text>()
   for demo in demand.waiting {
     planner.place(demo, :not_warmed)
-    planner.place(demo, :any_idle)
+    planner.place(demo, :not_reserved)
     if planner.is_hopeless(demo) { failed.add(demo) }
   }
 
@@ -85,7 +96,14 @@ pub fn make(catalog: Catalog, hosts: Map<Text, Host>, demand: Demand, now: Monot
   for demo in demand.agenda.due { planner.place(demo, :not_warmed) }
 
   evictions = Map.of_pairs(planner.rooms.map((host, room) => (host, room.evicted)))
-  Plan { destinations: planner.destinations, evictions, restarts: planner.restarts, failed }
+  promised = Map.of_pairs(planner.rooms.map((host, room) => (host, room.promised.values())))
+  Plan {
+    destinations: planner.destinations,
+    evictions,
+    restarts: planner.restarts,
+    promised,
+    failed,
+  }
 }
 
 // The hosts that have the demo, and the one that it was on its way to.
@@ -107,10 +125,17 @@ fn Planner.main_home(self, demo: Str) -> Text? {
   )
 }
 
-// What has been started for one demo shouldn't be put away for another that's placed before it.
-fn Planner.protect_work_done(edit self) {
+type Reach = outside_reserved_room | everywhere
+
+// What has been started for one demo shouldn't be put away for another that's placed before it. But
+// services alone make way for a reservation.
+fn Planner.protect_work_done(edit self, reach: Reach) {
   for demo in @demand.waiting {
-    for host in @homes(demo) { @rooms[host].pin(@catalog.needs(demo)) }
+    for host in @homes(demo) {
+      if reach is :everywhere or not @granted.has(host) or @rooms[host].has(demo) {
+        @rooms[host].pin(@catalog.needs(demo))
+      }
+    }
   }
 }
 
@@ -122,16 +147,19 @@ fn Planner.protect_warmed(edit self) {
     host = @main_home(demo) else continue
     if not @rooms[host].is_evicting(demo) { @rooms[host].keep_warm(@catalog.needs(demo)) }
   }
+
+  for host, demos in @granted {
+    for demo in demos { @rooms[host].keep_for_reservation(@catalog.needs(demo)) }
+  }
 }
 
 // A demo in use mustn't move, so a service that it has lost gets its room here, even while it's too
 // soon to try that again.
-fn Planner.restore_services(edit self, host: Str, demo: Str) {
+fn Planner.restore_services(edit self, host: Str, demo: Str, last_resort: Evictable) {
   edit room = @rooms[host]
   if not room.has(demo) { return }
   needs = @catalog.needs(demo)
-  victims =
-    room.eviction_for(needs, :not_warmed) else room.eviction_for(needs, :any_idle) else return
+  victims = room.gentlest_eviction(needs, last_resort) else return
   for lost in room.missing(needs) {
     if not @hosts[host].has_failed(lost.name) {
       @restarts.push(Restart { host, service: lost.name })
@@ -195,8 +223,9 @@ fn Planner.is_hopeless(self, demo: Str) -> Bool {
   if not @failed_on(demo).is_empty() { return true }
 
   needs = @catalog.needs(demo)
-  @candidates(demo)
-    .any(host => has_failed_any(@hosts[host], needs) and @offer(host, needs, :any_idle) is not none)
+  @candidates(demo).any(
+    host => has_failed_any(@hosts[host], needs) and @offer(host, needs, :not_reserved) is not none
+  )
 }
 
 fn Planner.offer(self, host: Str, needs: [Environment], evictable: Evictable) -> Offer? {

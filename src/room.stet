@@ -3,15 +3,18 @@ import ./catalog { Catalog, Environment, lists }
 import ./eviction { Eviction, Resident }
 import ./host { Host }
 
-// Whether what's being kept warm for an appointment may be put away too.
-pub type Evictable = not_warmed | any_idle
+// Whether what's being kept warm may be put away too, if it's for an ordinary booking or for any.
+pub type Evictable = not_warmed | not_reserved | any_idle
 
 pub type Room {
-  // This is negative if an agent dialed in with more than it has room for.
+  // This is negative if an agent dialed in with more than it has room for, or others are in the
+  // room that's set aside.
   pub readonly free: Int,
   kept: Set<Text> = Set(),
   idle: List<Resident> = [],  // those of `kept` that may still be put away
   warmed: Set<Text> = Set(),
+  reserved: Set<Text> = Set(),  // what's warmed for a reservation, on this host or another
+  pub readonly promised: Map<Text, Environment> = Map(),  // what has room set aside here, in order
   pub readonly evicted: List<Environment> = [],
   pub readonly catalog: ProofOnly<Catalog>,
 }
@@ -19,6 +22,9 @@ pub type Room {
   claim every resident in @idle { @catalog.agrees_with(resident.environment) }
   claim every demo in @warmed {
     every service in @catalog.services_of(demo) { @warmed.has(service) }
+  }
+  claim every demo in @reserved {
+    every service in @catalog.services_of(demo) { @reserved.has(service) }
   }
   claim every method { identical(@catalog, old @catalog) }
 
@@ -92,19 +98,27 @@ fn names_of(needs: [Environment]) -> Set<Text> {
 fn Room.candidates(self, needs: [Environment], evictable: Evictable) -> List<Resident> {
   claim result == @idle.filter(
     resident => not lists(needs, resident.environment.name)
-      and (evictable is :any_idle or not @warmed.has(resident.environment.name))
+      and (evictable is not :not_warmed or not @warmed.has(resident.environment.name))
+      and (evictable is :any_idle or not @reserved.has(resident.environment.name))
   )
 
   claim if @catalog.is_self_contained(needs) { takes_users_along(result, @kept, @catalog) }
 
   var spared = names_of(needs)
   if evictable is :not_warmed { spared.add_all(@warmed) }
+  if evictable is not :any_idle { spared.add_all(@reserved) }
   @idle.filter(resident => not spared.has(resident.environment.name))
+}
+
+// The room that these take, beyond what's set aside for them.
+fn Room.size_to_find(self, missing: [Environment]) -> Int {
+  missing.sum(need => if @promised.has(need.name) { 0 } else { Int(need.size) })
 }
 
 spec fn Room.would_fit(self, needs: [Environment], gone: [Resident]) -> Bool {
   @missing(needs).is_empty()
-    or @missing(needs).sum(need => need.size) <= @free + eviction.total_size(gone)
+    or @missing(needs).sum(need => if @promised.has(need.name) { 0 } else { need.size })
+      <= @free + eviction.total_size(gone)
 }
 
 // What has to be put away for all of `needs` to fit, or none if that can't be done.
@@ -122,9 +136,21 @@ pub fn Room.eviction_for(self, needs: [Environment], evictable: Evictable) -> Ev
   }
 
   missing = @missing(needs)
-  shortfall = if missing.is_empty() { 0 } else { missing.sum(need => Int(need.size)) - @free }
+  shortfall = if missing.is_empty() { 0 } else { @size_to_find(missing) - @free }
   if shortfall <= 0 { return Eviction.empty() }
   eviction.choose(@candidates(needs, evictable), shortfall)
+}
+
+// Like `eviction_for`, but it goes no further toward `last_resort` than it has to.
+pub fn Room.gentlest_eviction(self, needs: [Environment], last_resort: Evictable) -> Eviction? {
+  proved require @catalog.is_self_contained(needs)
+
+  for evictable in Evictable.all {
+    if evictable == last_resort { break }
+    if @eviction_for(needs, evictable) is some(victims) { return victims }
+  }
+
+  @eviction_for(needs, last_resort)
 }
 
 // Keeps these from being put away by the rest of the plan.
@@ -141,7 +167,39 @@ pub fn Room.keep_warm(edit self, needs: [Environment]) {
   @warmed.add_all(names_of(needs))
 }
 
-pub fn Room.keep_nothing_warm(edit self) { @warmed = Set() }
+pub fn Room.keep_for_reservation(edit self, needs: [Environment]) {
+  proved require @catalog.is_self_contained(needs)
+
+  @reserved.add_all(names_of(needs))
+}
+
+pub fn Room.keep_nothing_warm(edit self) {
+  @warmed = Set()
+  @reserved = Set()
+}
+
+// Keeps the room that these need from the rest of the plan, whether or not they run.
+pub fn Room.set_aside(edit self, needs: [Environment], host: Host, now: MonotonicTime) {
+  proved require @catalog.is_self_contained(needs)
+
+  @pin(needs)
+  for need in needs {
+    if @promised.has(need.name) { continue }
+
+    // What's running may be smaller than the catalog says, which is what it would need to restart.
+    @free -= max(need.size - @size_counted(need, host, now), 0)
+    @promised[need.name] = need
+  }
+}
+
+// How much `free` already allows for this.
+fn Room.size_counted(self, need: Environment, host: Host, now: MonotonicTime) -> Int {
+  if host.runs.get(need.name) is some(run) and (@has(need.name) or run.is_stuck(now)) {
+    return run.environment.size
+  }
+
+  if @has(need.name) { need.size } else { 0 }
+}
 
 pub fn Room.reserve(edit self, needs: [Environment], victims: Eviction) {
   proved require @catalog.is_self_contained(needs)
@@ -155,7 +213,7 @@ pub fn Room.reserve(edit self, needs: [Environment], victims: Eviction) {
 
   // What was to go for an earlier demo can stay, now that there's room for it after all.
   @evicted.retain(environment => not needs.has(environment))
-  @free += victims.freed() - @missing(needs).sum(need => Int(need.size))
+  @free += victims.freed() - @size_to_find(@missing(needs))
   @idle = @idle.filter(resident => @has(resident.environment.name))
   @pin(needs)
   @kept.add_all(names_of(needs))

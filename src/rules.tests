@@ -153,7 +153,9 @@ fn World.note_ended_turns(edit self) {
 }
 
 fn World.run_relay(edit self) {
-  @fleet.advance(@calendar.time_until_next(@fleet.catalog.demo_names(), @now()), at(@elapsed))
+  appointments = @calendar.time_until_next(@fleet.catalog.demo_names(), @now())
+  reserved = @calendar.reserved_hosts(@fleet.catalog, appointments, @now())
+  @fleet.advance(appointments, reserved, at(@elapsed))
   @note_failures()
   @note_ended_turns()
   for host in @machines.filter((_, machine) => machine.is_connected).keys() {

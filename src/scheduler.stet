@@ -1,15 +1,17 @@
 // The background task that plans after each event, and as time passes.
 import tasks
 import ./bookings { database }
+import ./catalog { Catalog }
 import ./hub
 
 const tick = 1s
 
 pub fn run() {
-  demos = hub.demo_names()
+  catalog = hub.shared_catalog()
+  demos = catalog.demo_names()
   while not tasks.is_canceled() {
     // A bug in planning mustn't end the process, and with it every visit.
-    tasks.isolated(() => plan(demos)) catch tasks.StopReport(report) {
+    tasks.isolated(() => plan(catalog, demos)) catch tasks.StopReport(report) {
       Log.line("planning stopped: {report}")
       _ = tasks.sleep(tick)
     }
@@ -18,6 +20,9 @@ pub fn run() {
   }
 }
 
-fn plan(demos: [Text]) {
-  hub.advance(database.state().time_until_next(demos, Clock.now()))
+fn plan(catalog: Catalog, demos: [Text]) {
+  calendar = database.state()
+  now = Clock.now()
+  appointments = calendar.time_until_next(demos, now)
+  hub.advance(appointments, calendar.reserved_hosts(catalog, appointments, now))
 }

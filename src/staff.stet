@@ -80,7 +80,7 @@ fn reserve(booking: Booking) -> Text {
   if not hub.has_demo(booking.demo) { fail Refusal.unknown_demo }
   catalog = hub.shared_catalog()
   capacities = hub.capacities()
-  database.change(
+  host = database.change(
     rules.no_caller(),
     (calendar, tx) => calendar.reserve(booking, catalog, capacities, tx.now),
   ) catch e {
@@ -89,6 +89,10 @@ fn reserve(booking: Booking) -> Text {
       error.Error(cause) => fail report_save_failure(cause)
     }
   }
+
+  // Until there's a plan, a walk-in could still join an idle demo in the reserved room.
+  hub.ask_for_plan()
+  host
 }
 
 fn cancel(demo: Str, start: Moment) {
