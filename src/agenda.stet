@@ -36,6 +36,11 @@ fn wake_time(catalog: Catalog, name: Str) -> Duration {
   (demo.services.map(service => catalog.at(service).start_time).max() else 0s) + demo.start_time
 }
 
+// Whether a booked demo that's stopped now could wake again by its next appointment.
+pub fn Agenda.has_time_to_restart(self, catalog: Catalog, demo: Str) -> Bool {
+  @needed_in[demo] >= wake_time(catalog, demo)
+}
+
 // Its restart time, which counts for more the sooner it's needed: five times at an hour's notice,
 // and 241 times from a minute before the appointment.
 pub fn Agenda.cost_of_putting_away(self, environment: Environment) -> Duration {

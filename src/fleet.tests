@@ -691,3 +691,95 @@ test "a reservation whose room is taken doesn't hold up one that fits" {
   bench.leave("crm")
   expect bench.settle() == "h0 stop crm, h0 stop db, h0 start erp"
 }
+
+type Trouble = offline | too_small | visited | failed_start | stuck_stop
+
+// Keeps h0, whose capacity is 4, from running crm, and then reserves that there.
+fn Bench.reserve_crm_despite(edit self, trouble: Trouble) {
+  match trouble {
+    :offline => @fleet.hang_up("h0", at(@elapsed))
+    :too_small => @return_with("h0", 2, [])
+    :visited => expect @enter("wiki") == "h0 start wiki"
+    :failed_start => {}
+    :stuck_stop => expect @drop_in("wiki") == "h0 start wiki"
+  }
+
+  @reserve("crm", "h0")
+  if trouble is :failed_start {
+    expect @step() == "h0 start db"
+    @report("h0", :stopped("db"))
+  } else if trouble is :stuck_stop {
+    expect @step() == "h0 stop wiki, h0 start db"
+    @report("h0", :ready("db", 5432))
+    @elapsed += 2m
+  }
+}
+
+test "whatever ails its host, a reserved demo is warmed elsewhere, and is safe there" {
+  var bench = Bench(showroom, [4, 8])
+  bench.reserve_crm_despite(each(Trouble.all))
+  expect bench.settle() == "h1 start db, h1 start crm"
+  bench.fleet.arrive("suite")
+  bench.appointments["suite"] = -5m
+  bench.elapsed += 1m
+  expect bench.settle() == ""
+
+  bench.reserve("suite", "h1")
+  expect bench.step().contains("h1 stop crm")
+}
+
+test "a reserved demo that's warmed elsewhere comes after visitors and displaces no booking" {
+  var bench = Bench(showroom, [4])
+  if each(true, false) { bench.fleet.arrive("wiki") } else { bench.appointments["wiki"] = -5m }
+
+  bench.reserve("erp", "attic")
+  expect bench.settle() == "h0 start wiki"
+}
+
+test "a walk-in doesn't get the room of a service that a reserved demo loses on another host" {
+  var bench = Bench(showroom + [demo("blog", 1), demo("page", 0)], [3])
+  if each(true, false) { bench.reserve("page", "h0") }
+  bench.reserve("crm", "attic")
+  _ = bench.settle()
+  bench.fleet.arrive("blog")
+  bench.report("h0", :stopped("db"))
+  expect bench.settle() == "h0 start db"
+}
+
+test "a reserved demo moves to its host only if it would wake in time" {
+  (time_left, orders) = each((69s, ""), (70s, "h0 start db, h1 stop crm, h0 start crm"))
+  var bench = Bench(showroom, [4, 8])
+  bench.return_with("h1", 8, ["db", "crm"])
+  bench.reserve("crm", "h0", time_left)
+  expect bench.settle() == orders
+}
+
+test "a reserved demo moves only once it's idle and its host can run it" {
+  var bench = Bench(showroom, [4, 8])
+  bench.return_with("h0", 4, ["wiki"])
+  bench.return_with("h1", 8, ["erp"])
+  visited = each("wiki", "erp")
+  bench.fleet.arrive(visited)
+  bench.reserve("erp", "h0", 4m)
+  expect bench.step() == "" and bench.fleet.admit(visited) is not none and bench.step() == ""
+  bench.leave(visited)
+  expect bench.settle() == "h0 stop wiki, h1 stop erp, h0 start erp"
+}
+
+test "a reserved demo that another displaces goes straight to its own host" {
+  var bench = Bench(showroom, [8, 8, 4])
+  bench.return_with("h1", 8, ["db", "crm"])
+  bench.reserve("crm", "h0")
+  bench.reserve("suite", "h1")
+  expect bench.settle() == "h0 start db, h1 stop crm, h0 start crm, h1 stop db, h1 start suite"
+}
+
+test "on a host that returns full, only a crowd's lost service displaces a reserved demo" {
+  var bench = Bench(showroom, [5])
+  bench.reserve("wiki", "h0")
+  is_crowd = each(true, false)
+  if is_crowd { bench.fleet.arrive("crm") }
+  _ = bench.enter("crm")
+  bench.return_with("h0", 4, ["wiki", "crm"])
+  expect bench.settle() == if is_crowd { "h0 stop wiki, h0 start db" } else { "" }
+}

@@ -137,7 +137,7 @@ pub fn Host.visitor_count(self, demo: Str) -> Int { @parties.get(demo)?.count el
 
 pub fn Host.may_be_running(self, name: Str) -> Bool { @link is :awaited(_) or @runs.has(name) }
 
-fn Host.is_ready(self, name: Str) -> Bool { @runs.get(name)?.phase is some(:ready(_)) }
+pub fn Host.is_ready(self, name: Str) -> Bool { @runs.get(name)?.phase is some(:ready(_)) }
 
 // The demo's port, once it and all of its services are ready.
 pub fn Host.open_port(self, demo: Str) -> net.Port? {

@@ -1001,3 +1001,41 @@ test "a walk-in doesn't get a reserved demo's room until the reservation ends" w
     expect send("small", "stopped erp\n") == "start wiki 2\n"
   })
 }
+
+fn wake_wiki_on_big() {
+  close("big")
+  wait(100ms)
+  bring_online("big", "has wiki 2 9000\ncapacity 8\n")
+}
+
+test "a reserved demo that's idle elsewhere is stopped, and then started on its host"
+    with scenarios {
+  with_showroom(["big", "small"], () => {
+    wake_wiki_on_big()
+    expect_reserved("wiki 2027-03-01T09:04:00Z 30", "small")
+    expect receive("big") == "stop wiki\n" and receive("small") == ""
+    expect send("big", "stopped wiki\n") == "" and receive("small") == "start wiki 2\n"
+  })
+}
+
+test "a meeting that's under way stays where it is, and keeps its own room too" with scenarios {
+  with_showroom(["big", "small"], () => {
+    wake_wiki_on_big()
+    expect_reserved("wiki {a_minute_ago} 30", "small")
+    expect send("ann", "visit suite\n") == "" and receive("big") == "" and receive("small") == ""
+    expect send("bo", "visit erp\n") == ""
+    expect receive("big") == "start erp 4\n" and receive("small") == ""
+  })
+}
+
+test "a reserved demo that fails to start is warmed elsewhere, and keeps its host" with scenarios {
+  with_showroom(["big", "small"], () => {
+    expect_reserved("erp {a_minute_ago} 30", "small")
+    expect receive("small") == "start erp 4\n" and send("small", "stopped erp\n") == ""
+    expect receive("big") == "start erp 4\n" and send("big", "ready erp 9000\n") == ""
+    expect listing() == ["erp 30 sam reserved small"]
+    expect send("ann", "visit suite\n") == "" and receive("big") == ""
+    begin_visit("erp")
+    expect ask("status").contains("run big erp ready 1\n")
+  })
+}

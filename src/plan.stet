@@ -79,6 +79,7 @@ pub fn make(catalog: Catalog, hosts: Map<Text, Host>, demand: Demand, now: Monot
     if planner.main_home(demo) is some(host) { planner.restore_services(host, demo, :any_idle) }
   }
 
+  planner.keep_reserved_whole()
   for host in planner.rooms.keys() {
     for demo, _ in hosts[host].parties { planner.restore_services(host, demo, :not_reserved) }
   }
@@ -140,12 +141,19 @@ fn Planner.protect_work_done(edit self, reach: Reach) {
 }
 
 // Warming displaces no other warmed demo. One that a visitor has displaced no longer holds its
-// services.
+// services. A reserved demo is safe from visitors too, on whichever host it is.
 fn Planner.protect_warmed(edit self) {
   for _, edit room in @rooms { room.keep_nothing_warm() }
   for demo in @demand.agenda.due {
-    host = @main_home(demo) else continue
-    if not @rooms[host].is_evicting(demo) { @rooms[host].keep_warm(@catalog.needs(demo)) }
+    if @demand.reserved.has(demo) {
+      for host in @homes(demo) {
+        if not @rooms[host].is_evicting(demo) {
+          @rooms[host].keep_for_reservation(@catalog.needs(demo))
+        }
+      }
+    } else if @main_home(demo) is some(host) and not @rooms[host].is_evicting(demo) {
+      @rooms[host].keep_warm(@catalog.needs(demo))
+    }
   }
 
   for host, demos in @granted {
@@ -188,12 +196,19 @@ fn Planner.place(edit self, demo: Str, evictable: Evictable) {
 
 // A demo that's awake, or may be on a host that's out of touch or stuck, doesn't start elsewhere.
 fn Planner.candidates(self, demo: Str) -> List<Text> {
-  holders = @rooms.keys().filter(host => @rooms[host].has(demo))
-  is_in_doubt = @hosts.any(
+  holders = @holders(demo)
+  if holders.is_empty() and not @is_in_doubt(demo) { @rooms.keys() } else { holders }
+}
+
+fn Planner.holders(self, demo: Str) -> List<Text> {
+  @rooms.keys().filter(host => @rooms[host].has(demo))
+}
+
+fn Planner.is_in_doubt(self, demo: Str) -> Bool {
+  @hosts.any(
     (_, host) => host.may_be_running(demo)
       and (host.link is not :online or host.is_stuck_on(demo, @now))
   )
-  if holders.is_empty() and not is_in_doubt { @rooms.keys() } else { holders }
 }
 
 fn has_failed_any(host: Host, needs: [Environment]) -> Bool {

@@ -1,6 +1,17 @@
 // The steps of a plan that look after the reservations whose spans have begun.
 part of plan
 
+// A reserved demo would be put away if the room of a service that it has lost went to someone else.
+// One that's a guest among a host's own reservations has to wait until those are placed.
+fn Planner.keep_reserved_whole(edit self) {
+  for demo, _ in @demand.reserved {
+    for host in @holders(demo) {
+      if @granted.get(host) is some(demos) and not demos.has(demo) { continue }
+      @restore_services(host, demo, :not_reserved)
+    }
+  }
+}
+
 fn Planner.honor_reservations(edit self) {
   for host, demos in @granted {
     // A demo that's here already stays whole for those who wait for it.
@@ -8,8 +19,14 @@ fn Planner.honor_reservations(edit self) {
     for demo in demos { @rooms[host].pin(@catalog.needs(demo)) }
   }
 
-  for host, demos in @granted {
-    for demo in demos { @place_on_own_host(demo, host) }
+  // One reserved demo may displace another, which is then free to go to its own host.
+  loop {
+    placed = @destinations.size
+    for host, demos in @granted {
+      for demo in demos { @place_on_own_host(demo, host) }
+    }
+
+    if @destinations.size == placed { break }
   }
 
   // Those that can't fit yet come last, so that they hold up no other reservation.
@@ -19,14 +36,27 @@ fn Planner.honor_reservations(edit self) {
 
   @protect_work_done(:everywhere)
   @protect_warmed()
+
+  // What's awake on another host stays there. The rest are left to be warmed as bookings.
+  for demo, _ in @demand.reserved {
+    if @destinations.has(demo) or @holders(demo).is_empty() { continue }
+    @place(demo, :not_warmed)
+    @place(demo, :not_reserved)
+  }
 }
 
 // If the demo would fit, it keeps its room even while it can't be started.
 fn Planner.place_on_own_host(edit self, demo: Str, host: Str) {
+  if @destinations.has(demo) { return }
   needs = @catalog.needs(demo)
   victims = @rooms[host].gentlest_eviction(needs, :any_idle) else return
   failed_on = @failed_on(demo)
   if not failed_on.has(host) and not @is_barred(@hosts[host], needs) {
+    elsewhere = @holders(demo).filter(other => other != host)
+    if elsewhere.all(other => @may_move(demo, other)) {
+      for other in elsewhere { @rooms[other].move_out(@hosts[other].runs[demo].environment) }
+    }
+
     if @candidates(demo).has(host) {
       @rooms[host].reserve(needs, victims)
       @destinations[demo] = Destination { host, failed_on }
@@ -34,6 +64,15 @@ fn Planner.place_on_own_host(edit self, demo: Str, host: Str) {
   }
 
   @set_aside(demo, host)
+}
+
+// Whether it's awake and idle on this host, and could start on another before it's needed.
+fn Planner.may_move(self, demo: Str, from: Str) -> Bool {
+  @hosts[from].is_ready(demo)
+    and not @hosts[from].is_in_use(demo)
+    and not @demand.waiting.has(demo)
+    and not @is_in_doubt(demo)
+    and @demand.agenda.has_time_to_restart(@catalog, demo)
 }
 
 fn Planner.set_aside(edit self, demo: Str, host: Str) {

@@ -201,6 +201,16 @@ fn Room.size_counted(self, need: Environment, host: Host, now: MonotonicTime) ->
   if @has(need.name) { need.size } else { 0 }
 }
 
+// Puts away an idle demo that's to start on another host.
+pub fn Room.move_out(edit self, demo: Environment) {
+  require @has(demo.name)
+
+  @kept.swap_remove(demo.name)
+  @idle.retain(resident => resident.environment.name != demo.name)
+  @evicted.push(demo)
+  @free += demo.size
+}
+
 pub fn Room.reserve(edit self, needs: [Environment], victims: Eviction) {
   proved require @catalog.is_self_contained(needs)
 
