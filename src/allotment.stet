@@ -1,5 +1,6 @@
 // Which of the reservations whose spans have begun get room on their host.
 import ./catalog { Catalog, Units }
+import ./host { Host }
 
 // Those of `demos` that fit beside `taken` and one another, where the earlier ones go first.
 fn fitting(
@@ -30,4 +31,23 @@ pub fn granted(
   capacity: Units,
 ) -> List<Text> {
   fitting(catalog, reserved.filter((_, own) => own == host).keys(), Map(), capacity)
+}
+
+// Those of the host's `granted` demos whose room other demos' visitors have, connected or waiting.
+pub fn crowded_out(catalog: Catalog, granted: [Text], host: Host, waiting: [Text]) -> Set<Text> {
+  promised = Set.of(granted.flat_map(demo => catalog.needs(demo)).map(need => need.name))
+  var taken = Map<Text, Units>()
+  for name, run in host.runs {
+    if run.is_leaving() { continue }
+    is_busy = host.is_in_use(name) or waiting.has(name)
+    if is_busy or promised.has(name) { taken[name] = run.environment.size }
+    if not is_busy or promised.has(name) { continue }
+
+    // A service that it has lost will be restarted.
+    for service in run.environment.services {
+      taken[service] = host.runs.get(service)?.environment.size else catalog.at(service).size
+    }
+  }
+
+  Set.of(granted).difference(Set.of(fitting(catalog, granted, taken, host.capacity)))
 }

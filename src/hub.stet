@@ -1,10 +1,12 @@
 // The fleet as all connections share it, and the wakes that tell each of them when to look at it.
 import shared_state { SharedState, Table, Tx }
 import tasks
+import ./bookings { Calendar }
 import ./catalog { Catalog, Units }
 import ./crowd { Crowd }
 import ./fleet { Fleet, Found, Report, Route }
 import ./host { Order }
+import ./listing
 import ./status
 
 const plan_outdated = tasks.Notify.new()
@@ -118,6 +120,10 @@ pub fn capacities() -> Map<Text, Units?> {
 
 pub fn describe() -> Text {
   shared_state.read(Hub, state => status.describe(state.fleet))
+}
+
+pub fn describe_bookings(calendar: Calendar, now: Moment) -> Text {
+  shared_state.read(Hub, state => listing.describe(calendar, state.fleet, now))
 }
 
 // Planning

@@ -965,7 +965,7 @@ test "whatever fails, staff who race for a room aren't both promised it, and it'
     listed = listing()
     expect listed.size <= 1
     for i, demo in demos {
-      if replies[i].starts_with("reserved") { expect listed == ["{demo} 30 sam reserved small"] }
+      if replies[i].starts_with("reserved") { expect listed == ["{demo} 30 sam at-risk small"] }
     }
   })
 }
@@ -1037,5 +1037,44 @@ test "a reserved demo that fails to start is warmed elsewhere, and keeps its hos
     expect send("ann", "visit suite\n") == "" and receive("big") == ""
     begin_visit("erp")
     expect ask("status").contains("run big erp ready 1\n")
+  })
+}
+
+test "a reservation waits for a visit to end, and is at risk until then" with scenarios {
+  with_showroom(["small"], () => {
+    expect ask("book wiki {a_minute_ago} 30") == "ok\n"
+    expect receive("small") == "start wiki 2\n" and send("small", "ready wiki 9000\n") == ""
+    begin_visit("wiki")
+    expect_reserved("erp {a_minute_ago} 30", "small")
+    expect listing() == ["erp 30 sam at-risk small", "wiki 30 sam"]
+    expect send("ann", "visit shop\n") == "" and receive("small") == ""
+
+    end_visit("wiki")
+    expect receive("small") == "stop wiki\n" and send("small", "stopped wiki\n") == "start erp 4\n"
+    expect listing() == ["erp 30 sam reserved small", "wiki 30 sam"]
+    expect ask("status").contains("waiting shop 1\n")
+  })
+}
+
+test "a reservation outlasts the relay, and is at risk while its host is away or too small"
+    with scenarios {
+  with_showroom(["big", "small"], () => {
+    request = "erp {tomorrow("14:00:00")} 60"
+    expect_reserved("{request} small", "small")
+    kill()
+    start([])
+    sign_in_staff("sam")
+    expect listing() == ["erp 60 sam at-risk small"]
+    bring_online("small", "capacity 4\n")
+    expect listing() == ["erp 60 sam reserved small"]
+
+    close("small")
+    wait(100ms)
+    expect listing() == ["erp 60 sam at-risk small"]
+    bring_online("small", "capacity 3\n")
+    expect listing() == ["erp 60 sam at-risk small"]
+    bring_online("big", "capacity 8\n")
+    expect_reserved(request, "big")
+    expect listing() == ["erp 60 sam reserved big"]
   })
 }

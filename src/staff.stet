@@ -50,7 +50,7 @@ fn run(command: Command, person: Str) -> Text {
     :reserve(demo, start, minutes, host) =>
       return "reserved {reserve(Booking { demo, start, minutes, booked_by: person, host })}\n"
     :cancel(demo, start) => cancel(demo, start)
-    :bookings => return list_bookings()
+    :bookings => return hub.describe_bookings(database.state(), Clock.now())
     :status => return hub.describe()
   }
 
@@ -109,16 +109,4 @@ fn cancel(demo: Str, start: Moment) {
 fn report_save_failure(cause: error.Error) -> Refusal {
   Log.line("can't save the calendar: {cause}")
   if cause.had_no_effect() { :not_saved } else { :maybe_saved }
-}
-
-fn list_bookings() -> Text {
-  upcoming = database.state().upcoming(Clock.now())
-  var lines = ""
-  for one in upcoming {
-    lines.add("booking {one.demo} {one.start} {one.minutes} {one.booked_by}")
-    if one.host is some(host) { lines.add(" reserved {host}") }
-    lines.add("\n")
-  }
-
-  lines
 }
