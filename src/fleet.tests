@@ -783,3 +783,24 @@ test "on a host that returns full, only a crowd's lost service displaces a reser
   bench.return_with("h0", 4, ["wiki", "crm"])
   expect bench.settle() == if is_crowd { "h0 stop wiki, h0 start db" } else { "" }
 }
+
+test "demos that are visited by turns can't keep a reserved demo from running" {
+  var bench = Bench(showroom, [4])
+  for name in ["wiki", "shop"] { _ = bench.enter(name) }
+  bench.appointments["wiki"] = -5m
+  bench.reserve("erp", "h0")
+  bench.leave("wiki")
+  expect bench.settle() == "h0 stop wiki"
+  bench.fleet.arrive("wiki")
+  expect bench.settle() == ""
+  bench.leave("shop")
+  expect bench.settle() == "h0 stop shop, h0 stop db, h0 start erp"
+}
+
+test "nothing is put away in vain for a reserved demo that can run elsewhere" {
+  var bench = Bench(showroom, [4, 8])
+  _ = bench.drop_in("wiki")
+  _ = bench.enter("shop")
+  bench.reserve("erp", "h0")
+  expect bench.settle() == "h1 start erp"
+}

@@ -94,6 +94,7 @@ pub fn make(catalog: Catalog, hosts: Map<Text, Host>, demand: Demand, now: Monot
   }
 
   planner.protect_warmed()
+  planner.reclaim_reserved_room()
   for demo in demand.agenda.due { planner.place(demo, :not_warmed) }
 
   evictions = Map.of_pairs(planner.rooms.map((host, room) => (host, room.evicted)))
@@ -182,9 +183,7 @@ fn Planner.place(edit self, demo: Str, evictable: Evictable) {
   if @destinations.has(demo) { return }
   needs = @catalog.needs(demo)
   failed_on = @failed_on(demo)
-  offers = @candidates(demo)
-    .filter(host => not failed_on.has(host) and not @is_barred(@hosts[host], needs))
-    .filter_map(host => @offer(host, needs, evictable))
+  offers = @offers(demo, needs, failed_on, evictable)
   cheapest = offers.min_by(offer => offer.rank) else return
 
   // Work that was done for the last plan shouldn't go to waste.
@@ -192,6 +191,20 @@ fn Planner.place(edit self, demo: Str, evictable: Evictable) {
   best = offers.first_where(offer => offer.host == home) else cheapest
   @rooms[best.host].reserve(needs, best.victims)
   @destinations[demo] = Destination { host: best.host, failed_on }
+}
+
+fn Planner.offers(
+  self,
+  demo: Str,
+  needs: [Environment],
+  failed_on: Set<Text>,
+  evictable: Evictable,
+) -> List<Offer> {
+  proved require @catalog.is_self_contained(needs)
+
+  @candidates(demo)
+    .filter(host => not failed_on.has(host) and not @is_barred(@hosts[host], needs))
+    .filter_map(host => @offer(host, needs, evictable))
 }
 
 // A demo that's awake, or may be on a host that's out of touch or stuck, doesn't start elsewhere.

@@ -78,3 +78,19 @@ fn Planner.may_move(self, demo: Str, from: Str) -> Bool {
 fn Planner.set_aside(edit self, demo: Str, host: Str) {
   @rooms[host].set_aside(@catalog.needs(demo), @hosts[host], @now)
 }
+
+// While visitors leave a reserved demo with nowhere to run, what falls idle on its host goes at
+// once. Otherwise demos that are visited by turns might never all be idle together.
+fn Planner.reclaim_reserved_room(edit self) {
+  for host, demos in @granted {
+    stranded = demos.filter(demo => @has_nowhere_to_run(demo))
+    if stranded.is_empty() { continue }
+    crowded_out = allotment.crowded_out(@catalog, demos, @hosts[host], @demand.waiting)
+    if stranded.any(demo => crowded_out.has(demo)) { @rooms[host].put_away_unreserved() }
+  }
+}
+
+fn Planner.has_nowhere_to_run(self, demo: Str) -> Bool {
+  not @destinations.has(demo)
+    and @offers(demo, @catalog.needs(demo), @failed_on(demo), :not_warmed).is_empty()
+}

@@ -211,6 +211,13 @@ pub fn Room.move_out(edit self, demo: Environment) {
   @free += demo.size
 }
 
+// Frees all the room that can be freed without touching a reservation.
+pub fn Room.put_away_unreserved(edit self) {
+  idle = @candidates([], :not_reserved)
+  size = idle.sum(resident => Int(resident.environment.size))
+  @reserve([], eviction.choose(idle, size) else panic("together they free that much"))
+}
+
 pub fn Room.reserve(edit self, needs: [Environment], victims: Eviction) {
   proved require @catalog.is_self_contained(needs)
 
