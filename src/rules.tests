@@ -70,6 +70,15 @@ fn Machine.has_awake(self, name: Str) -> Bool {
   needs(name).all(need => @processes.get(need)?.activity == some(:ready))
 }
 
+// The relay may not have heard yet that it crashed.
+fn Machine.seems_to_run(self, name: Str) -> Bool {
+  @processes.has(name) or @unread_reports.any(report => report == :stopped(name))
+}
+
+fn Machine.lacks_service_of(self, name: Str) -> Bool {
+  @seems_to_run(name) and not entry(name).services.all(used => @has_awake(used))
+}
+
 fn Machine.visited_demos(self) -> List<Text> { @visitors.filter(name => @processes.has(name)) }
 
 fn Machine.has_room_for_visitors(self) -> Bool { room_taken(@visited_demos()) <= @capacity }
@@ -89,6 +98,7 @@ type World {
   elapsed: Duration = 0s,
   has_lost_a_host: Bool = false,
   let_down: Set<Text> = Set(),  // the wanted demos that a machine with room has failed
+  has_reservations: Bool = false,
   has_crowds: Bool,  // whether visitors come several at a time, and get in one by one
   midway: Map<Text, Text> = Map(),  // the host of each demo whose visitors wait for their turns
 }
@@ -109,6 +119,7 @@ fn World.obey(edit self, host: Str, order: Order) {
         expect @machines.all((_, machine) => not machine.processes.has(name))
       }
 
+      @check_start_leaves_reserved_room(host, name)
       edit machine = @machines[host]
       machine.processes[name] = Process {
         size,
@@ -121,11 +132,61 @@ fn World.obey(edit self, host: Str, order: Order) {
     :stop(name) => {
       expect not @machines[host].visitors.any(visited => needs(visited).has(name))
       expect not @midway.any((awaited, place) => place == host and needs(awaited).has(name))
+      @check_stop_spares_reservations(host, name)
       if edit @machines[host].processes.get(name) is some(process) {
         process.activity = :stopping
         process.done_at = @elapsed + stop_time
       }
     }
+  }
+}
+
+// The reservations whose spans have begun, the earliest appointment first and then by name.
+fn World.in_span(self) -> List<Booking> {
+  @confirmed
+    .filter(one => one.host is not none)
+    .filter(one => one.start - wake_time(one.demo) - 5m <= @now() < one.start + 1m * one.minutes)
+    .sorted_by(one => (one.start, one.demo))
+}
+
+// The demos that have room set aside on the machine.
+fn World.promised(self, host: Str) -> List<Text> {
+  var names = List<Text>()
+  for one in @in_span() {
+    if one.host == host and room_taken(names + [one.demo]) <= @machines[host].capacity {
+      names.push(one.demo)
+    }
+  }
+
+  names
+}
+
+// Only a lost service of a demo with visitors may be started in reserved room.
+fn World.check_start_leaves_reserved_room(self, host: Str, name: Str) {
+  machine = @machines[host]
+  reserved = @promised(host).flat_map(one => needs(one))
+  is_restart = (machine.visitors + @waiting).any(
+    busy => entry(busy).services.has(name) and machine.seems_to_run(busy)
+  )
+  expect is_restart
+    or reserved.has(name)
+    or size_of(machine.processes.keys() + reserved + [name]) <= machine.capacity
+}
+
+// What a reservation needs is only stopped by a failure, a move, or another reservation.
+fn World.check_stop_spares_reservations(self, host: Str, name: Str) {
+  machine = @machines[host]
+  promised = @promised(host)
+  for one in @in_span().filter(booking => needs(booking.demo).has(name)) {
+    if needs(one.demo).any(need => @fleet.hosts[host].has_failed(need)) { continue }
+
+    // A machine that has shrunk may have no room for its lost service, or for a crowd's.
+    is_any_broken = (@waiting + [one.demo]).any(other => machine.lacks_service_of(other))
+    if machine.has_shrunk and is_any_broken { continue }
+
+    expect not promised.has(one.demo)
+    may_move = one.host != host and not @booked(other => wake_time(other) - 1s).has(one.demo)
+    expect name != one.demo or may_move or not promised.is_empty()
   }
 }
 
@@ -244,8 +305,27 @@ fn World.end_a_visit(edit self, host: Str) {
 
 fn World.book(edit self, name: Str, start: Moment, minutes: Minutes) {
   booking = Booking { demo: name, start, minutes, booked_by: "sam" }
-  @calendar.book(booking, @now())
-  @confirmed.retain(other => other.demo != name or other.start != start)
+  if @confirmed.any(
+    other => other.demo == name and other.start == start and other.host is not none
+  ) {
+    expect @calendar.book(booking, @now()) fails :reserved
+  } else {
+    @calendar.book(booking, @now())
+    @confirm(booking)
+  }
+}
+
+fn World.reserve(edit self, name: Str, start: Moment, minutes: Minutes, named: Text?) {
+  booking = Booking { demo: name, start, minutes, booked_by: "sam", host: named }
+  host = @calendar.reserve(booking, @fleet.catalog, @fleet.capacities(), @now()) catch :no_room {
+    return
+  }
+
+  @confirm(Booking { ..booking, host })
+}
+
+fn World.confirm(edit self, booking: Booking) {
+  @confirmed.retain(other => other.demo != booking.demo or other.start != booking.start)
   @confirmed.push(booking)
 }
 
@@ -258,28 +338,43 @@ fn World.booked(self, notice: fn(Str) -> Duration) -> List<Text> {
 
 fn World.wanted(self) -> List<Text> { @waiting + @booked(name => wake_time(name) + 5m) }
 
-// Whether the demo fits on some machine, beside those that are visited, waited for or warmed.
+// Whether the demo fits on some machine, beside those that are visited, waited for, warmed or
+// reserved. Where its own room is set aside, only the demos that visitors have there can be in the
+// way.
 fn World.has_room_for(self, name: Str) -> Bool {
   wanted = @wanted()
 
   // A demo with a visitor is neither stopped nor started twice, so it can't move.
   visited_on =
-    @machines.values().filter(machine => machine.visitors.has(name) and machine.processes.has(name))
-  options = if visited_on.is_empty() { @machines.values() } else { visited_on }
-  options.any(machine => {
-    staying = machine.visitors + wanted.filter(other => machine.processes.has(other))
+    @machines.filter((_, machine) => machine.visitors.has(name) and machine.processes.has(name))
+  options = if visited_on.is_empty() { @machines } else { visited_on }
+  options.any((host, machine) => {
+    promised = @promised(host)
+    rivals = if promised.has(name) { @waiting } else { wanted }
+    staying = machine.visitors + promised + rivals.filter(other => machine.processes.has(other))
     room_taken(staying + [name]) <= machine.capacity
+  })
+}
+
+// Whether it's stopping on a machine where others have room set aside.
+fn World.is_making_way(self, name: Str) -> Bool {
+  @machines.any((host, machine) => {
+    if machine.processes.get(name)?.activity != some(:stopping) { return false }
+    promised = @promised(host)
+    not promised.is_empty() and not promised.has(name)
   })
 }
 
 // Time passes in which nobody comes or goes, and the machines take their usual time. This checks
 // rule 6: a booked demo is awake from four minutes before its appointment until that ends, if there
-// has been room for as long as it takes to wake, and a minute in which to put others away.
+// has been room for as long as it takes to wake, and a minute in which to put others away. A
+// reserved demo may be moving until its appointment, and for as long after as a stop takes.
 fn World.run_smoothly(edit self, time: Duration) {
   // A host that has just failed a start is left alone for a minute.
   var room_since = Map.of(demos, one => (one.name, @elapsed + 1m))
   for host in @machines.keys() { @connect(host) }
   for _ in 0..time / tick {
+    was_reserved = @in_span()
     @elapsed += tick
     for host in @machines.keys() {
       done = @machines[host].processes.filter((_, process) => process.done_at <= @elapsed)
@@ -288,11 +383,18 @@ fn World.run_smoothly(edit self, time: Duration) {
     }
 
     @run_relay()
+
+    // When a reservation ends, those who waited for its room may displace a booking as well.
+    is_contested = not @waiting.is_empty() and was_reserved.any(one => not @in_span().has(one))
+    reserved = @in_span().map(one => one.demo)
     for one in demos {
-      if not @has_room_for(one.name) { room_since[one.name] = max(room_since[one.name], @elapsed) }
+      may_be_displaced = @is_making_way(one.name) or (is_contested and not reserved.has(one.name))
+      if may_be_displaced or not @has_room_for(one.name) {
+        room_since[one.name] = max(room_since[one.name], @elapsed)
+      }
     }
 
-    for name in @booked(_ => 4m) {
+    for name in @booked(one => if reserved.has(one) { -stop_time - tick } else { 4m }) {
       if @elapsed - room_since[name] >= wake_time(name) + 1m {
         expect @machines.any((_, machine) => machine.has_awake(name))
       }
@@ -313,6 +415,11 @@ fn World.do_anything(edit self, edit rng: random.Rng, has_long_visits: Bool) {
   host = "h{rng.below(2)}"
   name = demos[rng.below(demos.size)].name
   running = @machines[host].processes.keys()
+  if @has_reservations and rng.below(12) == 0 {
+    named: Text? = if rng.below(2) == 0 { host } else { none }
+    return @reserve(name, @now() + 1m * rng.below(12), Minutes(1 + rng.below(30)), named)
+  }
+
   match rng.below(100) {
     0..=9 => for _ in 0..(if @has_crowds { 1 + rng.below(4) } else { 1 }) {
       @fleet.arrive(name)
@@ -353,23 +460,43 @@ fn World.calm_down(edit self) {
   }
 }
 
+fn World.have_bad_day(edit self, seed: u32, has_long_visits: Bool) {
+  var rng = random.new(seed)
+  for _ in 0..300 {
+    @do_anything(edit rng, has_long_visits)
+    @run_relay()
+  }
+}
+
+fn World.serve_everyone(edit self) {
+  @calm_down()
+  for name in @waiting {
+    expect @machines.all((_, machine) => machine.capacity < room_taken([name]))
+  }
+
+  @resize("h0", 4)  // Any demo fits that.
+  @calm_down()
+  expect @waiting.is_empty()
+}
+
 test "the rules hold on a bad day, and afterward everyone is served and the hosts rest" (
   seed: u32,
   has_long_visits: Bool,
   has_crowds: Bool,
 ) {
-  var world = World(has_crowds), rng = random.new(seed)
-  for _ in 0..300 {
-    world.do_anything(edit rng, has_long_visits)
-    world.run_relay()
-  }
+  var world = World(has_crowds)
+  world.have_bad_day(seed, has_long_visits)
+  world.serve_everyone()
+}
 
+test "the rules hold on a bad day with reservations, and the hosts rest during their spans" (
+  seed: u32,
+  has_long_visits: Bool,
+  has_crowds: Bool,
+) {
+  var world = World { ..World(has_crowds), has_reservations: true }
+  world.have_bad_day(seed, has_long_visits)
   world.calm_down()
-  for name in world.waiting {
-    expect world.machines.all((_, machine) => machine.capacity < room_taken([name]))
-  }
-
-  world.resize("h0", 4)  // Any demo fits that.
-  world.calm_down()
-  expect world.waiting.is_empty()
+  world.elapsed += 1h  // Every span is over by then.
+  world.serve_everyone()
 }
