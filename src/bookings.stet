@@ -185,6 +185,8 @@ pub fn Calendar.reserved_hosts(
   appointments: Map<Text, Duration>,
   now: Moment,
 ) -> Map<Text, Text> {
+  if @bookings.all_by(it => it.reserved).limit(1).count() == 0 { return Map() }
+
   var found = List<(Moment, Text, Text)>()
   for demo, time_left in appointments {
     lead_time = agenda.lead_time(catalog, demo)
