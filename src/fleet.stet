@@ -272,6 +272,16 @@ fn Fleet.wake(
     }
   }
 
+  // Whatever else is started, there's room beside it for all that's promised and not yet running.
+  claim if @has_run(host, environment.name)
+      and not (old self).has_run(host, environment.name)
+      and not catalog.lists(promised, environment.name) {
+    (old @hosts)[host].load()
+        + environment.size
+        + promised.sum(need => if (old self).has_run(host, need.name) { 0 } else { need.size })
+      <= @hosts[host].capacity
+  }
+
   may_be_running = @hosts.any((_, other) => other.may_be_running(environment.name))
   if environment.kind is :demo and may_be_running { return }
 

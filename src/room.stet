@@ -135,6 +135,11 @@ pub fn Room.eviction_for(self, needs: [Environment], evictable: Evictable) -> Ev
       and takes_users_along(victims.residents, @kept, @catalog)
   }
 
+  // It takes nothing that's kept for a reservation, unless it's told that it may.
+  claim if result is some(victims) and evictable is not :any_idle {
+    every victim in victims.residents { not @reserved.has(victim.environment.name) }
+  }
+
   missing = @missing(needs)
   shortfall = if missing.is_empty() { 0 } else { @size_to_find(missing) - @free }
   if shortfall <= 0 { return Eviction.empty() }
