@@ -72,6 +72,9 @@ Reservations:
   earlier appointments go first. Only those that are left out are at risk.
 - A demo only moves once it's ready, and if its next appointment is at least as far off as its start
   time plus its slowest service's. A host that failed to start it counts as able after a minute.
+  No time is allowed for the stop, so a move at the last moment can be late by that much.
+- If its services have begun elsewhere, and starting over on its own host would make it late for an
+  appointment that's still to come, it starts beside them, for the sake of rule 6.
 - A failed start or a stuck stop doesn't make a reservation `at-risk`.
 - Spans and sizes go by today's catalog. A reservation whose demo has left it sets nothing aside, and
   one whose host has left it is at risk. If one demo's spans on two hosts come to overlap, the later

@@ -41,6 +41,8 @@ pub fn Agenda.has_time_to_restart(self, catalog: Catalog, demo: Str) -> Bool {
   @needed_in[demo] >= wake_time(catalog, demo)
 }
 
+pub fn Agenda.is_under_way(self, demo: Str) -> Bool { @needed_in[demo] <= 0s }
+
 // Its restart time, which counts for more the sooner it's needed: five times at an hour's notice,
 // and 241 times from a minute before the appointment.
 pub fn Agenda.cost_of_putting_away(self, environment: Environment) -> Duration {

@@ -804,3 +804,18 @@ test "nothing is put away in vain for a reserved demo that can run elsewhere" {
   bench.reserve("erp", "h0")
   expect bench.settle() == "h1 start erp"
 }
+
+test "a reserved demo isn't made late by its host's return while a slow service starts elsewhere" {
+  (time_left, orders) = each((21m, "h0 start db, h0 start crm"), (10m, "h1 start crm"))
+  var bench = Bench([service("db", 1, 20m), demo("crm", 1, ["db"], 1m)], [2, 2])
+  bench.fleet.hang_up("h0", at(0s))
+  bench.reserve("crm", "h0", 26m)
+  expect bench.step() == "h1 start db"
+
+  bench.elapsed = 26m - time_left
+  bench.appointments["crm"] = time_left
+  bench.return_with("h0", 2, [])
+  on_return = bench.settle()
+  bench.report("h1", :ready("db", 5432))
+  expect on_return + bench.settle() == orders
+}

@@ -57,7 +57,7 @@ fn Planner.place_on_own_host(edit self, demo: Str, host: Str) {
       for other in elsewhere { @rooms[other].move_out(@hosts[other].runs[demo].environment) }
     }
 
-    if @candidates(demo).has(host) {
+    if @candidates(demo).has(host) and not @needs_head_start(demo, host) {
       @rooms[host].reserve(needs, victims)
       @destinations[demo] = Destination { host, failed_on }
     }
@@ -73,6 +73,23 @@ fn Planner.may_move(self, demo: Str, from: Str) -> Bool {
     and not @demand.waiting.has(demo)
     and not @is_in_doubt(demo)
     and @demand.agenda.has_time_to_restart(@catalog, demo)
+}
+
+// Whether its services have been started on another host, and starting them over on its own would
+// make it late.
+fn Planner.needs_head_start(self, demo: Str, own: Str) -> Bool {
+  other = @demand.destinations.get(demo)?.host else return false
+  if other == own or @rooms[own].has(demo) or @demand.agenda.is_under_way(demo) { return false }
+  if @demand.agenda.has_time_to_restart(@catalog, demo) { return false }
+
+  services = @catalog.at(demo).services
+  @warming_offers(demo).any(offer => offer.host == other)
+    and services.all(service => @rooms[other].has(service))
+    and not services.all(service => @hosts[own].is_ready(service))
+}
+
+fn Planner.warming_offers(self, demo: Str) -> List<Offer> {
+  @offers(demo, @catalog.needs(demo), @failed_on(demo), :not_warmed)
 }
 
 fn Planner.set_aside(edit self, demo: Str, host: Str) {
@@ -91,6 +108,5 @@ fn Planner.reclaim_reserved_room(edit self) {
 }
 
 fn Planner.has_nowhere_to_run(self, demo: Str) -> Bool {
-  not @destinations.has(demo)
-    and @offers(demo, @catalog.needs(demo), @failed_on(demo), :not_warmed).is_empty()
+  not @destinations.has(demo) and @warming_offers(demo).is_empty()
 }
