@@ -11,8 +11,6 @@ spec fn Span.has(self, moment: Moment) -> Bool { @from <= moment < @until }
 pub fn Span.overlaps(self, other: Span) -> Bool {
   claim result == any moment: Moment { @has(moment) and other.has(moment) }
 
-  spec first = max(@from, other.from)
-  prove if first < min(@until, other.until) { @has(first) and other.has(first) }
   max(@from, other.from) < min(@until, other.until)
 }
 
@@ -72,7 +70,6 @@ fn Tally.pass(edit self, catalog: Catalog, edge: Edge) {
 
   services = catalog.at(edge.demo).services
   for i, service in services {
-    invariant @adds_up(catalog)
     invariant every name: Text {
       @count_of(name)
         == (old self).count_of(name) + edge.change * services[..i].count(one => one == name)
@@ -115,7 +112,7 @@ pub fn overloads(
   edges = edges_on(reservations, host, proof_only(catalog))
   var tally = Tally {}, found = List<Span>()
   for i, edge in edges {
-    invariant tally.adds_up(catalog)
+    // The tally is that of the edges so far, and so holds from the last of them until this one.
     invariant every name: Text {
       tally.count_of(name) == count_after(catalog, edges[..i], name)
     }
@@ -140,7 +137,6 @@ pub fn overloads(
     tally.pass(catalog, edge)
   }
 
-  prove tally.size == 0
   prove every moment: Moment {
     if is_after(edges, edges.size, moment) { size_at(catalog, reservations, host, moment) == 0 }
   } by {

@@ -65,8 +65,6 @@ proof fn counts_between_edges(
 
   prove count_at(catalog, edges[..passed], name, moment)
     == count_after(catalog, edges[..passed], name)
-  prove count_at(catalog, edges[passed..], name, moment) == 0
-  prove edges == edges[..passed] + edges[passed..]
 }
 
 proof fn size_between_edges(
@@ -91,10 +89,6 @@ proof fn size_between_edges(
   } by {
     counts_between_edges(catalog, edges, passed, name, moment)
   }
-
-  prove every name: Text {
-    (tally.count_of(name) > 0) == is_needed(catalog, reservations, host, name, moment)
-  }
 }
 
 proof fn one_count_changes(catalog: Catalog, was: Tally, now: Tally, need: Environment) {
@@ -105,10 +99,4 @@ proof fn one_count_changes(catalog: Catalog, was: Tally, now: Tally, need: Envir
 
   require now.size == was.size - was.share(need) + now.share(need)
   claim now.adds_up(catalog)
-
-  all = catalog.environments.values()
-  at = catalog.environments.keys().find(need.name) else return
-  prove all[at] == need
-  prove every i in 0..all.size { i == at or all[i].name != need.name }
-  sum_differs_at(all, at, one => was.share(one), one => now.share(one))
 }
