@@ -2,7 +2,8 @@
 
 A TCP relay for a team with more demo environments than machines. A visitor calls a demo by name.
 The relay holds the connection, puts idle environments away if it needs room, has a host start the
-demo and its shared services, and then splices the visitor through. Booked demos are warmed ahead.
+demo and its shared services, and then splices the visitor through. Booked demos are warmed ahead,
+and staff can reserve room for a meeting.
 
 ## Running it
 
@@ -84,13 +85,46 @@ Send `staff TOKEN` to the `--control` port. Each answer ends with a line that's 
 
 | Line | Answer |
 |-|-|
-| `book DEMO TIME MINUTES` | `ok`, or `error` with `unknown-demo`, `already-over` or `calendar-full` |
+| `book DEMO TIME MINUTES` | `ok`, or `error` with `unknown-demo`, `already-over`, `calendar-full` or `reserved` |
+| `reserve DEMO TIME MINUTES [HOST]` | `reserved HOST`, or `error` with `unknown-demo`, `already-over`, `calendar-full`, `unknown-host` or `no-room` |
 | `cancel DEMO TIME` | `ok`, or `error unknown-booking` |
-| `bookings` | Lines of `booking DEMO TIME MINUTES WHO` |
+| `bookings` | Lines of `booking DEMO TIME MINUTES WHO`. A reservation's ends with `reserved HOST` or `at-risk HOST` |
 | `status` | Lines of `host NAME STATE LOAD/CAPACITY`, `run HOST NAME STATE VISITORS` and `waiting DEMO VISITORS` |
 
 A time looks like `2027-03-01T14:00:00+01:00`. If the disk fails, the error is `not-saved` or
 `maybe-saved`, and it's safe to send the line again.
+
+### Reservations
+
+A booking promises nothing. A reservation is a booking with room set aside on one host, for the demo
+and its services. Its *span* runs from when warming begins until the appointment ends. Warming
+allows for the slowest service's start, the demo's, and five minutes.
+
+A host qualifies if it's online and all that's reserved there would fit at every moment of the span,
+counting each demo and service once. What it runs now doesn't matter. Overlapping spans of one demo
+have to share a host. Without HOST, you get the smallest that qualifies, and then the first by name.
+**Other reservations are never reassigned to make room,** so you can get `no-room` where moving one
+would have helped. To move one yourself, reserve it again and name a host.
+
+Reserving the same demo and time again replaces that booking or reservation, and keeps its host if it
+can and you name none. `book` can't replace a reservation, and `cancel` frees its room. Reservations
+are saved, and count toward the 10,000 bookings. A build from before `reserve` can't be relied on to
+open data that this one has written, so back that up before you upgrade.
+
+During the span:
+- The demo is warmed on its host, ahead of waiting visitors. Idle demos make way, even booked ones,
+  and nothing else starts in its room, even while it's down.
+- **A demo that's already awake or starting for visitors keeps its room,** takes new visitors and has
+  its lost services restarted. It only makes way once it's idle, so one forgotten connection can keep
+  a reservation from its room.
+- While its host can't run it, the demo is warmed elsewhere, as a booking would be. Only another
+  reservation displaces it there. It moves to its own host once it's idle and that can run it,
+  unless one of its appointments is under way or would begin before it woke.
+- If a host returns too small, earlier appointments get its room first, with ties by demo name.
+
+A reservation is listed `at-risk` while its host isn't online, the host's reservations don't all fit
+at some moment still to come in its span, or its span has begun and other demos' visitors have its
+room.
 
 [NOTES.md](NOTES.md) says how room is made, and what happens when something fails.
 
@@ -109,15 +143,19 @@ agents. They assume the claims of Stet's libraries, and that `shared_state` comm
 | A visitor is only admitted on an online host where the demo and all its services are recorded as ready, and their try succeeds whenever there is one, unless they have to wait for a turn. They're spliced to a connection to that host's address, at the demo's port. | Waiting visitors are woken to try, or told why not. A failed start is tried on each other host with room, and nobody gets `start-failed` without cause. |
 | A visitor is held exactly if their demo isn't recorded as open when they get their ticket. An open demo admits a held visitor exactly when nobody with an earlier ticket is still held for it, and its last turn was at least 10 ms ago. Nothing else puts off a turn: not a departure, a new caller or another demo's crowd. | Tickets are given in the order of the calls. The first in line tries on time and is then dialed, whatever became of the dials before. Nothing of a crowd's is put away between its turns. |
 | A choice of what to put away on a host frees enough room, counts nothing twice, and takes no service from a demo that stays. One is found whenever putting away all that may go would be enough. The search always ends, and only a sum that overflowed could make it panic. | Working out how much room is free and what may go, picking the host, and carrying the choice out. The choice is cheap, and has nothing to spare. |
+| Given the other reservations that were found, a host is only chosen for a new one if, at every moment of its span, all that's reserved there fits and the demo isn't reserved on another. One is chosen whenever any that it may use is like that. The times at which a host's reservations don't fit are worked out exactly. | Finding those reservations, their spans and the online hosts' capacities. Which qualifying host is taken. Saving the choice, staff who race for a room, and `at-risk`. |
+| A choice of what to put away takes nothing that's marked as a reservation's, unless it's told that it may. The step that starts anything else leaves room for all that it's told is reserved and isn't running. The first row holds with reservations too, so none has a visited demo or its services stopped. | Marking what's reserved, and telling those two steps. So that no walk-in or booking gets a reserved demo's room is only tested, as are warming it and moving it. |
 
 Bookings, warming, tokens, timeouts, closing on browsers, and reading and writing lines are only
 tested.
 
 `src/rules.tests` plays random days, in which agents also return with other capacities. In their
 calm spells, it checks that a booked demo is awake four minutes ahead whenever there has been room.
+On days with reservations, it also checks every start and stop against their spans.
 `test/run.stet` runs the built program, and so does `PROGRAM=tmp/main slow/load.py`, with 3,000 held
-visitors. `test/crowd.py` has it put 300 through to Python's http.server. Visitors who vanish are
-only tested on a simulated network.
+visitors. `test/crowd.py` has it put 300 through to Python's http.server, and
+`test/full_calendar.py` gives it 10,000 reservations. Visitors who vanish are only tested on a
+simulated network.
 
 ## The code
 
@@ -125,4 +163,9 @@ only tested on a simulated network.
 `room.stet`, `eviction.stet` and `agenda.stet`, and `fleet.stet` carries that out. `crowd.stet` is
 one demo's line of held visitors. None of those does any input or output. `hub.stet` shares the
 fleet and the crowds among the connections, which are served by `visitor.stet`, `agent.stet` and
-`staff.stet`. `src/proofs/` has the lemmas for `eviction.stet`.
+`staff.stet`.
+
+`bookings.stet` saves the calendar, and `reservation.stet` chooses a reservation's host. Once spans
+begin, `allotment.stet` says which get room, and `plan_reserved.stet` has the plan's steps for them.
+`listing.stet` says which are at risk. `src/proofs/` has the lemmas for `eviction.stet` and
+`reservation.stet`.
