@@ -4,8 +4,9 @@
 1. Should an idle demo make way for a reservation while other visitors still have the rest of its
    room? It does, if the reserved demo has nowhere else to run. Otherwise two demos that are visited
    by turns could keep the room for good. But that stop is in vain if the others never leave.
-2. If a host returns with room for a reserved demo or for a crowd's lost service, but not both, which
-   gives way? Rules 8 and 10 clash there. A crowd that's between turns wins, as rule 8 is the older.
+2. If a host returns with room for a reserved demo or for a crowd's lost service, but not both,
+   which gives way? Rules 8 and 10 clash there. A crowd that's between turns wins, as rule 8 is the
+   older.
 3. May `reserve` give out the room of a reservation that no longer fits its host? It doesn't, since
    the new one would be at risk from the start.
 
@@ -65,8 +66,8 @@ Bookings:
 Reservations:
 - Of several errors, `reserve` gives `book`'s first, then `unknown-host`, and then `no-room`.
 - A reservation that's over counts for nothing, even if a new span reaches back into its own.
-- A reserved demo displaces what's merely idle if it can, then ordinary bookings, and last a reserved
-  demo that has no room set aside on that host.
+- A reserved demo displaces what's merely idle if it can, then ordinary bookings, and last a
+  reserved demo that has no room set aside on that host.
 - A demo isn't yet "starting" while only its services are, so it can't keep reserved room.
 - If visitors leave room for only some of a host's reservations, what already runs stays, and then
   earlier appointments go first. Only those that are left out are at risk.
@@ -76,9 +77,9 @@ Reservations:
 - If its services have begun elsewhere, and starting over on its own host would make it late for an
   appointment that's still to come, it starts beside them, for the sake of rule 6.
 - A failed start or a stuck stop doesn't make a reservation `at-risk`.
-- Spans and sizes go by today's catalog. A reservation whose demo has left it sets nothing aside, and
-  one whose host has left it is at risk. If one demo's spans on two hosts come to overlap, the later
-  sets nothing aside until the earlier is over.
+- Spans and sizes go by today's catalog. A reservation whose demo has left it sets nothing aside,
+  and one whose host has left it is at risk. If one demo's spans on two hosts come to overlap, the
+  later sets nothing aside until the earlier is over.
 
 Failures:
 - A start has failed if the agent says `stopped` before `ready`, or after three times its start time

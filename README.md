@@ -106,17 +106,17 @@ have to share a host. Without HOST, you get the smallest that qualifies, and the
 **Other reservations are never reassigned to make room,** so you can get `no-room` where moving one
 would have helped. To move one yourself, reserve it again and name a host.
 
-Reserving the same demo and time again replaces that booking or reservation, and keeps its host if it
-can and you name none. `book` can't replace a reservation, and `cancel` frees its room. Reservations
-are saved, and count toward the 10,000 bookings. A build from before `reserve` can't be relied on to
-open data that this one has written, so back that up before you upgrade.
+Reserving the same demo and time again replaces that booking or reservation, and keeps its host if
+it can and you name none. `book` can't replace a reservation, and `cancel` frees its room.
+Reservations are saved, and count toward the 10,000 bookings. A build from before `reserve` won't
+start on data that this one has written, so back that up before you upgrade.
 
 During the span:
 - The demo is warmed on its host, ahead of waiting visitors. Idle demos make way, even booked ones,
   and nothing else starts in its room, even while it's down.
-- **A demo that's already awake or starting for visitors keeps its room,** takes new visitors and has
-  its lost services restarted. It only makes way once it's idle, so one forgotten connection can keep
-  a reservation from its room.
+- **A demo that's already awake or starting for visitors keeps its room,** takes new visitors and
+  has its lost services restarted. It only makes way once it's idle, so one forgotten connection can
+  keep a reservation from its room.
 - While its host can't run it, the demo is warmed elsewhere, as a booking would be. Only another
   reservation displaces it there. It moves to its own host once it's idle and that can run it,
   unless one of its appointments is under way or would begin before it woke.
