@@ -1,14 +1,11 @@
 # Notes
 
 ## Open questions
-1. Should an idle demo make way for a reservation while other visitors still have the rest of its
-   room? It does, if the reserved demo has nowhere else to run. Otherwise two demos that are visited
-   by turns could keep the room for good. But that stop is in vain if the others never leave.
-2. If a host returns with room for a reserved demo or for a crowd's lost service, but not both,
-   which gives way? Rules 8 and 10 clash there. A crowd that's between turns wins, as rule 8 is the
-   older.
-3. May `reserve` give out the room of a reservation that no longer fits its host? It doesn't, since
-   the new one would be at risk from the start.
+1. Should `restart` work on a demo that has visitors? It gets `not-now` while anyone is connected to
+   that copy or waits for a turn, since rules 1 and 8 outrank it. So one forgotten connection to a
+   hung demo keeps staff from restarting it.
+2. Should `restart` stop a demo that its host couldn't start again, because the host is overfull, the
+   demo has grown or it's in reserved room? It gets `not-now`, even if another host has room.
 
 ## Rules that must always hold
 1. A demo that I'm connected to is never put to sleep, and neither is a service that it uses.
@@ -22,8 +19,11 @@
    before have left. The whole crowd costs one start.
 9. `reserve` never promises more of a host than its capacity, for any moment.
 10. During my reservation's span, no walk-in or ordinary booking has my demo or its services put
-    away, or has another demo started in my room. Question 2 is the one exception.
+    away, or has another demo started in my room. The one exception is a host that returns with room
+    for my demo or for the lost service of a crowd that's between turns, but not both. Rule 8 wins.
 11. A reservation never ends anyone's visit.
+12. While a restart is under way, nobody is put through to the old run.
+13. However many of us ask during one restart, the demo is restarted once.
 
 ## Other rules
 Visitors:
@@ -48,8 +48,8 @@ Making room:
   earlier than when its agent last dialed in.
 - An idle demo may be put away while another host has room, if that costs less than starting the
   new demo's services there.
-- Nothing is put away unless that makes enough room, but for a reserved demo's move and question 1.
-  A service goes only after its demos have.
+- Nothing is put away unless that makes enough room, but for a reserved demo that moves or has
+  nowhere to run. A service goes only after its demos have.
 - Room goes to a host's reservations, then to waiting visitors, and then to bookings, each in order.
   A demo that can't fit yet doesn't hold up smaller ones, except in its reserved room. Its visitors
   wait until they time out, since a host may dial in.
@@ -65,9 +65,12 @@ Bookings:
 
 Reservations:
 - Of several errors, `reserve` gives `book`'s first, then `unknown-host`, and then `no-room`.
+- `reserve` doesn't give out the room of a reservation that no longer fits its host.
 - A reservation that's over counts for nothing, even if a new span reaches back into its own.
 - A reserved demo displaces what's merely idle if it can, then ordinary bookings, and last a
   reserved demo that has no room set aside on that host.
+- If visitors leave a reserved demo nowhere to run, each demo that falls idle on its host makes way
+  at once, even while other visitors still have the rest of its room.
 - A demo isn't yet "starting" while only its services are, so it can't keep reserved room.
 - If visitors leave room for only some of a host's reservations, what already runs stays, and then
   earlier appointments go first. Only those that are left out are at risk.
@@ -80,6 +83,21 @@ Reservations:
 - Spans and sizes go by today's catalog. A reservation whose demo has left it sets nothing aside,
   and one whose host has left it is at risk. If one demo's spans on two hosts come to overlap, the
   later sets nothing aside until the earlier is over.
+
+Restarts:
+- A caller counts as connected while the relay dials the demo for them, for up to 10 seconds.
+- `restart` gets `not-now` for a demo that an agent listed with no port, and for one that only a
+  host that's out of touch may have. It gets `asleep` while only the demo's services are starting.
+- `restart` of a demo that's merely starting changes nothing, so that start gets no more protection.
+- A restart gets room after a host's reservations, and ahead of waiting visitors. If it needs more
+  than it had, idle demos make way. Warmed ones only do for its callers.
+- If a reservation takes its room midway, other hosts are tried, as after a failed start. Only those
+  that are online and have room at that moment count. It then keeps the room that it finds.
+- A restart is forgotten if the old run's agent hangs up, or that of the host that's being tried.
+- A restart waits out a stuck stop, and a new relay's wait for its hosts.
+- A reserved demo that's awake on another host is restarted there.
+- A second copy is left running, and takes no new callers during the restart. Those who were held
+  join the new run, even if the other is busier. If the start fails, they join the other.
 
 Failures:
 - A start has failed if the agent says `stopped` before `ready`, or after three times its start time
