@@ -223,7 +223,7 @@ pub fn Fleet.advance(
     for victim in victims { @put_away(host, victim.name, now) }
   }
 
-  for restart in next.restarts { @wake(restart.host, @catalog.at(restart.service), [], now) }
+  for lost in next.lost_services { @wake(lost.host, @catalog.at(lost.service), [], now) }
   for demo, destination in next.destinations {
     host = destination.host
     for need in @catalog.needs(demo) { @wake(host, need, next.promised[host], now) }

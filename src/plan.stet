@@ -23,12 +23,12 @@ pub data Demand {
 
 // A service that has been lost by a demo that has to stay, such as one that's visited. It may be
 // started in reserved room.
-pub data Restart { host: Text, service: Text }
+pub data LostService { host: Text, service: Text }
 
 pub data Plan {
   destinations: Map<Text, Destination>,     // the host for each demo that has room, in order
   evictions: Map<Text, List<Environment>>,  // what each host should put away
-  restarts: List<Restart>,
+  lost_services: List<LostService>,
   promised: Map<Text, List<Environment>>,  // what each host keeps room for, in order
   failed: Set<Text>,                       // the demos whose visitors wait in vain
 }
@@ -53,7 +53,7 @@ type Planner {
   now: MonotonicTime,
   rooms: Map<Text, Room>,
   destinations: Map<Text, Destination> = Map(),
-  restarts: List<Restart> = [],
+  lost_services: List<LostService> = [],
 }
   claim every _, room in @rooms { identical(room.catalog, @catalog) }
 
@@ -102,7 +102,7 @@ pub fn make(catalog: Catalog, hosts: Map<Text, Host>, demand: Demand, now: Monot
   Plan {
     destinations: planner.destinations,
     evictions,
-    restarts: planner.restarts,
+    lost_services: planner.lost_services,
     promised,
     failed,
   }
@@ -171,7 +171,7 @@ fn Planner.restore_services(edit self, host: Str, demo: Str, last_resort: Evicta
   victims = room.gentlest_eviction(needs, last_resort) else return
   for lost in room.missing(needs) {
     if not @hosts[host].has_failed(lost.name) {
-      @restarts.push(Restart { host, service: lost.name })
+      @lost_services.push(LostService { host, service: lost.name })
     }
   }
 
