@@ -5,6 +5,7 @@ import ./agenda { Agenda }
 import ./catalog { Catalog, Environment, Units }
 import ./host { Host, Order }
 import ./plan { Demand, Destination }
+import ./restart { Restart, RestartError }
 
 // Something that an agent was already running when it dialed in. It has a port if it's ready.
 pub data Found { name: Text, size: Units, port: net.Port? }
@@ -20,7 +21,8 @@ pub type Fleet {
   pub readonly waiting: Map<Text, Int> = Map(),  // visitors by demo, the longest wait first
   taking_turns: List<Text> = [],  // those of `waiting` that have been open during the wait
   destinations: Map<Text, Destination> = Map(),
-  pub readonly failed: Set<Text> = Set(),  // demos whose visitors wait in vain
+  pub readonly restarts: Map<Text, Restart> = Map(),  // those under way, by demo, the oldest first
+  pub readonly failed: Set<Text> = Set(),             // demos whose visitors wait in vain
 }
   claim every _, host in @hosts { host.follows(@catalog) }
   claim every method { identical(@catalog, old @catalog) }
@@ -84,7 +86,7 @@ pub spec fn Fleet.leads_to_ready(self, route: Route, demo: Str) -> Bool {
 }
 
 pub spec fn Fleet.is_closed(self, demo: Str) -> Bool {
-  every route: Route { not @leads_to_ready(route, demo) }
+  @restarts.has(demo) or every route: Route { not @leads_to_ready(route, demo) }
 }
 
 pub fn Fleet.new(take catalog: Catalog, host_names: [Text], now: MonotonicTime) -> Fleet {
@@ -112,7 +114,10 @@ fn Fleet.recognize(self, found: Found) -> Environment {
   Environment { ..listed, size: found.size }
 }
 
-pub fn Fleet.hang_up(edit self, host: Str, now: MonotonicTime) { @hosts[host].hang_up(now) }
+pub fn Fleet.hang_up(edit self, host: Str, now: MonotonicTime) {
+  @hosts[host].hang_up(now)
+  @restarts.retain((_, restart) => restart.origin != host and restart.fallback != host)
+}
 
 // Each host's capacity, or none if it isn't online.
 pub fn Fleet.capacities(self) -> Map<Text, Units?> {
@@ -125,7 +130,10 @@ pub fn Fleet.capacities(self) -> Map<Text, Units?> {
 
 pub fn Fleet.report(edit self, host: Str, report: Report, now: MonotonicTime) {
   match report {
-    :ready(name, port) => @hosts[host].report_ready(name, port, now)
+    :ready(name, port) => {
+      @hosts[host].report_ready(name, port, now)
+      @end_finished_restarts()
+    }
     :stopped(name) => @hosts[host].report_stopped(name, now)
   }
 }
@@ -163,6 +171,7 @@ pub fn Fleet.stop_waiting(edit self, demo: Str) {
 pub fn Fleet.open_host(self, demo: Str) -> Text? {
   claim (result is none) == @is_closed(demo)
 
+  if @restarts.has(demo) { return none }
   open = @hosts.keys()
     .filter(name => @hosts[name].link is :online and @hosts[name].open_port(demo) is not none)
   busiest = open.max_by(name => @hosts[name].visitor_count(demo))
@@ -198,6 +207,54 @@ pub fn Fleet.release(edit self, host: Str, demo: Str, now: MonotonicTime) {
   @hosts[host].release(demo, now)
 }
 
+// Orders the demo's stop, unless it's starting or being restarted already. Plans see to the rest.
+pub fn Fleet.restart(edit self, demo: Str, now: MonotonicTime) {
+  if not @catalog.has_demo(demo) { fail RestartError.unknown_demo }
+  if @restarts.has(demo) { return }
+  host = @host_to_restart(demo)
+  if @hosts[host].runs[demo].phase is :to_start | :starting { return }
+  if not @hosts[host].is_ready(demo) or @hosts[host].is_in_use(demo) or @is_taking_turns(demo) {
+    fail RestartError.not_now
+  }
+
+  @begin_restart(demo, host, now)
+}
+
+// The host of the copy that a caller would join, or else wait for.
+fn Fleet.host_to_restart(self, demo: Str) -> Text {
+  if @open_host(demo) is some(host) { return host }
+  holders = @hosts.keys().filter(name => @hosts[name].link is :online and @hosts[name].keeps(demo))
+  if holders.max_by(name => @hosts[name].visitor_count(demo)) is some(host) { return host }
+
+  is_in_doubt = @hosts.any((_, host) => host.link is not :online and host.may_be_running(demo))
+  fail if is_in_doubt { RestartError.not_now } else { RestartError.asleep }
+}
+
+fn Fleet.is_taking_turns(self, demo: Str) -> Bool {
+  @waiting.has(demo) and (@taking_turns.has(demo) or @open_host(demo) is not none)
+}
+
+fn Fleet.begin_restart(edit self, demo: Str, host: Str, now: MonotonicTime) {
+  @put_away(host, demo, now)
+  @restarts[demo] = Restart { origin: host }
+  @destinations[demo] = Destination { host, failed_on: Set() }
+}
+
+// A restart goes where the plan has put its demo, and is over if that's nowhere.
+fn Fleet.redirect_restarts(edit self) {
+  @restarts = @restarts.filter((demo, _) => @destinations.has(demo))
+  for demo, edit restart in @restarts {
+    host = @destinations[demo].host
+    if host != restart.host() { restart.fallback = host }
+  }
+
+  @end_finished_restarts()
+}
+
+fn Fleet.end_finished_restarts(edit self) {
+  @restarts = @restarts.filter((demo, restart) => not @hosts[restart.host()].is_ready(demo))
+}
+
 // Makes a plan, and orders each step of it that can be taken now. `appointments` has the time until
 // each booked demo's next one, and `reserved` the host of each one whose span has begun.
 pub fn Fleet.advance(
@@ -207,18 +264,20 @@ pub fn Fleet.advance(
   now: MonotonicTime,
 ) {
   agenda = Agenda(@catalog, appointments)
-  @tidy(Set.of(@waiting.keys() + agenda.due), now)
-  @taking_turns =
-    @waiting.keys().filter(demo => @taking_turns.has(demo) or @open_host(demo) is not none)
+  @tidy(Set.of(@waiting.keys() + agenda.due + @restarts.keys()), now)
+  @taking_turns = @waiting.keys().filter(demo => @is_taking_turns(demo))
   demand = Demand {
     waiting: @waiting.keys(),
     taking_turns: @taking_turns,
     agenda,
     reserved,
+    restarts: @restarts,
     destinations: @destinations,
   }
 
   next = plan.make(@catalog, @hosts, demand, now)
+  @destinations = next.destinations
+  @redirect_restarts()
   for host, victims in next.evictions {
     for victim in victims { @put_away(host, victim.name, now) }
   }
@@ -231,7 +290,6 @@ pub fn Fleet.advance(
 
   // A demo with no room for the service that it has lost has to stop, so that it can start
   // elsewhere.
-  @destinations = next.destinations
   @put_away_broken(Set.of(@destinations.keys()), now)
   @failed = next.failed
 }

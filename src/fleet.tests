@@ -819,3 +819,116 @@ test "a reserved demo isn't made late by its host's return while a slow service 
   bench.report("h1", :ready("db", 5432))
   expect on_return + bench.settle() == orders
 }
+
+// Restarts
+
+fn Bench.restart(edit self, name: Str) { @fleet.restart(name, at(@elapsed)) }
+
+// Restarts it on h0, whose agent is then told to start it.
+fn Bench.restart_up_to_start(edit self, name: Str) {
+  @restart(name)
+  expect @step() == "h0 stop {name}"
+  @report("h0", :stopped(name))
+  expect @step() == "h0 start {name}"
+}
+
+test "a demo isn't restarted while anyone waits for a turn, even if its service has died" {
+  var bench = Bench(showroom, [4])
+  bench.fleet.arrive("crm")
+  _ = bench.drop_in("crm")
+  has_died = each(true, false)
+  if has_died { bench.report("h0", :stopped("db")) }
+  expect bench.restart("crm") fails :not_now
+  expect bench.settle() == if has_died { "h0 start db" } else { "" }
+}
+
+test "a demo that's on its way up isn't restarted" {
+  var bench = Bench(showroom, [4])
+  bench.fleet.arrive("crm")
+  expect bench.step() == "h0 start db"
+  expect bench.restart("crm") fails :asleep
+  bench.report("h0", :ready("db", 5432))
+  expect bench.step() == "h0 start crm"
+  bench.restart("crm")
+  expect bench.step() == ""
+
+  bench.fleet.hang_up("h0", at(0s))
+  found = [Found { name: "db", size: 1, port: 5432 }, Found { name: "crm", size: 2, port: none }]
+  expect bench.fleet.join("h0", 4, found, at(0s))
+  expect bench.restart("crm") fails :not_now
+}
+
+test "a restart stays on its host, though another would fit more tightly" {
+  var bench = Bench(showroom, [8, 2])
+  bench.return_with("h0", 8, ["wiki"])
+  bench.restart("wiki")
+  if each(true, false) { bench.fleet.arrive("wiki") }
+  expect bench.settle() == "h0 stop wiki, h0 start wiki"
+}
+
+test "a restart keeps its room through a late report, a stuck stop and the loss of its service" {
+  var bench = Bench(showroom, [4])
+  _ = bench.drop_in("crm")
+  bench.restart("crm")
+  if each(true, false) { bench.fleet.arrive("wiki") } else { bench.appointments["wiki"] = 0s }
+  bench.fleet.arrive("crm")
+  expect bench.step() == "h0 stop crm"
+  bench.report("h0", :ready("crm", 9000))
+  bench.elapsed += each(0s, 1h)
+  expect bench.step() == "" and bench.fleet.admit("crm") is none
+
+  bench.fleet.stop_waiting("crm")
+  bench.report("h0", :stopped("crm"))
+  expect bench.step() == "h0 start crm"
+  bench.report("h0", :stopped("db"))
+  expect bench.settle() == "h0 start db"
+}
+
+test "a walk-in waits for a stop, and doesn't borrow the room of a restart" {
+  var bench = Bench(showroom, [7])
+  for name in ["crm", "erp"] { _ = bench.drop_in(name) }
+  bench.restart("crm")
+  bench.fleet.arrive("wiki")
+  expect bench.step() == "h0 stop crm, h0 stop erp"
+  for name in ["crm", "db"] { bench.report("h0", :stopped(name)) }
+  expect bench.step() == "h0 start db"
+  bench.report("h0", :ready("db", 5432))
+  expect bench.step() == "h0 start crm"
+}
+
+test "a restart whose start hangs goes to another host, and keeps its room there" {
+  var bench = Bench(showroom, [3, 4])
+  _ = bench.drop_in("crm")
+  bench.restart_up_to_start("crm")
+  bench.elapsed += 5m
+  expect bench.step() == "h0 stop crm, h1 start db"
+  bench.fleet.arrive("erp")
+  bench.report("h1", :ready("db", 5432))
+  bench.restart("crm")
+  expect bench.step() == ""
+  bench.report("h0", :stopped("crm"))
+  expect bench.step() == "h1 start crm"
+}
+
+test "a restart's callers are told once each host has had its one try, however slowly it fails" {
+  var bench = Bench(showroom, [4, 4])
+  _ = bench.drop_in("erp")
+  bench.restart_up_to_start("erp")
+  bench.fleet.arrive("erp")
+  bench.report("h0", :stopped("erp"))
+  expect bench.step() == "h1 start erp" and not bench.fleet.failed.has("erp")
+  bench.elapsed += 2m
+  bench.report("h1", :stopped("erp"))
+  expect bench.step() == "" and bench.fleet.failed.has("erp")
+}
+
+test "a restart that has gone to another host is forgotten if either agent hangs up" {
+  var bench = Bench(showroom, [4, 4])
+  _ = bench.drop_in("crm")
+  bench.restart_up_to_start("crm")
+  bench.report("h0", :stopped("crm"))
+  expect bench.step() == "h1 start db"
+  bench.report("h1", :ready("db", 5432))
+  bench.return_with(each("h0", "h1"), 4, ["db"])
+  expect bench.settle() == ""
+}

@@ -137,6 +137,9 @@ pub fn Host.visitor_count(self, demo: Str) -> Int { @parties.get(demo)?.count el
 
 pub fn Host.may_be_running(self, name: Str) -> Bool { @link is :awaited(_) or @runs.has(name) }
 
+// Whether it's here, and isn't being put away.
+pub fn Host.keeps(self, name: Str) -> Bool { @runs.get(name) is some(run) and not run.is_leaving() }
+
 pub fn Host.is_ready(self, name: Str) -> Bool { @runs.get(name)?.phase is some(:ready(_)) }
 
 // The demo's port, once it and all of its services are ready.

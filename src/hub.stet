@@ -126,6 +126,14 @@ pub fn describe_bookings(calendar: Calendar, now: Moment) -> Text {
   shared_state.read(Hub, state => listing.describe(calendar, state.fleet, now))
 }
 
+// The demo is found idle and its stop is ordered in one change, so no visitor can come between.
+pub fn restart(demo: Str) {
+  shared_state.change(Hub, (state, tx) => {
+    state.fleet.restart(demo, Clock.monotonic())
+    state.ask_for_plan(edit tx)
+  })
+}
+
 // Planning
 
 // One task makes the plans, so a burst of events costs just one.

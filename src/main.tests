@@ -1078,3 +1078,131 @@ test "a reservation outlasts the relay, and is at risk while its host is away or
     expect listing() == ["erp 60 sam reserved big"]
   })
 }
+
+// Restarts
+
+// The agent of `small` dials in again, and has these awake.
+fn wake_on_small(inventory: Str) {
+  close("small")
+  wait(100ms)
+  bring_online("small", "{inventory}capacity 4\n")
+}
+
+const db_and_crm = "has db 1 5432\nhas crm 2 9000\n"
+
+test "a demo is restarted once however many ask, and its service is left running" with scenarios {
+  with_showroom(["small"], () => {
+    wake_on_small("{db_and_crm}has shop 1 9001\n")
+    sign_in_staff("kim")
+    expect ask("restart crm") == "ok\n" and receive("small") == "stop crm\n"
+    expect send("kim", "restart crm\n") == "ok\n"
+    expect send("small", "stopped crm\n") == "start crm 2\n"
+    expect send("kim", "restart crm\n") == "ok\n"
+    expect send("small", "ready crm 9000\n") == ""
+
+    status = ask("status")
+    expect status.contains("host small online 4/4\n") and status.contains("run small crm ready 0\n")
+    expect ask("restart crm") == "ok\n" and receive("small") == "stop crm\n"
+  })
+}
+
+test "whoever calls a hung demo after its restart is held for the new run" with scenarios {
+  with_showroom(["small"], () => {
+    unharmed: List<Text> = ["erp 30 sam reserved small"]
+    wake_on_small("has erp 4 9000\n")
+    expect_reserved("erp {Clock.now() + 2m} 30", "small")
+    expect send_last("ann", "visit erp\n") == "error unreachable\n"
+    close("ann")
+
+    expect listing() == unharmed and ask("restart erp") == "ok\n"
+    expect send("bo", "visit erp\nhello") == "" and ask("status").contains("waiting erp 1\n")
+    expect receive("small") == "stop erp\n" and listing() == unharmed
+    expect send("small", "stopped erp\n") == "start erp 4\n" and listing() == unharmed
+    listen_at("erp", 9001)
+    expect send("small", "ready erp 9001\n") == "" and listing() == unharmed
+    expect receive("bo") == "ok\n" and receive("erp") == "hello"
+  })
+}
+
+test "a walk-in only gets a restarted demo's room once that's ready" with scenarios {
+  with_showroom(["small"], () => {
+    wake_on_small(db_and_crm)
+    expect ask("restart crm") == "ok\n" and receive("small") == "stop crm\n"
+    expect send("ann", "visit erp\n") == ""
+    expect send("small", "stopped crm\n") == "start crm 2\n"
+    status = ask("status")
+    expect status.contains("waiting erp 1\n") and not status.contains("waiting crm")
+
+    expect send("small", "ready crm 9000\n") == "stop crm\n"
+    expect send("small", "stopped crm\n") == "stop db\n"
+    expect send("small", "stopped db\n") == "start erp 4\n"
+  })
+}
+
+test "only staff can restart, and only a demo that's awake" with scenarios {
+  with_showroom(["small"], () => {
+    wake_on_small("has wiki 2 9000\n")
+    for name in ["db", "nope"] { expect ask("restart {name}") == "error unknown-demo\n" }
+    expect ask("restart erp") == "error asleep\n" and receive("small") == ""
+    expect send("ann", "visit erp\n") == "" and receive("small") == "stop wiki\n"
+    expect ask("restart wiki") == "error asleep\n"
+    expect send("small", "stopped wiki\n") == "start erp 4\n"
+
+    expect send_last("sam", each("restart\n", "restart wiki now\n")) == "error bad-line\n"
+    expect send_last("bo", "restart wiki\n") == "error bad-line\n"
+  })
+}
+
+test "a restart is over once each host with room has failed to start the demo" with scenarios {
+  with_showroom(["big", "small"], () => {
+    wake_on_small("has wiki 2 9000\n")
+    expect ask("restart wiki") == "ok\n" and receive("small") == "stop wiki\n"
+    expect send("small", "stopped wiki\n") == "start wiki 2\n"
+    expect send("small", "stopped wiki\n") == "" and receive("big") == "start wiki 2\n"
+    expect send("big", "stopped wiki\n") == ""
+    for _ in 0..6 {
+      wait(20s)
+      for name in ["big", "small"] { expect send(name, "ping\n") == "pong\n" }
+    }
+
+    expect ask("restart wiki") == "error asleep\n"
+  })
+}
+
+test "a restart needs its host's agent, and is forgotten if that hangs up" with scenarios {
+  with_showroom(["small"], () => {
+    wake_on_small("has wiki 2 9000\n")
+    close("small")
+    wait(100ms)
+    expect ask("restart wiki") == "error not-now\n"
+    bring_online("small", "has wiki 2 9000\ncapacity 4\n")
+    expect ask("restart wiki") == "ok\n" and receive("small") == "stop wiki\n"
+    wake_on_small("")
+    expect receive("small") == ""
+  })
+}
+
+test "a restart is forgotten if the relay stops" with scenarios {
+  with_showroom(["small"], () => {
+    wake_on_small("has wiki 2 9000\n")
+    expect ask("restart wiki") == "ok\n" and receive("small") == "stop wiki\n"
+    kill()
+    start([])
+    sign_in_staff("sam")
+    expect ask("restart wiki") == "error not-now\n"
+    bring_online("small", "capacity 4\n")
+    expect receive("small") == "" and ask("restart wiki") == "error asleep\n"
+  })
+}
+
+test "a restart ends nobody's visit, and isn't saved up until they leave" with scenarios {
+  with_showroom(["small"], () => {
+    wake_on_small("has wiki 2 9000\n")
+    begin_visit("wiki")
+    expect ask("restart wiki") == "error not-now\n"
+    expect send("guest", "more") == "" and receive("wiki") == "more"
+    end_visit("wiki")
+    expect receive("small") == ""
+    expect ask("restart wiki") == "ok\n" and receive("small") == "stop wiki\n"
+  })
+}

@@ -1,12 +1,13 @@
 // Chooses a host for each demo that's wanted, and what to put away for it. A plan is made afresh
 // after every event, and gives no orders itself.
-part plan_reserved
+part plan_reserved, plan_restarts
 
 import ./agenda { Agenda }
 import ./allotment
 import ./catalog { Catalog, Environment }
 import ./eviction { Eviction }
 import ./host { Host }
+import ./restart { Restart }
 import ./room { Evictable, Room }
 
 // Where a demo is to run. Each plan hands `failed_on` to the next, until the demo is open or has
@@ -18,6 +19,7 @@ pub data Demand {
   taking_turns: List<Text>,  // those whose visitors have begun to go through
   agenda: Agenda,
   reserved: Map<Text, Text>,             // the host of each demo whose span has begun, in order
+  restarts: Map<Text, Restart>,          // by demo, the oldest first
   destinations: Map<Text, Destination>,  // the last plan's choices
 }
 
@@ -54,6 +56,7 @@ type Planner {
   rooms: Map<Text, Room>,
   destinations: Map<Text, Destination> = Map(),
   lost_services: List<LostService> = [],
+  anchors: Map<Text, Text> = Map(),  // the host that each restart has to stay on, by demo
 }
   claim every _, room in @rooms { identical(room.catalog, @catalog) }
 
@@ -71,6 +74,7 @@ pub fn make(catalog: Catalog, hosts: Map<Text, Host>, demand: Demand, now: Monot
   }
 
   var planner = Planner { catalog, hosts, demand, granted, now, rooms }
+  planner.anchor_restarts()
   planner.protect_work_done(:outside_reserved_room)
   planner.protect_warmed()
 
@@ -85,6 +89,7 @@ pub fn make(catalog: Catalog, hosts: Map<Text, Host>, demand: Demand, now: Monot
   }
 
   if not demand.reserved.is_empty() { planner.honor_reservations() }
+  planner.keep_room_for_restarts()
 
   var failed = Set<Text>()
   for demo in demand.waiting {
@@ -95,7 +100,7 @@ pub fn make(catalog: Catalog, hosts: Map<Text, Host>, demand: Demand, now: Monot
 
   planner.protect_warmed()
   planner.reclaim_reserved_room()
-  for demo in demand.agenda.due { planner.place(demo, :not_warmed) }
+  for demo in demand.agenda.due + demand.restarts.keys() { planner.place(demo, :not_warmed) }
 
   evictions = Map.of_pairs(planner.rooms.map((host, room) => (host, room.evicted)))
   promised = Map.of_pairs(planner.rooms.map((host, room) => (host, room.promised.values())))
@@ -209,6 +214,7 @@ fn Planner.offers(
 
 // A demo that's awake, or may be on a host that's out of touch or stuck, doesn't start elsewhere.
 fn Planner.candidates(self, demo: Str) -> List<Text> {
+  if @anchors.get(demo) is some(host) { return [host] }
   holders = @holders(demo)
   if holders.is_empty() and not @is_in_doubt(demo) { @rooms.keys() } else { holders }
 }

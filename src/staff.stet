@@ -5,12 +5,14 @@ import server/listener
 import server/rules
 import ./bookings { Booking, BookingError, Minutes, database }
 import ./hub
+import ./restart { RestartError }
 import ./wire { Refusal }
 
 type Command =
   | book(demo: Text, start: Moment, minutes: Minutes)
   | reserve(demo: Text, start: Moment, minutes: Minutes, host: Text?)
   | cancel(demo: Text, start: Moment)
+  | restart(demo: Text)
   | bookings
   | status
 
@@ -22,6 +24,7 @@ fn parse_command(line: Str) -> Command? {
     ["reserve", demo, start, minutes, host] =>
       :reserve(demo, try parse_time(start), try parse_minutes(minutes), host)
     ["cancel", demo, start] => :cancel(demo, try parse_time(start))
+    ["restart", demo] => :restart(demo)
     ["bookings"] => :bookings
     ["status"] => :status
     else => none
@@ -50,6 +53,7 @@ fn run(command: Command, person: Str) -> Text {
     :reserve(demo, start, minutes, host) =>
       return "reserved {reserve(Booking { demo, start, minutes, booked_by: person, host })}\n"
     :cancel(demo, start) => cancel(demo, start)
+    :restart(demo) => restart_demo(demo)
     :bookings => return hub.describe_bookings(database.state(), Clock.now())
     :status => return hub.describe()
   }
@@ -104,6 +108,16 @@ fn cancel(demo: Str, start: Moment) {
   }
 
   if not was_booked { fail Refusal.unknown_booking }
+}
+
+fn restart_demo(demo: Str) {
+  hub.restart(demo) catch RestartError(reason) {
+    fail match reason {
+      :unknown_demo => Refusal.unknown_demo
+      :asleep => Refusal.asleep
+      :not_now => Refusal.not_now
+    }
+  }
 }
 
 fn report_save_failure(cause: error.Error) -> Refusal {

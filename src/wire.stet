@@ -20,6 +20,8 @@ pub table Refusal | word: Str {
   reserved        | "reserved"
   unknown_host    | "unknown-host"
   no_room         | "no-room"
+  asleep          | "asleep"
+  not_now         | "not-now"
   not_saved       | "not-saved"
   maybe_saved     | "maybe-saved"
 }

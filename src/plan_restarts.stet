@@ -1,0 +1,30 @@
+// The steps of a plan that look after the restarts that are under way.
+part of plan
+
+// A restart stays on its host until a start fails there.
+fn Planner.anchor_restarts(edit self) {
+  for demo, restart in @demand.restarts {
+    host = restart.host()
+    if not @failed_on(demo).has(host) { @anchors[demo] = host }
+  }
+}
+
+// One that has lost its room, as it can to a reservation, is free to go elsewhere.
+fn Planner.keep_room_for_restarts(edit self) {
+  for demo, host in copy @anchors {
+    if @make_room_to_restart(demo, host) {
+      @set_aside(demo, host)
+      @destinations[demo] = Destination { host, failed_on: @failed_on(demo) }
+    } else {
+      @anchors.swap_remove(demo)
+    }
+  }
+}
+
+fn Planner.make_room_to_restart(edit self, demo: Str, host: Str) -> Bool {
+  if @hosts[host].is_stuck_on(demo, @now) { return true }  // The old run still has the room.
+  needs = @catalog.needs(demo)
+  victims = @rooms[host].eviction_for(needs, :not_warmed) else return false
+  @rooms[host].reserve(needs, victims)
+  true
+}
