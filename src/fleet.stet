@@ -22,19 +22,21 @@ pub type Fleet {
   taking_turns: List<Text> = [],  // those of `waiting` that have been open during the wait
   destinations: Map<Text, Destination> = Map(),
   pub readonly restarts: Map<Text, Restart> = Map(),  // those under way, by demo, the oldest first
-  pub readonly failed: Set<Text> = Set(),             // demos whose visitors wait in vain
+  new_runs: Map<Text, Text> = Map(),  // the host of each restarted demo whose callers still wait
+  pub readonly failed: Set<Text> = Set(),  // demos whose visitors wait in vain
 }
   claim every _, host in @hosts { host.follows(@catalog) }
   claim every method { identical(@catalog, old @catalog) }
 
-  // The relay never makes a second copy of a demo. Only an agent's list can bring one.
+  // The relay never makes a second copy of a demo. Only an agent's list can bring one, though a
+  // restart may then replace the copy that it stopped.
   claim every method except [join] {
     every demo: Text, first: Text, second: Text {
       if @catalog.has_demo(demo)
           and first != second
           and @has_run(first, demo)
           and @has_run(second, demo) {
-        (old self).has_run(first, demo) and (old self).has_run(second, demo)
+        (old self).has_copy(first, demo) and (old self).has_copy(second, demo)
       }
     }
   }
@@ -53,6 +55,10 @@ pub type Fleet {
 
 spec fn Fleet.has_run(self, host: Str, name: Str) -> Bool {
   @hosts.get(host) is some(found) and found.runs.has(name)
+}
+
+spec fn Fleet.has_copy(self, host: Str, demo: Str) -> Bool {
+  @has_run(host, demo) or @restarts.get(demo) == Restart { origin: host }
 }
 
 pub spec fn Fleet.waiting_count(self, demo: Str) -> Int { @waiting.get(demo) else 0 }
@@ -167,19 +173,19 @@ pub fn Fleet.stop_waiting(edit self, demo: Str) {
 }
 
 // A host that comes back may bring a second copy of a demo. People who call the same demo expect to
-// meet, so the busiest copy gets them.
+// meet, so the busiest copy gets them, unless they were held for another's restart.
 pub fn Fleet.open_host(self, demo: Str) -> Text? {
   claim (result is none) == @is_closed(demo)
 
   if @restarts.has(demo) { return none }
   open = @hosts.keys()
     .filter(name => @hosts[name].link is :online and @hosts[name].open_port(demo) is not none)
-  busiest = open.max_by(name => @hosts[name].visitor_count(demo))
-  prove if busiest is some(host) and @hosts[host].open_port(demo) is some(port) {
+  best = open.max_by(name => (@new_runs.get(demo) == name, @hosts[name].visitor_count(demo)))
+  prove if best is some(host) and @hosts[host].open_port(demo) is some(port) {
     @leads_to_ready(Route { host, port }, demo)
   }
 
-  busiest
+  best
 }
 
 // Puts one waiting visitor through, if their demo is open.
@@ -252,7 +258,10 @@ fn Fleet.redirect_restarts(edit self) {
 }
 
 fn Fleet.end_finished_restarts(edit self) {
-  @restarts = @restarts.filter((demo, restart) => not @hosts[restart.host()].is_ready(demo))
+  finished = @restarts.filter((demo, restart) => @hosts[restart.host()].is_ready(demo))
+  for demo, restart in finished { @new_runs[demo] = restart.host() }
+  @new_runs = @new_runs.filter((demo, _) => @waiting.has(demo))
+  @restarts.retain((demo, _) => not finished.has(demo))
 }
 
 // Makes a plan, and orders each step of it that can be taken now. `appointments` has the time until
@@ -322,10 +331,12 @@ fn Fleet.wake(
 ) {
   proved require @catalog.environments.get(environment.name) == environment
 
-  // A demo isn't started while any host has a run of it, or has yet to say what it runs.
+  // A demo isn't started while any host has a run of it, or has yet to say what it runs. Only a
+  // restart, on the host of its old run, doesn't mind another copy.
+  spec is_origin = (old @restarts).get(environment.name) == Restart { origin: host }
   claim every _, other in old @hosts {
     if environment.kind is :demo
-        and (other.runs.has(environment.name) or other.link is :awaited(_)) {
+        and ((other.runs.has(environment.name) and not is_origin) or other.link is :awaited(_)) {
       identical(self, old self)
     }
   }
@@ -340,9 +351,16 @@ fn Fleet.wake(
       <= @hosts[host].capacity
   }
 
-  may_be_running = @hosts.any((_, other) => other.may_be_running(environment.name))
-  if environment.kind is :demo and may_be_running { return }
+  if environment.kind is :demo and not @may_start(environment.name, host) { return }
 
   // A plan counts what's stopping as free, but a reserved demo mustn't be left to wait for that.
   if @hosts[host].leaves_room(environment, promised) { @hosts[host].wake(environment, now) }
+}
+
+fn Fleet.may_start(self, demo: Str, host: Str) -> Bool {
+  if @restarts.get(demo) is some(Restart { origin, fallback: none }) {
+    return host == origin and not @hosts.any((_, other) => other.link is :awaited(_))
+  }
+
+  not @hosts.any((_, other) => other.may_be_running(demo))
 }

@@ -932,3 +932,62 @@ test "a restart that has gone to another host is forgotten if either agent hangs
   bench.return_with(each("h0", "h1"), 4, ["db"])
   expect bench.settle() == ""
 }
+
+test "of two copies, the one that a caller would join is restarted, and callers wait for it" {
+  var bench = Bench(showroom, [4, 4])
+  for host in ["h0", "h1"] { bench.return_with(host, 4, ["wiki"]) }
+  if each(true, false) { bench.fleet.hang_up(each("h0", "h1"), at(0s)) }
+  bench.fleet.arrive("wiki")
+  host = bench.fleet.admit("wiki")?.host else panic("it's open")
+  expect bench.restart("wiki") fails :not_now
+  bench.leave("wiki")
+
+  bench.restart("wiki")
+  bench.fleet.arrive("wiki")
+  expect bench.step() == "{host} stop wiki" and bench.fleet.admit("wiki") is none
+  bench.report(host, :stopped("wiki"))
+  bench.restart("wiki")
+  expect bench.step() == "{host} start wiki" and bench.fleet.admit("wiki") is none
+  bench.report(host, :ready("wiki", 9001))
+  expect bench.step() == "" and bench.fleet.admit("wiki") == Route { host, port: 9001 }
+}
+
+test "those who were held join the new run, though a busier copy has come back meanwhile" {
+  var bench = Bench(showroom, [4, 4])
+  _ = bench.enter("wiki")
+  bench.fleet.hang_up("h0", at(0s))
+  bench.return_with("h1", 4, ["wiki"])
+  bench.restart("wiki")
+  for _ in 0..2 { bench.fleet.arrive("wiki") }
+  bench.return_with("h0", 4, ["wiki"])
+  expect bench.settle() == "h1 stop wiki, h1 start wiki"
+  for _ in 0..2 {
+    expect bench.fleet.admit("wiki")?.host == "h1" and bench.step() == ""
+    bench.fleet.release("h1", "wiki", at(0s))
+  }
+
+  bench.fleet.arrive("wiki")
+  expect bench.fleet.admit("wiki")?.host == "h0"
+}
+
+test "if a restart's start fails, its callers join the other copy, and no third is made" {
+  var bench = Bench(showroom, [4, 4, 4])
+  _ = bench.drop_in("crm")
+  bench.restart_up_to_start("crm")
+  bench.fleet.arrive("crm")
+  bench.report("h0", :stopped("crm"))
+  if each(true, false) { expect bench.step() == "h1 start db" }
+  bench.return_with("h2", 4, ["db", "crm"])
+  bench.report("h1", :ready("db", 5432))
+  expect bench.settle() == "" and bench.fleet.admit("crm")?.host == "h2"
+}
+
+test "a restart keeps its room while a new relay waits for its other hosts" {
+  var bench = Bench { fleet: Fleet(Catalog(showroom), ["h0", "h1"], at(0s)) }
+  bench.return_with("h0", 4, ["wiki"])
+  bench.restart("wiki")
+  bench.fleet.arrive("erp")
+  expect bench.settle() == "h0 stop wiki"
+  bench.elapsed = 30s
+  expect bench.step() == "h0 start wiki"
+}

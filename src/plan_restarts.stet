@@ -1,11 +1,13 @@
 // The steps of a plan that look after the restarts that are under way.
 part of plan
 
-// A restart stays on its host until a start fails there.
+// A restart stays on its host until a start fails there. Once it has left its origin, it makes do
+// with any other copy.
 fn Planner.anchor_restarts(edit self) {
   for demo, restart in @demand.restarts {
     host = restart.host()
-    if not @failed_on(demo).has(host) { @anchors[demo] = host }
+    is_needless = restart.fallback is not none and @holders(demo).any(other => other != host)
+    if not is_needless and not @failed_on(demo).has(host) { @anchors[demo] = host }
   }
 }
 
