@@ -1,6 +1,7 @@
 // Which of the reservations whose spans have begun get room on their host.
 import ./catalog { Catalog, Units }
 import ./host { Host }
+import ./restart { Restart }
 
 // Those of `demos` that fit beside `taken` and one another, where the earlier ones go first.
 fn fitting(
@@ -23,14 +24,16 @@ fn fitting(
 }
 
 // The demos that have room set aside on the host. That's all that are reserved there, unless it has
-// returned too small.
+// returned too small. Those being restarted there come first, since what already runs stays.
 pub fn granted(
   catalog: Catalog,
   reserved: Map<Text, Text>,
+  restarts: Map<Text, Restart>,
   host: Str,
   capacity: Units,
 ) -> List<Text> {
   fitting(catalog, reserved.filter((_, own) => own == host).keys(), Map(), capacity)
+    .sorted_by(demo => restarts.get(demo)?.host() != host)
 }
 
 // Those of the host's `granted` demos whose room other demos' visitors have, connected or waiting.

@@ -214,7 +214,14 @@ pub fn Fleet.release(edit self, host: Str, demo: Str, now: MonotonicTime) {
 }
 
 // Orders the demo's stop, unless it's starting or being restarted already. Plans see to the rest.
-pub fn Fleet.restart(edit self, demo: Str, now: MonotonicTime) {
+// `appointments` and `reserved` are as for `advance`.
+pub fn Fleet.restart(
+  edit self,
+  demo: Str,
+  appointments: Map<Text, Duration>,
+  reserved: Map<Text, Text>,
+  now: MonotonicTime,
+) {
   if not @catalog.has_demo(demo) { fail RestartError.unknown_demo }
   if @restarts.has(demo) { return }
   host = @host_to_restart(demo)
@@ -222,6 +229,12 @@ pub fn Fleet.restart(edit self, demo: Str, now: MonotonicTime) {
   if not @hosts[host].is_ready(demo) or @hosts[host].is_in_use(demo) or @is_taking_turns(demo) {
     fail RestartError.not_now
   }
+
+  // It isn't stopped unless a plan would give it its room back.
+  var trial = copy self
+  trial.begin_restart(demo, host, now)
+  trial.advance(appointments, reserved, now)
+  if trial.restarts.get(demo) != (Restart { origin: host }) { fail RestartError.not_now }
 
   @begin_restart(demo, host, now)
 }

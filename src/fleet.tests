@@ -822,7 +822,9 @@ test "a reserved demo isn't made late by its host's return while a slow service 
 
 // Restarts
 
-fn Bench.restart(edit self, name: Str) { @fleet.restart(name, at(@elapsed)) }
+fn Bench.restart(edit self, name: Str) {
+  @fleet.restart(name, @appointments, @reserved, at(@elapsed))
+}
 
 // Restarts it on h0, whose agent is then told to start it.
 fn Bench.restart_up_to_start(edit self, name: Str) {
@@ -990,4 +992,72 @@ test "a restart keeps its room while a new relay waits for its other hosts" {
   expect bench.settle() == "h0 stop wiki"
   bench.elapsed = 30s
   expect bench.step() == "h0 start wiki"
+}
+
+test "on an overfull host, a demo is only restarted if what's merely idle can make room for it" {
+  var bench = Bench(showroom, [6, 8])
+  bench.return_with("h0", 4, ["wiki", "erp"])
+  is_visited = each(true, false)
+  if is_visited { _ = bench.enter("erp") } else { bench.appointments["erp"] = 0s }
+  expect bench.restart("wiki") fails :not_now
+  expect bench.drop_in("wiki") == ""
+
+  if is_visited { bench.leave("erp") } else { bench.appointments.clear() }
+  bench.restart("wiki")
+  expect bench.settle() == "h0 stop wiki, h0 stop erp, h0 start wiki"
+}
+
+test "a demo that has outgrown its host isn't restarted" {
+  var bench = Bench(showroom, [4])
+  bench.fleet.hang_up("h0", at(0s))
+  expect bench.fleet.join("h0", 4, [Found { name: "suite", size: 2, port: 9000 }], at(0s))
+  expect bench.restart("suite") fails :not_now
+  expect bench.enter("suite") == ""
+}
+
+test "a demo isn't restarted in another's reserved room" {
+  var bench = Bench(showroom, [4, 8])
+  _ = bench.drop_in("wiki")
+  _ = bench.enter("shop")
+  bench.reserve("erp", "h0")
+  if each(true, false) { expect bench.settle() == "h1 start erp" }
+  expect bench.restart("wiki") fails :not_now
+}
+
+test "a span that begins midway takes a restart's room, and the restart goes elsewhere if it can" {
+  (capacity, orders) = each((1, "h0 start erp"), (2, "h0 start erp, h1 start wiki"))
+  var bench = Bench(showroom, [4, Units(capacity)])
+  bench.return_with("h0", 4, ["wiki"])
+  bench.restart("wiki")
+  expect bench.step() == "h0 stop wiki"
+  bench.reserve("erp", "h0")
+  expect bench.step() == ""
+  bench.report("h0", :stopped("wiki"))
+  expect bench.settle() == orders
+}
+
+test "a span that begins midway takes idle room before a restart's" {
+  var bench = Bench(showroom, [7])
+  for name in ["crm", "erp"] { _ = bench.drop_in(name) }
+  bench.restart("crm")
+  bench.reserve("wiki", "h0")
+  expect bench.settle() == "h0 stop crm, h0 stop erp, h0 start wiki, h0 start crm"
+}
+
+test "a reserved demo that's awake on another host is restarted there" {
+  var bench = Bench(showroom, [4, 8])
+  bench.return_with("h1", 8, ["db", "crm"])
+  bench.reserve("crm", "h0")
+  bench.fleet.arrive("suite")
+  bench.restart("crm")
+  expect bench.settle() == "h1 stop crm, h1 start crm"
+}
+
+test "a reserved demo's restart doesn't give its room to an earlier one that's crowded out" {
+  var bench = Bench(showroom + [demo("blog", 2)], [4])
+  _ = bench.drop_in("wiki")
+  _ = bench.enter("shop")
+  for name in ["blog", "wiki"] { bench.reserve(name, "h0") }
+  bench.restart("wiki")
+  expect bench.settle() == "h0 stop wiki, h0 start wiki"
 }

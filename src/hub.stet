@@ -127,9 +127,9 @@ pub fn describe_bookings(calendar: Calendar, now: Moment) -> Text {
 }
 
 // The demo is found idle and its stop is ordered in one change, so no visitor can come between.
-pub fn restart(demo: Str) {
+pub fn restart(demo: Str, appointments: Map<Text, Duration>, reserved: Map<Text, Text>) {
   shared_state.change(Hub, (state, tx) => {
-    state.fleet.restart(demo, Clock.monotonic())
+    state.fleet.restart(demo, appointments, reserved, Clock.monotonic())
     state.ask_for_plan(edit tx)
   })
 }

@@ -44,7 +44,7 @@ fn find_troubles(
   var troubles = Map<Text, Trouble>()
   for name, host in fleet.hosts {
     if host.link is not :online { continue }
-    granted = allotment.granted(fleet.catalog, reserved, name, host.capacity)
+    granted = allotment.granted(fleet.catalog, reserved, fleet.restarts, name, host.capacity)
     troubles[name] = Trouble {
       overloads: reservation.overloads(fleet.catalog, reservations, name, host.capacity),
       crowded_out: allotment.crowded_out(fleet.catalog, granted, host, fleet.waiting.keys()),

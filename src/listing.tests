@@ -62,3 +62,14 @@ test "a reservation is still listed once its demo or its host has left the catal
   calendar = calendar_of([("erp", 0s), ("shop", 0s), ("wiki", 0s)])
   expect describe(calendar, fleet, nine).lines().size == 3 and at_risk(calendar, fleet) == expected
 }
+
+test "a restart doesn't change which reservation is at risk" {
+  calendar = calendar_of([("erp", 0s), ("wiki", 1m)])
+  var fleet = fleet_of(6, ["db", "shop", "wiki"])
+  fleet.arrive("shop")
+  expect at_risk(calendar, fleet) == "erp"
+  appointments = calendar.time_until_next(fleet.catalog.demo_names(), nine)
+  reserved = calendar.reserved_hosts(fleet.catalog, appointments, nine)
+  fleet.restart("wiki", appointments, reserved, at(0s))
+  expect at_risk(calendar, fleet) == "erp"
+}

@@ -68,7 +68,7 @@ pub fn make(catalog: Catalog, hosts: Map<Text, Host>, demand: Demand, now: Monot
     if host.link is :online {
       rooms[name] =
         Room.of(host, catalog, now, environment => demand.agenda.cost_of_putting_away(environment))
-      demos = allotment.granted(catalog, demand.reserved, name, host.capacity)
+      demos = allotment.granted(catalog, demand.reserved, demand.restarts, name, host.capacity)
       if not demos.is_empty() { granted[name] = demos }
     }
   }

@@ -111,7 +111,12 @@ fn cancel(demo: Str, start: Moment) {
 }
 
 fn restart_demo(demo: Str) {
-  hub.restart(demo) catch RestartError(reason) {
+  catalog = hub.shared_catalog()
+  calendar = database.state()
+  now = Clock.now()
+  appointments = calendar.time_until_next(catalog.demo_names(), now)
+  reserved = calendar.reserved_hosts(catalog, appointments, now)
+  hub.restart(demo, appointments, reserved) catch RestartError(reason) {
     fail match reason {
       :unknown_demo => Refusal.unknown_demo
       :asleep => Refusal.asleep
