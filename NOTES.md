@@ -91,8 +91,9 @@ Restarts:
 - `restart` of a demo that's merely starting changes nothing, so that start gets no more protection.
 - A restart gets room after a host's reservations, and ahead of waiting visitors. If it needs more
   than it had, idle demos make way. Warmed ones only do for its callers.
-- If a reservation takes its room midway, other hosts are tried, as after a failed start. Only those
-  that are online and have room at that moment count. It then keeps the room that it finds.
+- If a reservation takes its room midway, or a stop that was to make room is stuck, other hosts are
+  tried, as after a failed start. Only those that are online and have room at that moment count. It
+  then keeps the room that it finds.
 - A restart is forgotten if the old run's agent hangs up, or that of the host that's being tried.
 - A restart waits out a stuck stop, and a new relay's wait for its hosts.
 - A reserved demo that's awake on another host is restarted there.

@@ -1061,3 +1061,14 @@ test "a reserved demo's restart doesn't give its room to an earlier one that's c
   bench.restart("wiki")
   expect bench.settle() == "h0 stop wiki, h0 start wiki"
 }
+
+test "a restart looks elsewhere if the stop that was to make its room is stuck" {
+  var bench = Bench(showroom, [6, 2])
+  bench.return_with("h0", 4, ["wiki", "erp"])
+  bench.restart("wiki")
+  expect bench.step() == "h0 stop wiki, h0 stop erp"
+  bench.report("h0", :stopped("wiki"))
+  expect bench.step() == ""
+  bench.elapsed += 2m
+  expect bench.step() == "h1 start wiki"
+}

@@ -89,6 +89,13 @@ fn Machine.could_take(self, name: Str) -> Bool {
   needs(name).all(need => @processes.has(need)) or size_of(held + needs(name)) <= @capacity
 }
 
+// A restart that's still on the machine of its old run.
+data Restart {
+  host: Text,
+  promised: List<Text>,  // the demos that had room set aside there when it began
+  last_order: Order? = none,
+}
+
 type World {
   fleet: Fleet,
   machines: Map<Text, Machine>,
@@ -99,6 +106,8 @@ type World {
   has_lost_a_host: Bool = false,
   let_down: Set<Text> = Set(),  // the wanted demos that a machine with room has failed
   has_reservations: Bool = false,
+  has_restarts: Bool = false,
+  restarts: Map<Text, Restart> = Map(),
   has_crowds: Bool,  // whether visitors come several at a time, and get in one by one
   midway: Map<Text, Text> = Map(),  // the host of each demo whose visitors wait for their turns
 }
@@ -112,6 +121,7 @@ fn World.new(has_crowds: Bool) -> World {
 fn World.now(self) -> Moment { Moment.epoch() + @elapsed }
 
 fn World.obey(edit self, host: Str, order: Order) {
+  @check_order_suits_restarts(host, order)
   match order {
     :start(name, size) => {
       expect not @machines[host].processes.has(name)
@@ -136,6 +146,26 @@ fn World.obey(edit self, host: Str, order: Order) {
       if edit @machines[host].processes.get(name) is some(process) {
         process.activity = :stopping
         process.done_at = @elapsed + stop_time
+      }
+    }
+  }
+}
+
+// A restart is one stop and then one start. Its services stay, and only a reservation gets its
+// room.
+fn World.check_order_suits_restarts(edit self, host: Str, order: Order) {
+  machine = @machines[host]
+  for restarted, edit restart in @restarts {
+    if restart.host != host { continue }
+    match order {
+      :stop(name) if name == restarted => expect replace(edit restart.last_order, order) is none
+      :start(name, _) if name == restarted =>
+        expect replace(edit restart.last_order, order) is some(:stop(_))
+      :stop(name) => expect not needs(restarted).has(name)
+      :start(name, _) => {
+        taken = size_of(machine.processes.keys() + needs(restarted) + [name])
+        is_reserved = @promised(host).any(one => needs(one).has(name))
+        expect is_reserved or machine.has_shrunk or taken <= machine.capacity
       }
     }
   }
@@ -173,8 +203,10 @@ fn World.check_start_leaves_reserved_room(self, host: Str, name: Str) {
     or size_of(machine.processes.keys() + reserved + [name]) <= machine.capacity
 }
 
-// What a reservation needs is only stopped by a failure, a move, or another reservation.
+// What a reservation needs is only stopped by a failure, a move, its restart or another
+// reservation.
 fn World.check_stop_spares_reservations(self, host: Str, name: Str) {
+  if @restarts.get(name)?.host == host { return }
   machine = @machines[host]
   promised = @promised(host)
   for one in @in_span().filter(booking => needs(booking.demo).has(name)) {
@@ -213,11 +245,51 @@ fn World.note_ended_turns(edit self) {
   )
 }
 
+// A restart only leaves its machine if a start fails, or a reservation has come since, or there's
+// no room because something else's stop is stuck.
+fn World.note_displaced_restarts(edit self) {
+  @restarts = @restarts.filter((name, restart) => {
+    if @fleet.restarts.get(name)?.host() == restart.host { return true }
+    promised = @promised(restart.host)
+    is_contested = promised != restart.promised and not promised.has(name)
+    host = @fleet.hosts[restart.host]
+    wanted = (promised + [name]).flat_map(one => needs(one))
+    is_blocked = host.runs.any((other, run) => other != name and run.is_stuck(at(@elapsed)))
+      and size_of(host.runs.keys() + wanted) > host.capacity
+    not is_contested and not is_blocked and not needs(name).any(need => host.has_failed(need))
+  })
+}
+
+fn World.restart(edit self, name: Str) {
+  appointments = @calendar.time_until_next(@fleet.catalog.demo_names(), @now())
+  reserved = @calendar.reserved_hosts(@fleet.catalog, appointments, @now())
+  open = @fleet.open_host(name)
+  was_under_way = @fleet.restarts.has(name)
+  @fleet.restart(name, appointments, reserved, at(@elapsed)) catch reason {
+    // Staff aren't refused without cause.
+    expect not @restarts.has(name)
+    host = open else return
+    is_busy = (@machines[host].visitors + @waiting).has(name)
+    expect reason is :not_now
+    expect is_busy or @machines[host].has_shrunk or @promised(host).any(other => other != name)
+    return
+  }
+
+  // A demo that has lost a service isn't open, but may be restarted too.
+  origin = @fleet.restarts.get(name)?.origin
+  expect open is none or origin == open
+  if not was_under_way and origin is some(host) {
+    expect not @restarts.has(name)
+    @restarts[name] = Restart { host, promised: @promised(host) }
+  }
+}
+
 fn World.run_relay(edit self) {
   appointments = @calendar.time_until_next(@fleet.catalog.demo_names(), @now())
   reserved = @calendar.reserved_hosts(@fleet.catalog, appointments, @now())
   @fleet.advance(appointments, reserved, at(@elapsed))
   @note_failures()
+  @note_displaced_restarts()
   @note_ended_turns()
   for host in @machines.filter((_, machine) => machine.is_connected).keys() {
     for order in @fleet.take_orders(host) { @obey(host, order) }
@@ -228,6 +300,7 @@ fn World.run_relay(edit self) {
     if @has_crowds and had_turn.has(name) {
       @waiting.push(name)
     } else if @fleet.admit(name) is some(route) {
+      expect not @restarts.has(name)
       had_turn.add(name)
       @midway[name] = route.host
       edit machine = @machines[route.host]
@@ -271,6 +344,7 @@ fn World.connect(edit self, host: Str) {
 
 fn World.disconnect(edit self, host: Str) {
   if replace(edit @machines[host].is_connected, false) { @fleet.hang_up(host, at(@elapsed)) }
+  @restarts.retain((_, restart) => restart.host != host)
 }
 
 // What it runs stays, even if that no longer fits.
@@ -283,6 +357,11 @@ fn World.resize(edit self, host: Str, capacity: Units) {
 fn World.deliver_report(edit self, host: Str) {
   if @machines[host].is_connected and @machines[host].unread_reports.pop_front() is some(report) {
     @fleet.report(host, report, at(@elapsed))
+    :ready(name, _) = report else return
+    restart = @restarts.get(name) else return
+    if restart.host == host and restart.last_order is some(:start(_, _)) {
+      @restarts.swap_remove(name)
+    }
   }
 }
 
@@ -338,9 +417,8 @@ fn World.booked(self, notice: fn(Str) -> Duration) -> List<Text> {
 
 fn World.wanted(self) -> List<Text> { @waiting + @booked(name => wake_time(name) + 5m) }
 
-// Whether the demo fits on some machine, beside those that are visited, waited for, warmed or
-// reserved. Where its own room is set aside, only the demos that visitors have there can be in the
-// way.
+// Whether the demo fits on some machine, beside those that are visited, waited for, warmed,
+// reserved or being restarted. Where its own room is set aside, warmed demos can't be in the way.
 fn World.has_room_for(self, name: Str) -> Bool {
   wanted = @wanted()
 
@@ -352,7 +430,8 @@ fn World.has_room_for(self, name: Str) -> Bool {
     promised = @promised(host)
     rivals = if promised.has(name) { @waiting } else { wanted }
     staying = machine.visitors + promised + rivals.filter(other => machine.processes.has(other))
-    room_taken(staying + [name]) <= machine.capacity
+    restarted = @fleet.restarts.filter((_, restart) => restart.host() == host).keys()
+    room_taken(staying + restarted + [name]) <= machine.capacity
   })
 }
 
@@ -375,6 +454,7 @@ fn World.run_smoothly(edit self, time: Duration) {
   for host in @machines.keys() { @connect(host) }
   for _ in 0..time / tick {
     was_reserved = @in_span()
+    restart_count = @fleet.restarts.size
     @elapsed += tick
     for host in @machines.keys() {
       done = @machines[host].processes.filter((_, process) => process.done_at <= @elapsed)
@@ -384,8 +464,9 @@ fn World.run_smoothly(edit self, time: Duration) {
 
     @run_relay()
 
-    // When a reservation ends, those who waited for its room may displace a booking as well.
-    is_contested = not @waiting.is_empty() and was_reserved.any(one => not @in_span().has(one))
+    // When a reservation or a restart ends, those who waited for its room may displace a booking.
+    is_contested = not @waiting.is_empty()
+      and (was_reserved.any(one => not @in_span().has(one)) or @fleet.restarts.size < restart_count)
     reserved = @in_span().map(one => one.demo)
     for one in demos {
       may_be_displaced = @is_making_way(one.name) or (is_contested and not reserved.has(one.name))
@@ -419,6 +500,8 @@ fn World.do_anything(edit self, edit rng: random.Rng, has_long_visits: Bool) {
     named: Text? = if rng.below(2) == 0 { host } else { none }
     return @reserve(name, @now() + 1m * rng.below(12), Minutes(1 + rng.below(30)), named)
   }
+
+  if @has_restarts and rng.below(5) == 0 { return @restart(name) }
 
   match rng.below(100) {
     0..=9 => for _ in 0..(if @has_crowds { 1 + rng.below(4) } else { 1 }) {
@@ -455,6 +538,7 @@ fn World.calm_down(edit self) {
     @run_relay()
   }
 
+  expect @restarts.is_empty() and @fleet.restarts.is_empty()
   for _, machine in @machines {
     expect machine.processes.all((_, process) => process.activity is :ready)
   }
@@ -498,5 +582,18 @@ test "the rules hold on a bad day with reservations, and the hosts rest during t
   world.have_bad_day(seed, has_long_visits)
   world.calm_down()
   world.elapsed += 1h  // Every span is over by then.
+  world.serve_everyone()
+}
+
+test "the rules hold on a bad day with restarts, and each of them ends" (
+  seed: u32,
+  has_long_visits: Bool,
+  has_crowds: Bool,
+  has_reservations: Bool,
+) {
+  var world = World { ..World(has_crowds), has_reservations, has_restarts: true }
+  world.have_bad_day(seed, has_long_visits)
+  world.calm_down()
+  world.elapsed += 1h
   world.serve_everyone()
 }
