@@ -1206,3 +1206,27 @@ test "a restart ends nobody's visit, and isn't saved up until they leave" with s
     expect ask("restart wiki") == "ok\n" and receive("small") == "stop wiki\n"
   })
 }
+
+test "a visitor who races with two restarts gets the old run untouched, or else the new one"
+    with scenarios {
+  lines = [("sam", "restart wiki\n"), ("kim", "restart wiki\n"), ("ann", "visit wiki\nhello")]
+  first = each(0..3)
+  with_showroom(["small"], () => {
+    wake_on_small("has wiki 2 9000\n")
+    sign_in_staff("kim")
+    listen_at("old", 9000)
+    listen_at("new", 9001)
+    replies = simulate(only: [], () => tasks.map_index(3, i => {
+      (name, line) = lines[(first + i) % 3]
+      send(name, line)
+    }))
+
+    outcome = replies.sorted().join("") + receive("small")
+    if outcome == "ok\nok\nstop wiki\n" {
+      expect send("small", "stopped wiki\n") == "start wiki 2\n"
+      expect send("small", "ready wiki 9001\n") == "" and receive("new") == "hello"
+    } else {
+      expect outcome == "error not-now\nerror not-now\nok\n" and receive("old") == "hello"
+    }
+  })
+}

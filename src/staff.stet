@@ -1,5 +1,6 @@
 // A staff member's connection, once they've signed in. Each answer ends with `ok` or an error.
 import error
+import tasks
 import time
 import server/listener
 import server/rules
@@ -111,6 +112,8 @@ fn cancel(demo: Str, start: Moment) {
 }
 
 fn restart_demo(demo: Str) {
+  // Each restart tries a plan, so a long batch of them mustn't keep the other connections waiting.
+  _ = tasks.yield_now()
   catalog = hub.shared_catalog()
   calendar = database.state()
   now = Clock.now()
