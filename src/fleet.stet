@@ -4,7 +4,7 @@ import net
 import ./agenda { Agenda }
 import ./catalog { Catalog, Environment, Units }
 import ./host { Host, Order }
-import ./plan { Demand, Destination }
+import ./plan { Demand, Destination, Plan }
 import ./restart { Restart, RestartError }
 
 // Something that an agent was already running when it dialed in. It has a port if it's ready.
@@ -34,8 +34,8 @@ pub type Fleet {
     every demo: Text, first: Text, second: Text {
       if @catalog.has_demo(demo)
           and first != second
-          and @has_run(first, demo)
-          and @has_run(second, demo) {
+          and @has_copy(first, demo)
+          and @has_copy(second, demo) {
         (old self).has_copy(first, demo) and (old self).has_copy(second, demo)
       }
     }
@@ -50,6 +50,11 @@ pub type Fleet {
 
   claim every method except [arrive, stop_waiting, admit] { identical(@waiting, old @waiting) }
 
+  // Only staff begin a restart.
+  claim every method except [restart, begin_restart] {
+    every demo, _ in @restarts { (old @restarts).has(demo) }
+  }
+
   // A demo stops being wanted when its last visitor stops waiting.
   claim every _, count in @waiting { count > 0 }
 
@@ -57,6 +62,7 @@ spec fn Fleet.has_run(self, host: Str, name: Str) -> Bool {
   @hosts.get(host) is some(found) and found.runs.has(name)
 }
 
+// A restart holds its copy's place between the stop and the start.
 spec fn Fleet.has_copy(self, host: Str, demo: Str) -> Bool {
   @has_run(host, demo) or @restarts.get(demo) == Restart { origin: host }
 }
@@ -78,6 +84,14 @@ spec fn adds_connected(was: Fleet, now: Fleet, host: Str, demo: Str, change: Int
   every place: Text, name: Text {
     now.connected_count(place, name)
       == was.connected_count(place, name) + if place == host and name == demo { change } else { 0 }
+  }
+}
+
+spec fn keeps_other_runs(was: Fleet, now: Fleet, demo: Str) -> Bool {
+  every host, earlier in was.hosts {
+    now.hosts.get(host) is some(later) and every name: Text {
+      name == demo or later.runs.get(name) == earlier.runs.get(name)
+    }
   }
 }
 
@@ -198,7 +212,10 @@ pub fn Fleet.admit(edit self, demo: Str) -> Route? {
 
   claim if result is some(route) { @leads_to_ready(route, demo) }
 
-  // Nobody is kept waiting for a demo that's ready.
+  // Nobody is put through to any copy of a demo while it's being restarted.
+  claim if (old @restarts).has(demo) { result is none }
+
+  // Otherwise nobody is kept waiting for a demo that's ready.
   claim if result is none { @is_closed(demo) }
 
   host = try @open_host(demo)
@@ -222,8 +239,25 @@ pub fn Fleet.restart(
   reserved: Map<Text, Text>,
   now: MonotonicTime,
 ) {
-  if not @catalog.has_demo(demo) { fail RestartError.unknown_demo }
+  // A refusal changes nothing, and nor does asking again during a restart.
+  claim if fails { identical(self, old self) }
+  claim if (old @restarts).has(demo) { succeeds and identical(self, old self) }
+
+  // Whoever calls after the `ok` is held.
+  claim if succeeds { @is_closed(demo) }
+
+  // Nobody who waits for an open demo has it taken away.
+  claim if (old @waiting).has(demo) and not (old self).is_closed(demo) { fails }
+
+  // The copy that a caller would have joined is told to stop, and no other demo or service is.
+  claim if succeeds and (old self).open_host(demo) is some(host) {
+    @restarts.has(demo) and @hosts[host].runs.get(demo)?.phase == some(:to_stop)
+  }
+
+  claim keeps_other_runs(old self, self, demo)
+
   if @restarts.has(demo) { return }
+  if not @catalog.has_demo(demo) { fail RestartError.unknown_demo }
   host = @host_to_restart(demo)
   if @hosts[host].runs[demo].phase is :to_start | :starting { return }
   if not @hosts[host].is_ready(demo) or @hosts[host].is_in_use(demo) or @is_taking_turns(demo) {
@@ -254,6 +288,14 @@ fn Fleet.is_taking_turns(self, demo: Str) -> Bool {
 }
 
 fn Fleet.begin_restart(edit self, demo: Str, host: Str, now: MonotonicTime) {
+  proved require @catalog.has_demo(demo)
+  proved require @hosts.get(host) is some(found)
+    and found.is_ready(demo)
+    and not found.is_in_use(demo)
+  claim @restarts.has(demo) and @hosts[host].runs.get(demo)?.phase == some(:to_stop)
+  claim keeps_other_runs(old self, self, demo)
+
+  prove every _, run in @hosts[host].runs { not run.environment.services.has(demo) }
   @put_away(host, demo, now)
   @restarts[demo] = Restart { origin: host }
   @destinations[demo] = Destination { host, failed_on: Set() }
@@ -300,6 +342,15 @@ pub fn Fleet.advance(
   next = plan.make(@catalog, @hosts, demand, now)
   @destinations = next.destinations
   @redirect_restarts()
+  @carry_out(next, now)
+
+  // A demo with no room for the service that it has lost has to stop, so that it can start
+  // elsewhere.
+  @put_away_broken(Set.of(@destinations.keys()), now)
+  @failed = next.failed
+}
+
+fn Fleet.carry_out(edit self, next: Plan, now: MonotonicTime) {
   for host, victims in next.evictions {
     for victim in victims { @put_away(host, victim.name, now) }
   }
@@ -309,11 +360,6 @@ pub fn Fleet.advance(
     host = destination.host
     for need in @catalog.needs(demo) { @wake(host, need, next.promised[host], now) }
   }
-
-  // A demo with no room for the service that it has lost has to stop, so that it can start
-  // elsewhere.
-  @put_away_broken(Set.of(@destinations.keys()), now)
-  @failed = next.failed
 }
 
 fn Fleet.tidy(edit self, wanted: Set<Text>, now: MonotonicTime) {

@@ -64,6 +64,15 @@ pub type Host {
   claim every method except [join, wake] { adds_no_run(old @runs, @runs) }
   claim every method except [join] { @capacity == old @capacity }
 
+  // A run that was told to stop is never taken to be ready again, unless an agent lists it so.
+  claim every method except [join] {
+    every name, run in old @runs {
+      if run.phase is :to_stop | :stopping and @runs.get(name) is some(kept) {
+        kept.phase is :to_stop | :stopping
+      }
+    }
+  }
+
   // Nothing that works is held to have failed.
   claim every name, run in @runs {
     if run.phase is :ready(_) { not @failures.has(name) }
