@@ -4,8 +4,8 @@
 1. Should `restart` work on a demo that has visitors? It gets `not-now` while anyone is connected to
    that copy or waits for a turn, since rules 1 and 8 outrank it. So one forgotten connection to a
    hung demo keeps staff from restarting it.
-2. Should `restart` stop a demo that its host couldn't start again, because the host is overfull, the
-   demo has grown or it's in reserved room? It gets `not-now`, even if another host has room.
+2. Should `restart` stop a demo that its host couldn't start again, because the host is overfull,
+   the demo has grown or it's in reserved room? It gets `not-now`, even if another host has room.
 
 ## Rules that must always hold
 1. A demo that I'm connected to is never put to sleep, and neither is a service that it uses.

@@ -3,7 +3,7 @@
 A TCP relay for a team with more demo environments than machines. A visitor calls a demo by name.
 The relay holds the connection, puts idle environments away if it needs room, has a host start the
 demo and its shared services, and then splices the visitor through. Booked demos are warmed ahead,
-and staff can reserve room for a meeting.
+and staff can reserve room for a meeting, or restart a demo that has hung.
 
 ## Running it
 
@@ -88,6 +88,7 @@ Send `staff TOKEN` to the `--control` port. Each answer ends with a line that's 
 | `book DEMO TIME MINUTES` | `ok`, or `error` with `unknown-demo`, `already-over`, `calendar-full` or `reserved` |
 | `reserve DEMO TIME MINUTES [HOST]` | `reserved HOST`, or `error` with `unknown-demo`, `already-over`, `calendar-full`, `unknown-host` or `no-room` |
 | `cancel DEMO TIME` | `ok`, or `error unknown-booking` |
+| `restart DEMO` | `ok`, or `error` with `unknown-demo`, `asleep` or `not-now` |
 | `bookings` | Lines of `booking DEMO TIME MINUTES WHO`. A reservation's ends with `reserved HOST` or `at-risk HOST` |
 | `status` | Lines of `host NAME STATE LOAD/CAPACITY`, `run HOST NAME STATE VISITORS` and `waiting DEMO VISITORS` |
 
@@ -126,6 +127,25 @@ A reservation is listed `at-risk` while its host isn't online, the host's reserv
 at some moment still to come in its span, or its span has begun and other demos' visitors have its
 room.
 
+### Restarts
+
+`restart DEMO` has the demo's host stop it and then start it, even if nobody has called or booked
+it. Its services are left running. The `ok` doesn't wait for the agent, so watch `status`. If the
+demo is already starting or being restarted, you get `ok` and nothing more happens.
+
+Meanwhile no walk-in or ordinary booking gets its room or its services', though a reservation whose
+span begins may. Whoever calls it is held, and put through to the new run. Of two copies, the one
+that a caller would join is restarted. If the start fails, other hosts with room are tried once
+each. The restart is over once the demo is ready, or no host is left to try. It's forgotten if its
+host's agent hangs up or the relay stops, which can leave the demo asleep.
+
+A refusal changes nothing, and leaves the connection open:
+- `unknown-demo`: it isn't a demo in the catalog. A service can't be restarted.
+- `asleep`: no host has it, or it's being put away.
+- `not-now`: **someone is connected to it or waits for a turn,** since a restart never ends a visit.
+  You also get this if its host is out of touch, its agent listed it with no port, or there would be
+  no room to start it there again, as when it's in another demo's reserved room.
+
 [NOTES.md](NOTES.md) says how room is made, and what happens when something fails.
 
 ## What's proved, and what's tested
@@ -137,25 +157,27 @@ agents. They assume the claims of Stet's libraries, and that `shared_state` comm
 | Proved | Only tested |
 |-|-|
 | While a visitor's ticket says that they're on a host, it's given no stop for their demo, or for a service that the catalog lists for it. Only leaving takes that ticket away, and each count of visitors is exactly the number of such tickets. | A visitor holds their ticket for as long as they're connected, and loses it if they reset or vanish. A demo isn't put away for room while someone waits for it. |
-| The relay never records a second copy of a demo, unless an agent dials in with one. The step that starts a demo does nothing while a host is still awaited after the relay's start. Each pending order is handed out, and is then no longer pending. | A crowd causes exactly one start. Orders reach the agent. |
+| The relay never records a second copy of a demo, unless an agent dials in with one, or a restart replaces one of the two. The step that starts a demo does nothing while a host is still awaited after the relay's start. Each pending order is handed out, and is then no longer pending. | A crowd causes exactly one start. Orders reach the agent. |
 | When a start is ordered, all that the host has fits the capacity that it last joined with. What its agent knows of keeps its room until the agent says otherwise, or has been out of touch for 30 seconds. A start that a host's record is asked for is ordered, if it's new, fits and has its services ready. | An agent's capacity, list and reports get to its host's record. A visited demo's lost service keeps its room, and is restarted. |
 | The demo is first sent what the visitor's connection has buffered. Each chunk that's read from one side is then written to the other, once and in order. Both sockets are set to reset, and a clean end is only passed on once one has been read. | Buffering those bytes while the visitor waits. Both directions run until they end, and a side's last words arrive before its reset. |
-| A visitor is only admitted on an online host where the demo and all its services are recorded as ready, and their try succeeds whenever there is one, unless they have to wait for a turn. They're spliced to a connection to that host's address, at the demo's port. | Waiting visitors are woken to try, or told why not. A failed start is tried on each other host with room, and nobody gets `start-failed` without cause. |
-| A visitor is held exactly if their demo isn't recorded as open when they get their ticket. An open demo admits a held visitor exactly when nobody with an earlier ticket is still held for it, and its last turn was at least 10 ms ago. Nothing else puts off a turn: not a departure, a new caller or another demo's crowd. | Tickets are given in the order of the calls. The first in line tries on time and is then dialed, whatever became of the dials before. Nothing of a crowd's is put away between its turns. |
+| A visitor is only admitted on an online host where the demo and all its services are recorded as ready, and their try succeeds whenever there is one, unless they have to wait for a turn or a restart. They're spliced to a connection to that host's address, at the demo's port. | Waiting visitors are woken to try, or told why not. A failed start is tried on each other host with room, and nobody gets `start-failed` without cause. |
+| A visitor is held exactly if their demo isn't recorded as open when they get their ticket, as it never is during a restart. An open demo admits a held visitor exactly when nobody with an earlier ticket is still held for it, and its last turn was at least 10 ms ago. Nothing else puts off a turn: not a departure, a new caller or another demo's crowd. | Tickets are given in the order of the calls. The first in line tries on time and is then dialed, whatever became of the dials before. Nothing of a crowd's is put away between its turns. |
 | A choice of what to put away on a host frees enough room, counts nothing twice, and takes no service from a demo that stays. One is found whenever putting away all that may go would be enough. The search always ends, and only a sum that overflowed could make it panic. | Working out how much room is free and what may go, picking the host, and carrying the choice out. The choice is cheap, and has nothing to spare. |
 | Given the other reservations that were found, a host is only chosen for a new one if, at every moment of its span, all that's reserved there fits and the demo isn't reserved on another. One is chosen whenever any that it may use is like that. The times at which a host's reservations don't fit are worked out exactly. | Finding those reservations, their spans and the online hosts' capacities. Which qualifying host is taken. Saving the choice, staff who race for a room, and `at-risk`. |
 | A choice of what to put away takes nothing that's marked as a reservation's, unless it's told that it may. The step that starts anything else leaves room for all that it's told is reserved and isn't running. The first row holds with reservations too, so none has a visited demo or its services stopped. | Marking what's reserved, and telling those two steps. So that no walk-in or booking gets a reserved demo's room is only tested, as are warming it and moving it. |
+| While a restart is on record, nobody is admitted to any copy of its demo, and asking again succeeds and changes nothing. A run that's marked to stop is never again recorded as ready, unless an agent dials in with it. Restarting an open demo marks the copy that a caller would join to stop, and touches no other demo or service. That's refused if anyone waits for it, and a refusal changes nothing. The first and third rows hold with restarts too. | A restart is only refused with cause. It keeps its room and its services, gets one start after the stop, tries other hosts, and stays on record for just as long as it should. Its held callers join the new run. |
 
 Bookings, warming, tokens, timeouts, closing on browsers, and reading and writing lines are only
 tested.
 
 `src/rules.tests` plays random days, in which agents also return with other capacities. In their
 calm spells, it checks that a booked demo is awake four minutes ahead whenever there has been room.
-On days with reservations, it also checks every start and stop against their spans.
+On days with reservations, it also checks every start and stop against their spans, and on days with
+restarts, that each is one stop and one start, and keeps its room.
 `test/run.stet` runs the built program, and so does `PROGRAM=tmp/main slow/load.py`, with 3,000 held
 visitors. `test/crowd.py` has it put 300 through to Python's http.server, and
-`test/full_calendar.py` gives it 10,000 reservations. Visitors who vanish are only tested on a
-simulated network.
+`test/full_calendar.py` gives it 10,000 reservations. `slow/restart_all.py` has it restart 999 demos
+at once. Visitors who vanish are only tested on a simulated network.
 
 ## The code
 
@@ -169,3 +191,6 @@ fleet and the crowds among the connections, which are served by `visitor.stet`, 
 begin, `allotment.stet` says which get room, and `plan_reserved.stet` has the plan's steps for them.
 `listing.stet` says which are at risk. `src/proofs/` has the lemmas for `eviction.stet` and
 `reservation.stet`.
+
+`fleet.stet` also begins and ends each restart. `restart.stet` is its record, and
+`plan_restarts.stet` has the plan's steps that keep its room.

@@ -1,5 +1,5 @@
 #!/usr/bin/env python3
-"""Asks the relay in $PROGRAM to restart every demo of a full catalog at once, and then asks again."""
+"""Asks the relay in $PROGRAM to restart every demo of a full catalog at once, and asks again."""
 import json
 import os
 import socket
