@@ -150,22 +150,29 @@ A refusal changes nothing, and leaves the connection open:
 
 ## What's proved, and what's tested
 
-The proofs are about the relay's own records: its hosts, and a ticket for each visitor. That those
-match the real machines and connections is only tested, with races, crashes, late reports and lost
-agents. They assume the claims of Stet's libraries, and that `shared_state` commits each change.
+The proofs are about the relay's own records of its hosts and visitors. They assume the claims of
+Stet's libraries, and that `shared_state` commits each change. Two gaps apply to every row below:
 
-| Proved | Only tested |
-|-|-|
-| While a visitor's ticket says that they're on a host, it's given no stop for their demo, or for a service that the catalog lists for it. Only leaving takes that ticket away, and each count of visitors is exactly the number of such tickets. | A visitor holds their ticket for as long as they're connected, and loses it if they reset or vanish. A demo isn't put away for room while someone waits for it. |
-| The relay never records a second copy of a demo, unless an agent dials in with one, or a restart replaces one of the two. The step that starts a demo does nothing while a host is still awaited after the relay's start. Each pending order is handed out, and is then no longer pending. | A crowd causes exactly one start. Orders reach the agent. |
-| When a start is ordered, all that the host has fits the capacity that it last joined with. What its agent knows of keeps its room until the agent says otherwise, or has been out of touch for 30 seconds. A start that a host's record is asked for is ordered, if it's new, fits and has its services ready. | An agent's capacity, list and reports get to its host's record. A visited demo's lost service keeps its room, and is restarted. |
-| The demo is first sent what the visitor's connection has buffered. Each chunk that's read from one side is then written to the other, once and in order. Both sockets are set to reset, and a clean end is only passed on once one has been read. | Buffering those bytes while the visitor waits. Both directions run until they end, and a side's last words arrive before its reset. |
-| A visitor is only admitted on an online host where the demo and all its services are recorded as ready, and their try succeeds whenever there is one, unless they have to wait for a turn or a restart. They're spliced to a connection to that host's address, at the demo's port. | Waiting visitors are woken to try, or told why not. A failed start is tried on each other host with room, and nobody gets `start-failed` without cause. |
-| A visitor is held exactly if their demo isn't recorded as open when they get their ticket, as it never is during a restart. An open demo admits a held visitor exactly when nobody with an earlier ticket is still held for it, and its last turn was at least 10 ms ago. Nothing else puts off a turn: not a departure, a new caller or another demo's crowd. | Tickets are given in the order of the calls. The first in line tries on time and is then dialed, whatever became of the dials before. Nothing of a crowd's is put away between its turns. |
-| A choice of what to put away on a host frees enough room, counts nothing twice, and takes no service from a demo that stays. One is found whenever putting away all that may go would be enough. The search always ends, and only a sum that overflowed could make it panic. | Working out how much room is free and what may go, picking the host, and carrying the choice out. The choice is cheap, and has nothing to spare. |
-| Given the other reservations that were found, a host is only chosen for a new one if, at every moment of its span, all that's reserved there fits and the demo isn't reserved on another. One is chosen whenever any that it may use is like that. The times at which a host's reservations don't fit are worked out exactly. | Finding those reservations, their spans and the online hosts' capacities. Which qualifying host is taken. Saving the choice, staff who race for a room, and `at-risk`. |
-| A choice of what to put away takes nothing that's marked as a reservation's, unless it's told that it may. The step that starts anything else leaves room for all that it's told is reserved and isn't running. The first row holds with reservations too, so none has a visited demo or its services stopped. | Marking what's reserved, and telling those two steps. So that no walk-in or booking gets a reserved demo's room is only tested, as are warming it and moving it. |
-| While a restart is on record, nobody is admitted to any copy of its demo, and asking again succeeds and changes nothing. A run that's marked to stop is never again recorded as ready, unless an agent dials in with it. Restarting an open demo marks the copy that a caller would join to stop, and touches no other demo or service. That's refused if anyone waits for it, and a refusal changes nothing. The first and third rows hold with restarts too. | A restart is only refused with cause. It keeps its room and its services, gets one start after the stop, tries other hosts, and stays on record for just as long as it should. Its held callers join the new run. |
+- **That the records match the real machines and connections is only tested,** with races, crashes,
+  late reports and lost agents.
+- **Deciding who gets room is only tested.** The *plan* does that, after each event. The first three
+  rows hold whatever it decides, even for a reservation or a restart. But nothing proves that a
+  visitor, a booking, a reservation or a restart gets its room, or keeps it.
+
+The two bugs that are named here are described in [REVIEWS.md](REVIEWS.md).
+
+| Rule | Proved | Only tested |
+|-|-|-|
+| A visited demo stays awake | While a visitor is recorded on a host, it's given no stop for their demo or its services. They stay on record until they're counted out, and the counts of visitors are exact. | A visitor is counted out when they leave, reset or vanish, and not before. A demo isn't put away for room while someone waits for it. |
+| A demo is started once | The relay never records a second copy of a demo, unless an agent dials in with one, or a restart replaces one of the two. The step that starts a demo does nothing while a new relay still waits for a host. When a host's orders are collected, each is handed out once. | A crowd causes exactly one start. Orders reach the agent. |
+| No host is overfilled | When a start is ordered, all that the host has fits the capacity that it last gave. What its agent knows of keeps its room until the agent says otherwise, or has been out of touch for 30 seconds. A host's record accepts any start that's new, fits and has its services ready. | An agent's capacity, list and reports get into the records. A visited demo's lost service is started again, though a walk-in can take its room between tries (bug 2). |
+| Bytes arrive in order | The demo is first sent the early bytes that were buffered. Each chunk that's read from one side is written to the other, once, before the next is read. A clean end is only passed on once one has been read, and both sockets are set to reset otherwise. | Buffering the early bytes. That the rest all arrives, which can fail for a slow reader once the demo has closed (bug 1). A side's last words arrive before its reset. |
+| Visitors get a ready demo | A visitor is only admitted on an online host where the demo and all its services are recorded as ready. If there is one, a visitor who tries is admitted, unless they have to wait for a turn or a restart. The relay dials that host's address, at the demo's port. | Waiting visitors are woken to try, or told why not. A failed start is tried on each other host with room, and nobody gets `start-failed` without cause. |
+| Held visitors take turns | A visitor is held exactly if their demo isn't open when they're recorded. An open demo admits a held visitor who tries exactly when nobody recorded earlier is still held for it, and its last turn was at least 10 ms ago. Nothing else puts off a turn: not a departure, a new caller or another demo's crowd. | Visitors are recorded as their lines are read, so two who call almost together may swap. The first in line tries on time and is dialed, whatever became of the dials before. Nothing of a crowd's is put away between its turns. |
+| Making room frees enough | A choice of what to put away on a host frees enough room, counts nothing twice, and takes no service from a demo that stays. One is found whenever putting away all that may go would be enough. The search always ends, and only a sum that overflowed could make it panic. | Working out how much room is free and what may go, picking the host, and carrying the choice out. The choice is cheap, and has nothing to spare. |
+| No room is reserved twice | Given the other reservations that were found, a host is only chosen for a new one if, at every moment of its span, all that's reserved there fits and the demo isn't reserved on another. One is chosen whenever any that it may use is like that. The times at which a host's reservations don't fit are worked out exactly. | Finding those reservations, their spans and the online hosts' capacities. Which qualifying host is taken. Saving the choice, staff who race for a room, and `at-risk`. |
+| A reservation keeps its room | What the plan marks as reserved isn't chosen to make room, unless the plan allows that. A start leaves free whatever room it's told to keep for others. | That the right things are marked and kept, and so that no walk-in or booking gets a reserved demo's room. Warming the demo, and moving it. |
+| A restart happens once, and nobody joins the old run | While a restart is on record, nobody is admitted to any copy of its demo, and asking again succeeds and changes nothing. A refusal changes nothing either. Restarting an open demo is refused if anyone waits for it. If it's accepted, the copy that a caller would join is marked to stop, and that run never counts as ready again unless an agent dials in with it. | A restart is only refused with cause, and stays on record for just as long as it should. It gets one start after the stop, tries other hosts, and its held callers join the new run. Its services stay, and idle demos only make way if it wouldn't fit otherwise. It keeps its room, but for bug 2. |
 
 Bookings, warming, tokens, timeouts, closing on browsers, and reading and writing lines are only
 tested.
