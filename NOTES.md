@@ -24,6 +24,8 @@
 11. A reservation never ends anyone's visit.
 12. While a restart is under way, nobody is put through to the old run.
 13. However many of us ask during one restart, the demo is restarted once.
+14. However slowly I read, I get all that the demo sent before it closed cleanly. The one exception
+    is if the demo's own system gives up on an answer of over 8 MB, as README.md describes.
 
 ## Other rules
 Visitors:
@@ -127,6 +129,11 @@ Failures:
   takes up to 200 seconds on a silent connection, and about 15 minutes if bytes were on their way.
 - If one side of a visit breaks off, or the relay dies, the other is reset. A side's last words are
   passed on first, but a slow reader loses what it had no room for yet.
+- If one side closes cleanly and the other stays, the visit ends once the closer's system has
+  forgotten the connection, which takes about two minutes. If the other is still receiving by then,
+  it ends two minutes after their system has it all.
+- What's sent to a side that has closed is dropped. The sender is reset, once it has received all
+  that the closer sent.
 - Stopping the relay ends all visits within five seconds, and leaves the demos running.
 
 Limits:

@@ -60,6 +60,11 @@ A waiting visitor who has closed their sending side still counts, and an ordinar
 same for a minute or two. So **a flood of callers who close while they wait gets others `busy`.**
 About 5,000 have been enough. It depends on the relay's file descriptors and memory.
 
+**Whatever either side sends before a clean close all arrives,** and then a clean end, however slowly
+the other reads. But a closed socket's own system drops what it hasn't sent if none is taken for
+some minutes. To prevent that, the relay reads ahead of a stalled reader by 256 KB a minute, and so
+holds up to 8 MB for them. A stall can still cost the end of a transfer that's larger than that.
+
 ### Host agents
 
 An agent is a program of yours that starts and stops things on one host. It connects to the

@@ -267,6 +267,23 @@ test "a visit outlasts a long silence, a reader's pause and the agent's connecti
   })
 }
 
+test "the relay reads only so far ahead of a stalled reader, and keeps the order" with scenarios {
+  (reader, writer) = each((0, 1), (1, 0))
+  page = List.filled_by(10 << 20, i => u8(i % 251))
+  with_relay(() => {
+    listener = net.listen("127.0.0.1", 9000)
+    expect dial_in("has wiki 2 9000\ncapacity 2\n") == "ok\n"
+    sides = [call_from_laptop("wiki"), accept(listener)]
+    expect sides[0].next() == some("ok\n".bytes)
+    :sent(count) = Net.write_counted(sides[writer], page, 10m) else panic("the write failed")
+    expect 8 << 20 <= count < 9 << 20
+
+    var heard = List<u8>()
+    while heard.size < count and sides[reader].next() is some(chunk) { heard.extend(chunk) }
+    expect heard == page[..count]
+  })
+}
+
 test "a visitor is told why they can't be put through" with scenarios {
   with_relay(() => {
     expect dial_in("has wiki 2 9000\ncapacity 2\n") == "ok\n"

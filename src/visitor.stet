@@ -36,10 +36,11 @@ fn serve(edit connection: listener.Connection, settings: Settings) {
   ["visit", demo] = line.words().list() else fail Refusal.bad_line
   visit = hub.arrive(demo) else fail Refusal.unknown_demo
   put_through(edit connection, visit, settings)
+  splice.wait_until_received(connection.socket)
 }
 
-// The demo stays awake because `visit` outlives this call.
-fn put_through(edit connection: listener.Connection, visit: Visit, settings: Settings) {
+// The demo stays awake because `visit` lasts until the end of this call.
+fn put_through(edit connection: listener.Connection, take visit: Visit, settings: Settings) {
   // The relay only dials the host that the visitor was counted on, at the port that it gave.
   claim before net.connect(address, port) {
     last Visit.admit returned some(route)
