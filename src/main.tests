@@ -881,24 +881,25 @@ fn bring_online(name: Str, inventory: Str) {
   expect send(name, "host {name}-{host_token}\n{inventory}") == "ok\n"
 }
 
-// These are the only hosts. They're online and empty, and sam has signed in.
-fn with_showroom(hosts: [Str], scene: fn()) {
-  tokens = hosts.map(name => "{name}:{name}-{host_token}").join(",")
+// These are the only hosts, with their capacities. They're online and empty, and sam has signed in.
+fn with_hosts(template: Str, hosts: [(Str, Int)], scene: fn()) {
+  tokens = hosts.map(((name, _)) => "{name}:{name}-{host_token}").join(",")
   settings = command_line.replace("rack:{host_token}", tokens)
-  addresses = hosts.map(name => "\"{name}\": \"127.0.0.1\"").join(", ")
+  addresses = hosts.map(((name, _)) => "\"{name}\": \"127.0.0.1\"").join(", ")
   scenarios.run(
     main,
     settings: settings.words().list(),
-    files: [("catalog.json", showroom_json.replace("ADDRESSES", addresses))],
+    files: [("catalog.json", template.replace("ADDRESSES", addresses))],
     () => {
-      for name in hosts {
-        bring_online(name, "capacity {if name == "big" { 8 } else { 4 }}\n")
-      }
-
+      for (name, capacity) in hosts { bring_online(name, "capacity {capacity}\n") }
       sign_in_staff("sam")
       scene()
     },
   )
+}
+
+fn with_showroom(hosts: [Str], scene: fn()) {
+  with_hosts(showroom_json, hosts.map(name => (name, if name == "big" { 8 } else { 4 })), scene)
 }
 
 fn tomorrow(clock: Str) -> Text { "2027-03-02T{clock}.000Z" }
@@ -1245,5 +1246,43 @@ test "a visitor who races with two restarts gets the old run untouched, or else 
     } else {
       expect outcome == "error not-now\nerror not-now\nok\n" and receive("old") == "hello"
     }
+  })
+}
+
+// Keeping room
+
+const warming_json = """
+  \{
+    "hosts": \{ADDRESSES},
+    "services": \{"db": \{"size": 2, "start_seconds": 60}},
+    "demos": \{
+      "crm": \{"size": 2, "start_seconds": 60, "services": ["db"]},
+      "wiki": \{"size": 2, "start_seconds": 10}
+    }
+  }
+  """
+
+fn book_in(demo: Str, time_left: Duration) {
+  expect ask("book {demo} {Clock.now() + time_left} 30") == "ok\n"
+  wait(1s)
+}
+
+test "a booked demo keeps its room while its service starts" with scenarios {
+  is_called = each(true, false)
+  with_hosts(warming_json, [("big", 4), ("small", 3)], () => {
+    book_in("crm", 7m)
+    expect receive("big") == "start db 2\n"
+    if is_called { expect send("ann", "visit wiki\n") == "" } else { book_in("wiki", 5m) }
+    expect receive("big") == "" and receive("small") == "start wiki 2\n"
+    expect send("big", "ready db 5432\n") == "start crm 2\n" and receive("small") == ""
+  })
+}
+
+test "a visitor with nowhere else to go displaces a booking whose service is starting"
+    with scenarios {
+  with_hosts(warming_json, [("big", 4)], () => {
+    book_in("crm", 7m)
+    expect receive("big") == "start db 2\n"
+    expect send("ann", "visit wiki\n") == "" and receive("big") == "start wiki 2\n"
   })
 }
