@@ -41,19 +41,22 @@ fn Bench.step(edit self) -> Text { describe(@take_orders()) }
 
 fn Bench.report(edit self, host: Str, report: Report) { @fleet.report(host, report, at(@elapsed)) }
 
+fn Bench.obey(edit self, orders: [(Text, Order)]) {
+  for (host, order) in orders {
+    match order {
+      :start(name, _) => @report(host, :ready(name, 9000))
+      :stop(name) => @report(host, :stopped(name))
+    }
+  }
+}
+
 // Has the agents obey until there are no more orders, and returns them all.
 fn Bench.settle(edit self) -> Text {
   var given = List<(Text, Order)>()
   for _ in 0..30 {
     orders = @take_orders()
     if orders.is_empty() { return describe(given) }
-    for (host, order) in orders {
-      match order {
-        :start(name, _) => @report(host, :ready(name, 9000))
-        :stop(name) => @report(host, :stopped(name))
-      }
-    }
-
+    @obey(orders)
     given.append(orders)
   }
 
@@ -1071,4 +1074,54 @@ test "a restart looks elsewhere if the stop that was to make its room is stuck" 
   expect bench.step() == ""
   bench.elapsed += 2m
   expect bench.step() == "h1 start wiki"
+}
+
+// Keeping room
+
+type Rival = caller | booking | reservation
+
+// Warms crm, and has "rival" come for room. If `is_slow`, that's before crm's first orders have
+// been answered. Returns whether crm then ends up on that host, and whether the rival gets a place.
+fn Bench.warm_against(edit self, rival: Rival, is_slow: Bool) -> (Bool, Bool)? {
+  first = @take_orders()
+  (host, _) = try first.first_where(((_, order)) => order is :start("db", _))
+  if not is_slow {
+    @obey(first)
+    _ = @settle()
+  }
+
+  match rival {
+    :caller => @fleet.arrive("rival")
+    :booking => @appointments["rival"] = -5m
+    :reservation => @reserve("rival", host)
+  }
+
+  _ = @settle()
+  if is_slow { @obey(first) }
+  _ = @settle()
+  (@fleet.open_host("crm") == host, @fleet.open_host("rival") is not none)
+}
+
+test "from its service's start, a demo that's being warmed keeps its room as if it were awake" (
+  seed: u32,
+) {
+  var rng = random.new(seed)
+  for _ in 0..30 {
+    others = ["idle", "booked", "rival"].map(name => demo(name, Units(1 + rng.below(3))))
+    listed = others + [service("db", Units(1 + rng.below(2))), demo("crm", 2, ["db"], 1h)]
+    var slow = Bench(listed, List.filled_by(1 + rng.below(2), _ => Units(4 + rng.below(4))))
+    if rng.below(2) == 0 { _ = slow.drop_in("idle") }
+    if rng.below(2) == 0 {
+      slow.appointments["crm"] = 1m
+    } else {
+      // It's warmed away from its own host, and outranks an ordinary booking.
+      if rng.below(2) == 0 { slow.appointments["booked"] = 2m }
+      _ = slow.settle()
+      slow.reserve("crm", "attic", 1m)
+    }
+
+    var quick = copy slow
+    rival = Rival.all[rng.below(3)]
+    expect slow.warm_against(rival, true) == quick.warm_against(rival, false)
+  }
 }
