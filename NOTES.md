@@ -58,6 +58,8 @@ Making room:
 
 Bookings:
 - A demo is warmed to be ready five minutes before its appointment, and kept warm until that ends.
+- From its first service's start, a demo that's being warmed keeps its room as one that's awake
+  does. So it does if that service was running already.
 - An ordinary booking doesn't reserve its room. A visitor who can get room in no other way displaces
   its demo, if nobody has joined that.
 - Warming displaces no other warmed demo, except for a reservation on its own host.

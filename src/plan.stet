@@ -8,7 +8,7 @@ import ./catalog { Catalog, Environment }
 import ./eviction { Eviction }
 import ./host { Host }
 import ./restart { Restart }
-import ./room { Evictable, Room }
+import ./room { Evictable, Hold, Room }
 
 // Where a demo is to run. Each plan hands `failed_on` to the next, until the demo is open or has
 // nowhere left to go, so that each host gets one try however long the others take.
@@ -88,6 +88,7 @@ pub fn make(catalog: Catalog, hosts: Map<Text, Host>, demand: Demand, now: Monot
     for demo, _ in hosts[host].parties { planner.restore_services(host, demo, :not_reserved) }
   }
 
+  planner.hold_room_for_warming()
   if not demand.reserved.is_empty() { planner.honor_reservations() }
   planner.keep_room_for_restarts()
 
@@ -167,6 +168,40 @@ fn Planner.protect_warmed(edit self) {
   }
 }
 
+// Once part of a demo that's being warmed is on its host, the rest keeps its room as if it were
+// awake. It can't count on the room of those who were ahead of it.
+fn Planner.hold_room_for_warming(edit self) {
+  due = Set.of(@demand.agenda.due)
+  for host in @rooms.keys() {
+    var holds = List<Hold>()
+    for demo, last in @demand.destinations {
+      if last.host != host { continue }
+      missing = @rooms[host].missing(@catalog.needs(demo))
+      if missing.is_empty() { continue }
+      yields_to: Evictable = if not due.has(demo) or not @has_begun(demo, host) {
+        :not_warmed
+      } else if @demand.reserved.has(demo) {
+        :any_idle
+      } else {
+        :not_reserved
+      }
+
+      for need in missing { holds.push(Hold { need, yields_to }) }
+    }
+
+    @rooms[host].hold(holds)
+  }
+}
+
+// Whether part of the demo is on the host, and the rest can follow. Its own host isn't counted,
+// since that sets its room aside anyway.
+fn Planner.has_begun(self, demo: Str, host: Str) -> Bool {
+  needs = @catalog.needs(demo)
+  needs.any(need => @rooms[host].has(need.name))
+    and not (@granted.get(host) is some(demos) and demos.has(demo))
+    and @usable_hosts(demo, needs, @failed_on(demo)).has(host)
+}
+
 // A demo in use mustn't move, so a service that it has lost gets its room here, even while it's too
 // soon to try that again.
 fn Planner.restore_services(edit self, host: Str, demo: Str, last_resort: Evictable) {
@@ -207,9 +242,11 @@ fn Planner.offers(
 ) -> List<Offer> {
   proved require @catalog.is_self_contained(needs)
 
-  @candidates(demo)
-    .filter(host => not failed_on.has(host) and not @is_barred(@hosts[host], needs))
-    .filter_map(host => @offer(host, needs, evictable))
+  @usable_hosts(demo, needs, failed_on).filter_map(host => @offer(host, needs, evictable))
+}
+
+fn Planner.usable_hosts(self, demo: Str, needs: [Environment], failed_on: Set<Text>) -> List<Text> {
+  @candidates(demo).filter(host => not failed_on.has(host) and not @is_barred(@hosts[host], needs))
 }
 
 // A demo that's awake, or may be on a host that's out of touch or stuck, doesn't start elsewhere.

@@ -6,6 +6,10 @@ import ./host { Host }
 // Whether what's being kept warm may be put away too, if it's for an ordinary booking or for any.
 pub type Evictable = not_warmed | not_reserved | any_idle
 
+// Room that's kept for something that has yet to start. A hold gives way to whoever may put away
+// what's `yields_to`, or more than that.
+pub data Hold { need: Environment, yields_to: Evictable }
+
 pub type Room {
   // This is negative if an agent dialed in with more than it has room for, or others are in the
   // room that's set aside.
@@ -14,6 +18,7 @@ pub type Room {
   idle: List<Resident> = [],  // those of `kept` that may still be put away
   warmed: Set<Text> = Set(),
   reserved: Set<Text> = Set(),  // what's warmed for a reservation, on this host or another
+  holds: List<Hold> = [],  // These aren't taken off `free`, and none is kept or promised.
   pub readonly promised: Map<Text, Environment> = Map(),  // what has room set aside here, in order
   pub readonly evicted: List<Environment> = [],
   pub readonly catalog: ProofOnly<Catalog>,
@@ -115,9 +120,22 @@ fn Room.size_to_find(self, missing: [Environment]) -> Int {
   missing.sum(need => if @promised.has(need.name) { 0 } else { Int(need.size) })
 }
 
-spec fn Room.would_fit(self, needs: [Environment], gone: [Resident]) -> Bool {
+// The room that has to be left for others.
+fn Room.size_held(self, needs: [Environment], evictable: Evictable) -> Int {
+  @holds.sum(hold => {
+    is_firm = Int(hold.yields_to) > Int(evictable)
+    if is_firm and not needs.any(need => need.name == hold.need.name) {
+      Int(hold.need.size)
+    } else {
+      0
+    }
+  })
+}
+
+spec fn Room.would_fit(self, needs: [Environment], evictable: Evictable, gone: [Resident]) -> Bool {
   @missing(needs).is_empty()
     or @missing(needs).sum(need => if @promised.has(need.name) { 0 } else { need.size })
+        + @size_held(needs, evictable)
       <= @free + eviction.total_size(gone)
 }
 
@@ -126,11 +144,11 @@ pub fn Room.eviction_for(self, needs: [Environment], evictable: Evictable) -> Ev
   proved require @catalog.is_self_contained(needs)
 
   // There's an answer whenever putting away all that may go would make room.
-  claim (result is not none) == @would_fit(needs, @candidates(needs, evictable))
+  claim (result is not none) == @would_fit(needs, evictable, @candidates(needs, evictable))
 
   // It makes room, and no demo that stays loses a service, whether it's idle, warmed or in use.
   claim if result is some(victims) {
-    @would_fit(needs, victims.residents)
+    @would_fit(needs, evictable, victims.residents)
       and eviction.is_drawn_from(victims.residents, @candidates(needs, evictable))
       and takes_users_along(victims.residents, @kept, @catalog)
   }
@@ -141,7 +159,8 @@ pub fn Room.eviction_for(self, needs: [Environment], evictable: Evictable) -> Ev
   }
 
   missing = @missing(needs)
-  shortfall = if missing.is_empty() { 0 } else { @size_to_find(missing) - @free }
+  if missing.is_empty() { return Eviction.empty() }
+  shortfall = @size_to_find(missing) + @size_held(needs, evictable) - @free
   if shortfall <= 0 { return Eviction.empty() }
   eviction.choose(@candidates(needs, evictable), shortfall)
 }
@@ -183,6 +202,32 @@ pub fn Room.keep_nothing_warm(edit self) {
   @reserved = Set()
 }
 
+// Takes as many of these as there's room for, in order. One that yields to everyone only keeps
+// those behind it from counting on its room.
+pub fn Room.hold(edit self, holds: [Hold]) {
+  var firmest = Map<Text, Hold>()
+  for hold in holds {
+    edit first = firmest.get_or_insert(hold.need.name, hold)
+    if Int(hold.yields_to) > Int(first.yields_to) { first.yields_to = hold.yields_to }
+  }
+
+  @holds = firmest.values()
+  @trim_holds()
+  @holds.retain(hold => hold.yields_to is not :not_warmed)
+  @holds.sort_by(hold => -Int(hold.yields_to))
+}
+
+// A hold ends once the plan has given it its room, or has left it none.
+fn Room.trim_holds(edit self) {
+  if @holds.is_empty() { return }
+  var spare = @free + @candidates([], :not_warmed).sum(resident => Int(resident.environment.size))
+  for hold in replace(edit @holds, []) {
+    if @has(hold.need.name) or @promised.has(hold.need.name) or hold.need.size > spare { continue }
+    spare -= hold.need.size
+    @holds.push(hold)
+  }
+}
+
 // Keeps the room that these need from the rest of the plan, whether or not they run.
 pub fn Room.set_aside(edit self, needs: [Environment], host: Host, now: MonotonicTime) {
   proved require @catalog.is_self_contained(needs)
@@ -195,6 +240,8 @@ pub fn Room.set_aside(edit self, needs: [Environment], host: Host, now: Monotoni
     @free -= max(need.size - @size_counted(need, host, now), 0)
     @promised[need.name] = need
   }
+
+  @trim_holds()
 }
 
 // How much `free` already allows for this.
@@ -239,4 +286,5 @@ pub fn Room.reserve(edit self, needs: [Environment], victims: Eviction) {
   @idle = @idle.filter(resident => @has(resident.environment.name))
   @pin(needs)
   @kept.add_all(names_of(needs))
+  @trim_holds()
 }
