@@ -1286,3 +1286,93 @@ test "a visitor with nowhere else to go displaces a booking whose service is sta
     expect send("ann", "visit wiki\n") == "" and receive("big") == "start wiki 2\n"
   })
 }
+
+const borrowing_json = """
+  \{
+    "hosts": \{ADDRESSES},
+    "services": \{"db": \{"size": 1, "start_seconds": 10}},
+    "demos": \{
+      "crm": \{"size": 2, "start_seconds": 60, "services": ["db"]},
+      "blog": \{"size": 1, "start_seconds": 10},
+      "wiki": \{"size": 1, "start_seconds": 10},
+      "chat": \{"size": 1, "start_seconds": 60}
+    }
+  }
+  """
+
+// The host's agent dials in again.
+fn redial(name: Str, inventory: Str) {
+  close(name)
+  wait(500ms)
+  bring_online(name, inventory)
+}
+
+// Lets time pass while these agents ping, and returns the orders that they get.
+fn orders_until(hosts: [Str], deadline: MonotonicTime) -> List<Text> {
+  var orders = List<Text>()
+  while Clock.monotonic() < deadline {
+    wait(min(10s, deadline - Clock.monotonic()))
+    for name in hosts {
+      for line in send(name, "ping\n").lines() {
+        if line != "pong" { orders.push("{name} {line}") }
+      }
+    }
+  }
+
+  orders
+}
+
+// A visitor joins crm, whose service then dies and fails to restart. Returns when that was.
+fn lose_visited_service() -> MonotonicTime {
+  begin_visit("crm")
+  expect send("small", "stopped db\n") == "start db 1\n"
+  failed_at = Clock.monotonic()
+  expect send("small", "stopped db\n") == ""
+  failed_at
+}
+
+fn expect_service_retried(failed_at: MonotonicTime) {
+  expect orders_until(["small"], failed_at + 59s).is_empty()
+  expect orders_until(["small"], failed_at + 62s) == ["small start db 1"]
+  expect send("small", "ready db 5432\n") == ""
+}
+
+test "a caller waits for their own stop, and doesn't borrow a lost service's room" with scenarios {
+  with_hosts(borrowing_json, [("small", 4)], () => {
+    redial("small", "{db_and_crm}has blog 1 9001\ncapacity 4\n")
+    failed_at = lose_visited_service()
+    expect send("ann", "visit wiki\n") == "" and receive("small") == "stop blog\n"
+    expect_service_retried(failed_at)
+    expect send("small", "stopped blog\n") == "start wiki 1\n"
+  })
+}
+
+test "a restart isn't lost to a caller whose stop is slow" with scenarios {
+  with_hosts(borrowing_json, [("small", 5)], () => {
+    redial("small", "{db_and_crm}has blog 1 9001\nhas chat 1 9002\ncapacity 5\n")
+    failed_at = lose_visited_service()
+    expect ask("restart chat") == "ok\n" and receive("small") == "stop chat\n"
+    called = Clock.monotonic()
+    expect send("ann", "visit wiki\n") == "" and receive("small") == "stop blog\n"
+    expect_service_retried(failed_at)
+
+    expect orders_until(["small"], called + 65s).is_empty()
+    expect send("small", "stopped chat\n") == "start chat 1\n"
+    expect orders_until(["small"], called + 130s).is_empty()
+    expect send("small", "stopped blog\n") == "start wiki 1\n"
+  })
+}
+
+test "a later caller doesn't borrow the room of one who waits for a service" with scenarios {
+  with_hosts(borrowing_json, [("small", 4)], () => {
+    redial("small", "has blog 1 9002\ncapacity 4\n")
+    listen_at("crm", 9000)
+    listen_at("wiki", 9001)
+    expect send("ann", "visit crm\n") == "" and receive("small") == "start db 1\n"
+    expect send("bo", "visit wiki\n") == "" and receive("small") == "stop blog\n"
+    expect send("small", "ready db 5432\n") == "start crm 2\n"
+    expect send("small", "stopped blog\n") == "start wiki 1\n"
+    expect send("small", "ready crm 9000\nready wiki 9001\n") == ""
+    expect receive("ann") == "ok\n" and receive("bo") == "ok\n"
+  })
+}
