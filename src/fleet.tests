@@ -1125,3 +1125,87 @@ test "from its service's start, a demo that's being warmed keeps its room as if 
     expect slow.warm_against(rival, true) == quick.warm_against(rival, false)
   }
 }
+
+// What the room is being kept for.
+type Claimant = lost_service | restart | caller | booking
+
+// Begins to want room for crm or its service, and returns the orders that this brings.
+fn Bench.claim_room(edit self, claimant: Claimant) -> List<(Text, Order)> {
+  match claimant {
+    :lost_service => {
+      _ = @enter("crm")
+      @report("h0", :stopped("db"))
+      expect @step() == "h0 start db"
+      @report("h0", :stopped("db"))
+    }
+    :restart => {
+      _ = @drop_in("crm")
+      @restart("crm")
+      @report("h0", :stopped("db"))
+    }
+    :caller => @fleet.arrive("crm")
+    :booking => @appointments["crm"] = 1m
+  }
+
+  @take_orders()
+}
+
+// The agent takes `delays` to answer each order, beginning with `first`. Returns when each start
+// was ordered.
+fn Bench.time_starts(
+  edit self,
+  first: [(Text, Order)],
+  delays: Map<Text, Duration>,
+) -> Map<Text, Duration> {
+  var starts = Map<Text, Duration>(), unanswered = List<(Duration, (Text, Order))>()
+  for tick in 0..30 {
+    time = 10s * tick
+    @obey(unanswered.filter(((due, _)) => due == time).map(((_, order)) => order))
+    for (host, order) in if tick == 0 { first + @take_orders() } else { @take_orders() } {
+      (:start(name, _) | :stop(name)) = order
+      if order is :start(_, _) { starts[name] = time }
+      unanswered.push((time + delays[name], (host, order)))
+    }
+
+    @elapsed += 10s
+  }
+
+  starts
+}
+
+test "however slow the stops are, nobody is held up by those who come after them" (seed: u32) {
+  var rng = random.new(seed)
+  for claimant in Claimant.all {
+    (idle, later) = (["i0", "i1", "i2"], ["l0", "l1"])
+    listed = [service("db", 1, 1m), demo("crm", 2, ["db"], 1m)]
+      + (idle[..] + later).map(name => demo(name, Units(1 + rng.below(3)), [], 1m))
+    delays = Map.of(listed, one => (one.name, 10s * (1 + rng.below(11))))
+
+    // There's room for all who want it, once the idle demos have gone.
+    capacity = 3 + later.sum(name => Int(Catalog(listed).at(name).size)) + rng.below(2)
+    var alone = Bench(listed, [Units(capacity)])
+    for name in idle { _ = alone.drop_in(name) }
+    first = alone.claim_room(claimant)
+
+    // Callers come before a booking whose warming hasn't begun.
+    may_be_called = claimant is not :booking or alone.fleet.hosts["h0"].keeps("db")
+    var crowded = copy alone
+    for name in later {
+      if may_be_called and rng.below(2) == 0 {
+        crowded.fleet.arrive(name)
+      } else {
+        crowded.appointments[name] = 2m
+      }
+    }
+
+    spare = capacity - crowded.fleet.hosts["h0"].load() - 3
+    starts = crowded.time_starts(first, delays)
+    for name, time in alone.time_starts(first, delays) { expect starts[name] <= time }
+
+    // They all start, and at once if there's enough for everyone.
+    is_enough = later.sum(name => Int(Catalog(listed).at(name).size)) <= spare
+    for name in later {
+      expect starts.has(name) and (starts[name] == 0s or not is_enough)
+    }
+  }
+}
