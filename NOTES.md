@@ -55,6 +55,8 @@ Making room:
 - Room goes to a host's reservations, then to waiting visitors, and then to bookings, each in order.
   A demo that can't fit yet doesn't hold up smaller ones, except in its reserved room. Its visitors
   wait until they time out, since a host may dial in.
+- A start only takes free room that nobody ahead of it could need, whichever stop ends first.
+  Otherwise it waits for a stop. A demo whose warming has begun is ahead of later visitors here.
 
 Bookings:
 - A demo is warmed to be ready five minutes before its appointment, and kept warm until that ends.

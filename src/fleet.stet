@@ -4,7 +4,8 @@ import net
 import ./agenda { Agenda }
 import ./catalog { Catalog, Environment, Units }
 import ./host { Host, Order }
-import ./plan { Demand, Destination, Plan }
+import ./lineup
+import ./plan { Demand, Destination, LostService, Plan }
 import ./restart { Restart, RestartError }
 
 // Something that an agent was already running when it dialed in. It has a port if it's ready.
@@ -355,10 +356,20 @@ fn Fleet.carry_out(edit self, next: Plan, now: MonotonicTime) {
     for victim in victims { @put_away(host, victim.name, now) }
   }
 
-  for lost in next.lost_services { @wake(lost.host, @catalog.at(lost.service), [], now) }
+  with_room = Map.of_pairs(
+    next.lines.map(
+      (host, line) => (host, lineup.with_room(@hosts[host], line, next.evictions[host], now))
+    )
+  )
+  for LostService { host, service } in next.lost_services {
+    if with_room[host].has(service) { @wake(host, @catalog.at(service), [], now) }
+  }
+
   for demo, destination in next.destinations {
     host = destination.host
-    for need in @catalog.needs(demo) { @wake(host, need, next.promised[host], now) }
+    for need in @catalog.needs(demo) {
+      if with_room[host].has(need.name) { @wake(host, need, next.promised[host], now) }
+    }
   }
 }
 

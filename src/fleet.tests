@@ -1209,3 +1209,17 @@ test "however slow the stops are, nobody is held up by those who come after them
     }
   }
 }
+
+test "a caller isn't held up by a booking whose service has started during their stop" {
+  others: List<Environment> = [demo("old", 2), demo("slow", 2, [], 1h), demo("wiki", 2)]
+  var bench = Bench(others + [service("db", 1), demo("crm", 2, ["db"])], [5])
+  for name in ["old", "slow"] { _ = bench.drop_in(name) }
+  bench.fleet.arrive("wiki")
+  expect bench.step() == "h0 stop old"
+  bench.appointments["crm"] = 1m
+  expect bench.step() == "h0 stop slow, h0 start db"
+  bench.report("h0", :ready("db", 5432))
+  expect bench.step() == ""
+  bench.report("h0", :stopped("old"))
+  expect bench.step() == "h0 start wiki"
+}

@@ -31,6 +31,7 @@ pub data Plan {
   destinations: Map<Text, Destination>,     // the host for each demo that has room, in order
   evictions: Map<Text, List<Environment>>,  // what each host should put away
   lost_services: List<LostService>,
+  lines: Map<Text, List<Environment>>,     // all that's given room on each host, in order
   promised: Map<Text, List<Environment>>,  // what each host keeps room for, in order
   failed: Set<Text>,                       // the demos whose visitors wait in vain
 }
@@ -56,6 +57,8 @@ type Planner {
   rooms: Map<Text, Room>,
   destinations: Map<Text, Destination> = Map(),
   lost_services: List<LostService> = [],
+  lines: Map<Text, List<Environment>> = Map(),
+  begun: Set<Text> = Set(),          // the demos that are being warmed, and have their room held
   anchors: Map<Text, Text> = Map(),  // the host that each restart has to stay on, by demo
 }
   claim every _, room in @rooms { identical(room.catalog, @catalog) }
@@ -93,6 +96,7 @@ pub fn make(catalog: Catalog, hosts: Map<Text, Host>, demand: Demand, now: Monot
   planner.keep_room_for_restarts()
 
   var failed = Set<Text>()
+  ahead_of_visitors = planner.destinations.size
   for demo in demand.waiting {
     planner.place(demo, :not_warmed)
     planner.place(demo, :not_reserved)
@@ -102,6 +106,7 @@ pub fn make(catalog: Catalog, hosts: Map<Text, Host>, demand: Demand, now: Monot
   planner.protect_warmed()
   planner.reclaim_reserved_room()
   for demo in demand.agenda.due + demand.restarts.keys() { planner.place(demo, :not_warmed) }
+  planner.line_up(ahead_of_visitors)
 
   evictions = Map.of_pairs(planner.rooms.map((host, room) => (host, room.evicted)))
   promised = Map.of_pairs(planner.rooms.map((host, room) => (host, room.promised.values())))
@@ -109,6 +114,7 @@ pub fn make(catalog: Catalog, hosts: Map<Text, Host>, demand: Demand, now: Monot
     destinations: planner.destinations,
     evictions,
     lost_services: planner.lost_services,
+    lines: planner.lines,
     promised,
     failed,
   }
@@ -186,6 +192,7 @@ fn Planner.hold_room_for_warming(edit self) {
         :not_reserved
       }
 
+      if yields_to is not :not_warmed { @begun.add(demo) }
       for need in missing { holds.push(Hold { need, yields_to }) }
     }
 
@@ -210,6 +217,7 @@ fn Planner.restore_services(edit self, host: Str, demo: Str, last_resort: Evicta
   needs = @catalog.needs(demo)
   victims = room.gentlest_eviction(needs, last_resort) else return
   for lost in room.missing(needs) {
+    @lines.get_or_insert(host, []).push(lost)
     if not @hosts[host].has_failed(lost.name) {
       @lost_services.push(LostService { host, service: lost.name })
     }
@@ -231,6 +239,31 @@ fn Planner.place(edit self, demo: Str, evictable: Evictable) {
   best = offers.first_where(offer => offer.host == home) else cheapest
   @rooms[best.host].reserve(needs, best.victims)
   @destinations[demo] = Destination { host: best.host, failed_on }
+}
+
+// Puts each host's demos in line behind its lost services, in the order that they were placed. But
+// one whose warming has begun only stays behind the first `fixed`, and those who have been waiting
+// there since before it.
+fn Planner.line_up(edit self, fixed: Int) {
+  var places = Map<Text, (Int, Int)>(), last_ahead = Map<Text, Int>()
+  for place, demo in @destinations.keys() { places[demo] = (place, 0) }
+  for seniority, demo in @demand.destinations.keys() {
+    host = @demand.destinations[demo].host
+    if @destinations.get(demo)?.host != host { continue }
+    behind = last_ahead.get(host) else fixed - 1
+    place = places[demo].0
+    if @begun.has(demo) and place > behind {
+      places[demo] = (behind, 1 + seniority)
+    } else if not @catalog.needs(demo).all(need => @hosts[host].keeps(need.name)) {
+      last_ahead[host] = max(behind, place)
+    }
+  }
+
+  in_order = @destinations.keys().sorted_by(demo => places[demo])
+  @destinations = Map.of(in_order, demo => (demo, @destinations[demo]))
+  for demo, destination in @destinations {
+    @lines.get_or_insert(destination.host, []).extend(@catalog.needs(demo))
+  }
 }
 
 fn Planner.offers(
