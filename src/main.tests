@@ -1376,3 +1376,38 @@ test "a later caller doesn't borrow the room of one who waits for a service" wit
     expect receive("ann") == "ok\n" and receive("bo") == "ok\n"
   })
 }
+
+// Failed starts
+
+const both: List<Str> = ["big", "small"]
+
+test "a reserved demo that's ready elsewhere isn't sent back to the host that failed it"
+    with scenarios {
+  with_showroom(both, () => {
+    began = Clock.monotonic()
+    expect_reserved("erp {Clock.now() + 200s} 30 small", "small")
+    expect orders_until(both, began + 1m) == ["small start erp 4"]
+    expect send("small", "stopped erp\n") == ""
+    expect orders_until(both, began + 2m) == ["big start erp 4"]
+    expect send("big", "ready erp 9000\n") == ""
+    for time in [160s, 200s] {
+      expect listing() == ["erp 30 sam reserved small"]
+      expect orders_until(both, began + time).is_empty()
+    }
+
+    begin_visit("erp")
+    expect listing() == ["erp 30 sam reserved small"]
+    end_visit("erp")
+    wait(1s)
+    expect send("big", "stopped erp\n") == "" and receive("small") == "start erp 4\n"
+  })
+}
+
+test "with no failure, a reserved demo that's awake elsewhere moves to its host" with scenarios {
+  with_showroom(both, () => {
+    redial("big", "has erp 4 9000\ncapacity 8\n")
+    expect_reserved("erp {Clock.now() + 200s} 30 small", "small")
+    expect receive("big") == "stop erp\n"
+    expect send("big", "stopped erp\n") == "" and receive("small") == "start erp 4\n"
+  })
+}
