@@ -1223,3 +1223,52 @@ test "a caller isn't held up by a booking whose service has started during their
   bench.report("h0", :stopped("old"))
   expect bench.step() == "h0 start wiki"
 }
+
+// Failed starts
+
+// How a host fails to start crm.
+data Mishap { is_in_service: Bool, hangs: Bool }
+
+// Has h0 go through with its start of crm until that fails. Returns the orders that follow.
+fn Bench.fail_crm(edit self, mishap: Mishap) -> Text {
+  expect @step() == "h0 start db"
+  if not mishap.is_in_service {
+    @report("h0", :ready("db", 5432))
+    expect @step() == "h0 start crm"
+  }
+
+  if mishap.hangs { @elapsed += 5m } else { @report("h0", :stopped(mishap.culprit())) }
+  @settle()
+}
+
+fn Mishap.culprit(self) -> Str {
+  if @is_in_service { "db" } else { "crm" }
+}
+
+type Event = time_passes(u8) | own_host_returns | other_host_returns | visit | service_dies
+
+test "however its own host has failed it, a ready demo stays where it is for the rest of its span" (
+  mishap: Mishap,
+  events: List<Event>,
+) {
+  var bench = Bench(showroom, [4, 8])
+  bench.reserve("crm", "h0", 70s)
+  expect bench.fail_crm(mishap).ends_with("h1 start db, h1 start crm")
+  for event in events {
+    match event {
+      :time_passes(seconds) => bench.elapsed += 1s * seconds
+      :own_host_returns => bench.return_with("h0", 4, [])
+      :other_host_returns => bench.return_with("h1", 8, ["db", "crm"])
+      :visit => expect bench.drop_in("crm") == ""
+      :service_dies => bench.report("h1", :stopped("db"))
+    }
+
+    expect not bench.settle().contains("h0") and bench.fleet.open_host("crm") == "h1"
+  }
+
+  // Its room is still set aside, and it goes there if it has to start afresh.
+  bench.elapsed += 1m
+  expect bench.enter("wiki") == "h1 start wiki"
+  bench.report("h1", :stopped("crm"))
+  expect bench.settle().ends_with("h0 start crm")
+}

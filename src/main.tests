@@ -1411,3 +1411,29 @@ test "with no failure, a reserved demo that's awake elsewhere moves to its host"
     expect send("big", "stopped erp\n") == "" and receive("small") == "start erp 4\n"
   })
 }
+
+type Span = same | renewed | overlapping | added_later | after_the_failure
+
+test "a failure keeps a demo from moving during the spans that it fell in, and no others"
+    with scenarios {
+  span = each(Span.all)
+  with_showroom(both, () => {
+    (first, second) = (Clock.now() + 300s, Clock.now() + 330s)
+    if span is :after_the_failure {
+      expect ask("book erp {first} 30") == "ok\n"
+    } else {
+      expect_reserved("erp {first} 30 small", "small")
+    }
+
+    if span is :overlapping { expect_reserved("erp {second} 30 small", "small") }
+    expect receive("small") == "start erp 4\n" and send("small", "stopped erp\n") == ""
+    expect receive("big") == "start erp 4\n" and send("big", "ready erp 9000\n") == ""
+
+    if span is :renewed | :after_the_failure { expect_reserved("erp {first} 40 small", "small") }
+    if span is :added_later { expect_reserved("erp {second} 30 small", "small") }
+    if span is :overlapping | :added_later { expect ask("cancel erp {first}") == "ok\n" }
+    moves = span is :added_later | :after_the_failure
+    orders = orders_until(both, Clock.monotonic() + 2m)
+    expect orders.join(", ") == if moves { "big stop erp" } else { "" }
+  })
+}
