@@ -81,8 +81,10 @@ Reservations:
 - If visitors leave room for only some of a host's reservations, what already runs stays, and then
   earlier appointments go first. Only those that are left out are at risk.
 - A demo only moves once it's ready, and if its next appointment is at least as far off as its start
-  time plus its slowest service's. A host that failed to start it counts as able after a minute.
-  No time is allowed for the stop, so a move at the last moment can be late by that much.
+  time plus its slowest service's. No time is allowed for the stop, so a move at the last moment can
+  be late by that much.
+- A failure bars a move for each of the demo's reservations whose span was running at the time.
+  Reserving the same time again doesn't lift that, and a reservation that's made later isn't barred.
 - If its services have begun elsewhere, and starting over on its own host would make it late for an
   appointment that's still to come, it starts beside them, for the sake of rule 6.
 - A failed start or a stuck stop doesn't make a reservation `at-risk`.

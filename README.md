@@ -126,6 +126,9 @@ During the span:
 - While its host can't run it, the demo is warmed elsewhere, as a booking would be. Only another
   reservation displaces it there. It moves to its own host once it's idle and that can run it,
   unless one of its appointments is under way or would begin before it woke.
+- **If its own host has failed to start it or one of its services during the span, it isn't moved
+  back there for the rest of that span.** Its room there stays set aside, and that host still comes
+  first if the demo has to start afresh. A relay that has been stopped forgets the failure.
 - If a host returns too small, earlier appointments get its room first, with ties by demo name.
 
 A reservation is listed `at-risk` while its host isn't online, the host's reservations don't all fit

@@ -1,6 +1,7 @@
 // Which of the reservations whose spans have begun get room on their host.
 import ./catalog { Catalog, Units }
 import ./host { Host }
+import ./reservation { InSpan }
 import ./restart { Restart }
 
 // Those of `demos` that fit beside `taken` and one another, where the earlier ones go first.
@@ -27,12 +28,12 @@ fn fitting(
 // returned too small. Those being restarted there come first, since what already runs stays.
 pub fn granted(
   catalog: Catalog,
-  reserved: Map<Text, Text>,
+  reserved: Map<Text, InSpan>,
   restarts: Map<Text, Restart>,
   host: Str,
   capacity: Units,
 ) -> List<Text> {
-  fitting(catalog, reserved.filter((_, own) => own == host).keys(), Map(), capacity)
+  fitting(catalog, reserved.filter((_, own) => own.host == host).keys(), Map(), capacity)
     .sorted_by(demo => restarts.get(demo)?.host() != host)
 }
 

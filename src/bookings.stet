@@ -3,7 +3,7 @@ import server/saved_state
 import server/store
 import ./agenda
 import ./catalog { Catalog, Units }
-import ./reservation { Reservation, Span }
+import ./reservation { InSpan, Reservation, Span }
 
 const max_bookings = 10_000
 const max_minutes = 24 * 60
@@ -177,14 +177,14 @@ pub fn Calendar.time_until_next(self, demos: [Text], now: Moment) -> Map<Text, D
   times
 }
 
-// The host of each demo that's in a reservation's span, the earliest appointment first and then by
-// name. `appointments` is from `time_until_next`, and saves looking at demos that aren't due.
+// Each demo that's in a reservation's span, the earliest appointment first and then by name.
+// `appointments` is from `time_until_next`, and saves looking at demos that aren't due.
 pub fn Calendar.reserved_hosts(
   self,
   catalog: Catalog,
   appointments: Map<Text, Duration>,
   now: Moment,
-) -> Map<Text, Text> {
+) -> Map<Text, InSpan> {
   if @bookings.all_by(it => it.reserved).limit(1).count() == 0 { return Map() }
 
   var found = List<(Moment, Text, Text)>()
@@ -199,9 +199,13 @@ pub fn Calendar.reserved_hosts(
       Details { minutes, host: some(host), .. } = row.value() else panic("it's a reservation")
       if is_over(start, minutes, now) { continue }
       found.push((start, demo, host))
-      break
     }
   }
 
-  Map.of(found.sorted(), ((_, demo, host)) => (demo, host))
+  var reserved = Map<Text, InSpan>()
+  for (start, demo, host) in found.sorted() {
+    reserved.get_or_insert(demo, InSpan { host, starts: Set() }).starts.add(start)
+  }
+
+  reserved
 }

@@ -6,7 +6,9 @@ import ./catalog { Catalog, Environment, Units }
 import ./host { Host, Order }
 import ./lineup
 import ./plan { Demand, Destination, LostService, Plan }
+import ./reservation { InSpan }
 import ./restart { Restart, RestartError }
+import ./setbacks { Setbacks }
 
 // Something that an agent was already running when it dialed in. It has a port if it's ready.
 pub data Found { name: Text, size: Units, port: net.Port? }
@@ -22,6 +24,7 @@ pub type Fleet {
   pub readonly waiting: Map<Text, Int> = Map(),  // visitors by demo, the longest wait first
   taking_turns: List<Text> = [],  // those of `waiting` that have been open during the wait
   destinations: Map<Text, Destination> = Map(),
+  setbacks: Setbacks = Setbacks(),
   pub readonly restarts: Map<Text, Restart> = Map(),  // those under way, by demo, the oldest first
   new_runs: Map<Text, Text> = Map(),  // the host of each restarted demo whose callers still wait
   pub readonly failed: Set<Text> = Set(),  // demos whose visitors wait in vain
@@ -237,7 +240,7 @@ pub fn Fleet.restart(
   edit self,
   demo: Str,
   appointments: Map<Text, Duration>,
-  reserved: Map<Text, Text>,
+  reserved: Map<Text, InSpan>,
   now: MonotonicTime,
 ) {
   // A refusal changes nothing, and nor does asking again during a restart.
@@ -321,15 +324,16 @@ fn Fleet.end_finished_restarts(edit self) {
 }
 
 // Makes a plan, and orders each step of it that can be taken now. `appointments` has the time until
-// each booked demo's next one, and `reserved` the host of each one whose span has begun.
+// each booked demo's next one, and `reserved` each one whose span has begun.
 pub fn Fleet.advance(
   edit self,
   appointments: Map<Text, Duration>,
-  reserved: Map<Text, Text>,
+  reserved: Map<Text, InSpan>,
   now: MonotonicTime,
 ) {
   agenda = Agenda(@catalog, appointments)
   @tidy(Set.of(@waiting.keys() + agenda.due + @restarts.keys()), now)
+  @note_setbacks(reserved)
   @taking_turns = @waiting.keys().filter(demo => @is_taking_turns(demo))
   demand = Demand {
     waiting: @waiting.keys(),
@@ -338,6 +342,7 @@ pub fn Fleet.advance(
     reserved,
     restarts: @restarts,
     destinations: @destinations,
+    setbacks: @setbacks,
   }
 
   next = plan.make(@catalog, @hosts, demand, now)
@@ -380,6 +385,13 @@ fn Fleet.tidy(edit self, wanted: Set<Text>, now: MonotonicTime) {
   }
 
   @put_away_broken(wanted, now)
+}
+
+fn Fleet.note_setbacks(edit self, reserved: Map<Text, InSpan>) {
+  @setbacks.forget_past_spans(reserved)
+  for host in @hosts.keys() {
+    for name in @hosts[host].take_setbacks() { @setbacks.note(@catalog, reserved, host, name) }
+  }
 }
 
 fn Fleet.put_away_broken(edit self, wanted: Set<Text>, now: MonotonicTime) {

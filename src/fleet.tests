@@ -6,7 +6,7 @@ type Bench {
   fleet: Fleet,
   elapsed: Duration = 0s,
   appointments: Map<Text, Duration> = Map(),
-  reserved: Map<Text, Text> = Map(),
+  reserved: Map<Text, InSpan> = Map(),
 }
 
 fn Bench.new(listed: [Environment], capacities: [Units]) -> Bench {
@@ -577,7 +577,7 @@ test "nothing is put away only to be started again on the same host" (seed: u32)
 // Those that are reserved first count as the earlier appointments.
 fn Bench.reserve(edit self, name: Str, host: Str, time_left: Duration = -1m) {
   @appointments[name] = time_left
-  @reserved[name] = host
+  @reserved[name] = InSpan { host, starts: Set.of([Moment.epoch()]) }
 }
 
 // The host's agent dials in again, and has these ready.
@@ -681,7 +681,7 @@ test "on a host that returns too small, a reservation that doesn't fit sets noth
   bench.return_with("h0", 5, [])
   expect bench.settle() == "h0 start wiki, h0 start db, h0 start shop"
 
-  bench.reserved = Map.of_pairs([("erp", "h0")])
+  bench.reserved.retain((name, _) => name == "erp")
   bench.return_with("h0", 3, [])
   expect bench.enter("crm") == "h0 start db, h0 start crm"
 }

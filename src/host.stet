@@ -45,6 +45,7 @@ pub type Host {
   pub readonly runs: Map<Text, Run> = Map(),
   pub readonly parties: Map<Text, Party> = Map(),
   failures: Map<Text, MonotonicTime> = Map(),  // when each recent start failed
+  setbacks: Set<Text> = Set(),                 // the starts that have failed since `take_setbacks`
 }
   // Nothing that a visitor uses is being put to sleep.
   claim every name, run in @runs {
@@ -296,11 +297,17 @@ pub fn Host.report_stopped(edit self, name: Str, now: MonotonicTime) {
   claim every other: Text { other == name or @runs.get(other) == (old @runs).get(other) }
 
   run = @runs.get(name) else return
-  if run.phase is :starting { @failures[name] = now }
+  if run.phase is :starting {
+    @failures[name] = now
+    @setbacks.add(name)
+  }
+
   if run.phase is not :to_start { @runs.swap_remove(name) }
 }
 
 pub fn Host.has_failed(self, name: Str) -> Bool { @failures.has(name) }
+
+pub fn Host.take_setbacks(edit self) -> Set<Text> { replace(edit @setbacks, Set()) }
 
 pub fn Host.is_stuck_on(self, name: Str, now: MonotonicTime) -> Bool {
   @runs.get(name) is some(run) and run.is_stuck(now)
@@ -318,6 +325,7 @@ pub fn Host.put_away_broken(edit self, wanted: Set<Text>, now: MonotonicTime) {
     invariant every other in hung { @runs.get(other)?.phase is not some(:ready(_)) }
 
     @failures[name] = now
+    @setbacks.add(name)
     @put_away(name, now)
   }
 

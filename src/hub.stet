@@ -7,6 +7,7 @@ import ./crowd { Crowd }
 import ./fleet { Fleet, Found, Report, Route }
 import ./host { Order }
 import ./listing
+import ./reservation { InSpan }
 import ./status
 
 const plan_outdated = tasks.Notify.new()
@@ -127,7 +128,7 @@ pub fn describe_bookings(calendar: Calendar, now: Moment) -> Text {
 }
 
 // The demo is found idle and its stop is ordered in one change, so no visitor can come between.
-pub fn restart(demo: Str, appointments: Map<Text, Duration>, reserved: Map<Text, Text>) {
+pub fn restart(demo: Str, appointments: Map<Text, Duration>, reserved: Map<Text, InSpan>) {
   shared_state.change(Hub, (state, tx) => {
     state.fleet.restart(demo, appointments, reserved, Clock.monotonic())
     state.ask_for_plan(edit tx)
@@ -153,7 +154,7 @@ pub fn wait_for_event(timeout: Duration) {
   )
 }
 
-pub fn advance(appointments: Map<Text, Duration>, reserved: Map<Text, Text>) {
+pub fn advance(appointments: Map<Text, Duration>, reserved: Map<Text, InSpan>) {
   shared_state.change(Hub, (state, tx) => {
     state.is_plan_outdated = false
     state.fleet.advance(appointments, reserved, Clock.monotonic())

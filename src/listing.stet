@@ -3,7 +3,7 @@ import ./allotment
 import ./bookings { Booking, Calendar }
 import ./catalog { Catalog }
 import ./fleet { Fleet }
-import ./reservation { Reservation, Span }
+import ./reservation { InSpan, Reservation, Span }
 
 // What's amiss on a host that's online.
 data Trouble {
@@ -33,7 +33,7 @@ pub fn describe(calendar: Calendar, fleet: Fleet, now: Moment) -> Text {
 
 fn find_troubles(
   upcoming: [Booking],
-  reserved: Map<Text, Text>,
+  reserved: Map<Text, InSpan>,
   fleet: Fleet,
 ) -> Map<Text, Trouble> {
   reservations = upcoming.filter_map(one => {

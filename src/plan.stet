@@ -7,8 +7,10 @@ import ./allotment
 import ./catalog { Catalog, Environment }
 import ./eviction { Eviction }
 import ./host { Host }
+import ./reservation { InSpan }
 import ./restart { Restart }
 import ./room { Evictable, Hold, Room }
+import ./setbacks { Setbacks }
 
 // Where a demo is to run. Each plan hands `failed_on` to the next, until the demo is open or has
 // nowhere left to go, so that each host gets one try however long the others take.
@@ -18,9 +20,10 @@ pub data Demand {
   waiting: List<Text>,       // the demos that visitors wait for, the longest wait first
   taking_turns: List<Text>,  // those whose visitors have begun to go through
   agenda: Agenda,
-  reserved: Map<Text, Text>,             // the host of each demo whose span has begun, in order
+  reserved: Map<Text, InSpan>,           // each demo whose span has begun, in order
   restarts: Map<Text, Restart>,          // by demo, the oldest first
   destinations: Map<Text, Destination>,  // the last plan's choices
+  setbacks: Setbacks,
 }
 
 // A service that has been lost by a demo that has to stay, such as one that's visited. It may be

@@ -53,7 +53,7 @@ fn Planner.place_on_own_host(edit self, demo: Str, host: Str) {
   failed_on = @failed_on(demo)
   if not failed_on.has(host) and not @is_barred(@hosts[host], needs) {
     elsewhere = @holders(demo).filter(other => other != host)
-    if elsewhere.all(other => @may_move(demo, other)) {
+    if elsewhere.all(other => @may_move(demo, other, host)) {
       for other in elsewhere { @rooms[other].move_out(@hosts[other].runs[demo].environment) }
     }
 
@@ -66,9 +66,11 @@ fn Planner.place_on_own_host(edit self, demo: Str, host: Str) {
   @set_aside(demo, host)
 }
 
-// Whether it's awake and idle on this host, and could start on another before it's needed.
-fn Planner.may_move(self, demo: Str, from: Str) -> Bool {
+// Whether it's awake and idle on this host, and could start on its own before it's needed. There's
+// no telling whether a host that has failed it has recovered.
+fn Planner.may_move(self, demo: Str, from: Str, own: Str) -> Bool {
   @hosts[from].is_ready(demo)
+    and not @demand.setbacks.has_failed_in_span(demo, own)
     and not @hosts[from].is_in_use(demo)
     and not @demand.waiting.has(demo)
     and not @is_in_doubt(demo)
