@@ -1437,3 +1437,38 @@ test "a failure keeps a demo from moving during the spans that it fell in, and n
     expect orders.join(", ") == if moves { "big stop erp" } else { "" }
   })
 }
+
+type Wish = booked | reserved | called
+
+test "after a hung start, the next host is tried however slow the stop" with scenarios {
+  wish = each(Wish.all)
+  quick_wiki = showroom_json.replace(`2, "start_seconds": 10`, `2, "start_seconds": 1`)
+  with_hosts(quick_wiki, [("big", 8), ("small", 4)], () => {
+    listen_at("wiki", 9000)
+    began = Clock.monotonic()
+    match wish {
+      :booked => book_in("wiki", 5m)
+      :reserved => expect_reserved("wiki {Clock.now() + 5m} 30 small", "small")
+      :called => expect send("ann", "visit wiki\n") == ""
+    }
+
+    expect orders_until(both, began + 122s) == ["small start wiki 2"]
+    expect orders_until(both, began + 126s) == ["small stop wiki"]
+    expect orders_until(both, began + 254s).is_empty()
+    expect send("small", "stopped wiki\n") == "" and receive("big") == "start wiki 2\n"
+    expect send("big", "ready wiki 9000\n") == ""
+    if wish is :called { expect receive("ann") == "ok\n" }
+    expect orders_until(both, began + 6m).is_empty()
+  })
+}
+
+test "an agent that dials in again doesn't earn a failed host a second try" with scenarios {
+  with_hosts(showroom_json, [("a", 4), ("b", 5), ("c", 6)], () => {
+    expect send("ann", "visit erp\n") == "" and receive("a") == "start erp 4\n"
+    expect send("a", "stopped erp\n") == "" and receive("b") == "start erp 4\n"
+    redial("b", "has erp 4\ncapacity 5\n")
+    expect orders_until(["a", "b", "c"], Clock.monotonic() + 302s) == ["b stop erp"]
+    expect send("b", "stopped erp\n") == ""
+    expect receive("c") == "start erp 4\n" and receive("a") == ""
+  })
+}
