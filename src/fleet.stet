@@ -5,10 +5,10 @@ import ./agenda { Agenda }
 import ./catalog { Catalog, Environment, Units }
 import ./host { Host, Order }
 import ./lineup
-import ./plan { Demand, Destination, LostService, Plan }
+import ./plan { Demand, LostService, Plan }
 import ./reservation { InSpan }
 import ./restart { Restart, RestartError }
-import ./setbacks { Setbacks }
+import ./setbacks { Setback, Setbacks }
 
 // Something that an agent was already running when it dialed in. It has a port if it's ready.
 pub data Found { name: Text, size: Units, port: net.Port? }
@@ -23,7 +23,7 @@ pub type Fleet {
   pub readonly hosts: Map<Text, Host>,
   pub readonly waiting: Map<Text, Int> = Map(),  // visitors by demo, the longest wait first
   taking_turns: List<Text> = [],  // those of `waiting` that have been open during the wait
-  destinations: Map<Text, Destination> = Map(),
+  destinations: Map<Text, Text> = Map(),  // the last plan's host for each demo, in order
   setbacks: Setbacks = Setbacks(),
   pub readonly restarts: Map<Text, Restart> = Map(),  // those under way, by demo, the oldest first
   new_runs: Map<Text, Text> = Map(),  // the host of each restarted demo whose callers still wait
@@ -302,14 +302,15 @@ fn Fleet.begin_restart(edit self, demo: Str, host: Str, now: MonotonicTime) {
   prove every _, run in @hosts[host].runs { not run.environment.services.has(demo) }
   @put_away(host, demo, now)
   @restarts[demo] = Restart { origin: host }
-  @destinations[demo] = Destination { host, failed_on: Set() }
+  @destinations[demo] = host
+  @setbacks.forget_tries(demo)
 }
 
 // A restart goes where the plan has put its demo, and is over if that's nowhere.
 fn Fleet.redirect_restarts(edit self) {
   @restarts = @restarts.filter((demo, _) => @destinations.has(demo))
   for demo, edit restart in @restarts {
-    host = @destinations[demo].host
+    host = @destinations[demo]
     if host != restart.host() { restart.fallback = host }
   }
 
@@ -332,8 +333,9 @@ pub fn Fleet.advance(
   now: MonotonicTime,
 ) {
   agenda = Agenda(@catalog, appointments)
-  @tidy(Set.of(@waiting.keys() + agenda.due + @restarts.keys()), now)
-  @note_setbacks(reserved)
+  wanted = Set.of(@waiting.keys() + agenda.due + @restarts.keys())
+  @tidy(wanted, now)
+  @note_setbacks(wanted, reserved)
   @taking_turns = @waiting.keys().filter(demo => @is_taking_turns(demo))
   demand = Demand {
     waiting: @waiting.keys(),
@@ -347,6 +349,7 @@ pub fn Fleet.advance(
 
   next = plan.make(@catalog, @hosts, demand, now)
   @destinations = next.destinations
+  @note_tries(next)
   @redirect_restarts()
   @carry_out(next, now)
 
@@ -370,8 +373,7 @@ fn Fleet.carry_out(edit self, next: Plan, now: MonotonicTime) {
     if with_room[host].has(service) { @wake(host, @catalog.at(service), [], now) }
   }
 
-  for demo, destination in next.destinations {
-    host = destination.host
+  for demo, host in next.destinations {
     for need in @catalog.needs(demo) {
       if with_room[host].has(need.name) { @wake(host, need, next.promised[host], now) }
     }
@@ -387,10 +389,25 @@ fn Fleet.tidy(edit self, wanted: Set<Text>, now: MonotonicTime) {
   @put_away_broken(wanted, now)
 }
 
-fn Fleet.note_setbacks(edit self, reserved: Map<Text, InSpan>) {
+fn Fleet.note_setbacks(edit self, wanted: Set<Text>, reserved: Map<Text, InSpan>) {
   @setbacks.forget_past_spans(reserved)
   for host in @hosts.keys() {
-    for name in @hosts[host].take_setbacks() { @setbacks.note(@catalog, reserved, host, name) }
+    for name in @hosts[host].take_setbacks() {
+      setback = Setback { host, name, is_failure: @hosts[host].has_failed(name) }
+      @setbacks.note(setback, @catalog, reserved, @destinations)
+    }
+  }
+
+  for demo in @setbacks.demos() {
+    if not wanted.has(demo) { @setbacks.end_round(demo) }
+    if @open_host(demo) is not none { @setbacks.forget_tries(demo) }
+  }
+}
+
+fn Fleet.note_tries(edit self, next: Plan) {
+  for demo in next.out_of_hosts { @setbacks.end_round(demo) }
+  for demo, host in next.destinations {
+    if not @hosts[host].keeps(demo) { @setbacks.note_placed(demo, host) }
   }
 }
 

@@ -18,7 +18,8 @@ pub type Phase =
   | ready(net.Port)
   | to_stop  // The agent has yet to be told.
   | stopping
-  | unsettled  // It was starting or stopping when the agent dialed in.
+  // It was starting or stopping when the agent dialed in, and may have been left starting.
+  | unsettled(was_starting: Bool)
 
 // A run takes up room from when it's ordered until the agent reports that it has stopped.
 pub data Run {
@@ -45,7 +46,7 @@ pub type Host {
   pub readonly runs: Map<Text, Run> = Map(),
   pub readonly parties: Map<Text, Party> = Map(),
   failures: Map<Text, MonotonicTime> = Map(),  // when each recent start failed
-  setbacks: Set<Text> = Set(),                 // the starts that have failed since `take_setbacks`
+  setbacks: Set<Text> = Set(),  // the starts that came to nothing since `take_setbacks`
 }
   // Nothing that a visitor uses is being put to sleep.
   claim every name, run in @runs {
@@ -119,12 +120,14 @@ pub spec fn Host.follows(self, catalog: Catalog) -> Bool {
   }) and every demo, party in @parties { party.services == catalog.services_of(demo) }
 }
 
+pub fn Run.is_starting(self) -> Bool { @phase is :starting | :unsettled(true) }
+
 pub fn Run.is_leaving(self) -> Bool { @phase is :to_stop | :stopping }
 
 pub fn Run.is_stuck(self, now: MonotonicTime) -> Bool { @is_leaving() and now - @since >= patience }
 
 fn Run.is_hung(self, now: MonotonicTime) -> Bool {
-  @phase is :starting | :unsettled and now - @since >= @environment.start_time * 3 + patience
+  @phase is :starting | :unsettled(_) and now - @since >= @environment.start_time * 3 + patience
 }
 
 pub fn Host.new(now: MonotonicTime) -> Host { Host { link: :awaited(now) } }
@@ -144,6 +147,9 @@ pub fn Host.is_in_use(self, name: Str) -> Bool {
 }
 
 pub fn Host.visitor_count(self, demo: Str) -> Int { @parties.get(demo)?.count else 0 }
+
+// Whether it's out of touch, and not yet given up.
+pub fn Host.is_awaited(self) -> Bool { @link is :awaited(_) | :away(_) }
 
 pub fn Host.may_be_running(self, name: Str) -> Bool { @link is :awaited(_) or @runs.has(name) }
 
@@ -178,9 +184,10 @@ pub fn Host.join(
 
   var runs = Map<Text, Run>()
   for (environment, port) in found {
-    invariant every _, run in runs { run.phase is :ready(_) | :unsettled }
+    invariant every _, run in runs { run.phase is :ready(_) | :unsettled(_) }
 
-    phase: Phase = if port is some(number) { :ready(number) } else { :unsettled }
+    was_starting = @runs.get(environment.name) is some(last) and last.is_starting()
+    phase: Phase = if port is some(number) { :ready(number) } else { :unsettled(was_starting) }
     runs[environment.name] = Run { environment, phase, since: now }
   }
 
@@ -240,7 +247,7 @@ pub fn Host.put_away(edit self, name: Str, now: MonotonicTime) {
   edit run = @runs.get(name) else return
   match run.phase {
     :to_start => _ = @runs.swap_remove(name)
-    :starting | :ready(_) | :unsettled => {
+    :starting | :ready(_) | :unsettled(_) => {
       run.phase = :to_stop
       run.since = now
     }
@@ -271,7 +278,7 @@ pub fn Host.take_orders(edit self) -> List<Order> {
   orders = @runs.filter_map((name, run) => match run.phase {
     :to_start => some(Order.start(name, run.environment.size))
     :to_stop => some(Order.stop(name))
-    :starting | :ready(_) | :stopping | :unsettled => none
+    :starting | :ready(_) | :stopping | :unsettled(_) => none
   })
 
   for _, edit run in @runs {
@@ -285,7 +292,7 @@ pub fn Host.take_orders(edit self) -> List<Order> {
 // A report that crossed with an order to stop changes nothing.
 pub fn Host.report_ready(edit self, name: Str, port: net.Port, now: MonotonicTime) {
   edit run = @runs.get(name) else return
-  if run.phase is :starting | :unsettled | :ready(_) {
+  if run.phase is :starting | :unsettled(_) | :ready(_) {
     run.phase = :ready(port)
     run.since = now
     @failures.swap_remove(name)
@@ -297,11 +304,8 @@ pub fn Host.report_stopped(edit self, name: Str, now: MonotonicTime) {
   claim every other: Text { other == name or @runs.get(other) == (old @runs).get(other) }
 
   run = @runs.get(name) else return
-  if run.phase is :starting {
-    @failures[name] = now
-    @setbacks.add(name)
-  }
-
+  if run.phase is :starting { @failures[name] = now }
+  if run.is_starting() { @setbacks.add(name) }
   if run.phase is not :to_start { @runs.swap_remove(name) }
 }
 

@@ -12,17 +12,13 @@ import ./restart { Restart }
 import ./room { Evictable, Hold, Room }
 import ./setbacks { Setbacks }
 
-// Where a demo is to run. Each plan hands `failed_on` to the next, until the demo is open or has
-// nowhere left to go, so that each host gets one try however long the others take.
-pub data Destination { host: Text, failed_on: Set<Text> }
-
 pub data Demand {
   waiting: List<Text>,       // the demos that visitors wait for, the longest wait first
   taking_turns: List<Text>,  // those whose visitors have begun to go through
   agenda: Agenda,
-  reserved: Map<Text, InSpan>,           // each demo whose span has begun, in order
-  restarts: Map<Text, Restart>,          // by demo, the oldest first
-  destinations: Map<Text, Destination>,  // the last plan's choices
+  reserved: Map<Text, InSpan>,    // each demo whose span has begun, in order
+  restarts: Map<Text, Restart>,   // by demo, the oldest first
+  destinations: Map<Text, Text>,  // the last plan's choices
   setbacks: Setbacks,
 }
 
@@ -31,12 +27,13 @@ pub data Demand {
 pub data LostService { host: Text, service: Text }
 
 pub data Plan {
-  destinations: Map<Text, Destination>,     // the host for each demo that has room, in order
+  destinations: Map<Text, Text>,            // the host for each demo that has room, in order
   evictions: Map<Text, List<Environment>>,  // what each host should put away
   lost_services: List<LostService>,
   lines: Map<Text, List<Environment>>,     // all that's given room on each host, in order
   promised: Map<Text, List<Environment>>,  // what each host keeps room for, in order
   failed: Set<Text>,                       // the demos whose visitors wait in vain
+  out_of_hosts: List<Text>,                // those whose round of tries is over
 }
 
 // What it would take to run a demo on one host.
@@ -58,7 +55,7 @@ type Planner {
   granted: read Map<Text, List<Text>>,  // the demos with room set aside, for each host that has any
   now: MonotonicTime,
   rooms: Map<Text, Room>,
-  destinations: Map<Text, Destination> = Map(),
+  destinations: Map<Text, Text> = Map(),
   lost_services: List<LostService> = [],
   lines: Map<Text, List<Environment>> = Map(),
   begun: Set<Text> = Set(),          // the demos that are being warmed, and have their room held
@@ -120,13 +117,13 @@ pub fn make(catalog: Catalog, hosts: Map<Text, Host>, demand: Demand, now: Monot
     lines: planner.lines,
     promised,
     failed,
+    out_of_hosts: demand.setbacks.demos().filter(demo => planner.is_out_of_hosts(demo)),
   }
 }
 
 // The hosts that have the demo, and the one that it was on its way to.
 fn Planner.homes(self, demo: Str) -> List<Text> {
-  @rooms.keys()
-    .filter(host => @rooms[host].has(demo) or @demand.destinations.get(demo)?.host == host)
+  @rooms.keys().filter(host => @is_holder(host, demo) or @demand.destinations.get(demo) == host)
 }
 
 // A host that returns may bring a second copy of a demo. Only the one that's used most keeps its
@@ -137,7 +134,7 @@ fn Planner.main_home(self, demo: Str) -> Text? {
       @rooms[host].has(demo),
       @hosts[host].visitor_count(demo),
       @hosts[host].open_port(demo) is not none,
-      @demand.destinations.get(demo)?.host == host,
+      @demand.destinations.get(demo) == host,
     )
   )
 }
@@ -184,7 +181,7 @@ fn Planner.hold_room_for_warming(edit self) {
   for host in @rooms.keys() {
     var holds = List<Hold>()
     for demo, last in @demand.destinations {
-      if last.host != host { continue }
+      if last != host { continue }
       missing = @rooms[host].missing(@catalog.needs(demo))
       if missing.is_empty() { continue }
       yields_to: Evictable = if not due.has(demo) or not @has_begun(demo, host) {
@@ -209,7 +206,7 @@ fn Planner.has_begun(self, demo: Str, host: Str) -> Bool {
   needs = @catalog.needs(demo)
   needs.any(need => @rooms[host].has(need.name))
     and not (@granted.get(host) is some(demos) and demos.has(demo))
-    and @usable_hosts(demo, needs, @failed_on(demo)).has(host)
+    and @usable_hosts(demo, needs).has(host)
 }
 
 // A demo in use mustn't move, so a service that it has lost gets its room here, even while it's too
@@ -233,15 +230,14 @@ fn Planner.restore_services(edit self, host: Str, demo: Str, last_resort: Evicta
 fn Planner.place(edit self, demo: Str, evictable: Evictable) {
   if @destinations.has(demo) { return }
   needs = @catalog.needs(demo)
-  failed_on = @failed_on(demo)
-  offers = @offers(demo, needs, failed_on, evictable)
+  offers = @offers(demo, needs, evictable)
   cheapest = offers.min_by(offer => offer.rank) else return
 
   // Work that was done for the last plan shouldn't go to waste.
   home = @main_home(demo)
   best = offers.first_where(offer => offer.host == home) else cheapest
   @rooms[best.host].reserve(needs, best.victims)
-  @destinations[demo] = Destination { host: best.host, failed_on }
+  @destinations[demo] = best.host
 }
 
 // Puts each host's demos in line behind its lost services, in the order that they were placed. But
@@ -251,8 +247,8 @@ fn Planner.line_up(edit self, fixed: Int) {
   var places = Map<Text, (Int, Int)>(), last_ahead = Map<Text, Int>()
   for place, demo in @destinations.keys() { places[demo] = (place, 0) }
   for seniority, demo in @demand.destinations.keys() {
-    host = @demand.destinations[demo].host
-    if @destinations.get(demo)?.host != host { continue }
+    host = @demand.destinations[demo]
+    if @destinations.get(demo) != host { continue }
     behind = last_ahead.get(host) else fixed - 1
     place = places[demo].0
     if @begun.has(demo) and place > behind {
@@ -264,25 +260,31 @@ fn Planner.line_up(edit self, fixed: Int) {
 
   in_order = @destinations.keys().sorted_by(demo => places[demo])
   @destinations = Map.of(in_order, demo => (demo, @destinations[demo]))
-  for demo, destination in @destinations {
-    @lines.get_or_insert(destination.host, []).extend(@catalog.needs(demo))
-  }
+  for demo, host in @destinations { @lines.get_or_insert(host, []).extend(@catalog.needs(demo)) }
 }
 
-fn Planner.offers(
-  self,
-  demo: Str,
-  needs: [Environment],
-  failed_on: Set<Text>,
-  evictable: Evictable,
-) -> List<Offer> {
+// A host that has let the demo down waits until the others have had their try.
+fn Planner.offers(self, demo: Str, needs: [Environment], evictable: Evictable) -> List<Offer> {
   proved require @catalog.is_self_contained(needs)
 
-  @usable_hosts(demo, needs, failed_on).filter_map(host => @offer(host, needs, evictable))
+  offers = @usable_hosts(demo, needs).filter_map(host => @offer(host, needs, evictable))
+  untried = offers.filter(offer => not @demand.setbacks.has_let_down(demo, offer.host))
+  if not untried.is_empty() { return untried }
+  offers.filter(offer => not @awaits_untried_host(demo, offer.host))
 }
 
-fn Planner.usable_hosts(self, demo: Str, needs: [Environment], failed_on: Set<Text>) -> List<Text> {
-  @candidates(demo).filter(host => not failed_on.has(host) and not @is_barred(@hosts[host], needs))
+// Whether a retry on this host is put off for one that's out of touch, and may be back in a moment.
+fn Planner.awaits_untried_host(self, demo: Str, retried: Str) -> Bool {
+  @hosts.any((name, host) => host.is_awaited() and not @demand.setbacks.has_let_down(demo, name))
+    and not @is_holder(retried, demo)
+}
+
+fn Planner.usable_hosts(self, demo: Str, needs: [Environment]) -> List<Text> {
+  @candidates(demo).filter(host => @may_try(demo, host, needs))
+}
+
+fn Planner.may_try(self, demo: Str, host: Str, needs: [Environment]) -> Bool {
+  not @demand.setbacks.has_failed_in_round(demo, host) and not @is_barred(@hosts[host], needs)
 }
 
 // A demo that's awake, or may be on a host that's out of touch or stuck, doesn't start elsewhere.
@@ -293,13 +295,27 @@ fn Planner.candidates(self, demo: Str) -> List<Text> {
 }
 
 fn Planner.holders(self, demo: Str) -> List<Text> {
-  @rooms.keys().filter(host => @rooms[host].has(demo))
+  @rooms.keys().filter(host => @is_holder(host, demo))
+}
+
+fn Planner.is_holder(self, host: Str, demo: Str) -> Bool {
+  @rooms[host].has(demo) and not @has_failed_run(host, demo)
+}
+
+// Whether the host has what's left of a start that failed. The demo's next host needn't wait for
+// that to go before it's chosen, and keeps its room meanwhile.
+fn Planner.has_failed_run(self, host: Str, demo: Str) -> Bool {
+  if not @demand.setbacks.has_let_down(demo, host) { return false }
+  run = @hosts[host].runs.get(demo) else return false
+  run.phase is :unsettled(false)
+    or (run.phase is not :ready(_) and @demand.setbacks.has_failed_in_round(demo, host))
 }
 
 fn Planner.is_in_doubt(self, demo: Str) -> Bool {
   @hosts.any(
-    (_, host) => host.may_be_running(demo)
+    (name, host) => host.may_be_running(demo)
       and (host.link is not :online or host.is_stuck_on(demo, @now))
+      and not @has_failed_run(name, demo)
   )
 }
 
@@ -311,23 +327,22 @@ fn Planner.is_barred(self, host: Host, needs: [Environment]) -> Bool {
   has_failed_any(host, needs) or needs.any(need => host.is_stuck_on(need.name, @now))
 }
 
-// The hosts that have had their try at the demo.
-fn Planner.failed_on(self, demo: Str) -> Set<Text> {
-  last = @demand.destinations.get(demo) else return Set()
-  host = @hosts[last.host]
-  if host.open_port(demo) is not none { return Set() }
-
-  var failed_on = last.failed_on
-  if has_failed_any(host, @catalog.needs(demo)) { failed_on.add(last.host) }
-  failed_on
+// Whether a start has failed, and there's no host left to try, even once a stop has ended. A host
+// that's out of touch may yet have room, and one that has the demo hasn't finished its try.
+fn Planner.is_out_of_hosts(self, demo: Str) -> Bool {
+  setbacks = @demand.setbacks
+  setbacks.is_in_round(demo)
+    and not @destinations.has(demo)
+    and @hosts.all(
+      (name, host) => not host.is_awaited()
+        and (setbacks.has_failed_in_round(demo, name) or not host.runs.has(demo))
+    )
 }
 
-// Whether the demo has no place because a start has failed, and not just for lack of room. A host
-// that's out of touch may yet have one.
+// Whether the demo has no place because a start has failed, and not just for lack of room.
 fn Planner.is_hopeless(self, demo: Str) -> Bool {
-  is_any_awaited = @hosts.any((_, host) => host.link is :awaited(_) | :away(_))
-  if @destinations.has(demo) or is_any_awaited { return false }
-  if not @failed_on(demo).is_empty() { return true }
+  if @destinations.has(demo) or @hosts.any((_, host) => host.is_awaited()) { return false }
+  if @is_out_of_hosts(demo) { return true }
 
   needs = @catalog.needs(demo)
   @candidates(demo).any(

@@ -50,8 +50,7 @@ fn Planner.place_on_own_host(edit self, demo: Str, host: Str) {
   if @destinations.has(demo) { return }
   needs = @catalog.needs(demo)
   victims = @rooms[host].gentlest_eviction(needs, :any_idle) else return
-  failed_on = @failed_on(demo)
-  if not failed_on.has(host) and not @is_barred(@hosts[host], needs) {
+  if @may_try(demo, host, needs) and not @has_untried_host_first(demo, host) {
     elsewhere = @holders(demo).filter(other => other != host)
     if elsewhere.all(other => @may_move(demo, other, host)) {
       for other in elsewhere { @rooms[other].move_out(@hosts[other].runs[demo].environment) }
@@ -59,11 +58,18 @@ fn Planner.place_on_own_host(edit self, demo: Str, host: Str) {
 
     if @candidates(demo).has(host) and not @needs_head_start(demo, host) {
       @rooms[host].reserve(needs, victims)
-      @destinations[demo] = Destination { host, failed_on }
+      @destinations[demo] = host
     }
   }
 
   @set_aside(demo, host)
+}
+
+// Whether its own host has let it down, and has to wait for another's try.
+fn Planner.has_untried_host_first(self, demo: Str, own: Str) -> Bool {
+  @demand.setbacks.has_let_down(demo, own)
+    and (@awaits_untried_host(demo, own)
+      or @warming_offers(demo).any(offer => not @demand.setbacks.has_let_down(demo, offer.host)))
 }
 
 // Whether it's awake and idle on this host, and could start on its own before it's needed. There's
@@ -80,7 +86,7 @@ fn Planner.may_move(self, demo: Str, from: Str, own: Str) -> Bool {
 // Whether its services have been started on another host, and starting them over on its own would
 // make it late.
 fn Planner.needs_head_start(self, demo: Str, own: Str) -> Bool {
-  other = @demand.destinations.get(demo)?.host else return false
+  other = @demand.destinations.get(demo) else return false
   if other == own or @rooms[own].has(demo) or @demand.agenda.is_under_way(demo) { return false }
   if @demand.agenda.has_time_to_restart(@catalog, demo) { return false }
 
@@ -91,7 +97,7 @@ fn Planner.needs_head_start(self, demo: Str, own: Str) -> Bool {
 }
 
 fn Planner.warming_offers(self, demo: Str) -> List<Offer> {
-  @offers(demo, @catalog.needs(demo), @failed_on(demo), :not_warmed)
+  @offers(demo, @catalog.needs(demo), :not_warmed)
 }
 
 fn Planner.set_aside(edit self, demo: Str, host: Str) {

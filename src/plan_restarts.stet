@@ -7,7 +7,9 @@ fn Planner.anchor_restarts(edit self) {
   for demo, restart in @demand.restarts {
     host = restart.host()
     is_needless = restart.fallback is not none and @holders(demo).any(other => other != host)
-    if not is_needless and not @failed_on(demo).has(host) { @anchors[demo] = host }
+    if not is_needless and not @demand.setbacks.has_failed_in_round(demo, host) {
+      @anchors[demo] = host
+    }
   }
 }
 
@@ -16,7 +18,7 @@ fn Planner.keep_room_for_restarts(edit self) {
   for demo, host in copy @anchors {
     if @make_room_to_restart(demo, host) {
       @set_aside(demo, host)
-      @destinations[demo] = Destination { host, failed_on: @failed_on(demo) }
+      @destinations[demo] = host
     } else {
       @anchors.swap_remove(demo)
     }

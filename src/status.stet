@@ -12,7 +12,7 @@ table phase_word(phase: Phase) -> Str {
   :to_start or :starting => "starting"
   :ready(_)              => "ready"
   :to_stop or :stopping  => "stopping"
-  :unsettled             => "unsettled"
+  :unsettled(_)          => "unsettled"
 }
 
 pub fn describe(fleet: Fleet) -> Text {
