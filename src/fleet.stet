@@ -348,6 +348,7 @@ pub fn Fleet.advance(
   }
 
   next = plan.make(@catalog, @hosts, demand, now)
+  on_hold = @destinations.filter((demo, host) => wanted.has(demo) and @hosts[host].is_awaited())
   @destinations = next.destinations
   @note_tries(next)
   @redirect_restarts()
@@ -357,6 +358,11 @@ pub fn Fleet.advance(
   // elsewhere.
   @put_away_broken(Set.of(@destinations.keys()), now)
   @failed = next.failed
+
+  // One whose host is out of touch keeps its place there, unless it has found another.
+  for demo, host in on_hold {
+    if not @destinations.has(demo) { @destinations[demo] = host }
+  }
 }
 
 fn Fleet.carry_out(edit self, next: Plan, now: MonotonicTime) {

@@ -1126,6 +1126,18 @@ test "from its service's start, a demo that's being warmed keeps its room as if 
   }
 }
 
+test "a demo whose service is starting keeps its room while its agent dials in again" {
+  var bench = Bench(showroom, [4])
+  is_reserved = each(true, false)
+  if is_reserved { bench.reserve("crm", "attic", 1m) } else { bench.appointments["crm"] = 1m }
+  expect bench.step() == "h0 start db"
+  if is_reserved { bench.fleet.arrive("wiki") } else { bench.appointments["wiki"] = 0s }
+  bench.fleet.hang_up("h0", at(0s))
+  expect bench.step() == ""
+  expect bench.fleet.join("h0", 4, running_db, at(0s))
+  expect bench.settle() == "h0 start crm"
+}
+
 // What the room is being kept for.
 type Claimant = lost_service | restart | caller | booking
 
