@@ -10,6 +10,10 @@ pub type Evictable = not_warmed | not_reserved | any_idle
 // what's `yields_to`, or more than that.
 pub data Hold { need: Environment, yields_to: Evictable }
 
+fn Hold.size_against(self, evictable: Evictable) -> Int {
+  if Int(@yields_to) > Int(evictable) { @need.size } else { 0 }
+}
+
 pub type Room {
   // This is negative if an agent dialed in with more than it has room for, or others are in the
   // room that's set aside.
@@ -120,22 +124,16 @@ fn Room.size_to_find(self, missing: [Environment]) -> Int {
   missing.sum(need => if @promised.has(need.name) { 0 } else { Int(need.size) })
 }
 
-// The room that has to be left for others.
-fn Room.size_held(self, needs: [Environment], evictable: Evictable) -> Int {
-  @holds.sum(hold => {
-    is_firm = Int(hold.yields_to) > Int(evictable)
-    if is_firm and not needs.any(need => need.name == hold.need.name) {
-      Int(hold.need.size)
-    } else {
-      0
-    }
-  })
+// The room that has to be left for others, by someone who needs `missing`.
+fn Room.size_held(self, missing: [Environment], evictable: Evictable) -> Int {
+  own = missing.filter_map(need => @holds.first_where(hold => hold.need.name == need.name))
+  @holds.sum(hold => hold.size_against(evictable)) - own.sum(hold => hold.size_against(evictable))
 }
 
 spec fn Room.would_fit(self, needs: [Environment], evictable: Evictable, gone: [Resident]) -> Bool {
   @missing(needs).is_empty()
     or @missing(needs).sum(need => if @promised.has(need.name) { 0 } else { need.size })
-        + @size_held(needs, evictable)
+        + @size_held(@missing(needs), evictable)
       <= @free + eviction.total_size(gone)
 }
 
@@ -160,7 +158,7 @@ pub fn Room.eviction_for(self, needs: [Environment], evictable: Evictable) -> Ev
 
   missing = @missing(needs)
   if missing.is_empty() { return Eviction.empty() }
-  shortfall = @size_to_find(missing) + @size_held(needs, evictable) - @free
+  shortfall = @size_to_find(missing) + @size_held(missing, evictable) - @free
   if shortfall <= 0 { return Eviction.empty() }
   eviction.choose(@candidates(needs, evictable), shortfall)
 }
@@ -217,12 +215,16 @@ pub fn Room.hold(edit self, holds: [Hold]) {
   @holds.sort_by(hold => -Int(hold.yields_to))
 }
 
-// A hold ends once the plan has given it its room, or has left it none.
+fn Room.end_hold(edit self, name: Str) {
+  if @holds.find_where(hold => hold.need.name == name) is some(at) { @holds.remove(at) }
+}
+
+// Drops the holds that the plan has left no room for.
 fn Room.trim_holds(edit self) {
-  if @holds.is_empty() { return }
+  if @holds.is_empty() or @holds.sum(hold => Int(hold.need.size)) <= @free { return }
   var spare = @free + @candidates([], :not_warmed).sum(resident => Int(resident.environment.size))
   for hold in replace(edit @holds, []) {
-    if @has(hold.need.name) or @promised.has(hold.need.name) or hold.need.size > spare { continue }
+    if hold.need.size > spare { continue }
     spare -= hold.need.size
     @holds.push(hold)
   }
@@ -239,6 +241,7 @@ pub fn Room.set_aside(edit self, needs: [Environment], host: Host, now: Monotoni
     // What's running may be smaller than the catalog says, which is what it would need to restart.
     @free -= max(need.size - @size_counted(need, host, now), 0)
     @promised[need.name] = need
+    @end_hold(need.name)
   }
 
   @trim_holds()
@@ -285,6 +288,7 @@ pub fn Room.reserve(edit self, needs: [Environment], victims: Eviction) {
   @free += victims.freed() - @size_to_find(@missing(needs))
   @idle = @idle.filter(resident => @has(resident.environment.name))
   @pin(needs)
+  for need in @missing(needs) { @end_hold(need.name) }
   @kept.add_all(names_of(needs))
   @trim_holds()
 }
