@@ -1,11 +1,10 @@
 # Notes
 
 ## Open questions
-1. Should `restart` work on a demo that has visitors? It gets `not-now` while anyone is connected to
-   that copy or waits for a turn, since rules 1 and 8 outrank it. So one forgotten connection to a
-   hung demo keeps staff from restarting it.
-2. Should `restart` stop a demo that its host couldn't start again, because the host is overfull,
-   the demo has grown or it's in reserved room? It gets `not-now`, even if another host has room.
+1. Should the relay ever give up on an upload that a frozen demo doesn't read? It can't tell frozen
+   from slow, so it keeps what a visitor sent before a clean close, and keeps counting them. If
+   that's more than the demo's system takes in, about 100 KB, `restart` gets `not-now` until the
+   demo reads it or dies.
 
 ## Rules that must always hold
 1. A demo that I'm connected to is never put to sleep, and neither is a service that it uses.
@@ -26,6 +25,10 @@
 13. However many of us ask during one restart, the demo is restarted once.
 14. However slowly I read, I get all that the demo sent before it closed cleanly. The one exception
     is if the demo's own system gives up on an answer of over 8 MB, as README.md describes.
+15. Room that's kept for my demo or its services never goes to someone who comes after me in the
+    order for room. "Making room" gives that order, and its known exception.
+16. Until my demo is ready, no host that failed it is retried before each other with room has been
+    tried. A relay that has been stopped forgets the failures.
 
 ## Other rules
 Visitors:
@@ -47,7 +50,8 @@ Making room:
 - Putting one away costs its start time, times 1 + 4 hours / the time until its next appointment
   (at least a minute). A service goes by its most urgent demo. The relay looks for a cheap choice,
   which isn't always the cheapest. Among equals, the one idle longest goes, counting from no
-  earlier than when its agent last dialed in.
+  earlier than when its agent last dialed in. Where several have to go, the one used last may go in
+  its place (REVIEWS.md, bug 8).
 - An idle demo may be put away while another host has room, if that costs less than starting the
   new demo's services there.
 - Nothing is put away unless that makes enough room, but for a reserved demo that moves or has
@@ -55,6 +59,8 @@ Making room:
 - Room goes to a host's reservations, then to waiting visitors, and then to bookings, each in order.
   A demo that can't fit yet doesn't hold up smaller ones, except in its reserved room. Its visitors
   wait until they time out, since a host may dial in.
+- A demo keeps its place in that order while anyone waits for it, so a later caller can inherit the
+  place of one who has left or timed out (REVIEWS.md, bug 7).
 - A start only takes free room that nobody ahead of it could need, whichever stop ends first.
   Otherwise it waits for a stop. A demo whose warming has begun is ahead of later visitors here.
 
@@ -64,7 +70,8 @@ Bookings:
   does. So it does if that service was running already.
 - An ordinary booking doesn't reserve its room. A visitor who can get room in no other way displaces
   its demo, if nobody has joined that.
-- Warming displaces no other warmed demo, except for a reservation on its own host.
+- Warming displaces no other warmed demo, except for a reservation on its own host. So a demo that's
+  slow to start can keep out an earlier booking whose warming begins later.
 - A booking lasts 1 to 1,440 minutes, and its time is kept to the second. Booking the same demo and
   time again replaces an ordinary one. Any staff member may change or cancel any booking.
 - An ordinary booking is taken whether or not there will be room.
@@ -74,12 +81,14 @@ Reservations:
 - `reserve` doesn't give out the room of a reservation that no longer fits its host.
 - A reservation that's over counts for nothing, even if a new span reaches back into its own.
 - A reserved demo displaces what's merely idle if it can, then ordinary bookings, and last a
-  reserved demo that has no room set aside on that host.
+  reserved demo that has no room set aside on that host. If one of those has to go, another may go
+  too in place of an ordinary booking (REVIEWS.md, bug 5).
 - If visitors leave a reserved demo nowhere to run, each demo that falls idle on its host makes way
   at once, even while other visitors still have the rest of its room.
 - A demo isn't yet "starting" while only its services are, so it can't keep reserved room.
 - If visitors leave room for only some of a host's reservations, what already runs stays, and then
-  earlier appointments go first. Only those that are left out are at risk.
+  earlier appointments go first. Only those that are left out are at risk. But two that each have a
+  service awake can keep each other out, and one that runs elsewhere still takes its turn.
 - A demo only moves once it's ready, and if its next appointment is at least as far off as its start
   time plus its slowest service's. No time is allowed for the stop, so a move at the last moment can
   be late by that much.
@@ -93,6 +102,10 @@ Reservations:
   later sets nothing aside until the earlier is over.
 
 Restarts:
+- `restart` gets `not-now` while anyone is connected to that copy or waits for a turn, since rules 1
+  and 8 outrank it. So one forgotten connection to a hung demo keeps staff from restarting it.
+- `restart` gets `not-now` if the demo's host couldn't start it again, because the host is overfull,
+  the demo has grown or it's in reserved room. That's so even if another host has room.
 - A caller counts as connected while the relay dials the demo for them, for up to 10 seconds.
 - `restart` gets `not-now` for a demo that an agent listed with no port, and for one that only a
   host that's out of touch may have. It gets `asleep` while only the demo's services are starting.
@@ -112,7 +125,12 @@ Failures:
 - A start has failed if the agent says `stopped` before `ready`, or after three times its start time
   plus two minutes, when it's stopped. Other hosts with room are then tried, once each. If there are
   none, its visitors get `start-failed`, and a booking begins another round.
-- What an agent lists with no port may have been stopping, so its `stopped` isn't a failure.
+- The next host keeps the demo's room for as long as the failed start takes to stop.
+- Until the demo is open, a host that has failed it only gets it if no other can, even in a later
+  round or as its reserved host. One that's out of touch is waited for until it's given up.
+- What an agent lists with no port may have been stopping, so its `stopped` isn't a failure. But if
+  the relay had left it starting, other hosts are tried first, and it bars a move as a failure does.
+- A start that's gone when its agent dials in again isn't a failure, so that host may get it again.
 - A host isn't asked for what it failed to start for a minute. In that minute, a visitor who needs
   that gets `start-failed` too, if that host has room for their demo and no other has.
 - Nobody gets `start-failed` while a host is out of touch and not yet given up.
@@ -120,6 +138,7 @@ Failures:
   other demos are put away. If there's no room to restart it, a demo with no visitor is put away
   too, and starts wherever there is room.
 - If a visited demo's service fails to restart, it keeps its room, and is tried again each minute.
+  But one whose restart hangs is left starting while the visitors stay, since rule 1 forbids a stop.
 - A visited demo stays for its visitors, even if its host returns with no room for its lost service.
   Until they leave, new visitors wait and its booking isn't met, even if another host has room.
 - If a stop takes two minutes, the relay looks for room elsewhere. That demo can't start anywhere

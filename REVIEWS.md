@@ -1,5 +1,8 @@
 # Reviews
 
+Bugs 1 to 4 have since been fixed, and so has the move back to a host that has just failed a demo.
+The owner has let the other findings stand, and README.md and NOTES.md name them as exceptions.
+
 ## 2027-01-08, at 10feb78
 
 Two bugs. Both were seen in the built program, with real sockets and in real time.
