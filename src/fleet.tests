@@ -1257,6 +1257,22 @@ fn Mishap.culprit(self) -> Str {
   if @is_in_service { "db" } else { "crm" }
 }
 
+test "a reserved demo goes back to the host that failed it, if the other's room is set aside" {
+  var bench = Bench(showroom, [4, 4])
+  bench.return_with("h1", 0, [])
+  bench.appointments["erp"] = 0s
+  expect bench.step() == "h0 start erp"
+  bench.report("h0", :stopped("erp"))
+  expect bench.enter("wiki") == "h0 start wiki"
+  bench.leave("wiki")
+
+  bench.elapsed += 1m
+  bench.return_with("h1", 4, [])
+  bench.reserve("erp", "h0")
+  bench.reserve("wiki", "h1")
+  expect bench.settle() == "h0 stop wiki, h0 start erp, h1 start wiki"
+}
+
 type Event = time_passes(u8) | own_host_returns | other_host_returns | visit | service_dies
 
 test "however its own host has failed it, a ready demo stays where it is for the rest of its span" (

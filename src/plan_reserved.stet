@@ -20,20 +20,18 @@ fn Planner.honor_reservations(edit self) {
   }
 
   // One reserved demo may displace another, which is then free to go to its own host.
+  put_off = @with_untried_host()
   loop {
     placed = @destinations.size
     for host, demos in @granted {
-      for demo in demos { @place_on_own_host(demo, host) }
+      for demo in demos { @place_on_own_host(demo, host, put_off) }
     }
 
     if @destinations.size == placed { break }
   }
 
   // Those that can't fit yet come last, so that they hold up no other reservation.
-  for host, demos in @granted {
-    for demo in demos { @set_aside(demo, host) }
-  }
-
+  @set_all_aside()
   @protect_work_done(:everywhere)
   @protect_warmed()
 
@@ -46,11 +44,11 @@ fn Planner.honor_reservations(edit self) {
 }
 
 // If the demo would fit, it keeps its room even while it can't be started.
-fn Planner.place_on_own_host(edit self, demo: Str, host: Str) {
+fn Planner.place_on_own_host(edit self, demo: Str, host: Str, put_off: Set<Text>) {
   if @destinations.has(demo) { return }
   needs = @catalog.needs(demo)
   victims = @rooms[host].gentlest_eviction(needs, :any_idle) else return
-  if @may_try(demo, host, needs) and not @has_untried_host_first(demo, host) {
+  if @may_try(demo, host, needs) and not put_off.has(demo) {
     elsewhere = @holders(demo).filter(other => other != host)
     if elsewhere.all(other => @may_move(demo, other, host)) {
       for other in elsewhere { @rooms[other].move_out(@hosts[other].runs[demo].environment) }
@@ -65,11 +63,23 @@ fn Planner.place_on_own_host(edit self, demo: Str, host: Str) {
   @set_aside(demo, host)
 }
 
-// Whether its own host has let it down, and has to wait for another's try.
-fn Planner.has_untried_host_first(self, demo: Str, own: Str) -> Bool {
-  @demand.setbacks.has_let_down(demo, own)
-    and (@awaits_untried_host(demo, own)
-      or @warming_offers(demo).any(offer => not @demand.setbacks.has_let_down(demo, offer.host)))
+// The demos whose own host has let them down, and has to wait for another's try.
+fn Planner.with_untried_host(self) -> Set<Text> {
+  setbacks = @demand.setbacks
+  let_down = @granted
+    .map((own, demos) => demos.filter(demo => setbacks.has_let_down(demo, own)))
+    .flat_map(demos => demos)
+  if let_down.is_empty() { return Set() }
+
+  // That other host's reservations come first there.
+  var trial = copy self
+  trial.set_all_aside()
+  Set.of(
+    let_down.filter(
+      demo => @awaits_untried_host(demo, @demand.reserved[demo].host)
+        or trial.warming_offers(demo).any(offer => not setbacks.has_let_down(demo, offer.host))
+    )
+  )
 }
 
 // Whether it's awake and idle on this host, and could start on its own before it's needed. There's
@@ -102,6 +112,12 @@ fn Planner.warming_offers(self, demo: Str) -> List<Offer> {
 
 fn Planner.set_aside(edit self, demo: Str, host: Str) {
   @rooms[host].set_aside(@catalog.needs(demo), @hosts[host], @now)
+}
+
+fn Planner.set_all_aside(edit self) {
+  for host, demos in @granted {
+    for demo in demos { @set_aside(demo, host) }
+  }
 }
 
 // While visitors leave a reserved demo with nowhere to run, what falls idle on its host goes at
