@@ -24,7 +24,7 @@
 12. While a restart is under way, nobody is put through to the old run.
 13. However many of us ask during one restart, the demo is restarted once.
 14. However slowly I read, I get all that the demo sent before it closed cleanly. The one exception
-    is if the demo's own system gives up on an answer of over 8 MB, as README.md describes.
+    is what the demo's own system drops before the relay has it, as README.md describes.
 15. Room that's kept for my demo or its services never goes to someone who comes after me in the
     order for room. "Making room" gives that order, and its known exception.
 16. Until my demo is ready, no host that failed it is retried before each other with room has been

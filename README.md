@@ -67,6 +67,8 @@ About 5,000 have been enough. It depends on the relay's file descriptors and mem
 slowly the other reads. But a closed socket's own system drops what it hasn't sent if none is taken
 for some minutes. To prevent that, the relay reads ahead of a stalled reader by 256 KB a minute, and
 so holds up to 8 MB for them. A stall can still cost the end of a transfer that's larger than that.
+So can sending to a side that has closed, while its own system still has some of it, as it would
+without the relay.
 
 ### Host agents
 

@@ -11,7 +11,9 @@ import time
 
 from harness import expect_stream, payload, play, reset
 
-SIZES = [1000, 200_000, 350_000, 500_000]
+# A closed socket's system drops what it hasn't sent if it's sent anything. So these all fit the
+# buffers beyond it, which take about 550,000 bytes.
+SIZES = [1000, 200_000, 350_000, 420_000]
 
 
 def closes(sender):
