@@ -57,7 +57,7 @@ The pace is fixed, and its limit is 100 held visitors a second for each demo. So
 waits a little over 10 seconds, which counts toward `--max-wait`. A demo that takes connections more
 slowly than that can still be overrun, and so can one whose crowd calls when it's already open. One
 known exception is a catalog of hundreds of demos with many bookings under way, where the last of
-1,000 has waited up to 72 seconds ([REVIEWS.md](REVIEWS.md), bug 6).
+1,000 has waited up to 72 seconds.
 
 A waiting visitor who has closed their sending side still counts, and an ordinary close looks the
 same for a minute or two. So **a flood of callers who close while they wait gets others `busy`.**
@@ -154,14 +154,16 @@ relay stops, or the agent of its old or its new host hangs up, which can leave t
 
 A refusal changes nothing, and leaves the connection open:
 - `unknown-demo`: it isn't a demo in the catalog. A service can't be restarted.
-- `asleep`: no host has it, it's being put away, or its host has been out of touch for 30 seconds.
+- `asleep`: no host has it, it's being put away, or its host has been out of touch for 30 seconds,
+  even if someone is still connected to it.
 - `not-now`: **someone is connected to it or waits for a turn,** since a restart never ends a visit.
   You also get this if its host is out of touch, its agent listed it with no port, or there would be
   no room to start it there again, as when it's in another demo's reserved room.
 
 **A visitor who closes on a frozen demo keeps `restart` at `not-now` for two minutes or more,**
-since they may only have finished sending. If they leave a large upload behind, that lasts until the
-demo reads it or dies.
+since they may only have finished sending. If they leave an upload of over about 100 KB unread, that
+lasts until the demo reads it or dies. The relay keeps the upload, because it can't tell a frozen
+demo from a slow one. The way out is to end the demo on its host.
 
 [NOTES.md](NOTES.md) says how room is made, and what happens when something fails.
 
