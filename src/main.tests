@@ -7,34 +7,80 @@ import server/scenarios {
   checkpoint, close, connect_to, host, kill, listen_at, move_clock, partition, power_loss,
   run_command, send_sigterm, start, wait, write_bytes,
 }
+import ./catalog { Environment }
+import ./samples { showroom }
 
-const catalog_json = """
-  \{
-    "hosts": \{"rack": "127.0.0.1"},
-    "services": \{"db": \{"size": 1, "start_seconds": 10}},
-    "demos": \{
-      "crm": \{"size": 2, "start_seconds": 60, "services": ["db"]},
-      "erp": \{"size": 4, "start_seconds": 30},
-      "shop": \{"size": 2, "start_seconds": 20},
-      "wiki": \{"size": 2, "start_seconds": 10}
-    }
+const office: List<Environment> = [
+  samples.service("db", 1),
+  samples.demo("crm", 2, ["db"], 1m),
+  samples.demo("erp", 4, [], 30s),
+  samples.demo("shop", 2, [], 20s),
+  samples.demo("wiki", 2, [], 10s),
+]
+
+fn token(owner: Str) -> Text { "{owner}-0123456789abcdef" }
+
+// What a relay is started with. Its one staff member is sam.
+data Setup {
+  listed: List<Environment> = office,
+  hosts: List<Text> = ["rack"],
+  are_hosts_remote: Bool = false,  // whether each is a machine of its own, with the host's name
+  flags: Text = "",
+}
+
+fn entry_json(entry: Environment) -> Text {
+  var fields = "\"size\": {entry.size}, \"start_seconds\": {entry.start_time.seconds()}"
+  if not entry.services.is_empty() {
+    names = entry.services.map(name => "\"{name}\"").join(", ")
+    fields.add(", \"services\": [{names}]")
   }
+
+  "\"{entry.name}\": \{{fields}}"
+}
+
+fn Setup.catalog_json(self) -> Text {
+  hosts = @hosts.map(name => "\"{name}\": \"{if @are_hosts_remote { name } else { "127.0.0.1" }}\"")
+  services = @listed.filter(entry => entry.kind is :service).map(entry_json)
+  demos = @listed.filter(entry => entry.kind is :demo).map(entry_json)
   """
+    \{
+      "hosts": \{{hosts.join(", ")}},
+      "services": \{{services.join(", ")}},
+      "demos": \{{demos.join(", ")}}
+    }
+    """
+}
 
-const host_token = "rack-0123456789abcdef"
+fn Setup.command_line(self) -> Text {
+  host_tokens = @hosts.map(name => "{name}:{token(name)}").join(",")
+  "HOST_TOKENS={host_tokens} STAFF_TOKENS=sam:{token("sam")} --data data --catalog catalog.json "
+    + "--listen 0.0.0.0:8090 --control 127.0.0.1:7001 {@flags}"
+}
 
-const staff_token = "sam-0123456789abcdef"
-
-const command_line = "HOST_TOKENS=rack:{host_token} STAFF_TOKENS=sam:{staff_token} --data data "
-  + "--catalog catalog.json --listen 0.0.0.0:8090 --control 127.0.0.1:7001"
-
-fn with_relay(scene: fn()) {
+fn Setup.run(self, scene: fn()) {
+  command_line = @command_line()
   scenarios.run(
     main,
     settings: command_line.words().list(),
-    files: [("catalog.json", catalog_json)],
+    files: [("catalog.json", @catalog_json())],
     scene,
   )
+}
+
+// The only host is rack, whose agent has yet to dial in.
+fn with_relay(scene: fn()) { Setup {}.run(scene) }
+
+// These are the only hosts, with their capacities. They're online and empty, and sam has signed in.
+fn with_hosts(listed: [Environment], hosts: [(Text, Int)], scene: fn()) {
+  Setup { listed, hosts: hosts.map(((name, _)) => name) }.run(() => {
+    for (name, capacity) in hosts { dial_in(name, "capacity {capacity}\n") }
+    sign_in_staff("sam")
+    scene()
+  })
+}
+
+fn with_showroom(hosts: [Text], scene: fn()) {
+  with_hosts(showroom, hosts.map(name => (name, if name == "big" { 8 } else { 4 })), scene)
 }
 
 // Sends text on the named connection, which stays open, and returns what arrives within a second.
@@ -51,29 +97,45 @@ fn send_last(connection: Str, text: Str) -> Text {
 
 fn receive(connection: Str) -> Text { send(connection, "") }
 
-// Lets time pass while the agent pings, and returns the orders that it gets.
-fn orders_during(time: Duration) -> Text {
-  var orders = ""
-  for _ in 0..time / 20s {
-    wait(20s)
-    heard = send("agent", "ping\n")
-    orders.add(heard.strip_suffix("pong\n") else panic("the ping wasn't answered"))
+// Connects the host's agent, on a connection that has the host's name.
+fn dial_in(name: Str, inventory: Str, answer: Str = "ok\n") {
+  connect_to(name, 7001)
+  expect send(name, "host {token(name)}\n{inventory}") == answer
+}
+
+// The pause lets the relay notice.
+fn hang_up(name: Str) {
+  close(name)
+  wait(100ms)
+}
+
+fn redial(name: Str, inventory: Str) {
+  hang_up(name)
+  dial_in(name, inventory)
+}
+
+// Lets time pass while these hosts' agents ping, and returns the orders that they get.
+fn orders_until(hosts: [Text], deadline: MonotonicTime) -> List<Text> {
+  var orders = List<Text>()
+  while Clock.monotonic() < deadline {
+    wait(min(10s, deadline - Clock.monotonic()))
+    for name in hosts {
+      heard = send(name, "ping\n")
+      lines = heard.strip_suffix("pong\n") else panic("the ping wasn't answered")
+      for line in lines.lines() { orders.push("{name} {line}") }
+    }
   }
 
   orders
 }
 
-fn stay_quiet(time: Duration) { expect orders_during(time) == "" }
-
-// Connects the host's agent, and returns what it's told.
-fn dial_in(inventory: Str) -> Text {
-  connect_to("agent", 7001)
-  send("agent", "host {host_token}\n{inventory}")
+fn stay_quiet(name: Str, time: Duration) {
+  expect orders_until([name], Clock.monotonic() + time).is_empty()
 }
 
 fn sign_in_staff(connection: Str) {
   connect_to(connection, 7001)
-  expect send(connection, "staff {staff_token}\n") == "ok\n"
+  expect send(connection, "staff {token("sam")}\n") == "ok\n"
 }
 
 // Calls a demo from another machine, on a bare socket that a test can half-close or reset.
@@ -111,28 +173,28 @@ test "a browser is closed on with no answer, and what it sent isn't acted on" wi
   request = each(
     "GET / HTTP/1.1\n",
     "POST / HTTP/1.1\r\nHost: relay\r\n\r\nvisit wiki\n",
-    "POST / HTTP/1.1\r\nHost: relay\r\n\r\nstaff {staff_token}\nbook wiki 2027-03-01T09:00:00Z 30\n",
+    "POST / HTTP/1.1\r\nHost: relay\r\n\r\nstaff {token("sam")}\nbook wiki 2027-03-01T09:00:00Z 30\n",
   )
   with_relay(() => {
-    expect dial_in("capacity 4\n") == "ok\n"
+    dial_in("rack", "capacity 4\n")
     connect_to("browser", port)
     expect send_last("browser", request) == ""
-    stay_quiet(20s)
+    stay_quiet("rack", 20s)
   })
 }
 
 test "a bad catalog stops the relay from starting" with scenarios {
   (right, wrong) =
     each((`["db"]`, `["bd"]`), (`"size": 1`, `"size": -1`), (`"services": [`, `"uses": [`))
-  bad_json = catalog_json.replace(right, wrong)
+  bad_json = Setup {}.catalog_json().replace(right, wrong)
   scenarios.run(main, autostart: false, files: [("catalog.json", bad_json)], () => {
-    expect run_command(command_line).exit_code == 2
+    expect run_command(Setup {}.command_line()).exit_code == 2
   })
 }
 
 test "a token for an unlisted host stops the relay from starting" with scenarios {
-  scenarios.run(main, autostart: false, files: [("catalog.json", catalog_json)], () => {
-    expect run_command(command_line.replace("=rack:", "=shelf:")).exit_code == 2
+  scenarios.run(main, autostart: false, files: [("catalog.json", Setup {}.catalog_json())], () => {
+    expect run_command(Setup {}.command_line().replace("=rack:", "=shelf:")).exit_code == 2
   })
 }
 
@@ -140,14 +202,12 @@ test "an agent needs its token, and a host has one agent at a time" with scenari
   with_relay(() => {
     connect_to("other", 7001)
     expect send_last("other", "host guess\ncapacity 4\n") == "error denied\n"
-    expect dial_in("capacity 4\n") == "ok\n"
+    dial_in("rack", "capacity 4\n")
     connect_to("other", 7001)
-    expect send_last("other", "host {host_token}\ncapacity 4\n") == "error already-online\n"
-    expect send("agent", "ping\n") == "pong\n"
+    expect send_last("other", "host {token("rack")}\ncapacity 4\n") == "error already-online\n"
+    expect send("rack", "ping\n") == "pong\n"
 
-    close("agent")
-    wait(1s)
-    expect dial_in("has db 1 5432\nhas crm 2\ncapacity 4\n") == "ok\n"
+    redial("rack", "has db 1 5432\nhas crm 2\ncapacity 4\n")
   })
 }
 
@@ -160,34 +220,34 @@ test "a bad inventory is refused" with scenarios {
     "has CRM! 2\n",
     "has crm 2\nhas crm 2\n",
   )
-  with_relay(() => { expect dial_in(inventory) == "error bad-line\n" })
+  with_relay(() => dial_in("rack", inventory, answer: "error bad-line\n"))
 }
 
 test "an agent that stops pinging is dropped" with scenarios {
   with_relay(() => {
-    expect dial_in("capacity 4\n") == "ok\n"
+    dial_in("rack", "capacity 4\n")
     for _ in 0..3 {
       wait(20s)
-      expect send("agent", "ping\n") == "pong\n"
+      expect send("rack", "ping\n") == "pong\n"
     }
 
     wait(31s)
-    expect send_last("agent", "") == ""
-    expect dial_in("capacity 4\n") == "ok\n"
+    expect send_last("rack", "") == ""
+    dial_in("rack", "capacity 4\n")
   })
 }
 
 test "a visitor is held while the demo wakes, and their early bytes arrive first" with scenarios {
   with_relay(() => {
     listen_at("crm", 9000)
-    expect dial_in("capacity 4\n") == "ok\n"
+    dial_in("rack", "capacity 4\n")
     expect send("ann", "visit crm\r\nGET / HTTP/1.1\r\n") == ""
-    expect receive("agent") == "start db 1\n"
-    expect send("agent", "ready db 5432\n") == "start crm 2\n"
-    stay_quiet(1m)
+    expect receive("rack") == "start db 1\n"
+    expect send("rack", "ready db 5432\n") == "start crm 2\n"
+    stay_quiet("rack", 1m)
     expect write_bytes("ann", [0, 255, 10], 1s).bytes() == ""
 
-    expect send("agent", "ready crm 9000\n") == ""
+    expect send("rack", "ready crm 9000\n") == ""
     expect send("ann", "late") == "ok\n"
     expect write_bytes("crm", "hello", 1s).bytes()
       == concat(["GET / HTTP/1.1\r\n", [0, 255, 10], "late"])
@@ -198,33 +258,23 @@ test "a visitor is held while the demo wakes, and their early bytes arrive first
 }
 
 test "each visitor reaches the machine and the port that their demo is on" with scenarios {
-  shelf_token = "shelf-0123456789abcdef"
-  settings = command_line.replace("HOST_TOKENS=", "HOST_TOKENS=shelf:{shelf_token},")
-  two_hosts = catalog_json.replace(`"rack": "127.0.0.1"`, `"rack": "rack", "shelf": "shelf"`)
-  scenarios.run(
-    main,
-    settings: settings.words().list(),
-    files: [("catalog.json", two_hosts)],
-    () => {
-      places: List<(Text, Text, net.Port)> = [
-        ("wiki", "rack", 9000),
-        ("shop", "shelf", 9000),
-        ("crm", "shelf", 9001),
-      ]
-      listeners = places.map(((_, machine, port)) => listen_on(machine, port))
-      for (demo, _, _) in places { expect send(demo, "visit {demo}\nhello {demo}") == "" }
+  Setup { hosts: ["rack", "shelf"], are_hosts_remote: true }.run(() => {
+    places: List<(Text, Text, net.Port)> = [
+      ("wiki", "rack", 9000),
+      ("shop", "shelf", 9000),
+      ("crm", "shelf", 9001),
+    ]
+    listeners = places.map(((_, machine, port)) => listen_on(machine, port))
+    for (demo, _, _) in places { expect send(demo, "visit {demo}\nhello {demo}") == "" }
 
-      expect dial_in("has wiki 2 9000\ncapacity 2\n") == "ok\n"
-      connect_to("shelf", 7001)
-      inventory = "has db 1 5432\nhas crm 2 9001\ncapacity 5\n"
-      expect send("shelf", "host {shelf_token}\n{inventory}") == "ok\nstart shop 2\n"
-      expect send("shelf", "ready shop 9000\n") == ""
+    dial_in("rack", "has wiki 2 9000\ncapacity 2\n")
+    dial_in("shelf", "has db 1 5432\nhas crm 2 9001\ncapacity 5\n", answer: "ok\nstart shop 2\n")
+    expect send("shelf", "ready shop 9000\n") == ""
 
-      for i, (demo, _, _) in places {
-        expect accept(listeners[i]).next() == some("hello {demo}".bytes)
-      }
-    },
-  )
+    for i, (demo, _, _) in places {
+      expect accept(listeners[i]).next() == some("hello {demo}".bytes)
+    }
+  })
 }
 
 test "early bytes keep their order when they race with the demo, or overflow the buffer"
@@ -233,11 +283,11 @@ test "early bytes keep their order when they race with the demo, or overflow the
   early = List.filled_by(size, i => u8(i % 251))
   with_relay(() => {
     listen_at("wiki", 9000)
-    expect dial_in("capacity 4\n") == "ok\n"
+    dial_in("rack", "capacity 4\n")
     _ = write_bytes("ann", concat(["visit wiki\n", early]), 1s)
     _ = simulate(
       only: [],
-      () => tasks.all(() => send("ann", "late"), () => send("agent", "ready wiki 9000\n")),
+      () => tasks.all(() => send("ann", "late"), () => send("rack", "ready wiki 9000\n")),
     )
     expect write_bytes("wiki", "", 1s).bytes() == concat([early, "late"])
   })
@@ -246,18 +296,18 @@ test "early bytes keep their order when they race with the demo, or overflow the
 test "visitors who call at once cause one start" with scenarios {
   with_relay(() => {
     for i in 0..3 { listen_at("wiki-{i}", 9000) }
-    expect dial_in("capacity 8\n") == "ok\n"
+    dial_in("rack", "capacity 8\n")
     _ = simulate(only: [], () => tasks.map_index(3, i => send("visitor-{i}", "visit wiki\n{i}")))
-    expect send("agent", "ready wiki 9000\n") == "start wiki 2\n"
+    expect send("rack", "ready wiki 9000\n") == "start wiki 2\n"
     expect tasks.map_index(3, i => receive("wiki-{i}")).sorted() == ["0", "1", "2"]
-    expect receive("agent") == ""
+    expect receive("rack") == ""
   })
 }
 
 test "a visit outlasts a long silence, a reader's pause and the agent's connection" with scenarios {
   with_relay(() => {
     listen_at("wiki", 9000)
-    expect dial_in("has wiki 2 9000\ncapacity 2\n") == "ok\n"
+    dial_in("rack", "has wiki 2 9000\ncapacity 2\n")
     expect send("ann", "visit wiki\n") == "ok\n"
     page = "x".repeat(100_000)
     expect send("wiki", page) == ""
@@ -272,7 +322,7 @@ test "the relay reads only so far ahead of a stalled reader, and keeps the order
   page = List.filled_by(10 << 20, i => u8(i % 251))
   with_relay(() => {
     listener = net.listen("127.0.0.1", 9000)
-    expect dial_in("has wiki 2 9000\ncapacity 2\n") == "ok\n"
+    dial_in("rack", "has wiki 2 9000\ncapacity 2\n")
     sides = [call_from_laptop("wiki"), accept(listener)]
     expect sides[0].next() == some("ok\n".bytes)
     :sent(count) = Net.write_counted(sides[writer], page, 10m) else panic("the write failed")
@@ -286,13 +336,13 @@ test "the relay reads only so far ahead of a stalled reader, and keeps the order
 
 test "a visitor is told why they can't be put through" with scenarios {
   with_relay(() => {
-    expect dial_in("has wiki 2 9000\ncapacity 2\n") == "ok\n"
+    dial_in("rack", "has wiki 2 9000\ncapacity 2\n")
     expect send_last("ann", "visit wiki\n") == "error unreachable\n"
 
     expect send("bo", "visit crm\n") == ""
-    stay_quiet(9m)
+    stay_quiet("rack", 9m)
     expect receive("bo") == ""
-    stay_quiet(1m)
+    stay_quiet("rack", 1m)
     expect send_last("bo", "") == "error timed-out\n"
 
     expect send("cy", "visit crm\n") == ""
@@ -308,13 +358,13 @@ test "nothing is put away for a waiting visitor who has reset their connection" 
   with_relay(() => {
     sign_in_staff("sam")
     ann = call_from_laptop("shop", "x".repeat(early_size))
-    expect send("sam", "status\n") == "host rack awaited 0/0\nwaiting shop 1\nok\n"
+    expect ask("status") == "host rack awaited 0/0\nwaiting shop 1\nok\n"
 
     net.reset(ann)
     wait(1s)
-    expect send("sam", "status\n") == "host rack awaited 0/0\nok\n"
-    expect dial_in("has wiki 2 9000\ncapacity 2\n") == "ok\n"
-    stay_quiet(20s)
+    expect ask("status") == "host rack awaited 0/0\nok\n"
+    dial_in("rack", "has wiki 2 9000\ncapacity 2\n")
+    stay_quiet("rack", 20s)
   })
 }
 
@@ -324,11 +374,11 @@ test "a visitor who has finished sending waits on, until they vanish" with scena
     ann = call_from_laptop("shop")
     Net.shutdown(ann)
     wait(4m)
-    expect send("sam", "status\n") == "host rack offline 0/0\nwaiting shop 1\nok\n"
+    expect ask("status") == "host rack offline 0/0\nwaiting shop 1\nok\n"
 
     partition([host("laptop")])
     wait(201s)  // TCP's keepalive gives up within 200 seconds.
-    expect send("sam", "status\n") == "host rack offline 0/0\nok\n"
+    expect ask("status") == "host rack offline 0/0\nok\n"
   })
 }
 
@@ -336,16 +386,16 @@ test "a silent demo stays awake for its visitor, until they vanish" with scenari
   has_finished_sending = each(false, true)
   with_relay(() => {
     listen_at("wiki", 9000)
-    expect dial_in("has wiki 2 9000\ncapacity 2\n") == "ok\n"
+    dial_in("rack", "has wiki 2 9000\ncapacity 2\n")
     ann = call_from_laptop("wiki")
     expect ann.next() == some("ok\n".bytes)
     if has_finished_sending { Net.shutdown(ann) }
     expect send("bo", "visit shop\n") == ""
-    stay_quiet(4m)
+    stay_quiet("rack", 4m)
 
     // TCP's keepalive gives up within 200 seconds, and the relay then notices within a minute.
     partition([host("laptop")])
-    expect orders_during(260s) == "stop wiki\n"
+    expect orders_until(["rack"], Clock.monotonic() + 260s) == ["rack stop wiki"]
   })
 }
 
@@ -353,15 +403,15 @@ test "a reset ends a visit whose other side has stopped both sending and reading
   (stalled, broken) = each((0, 1), (1, 0))
   with_relay(() => {
     listener = net.listen("127.0.0.1", 9000)
-    expect dial_in("has wiki 2 9000\ncapacity 2\n") == "ok\n"
+    dial_in("rack", "has wiki 2 9000\ncapacity 2\n")
     sides = [call_from_laptop("wiki"), accept(listener)]
     Net.shutdown(sides[stalled])
     sides[broken].add("x".repeat(100_000))
     expect send("bo", "visit shop\n") == ""
-    stay_quiet(2m)
+    stay_quiet("rack", 2m)
 
     net.reset(sides[broken])
-    expect orders_during(1m) == "stop wiki\n"
+    expect orders_until(["rack"], Clock.monotonic() + 1m) == ["rack stop wiki"]
   })
 }
 
@@ -369,7 +419,7 @@ test "neither side takes a visit that the relay cut short for a whole one" with 
   is_killed = each(false, true)
   with_relay(() => {
     listener = net.listen("127.0.0.1", 9000)
-    expect dial_in("has wiki 2 9000\ncapacity 2\n") == "ok\n"
+    dial_in("rack", "has wiki 2 9000\ncapacity 2\n")
     sides = [call_from_laptop("wiki"), accept(listener)]
     expect sides[0].next() == some("ok\n".bytes)
 
@@ -382,17 +432,17 @@ test "neither side takes a visit that the relay cut short for a whole one" with 
 test "a demo and its service make way only once their last visitor has left" with scenarios {
   with_relay(() => {
     for i in 0..2 { listen_at("crm-{i}", 9000) }
-    expect dial_in("has db 1 5432\nhas crm 1 9000\ncapacity 2\n") == "ok\n"
+    dial_in("rack", "has db 1 5432\nhas crm 1 9000\ncapacity 2\n")
     for name in ["ann", "bo"] { expect send(name, "visit crm\n") == "ok\n" }
     expect send("cy", "visit shop\n") == ""
     for i in 0..2 { _ = receive("crm-{i}") }
 
     for name in ["ann", "crm-0"] { close(name) }
-    stay_quiet(1m)
+    stay_quiet("rack", 1m)
     for name in ["bo", "crm-1"] { close(name) }
-    expect receive("agent") == "stop crm\n"
-    expect send("agent", "stopped crm\n") == "stop db\n"
-    expect send("agent", "stopped db\n") == "start shop 2\n"
+    expect receive("rack") == "stop crm\n"
+    expect send("rack", "stopped crm\n") == "stop db\n"
+    expect send("rack", "stopped db\n") == "start shop 2\n"
   })
 }
 
@@ -400,44 +450,44 @@ test "a visitor who races with an eviction is never put through to a stopping de
   demos = each(["wiki", "shop"], ["shop", "wiki"])
   with_relay(() => {
     listen_at("backend", 9000)
-    expect dial_in("has wiki 2 9000\ncapacity 2\n") == "ok\n"
+    dial_in("rack", "has wiki 2 9000\ncapacity 2\n")
     replies = simulate(only: [], () => tasks.map(demos, name => send(name, "visit {name}\n")))
-    outcome = replies.join("") + receive("agent")
+    outcome = replies.join("") + receive("rack")
     expect outcome == "ok\n" or outcome == "stop wiki\n"
   })
 }
 
 test "a start isn't repeated when the agent or the relay comes back" with scenarios {
-  restarts_relay = each(false, true)
+  is_relay_killed = each(false, true)
   with_relay(() => {
     listen_at("wiki", 9000)
-    expect dial_in("capacity 4\n") == "ok\n"
+    dial_in("rack", "capacity 4\n")
     expect send("ann", "visit wiki\n") == ""
-    expect receive("agent") == "start wiki 2\n"
-    close("agent")
-    if restarts_relay {
+    expect receive("rack") == "start wiki 2\n"
+    close("rack")
+    if is_relay_killed {
       kill()
       start([])
     }
 
     expect send("bo", "visit wiki\n") == ""
-    expect dial_in("has wiki 2\ncapacity 4\n") == "ok\n"
-    expect send("agent", "ready wiki 9000\n") == ""
+    dial_in("rack", "has wiki 2\ncapacity 4\n")
+    expect send("rack", "ready wiki 9000\n") == ""
     expect receive("bo") == "ok\n"
   })
 }
 
 test "visitors are told when their demo fails to start" with scenarios {
   with_relay(() => {
-    expect dial_in("capacity 4\n") == "ok\n"
+    dial_in("rack", "capacity 4\n")
     expect send("ann", "visit wiki\n") == ""
-    expect send("agent", "stopped wiki\n") == "start wiki 2\n"
+    expect send("rack", "stopped wiki\n") == "start wiki 2\n"
     expect send_last("ann", "") == "error start-failed\n"
     expect send_last("bo", "visit wiki\n") == "error start-failed\n"
 
-    stay_quiet(1m)
+    stay_quiet("rack", 1m)
     expect send("cy", "visit wiki\n") == ""
-    expect receive("agent") == "start wiki 2\n"
+    expect receive("rack") == "start wiki 2\n"
   })
 }
 
@@ -445,18 +495,18 @@ test "visitors are told when their demo fails to start" with scenarios {
 test "staff book, list and cancel appointments" with scenarios {
   with_relay(() => {
     sign_in_staff("sam")
-    expect send("sam", "book crm 2027-03-01T12:00:00.0005+01:00 30\n") == "ok\n"
-    expect send("sam", "book db 2027-03-01T12:00:00Z 30\n") == "error unknown-demo\n"
-    expect send("sam", "book crm 2027-03-01T08:00:00Z 30\n") == "error already-over\n"
-    expect send("sam", "bookings\n") == "booking crm 2027-03-01T11:00:00.000Z 30 sam\nok\n"
-    expect send("sam", "cancel crm 2027-03-01T11:00:00.000Z\n") == "ok\n"
-    expect send("sam", "cancel crm 2027-03-01T11:00:00Z\n") == "error unknown-booking\n"
+    expect ask("book crm 2027-03-01T12:00:00.0005+01:00 30") == "ok\n"
+    expect ask("book db 2027-03-01T12:00:00Z 30") == "error unknown-demo\n"
+    expect ask("book crm 2027-03-01T08:00:00Z 30") == "error already-over\n"
+    expect ask("bookings") == "booking crm 2027-03-01T11:00:00.000Z 30 sam\nok\n"
+    expect ask("cancel crm 2027-03-01T11:00:00.000Z") == "ok\n"
+    expect ask("cancel crm 2027-03-01T11:00:00Z") == "error unknown-booking\n"
     expect send_last("sam", "book crm 2027-03-01T12:00:00Z 0\n") == "error bad-line\n"
   })
 }
 
 test "a token only works for its own role" with scenarios {
-  line = each("staff {host_token}\nbookings\n", "host {staff_token}\ncapacity 4\n")
+  line = each("staff {token("rack")}\nbookings\n", "host {token("sam")}\ncapacity 4\n")
   with_relay(() => {
     connect_to("caller", 7001)
     expect send_last("caller", line) == "error denied\n"
@@ -480,20 +530,20 @@ test "whatever fails, bookings that were confirmed are kept" with scenarios {
   })
 }
 
-test "a booked demo is awake before its appointment, even after a restart" with scenarios {
+test "a booked demo is awake before its appointment, even if the relay was killed" with scenarios {
   with_relay(() => {
     sign_in_staff("sam")
-    expect send("sam", "book crm 2027-03-01T09:10:00Z 30\n") == "ok\n"
+    expect ask("book crm 2027-03-01T09:10:00Z 30") == "ok\n"
     kill()
     start([])
 
     listen_at("crm", 9000)
-    expect dial_in("capacity 4\n") == "ok\n"
-    stay_quiet(220s)
+    dial_in("rack", "capacity 4\n")
+    stay_quiet("rack", 220s)
     wait(15s)
-    expect receive("agent") == "start db 1\n"
-    expect send("agent", "ready db 5432\n") == "start crm 2\n"
-    expect send("agent", "ready crm 9000\n") == ""
+    expect receive("rack") == "start db 1\n"
+    expect send("rack", "ready db 5432\n") == "start crm 2\n"
+    expect send("rack", "ready crm 9000\n") == ""
     expect send("ann", "visit crm\n") == "ok\n"
   })
 }
@@ -501,13 +551,13 @@ test "a booked demo is awake before its appointment, even after a restart" with 
 test "staff can see what runs, and who is visiting or waiting" with scenarios {
   with_relay(() => {
     sign_in_staff("sam")
-    expect send("sam", "status\n") == "host rack awaited 0/0\nok\n"
+    expect ask("status") == "host rack awaited 0/0\nok\n"
 
     listen_at("wiki", 9000)
-    expect dial_in("has wiki 2 9000\ncapacity 5\n") == "ok\n"
+    dial_in("rack", "has wiki 2 9000\ncapacity 5\n")
     expect send("ann", "visit wiki\n") == "ok\n"
     expect send("bo", "visit crm\n") == ""
-    expect send("sam", "status\n").lines() == [
+    expect ask("status").lines() == [
       "host rack online 3/5",
       "run rack wiki ready 1",
       "run rack db starting 0",
@@ -543,7 +593,7 @@ fn hear(socket: net.Conn, expected: Str) {
 // Like `dial_in`, on a bare socket. It doesn't wait for the answer, since hearing takes time.
 fn connect_agent(inventory: Str) -> net.Conn {
   agent = net.connect("127.0.0.1", 7001)
-  agent.add("host {host_token}\n{inventory}")
+  agent.add("host {token("rack")}\n{inventory}")
   agent
 }
 
@@ -762,14 +812,14 @@ test "if a demo dies midway, the rest of its crowd go on at its new port" with s
 test "visitors who call at once, as their demo opens, are each put through once" with scenarios {
   with_relay(() => {
     for i in 0..4 { listen_at("wiki-{i}", 9000) }
-    expect dial_in("capacity 4\n") == "ok\n"
+    dial_in("rack", "capacity 4\n")
     expect send("ann", "visit wiki\n3") == ""
-    expect receive("agent") == "start wiki 2\n"
+    expect receive("rack") == "start wiki 2\n"
     _ = simulate(
       only: [],
       () => tasks.all(
         () => tasks.map_index(3, i => send("visitor-{i}", "visit wiki\n{i}")),
-        () => send("agent", "ready wiki 9000\n"),
+        () => send("rack", "ready wiki 9000\n"),
       ),
     )
     expect tasks.map_index(4, i => receive("wiki-{i}")).sorted() == ["0", "1", "2", "3"]
@@ -791,26 +841,20 @@ test "the rest of a crowd are all told if their demo dies midway and fails to st
 }
 
 test "dials that hang don't hold up the turns behind them" with scenarios {
-  far_rack = catalog_json.replace(`"127.0.0.1"`, `"rack"`)
-  scenarios.run(
-    main,
-    settings: command_line.words().list(),
-    files: [("catalog.json", far_rack)],
-    () => {
-      _listener = listen_on("rack", 9000)
-      agent = connect_agent("capacity 4\n")
-      crowd = call_in_order("wiki", 100)
-      hear(agent, "ok\nstart wiki 2\n")
-      partition([host("rack")])
-      agent.add("ready wiki 9000\n")
+  Setup { are_hosts_remote: true }.run(() => {
+    _listener = listen_on("rack", 9000)
+    agent = connect_agent("capacity 4\n")
+    crowd = call_in_order("wiki", 100)
+    hear(agent, "ok\nstart wiki 2\n")
+    partition([host("rack")])
+    agent.add("ready wiki 9000\n")
 
-      wait(9s)
-      expect Net.peek(crowd[0].socket) is :quiet
-      wait(3s)
-      for caller in crowd { expect Net.peek(caller.socket) is :has_input }
-      for caller in crowd { hear(caller.socket, "error unreachable\n") }
-    },
-  )
+    wait(9s)
+    expect Net.peek(crowd[0].socket) is :quiet
+    wait(3s)
+    for caller in crowd { expect Net.peek(caller.socket) is :has_input }
+    for caller in crowd { hear(caller.socket, "error unreachable\n") }
+  })
 }
 
 test "visitors who wait for a turn count as waiting, and are told of a shutdown" with scenarios {
@@ -820,7 +864,7 @@ test "visitors who wait for a turn count as waiting, and are told of a shutdown"
     crowd = call_in_order("wiki", 20)
     _agent = connect_agent("has wiki 2 9000\ncapacity 4\n")
     _visits = expect_turns(listener, crowd[..3])
-    staff.add("staff {staff_token}\nstatus\n")
+    staff.add("staff {token("sam")}\nstatus\n")
     hear(staff, "ok\nhost rack online 2/4\nrun rack wiki ready 3\nwaiting wiki 17\nok\n")
 
     send_sigterm()
@@ -860,47 +904,6 @@ test "visits to an open demo take no turns" with scenarios {
 }
 
 // Reservations
-
-const showroom_json = """
-  \{
-    "hosts": \{ADDRESSES},
-    "services": \{"db": \{"size": 1, "start_seconds": 10}},
-    "demos": \{
-      "shop": \{"size": 1, "start_seconds": 60, "services": ["db"]},
-      "crm": \{"size": 2, "start_seconds": 60, "services": ["db"]},
-      "wiki": \{"size": 2, "start_seconds": 10},
-      "erp": \{"size": 4, "start_seconds": 60},
-      "suite": \{"size": 8, "start_seconds": 60}
-    }
-  }
-  """
-
-// An agent's connection has its host's name.
-fn bring_online(name: Str, inventory: Str) {
-  connect_to(name, 7001)
-  expect send(name, "host {name}-{host_token}\n{inventory}") == "ok\n"
-}
-
-// These are the only hosts, with their capacities. They're online and empty, and sam has signed in.
-fn with_hosts(template: Str, hosts: [(Str, Int)], scene: fn()) {
-  tokens = hosts.map(((name, _)) => "{name}:{name}-{host_token}").join(",")
-  settings = command_line.replace("rack:{host_token}", tokens)
-  addresses = hosts.map(((name, _)) => "\"{name}\": \"127.0.0.1\"").join(", ")
-  scenarios.run(
-    main,
-    settings: settings.words().list(),
-    files: [("catalog.json", template.replace("ADDRESSES", addresses))],
-    () => {
-      for (name, capacity) in hosts { bring_online(name, "capacity {capacity}\n") }
-      sign_in_staff("sam")
-      scene()
-    },
-  )
-}
-
-fn with_showroom(hosts: [Str], scene: fn()) {
-  with_hosts(showroom_json, hosts.map(name => (name, if name == "big" { 8 } else { 4 })), scene)
-}
 
 fn tomorrow(clock: Str) -> Text { "2027-03-02T{clock}.000Z" }
 
@@ -961,7 +964,7 @@ test "reserving refuses what booking does, and a host that isn't online" with sc
     expect ask("reserve erp 2027-03-01T08:00:00Z 30 attic") == "error already-over\n"
     expect ask("reserve erp {two} 60 small") == "error no-room\n"
     expect_reserved("erp {two} 60", "big")
-    bring_online("small", "capacity 4\n")
+    dial_in("small", "capacity 4\n")
     expect_reserved("erp {two} 90", "big")
     expect_reserved("erp 9999-12-31T23:59:59Z 1440", "small")
     expect send_last("sam", "reserve erp {two} {each("0", "60 big small")}\n") == "error bad-line\n"
@@ -1020,16 +1023,10 @@ test "a walk-in doesn't get a reserved demo's room until the reservation ends" w
   })
 }
 
-fn wake_wiki_on_big() {
-  close("big")
-  wait(100ms)
-  bring_online("big", "has wiki 2 9000\ncapacity 8\n")
-}
-
 test "a reserved demo that's idle elsewhere is stopped, and then started on its host"
     with scenarios {
   with_showroom(["big", "small"], () => {
-    wake_wiki_on_big()
+    redial("big", "has wiki 2 9000\ncapacity 8\n")
     expect_reserved("wiki 2027-03-01T09:04:00Z 30", "small")
     expect receive("big") == "stop wiki\n" and receive("small") == ""
     expect send("big", "stopped wiki\n") == "" and receive("small") == "start wiki 2\n"
@@ -1038,7 +1035,7 @@ test "a reserved demo that's idle elsewhere is stopped, and then started on its 
 
 test "a meeting that's under way stays where it is, and keeps its own room too" with scenarios {
   with_showroom(["big", "small"], () => {
-    wake_wiki_on_big()
+    redial("big", "has wiki 2 9000\ncapacity 8\n")
     expect_reserved("wiki {a_minute_ago} 30", "small")
     expect send("ann", "visit suite\n") == "" and receive("big") == "" and receive("small") == ""
     expect send("bo", "visit erp\n") == ""
@@ -1083,15 +1080,14 @@ test "a reservation outlasts the relay, and is at risk while its host is away or
     start([])
     sign_in_staff("sam")
     expect listing() == ["erp 60 sam at-risk small"]
-    bring_online("small", "capacity 4\n")
+    dial_in("small", "capacity 4\n")
     expect listing() == ["erp 60 sam reserved small"]
 
-    close("small")
-    wait(100ms)
+    hang_up("small")
     expect listing() == ["erp 60 sam at-risk small"]
-    bring_online("small", "capacity 3\n")
+    dial_in("small", "capacity 3\n")
     expect listing() == ["erp 60 sam at-risk small"]
-    bring_online("big", "capacity 8\n")
+    dial_in("big", "capacity 8\n")
     expect_reserved(request, "big")
     expect listing() == ["erp 60 sam reserved big"]
   })
@@ -1099,18 +1095,11 @@ test "a reservation outlasts the relay, and is at risk while its host is away or
 
 // Restarts
 
-// The agent of `small` dials in again, and has these awake.
-fn wake_on_small(inventory: Str) {
-  close("small")
-  wait(100ms)
-  bring_online("small", "{inventory}capacity 4\n")
-}
-
 const db_and_crm = "has db 1 5432\nhas crm 2 9000\n"
 
 test "a demo is restarted once however many ask, and its service is left running" with scenarios {
   with_showroom(["small"], () => {
-    wake_on_small("{db_and_crm}has shop 1 9001\n")
+    redial("small", "{db_and_crm}has shop 1 9001\ncapacity 4\n")
     sign_in_staff("kim")
     expect ask("restart crm") == "ok\n" and receive("small") == "stop crm\n"
     expect send("kim", "restart crm\n") == "ok\n"
@@ -1127,7 +1116,7 @@ test "a demo is restarted once however many ask, and its service is left running
 test "whoever calls a hung demo after its restart is held for the new run" with scenarios {
   with_showroom(["small"], () => {
     unharmed: List<Text> = ["erp 30 sam reserved small"]
-    wake_on_small("has erp 4 9000\n")
+    redial("small", "has erp 4 9000\ncapacity 4\n")
     expect_reserved("erp {Clock.now() + 2m} 30", "small")
     expect send_last("ann", "visit erp\n") == "error unreachable\n"
     close("ann")
@@ -1144,7 +1133,7 @@ test "whoever calls a hung demo after its restart is held for the new run" with 
 
 test "a walk-in only gets a restarted demo's room once that's ready" with scenarios {
   with_showroom(["small"], () => {
-    wake_on_small(db_and_crm)
+    redial("small", "{db_and_crm}capacity 4\n")
     expect ask("restart crm") == "ok\n" and receive("small") == "stop crm\n"
     expect send("ann", "visit erp\n") == ""
     expect send("small", "stopped crm\n") == "start crm 2\n"
@@ -1159,7 +1148,7 @@ test "a walk-in only gets a restarted demo's room once that's ready" with scenar
 
 test "only staff can restart, and only a demo that's awake" with scenarios {
   with_showroom(["small"], () => {
-    wake_on_small("has wiki 2 9000\n")
+    redial("small", "has wiki 2 9000\ncapacity 4\n")
     for name in ["db", "nope"] { expect ask("restart {name}") == "error unknown-demo\n" }
     expect ask("restart erp") == "error asleep\n" and receive("small") == ""
     expect send("ann", "visit erp\n") == "" and receive("small") == "stop wiki\n"
@@ -1173,49 +1162,44 @@ test "only staff can restart, and only a demo that's awake" with scenarios {
 
 test "a restart is over once each host with room has failed to start the demo" with scenarios {
   with_showroom(["big", "small"], () => {
-    wake_on_small("has wiki 2 9000\n")
+    redial("small", "has wiki 2 9000\ncapacity 4\n")
     expect ask("restart wiki") == "ok\n" and receive("small") == "stop wiki\n"
     expect send("small", "stopped wiki\n") == "start wiki 2\n"
     expect send("small", "stopped wiki\n") == "" and receive("big") == "start wiki 2\n"
     expect send("big", "stopped wiki\n") == ""
-    for _ in 0..6 {
-      wait(20s)
-      for name in ["big", "small"] { expect send(name, "ping\n") == "pong\n" }
-    }
-
+    expect orders_until(["big", "small"], Clock.monotonic() + 2m).is_empty()
     expect ask("restart wiki") == "error asleep\n"
   })
 }
 
 test "a restart needs its host's agent, and is forgotten if that hangs up" with scenarios {
   with_showroom(["small"], () => {
-    wake_on_small("has wiki 2 9000\n")
-    close("small")
-    wait(100ms)
+    redial("small", "has wiki 2 9000\ncapacity 4\n")
+    hang_up("small")
     expect ask("restart wiki") == "error not-now\n"
-    bring_online("small", "has wiki 2 9000\ncapacity 4\n")
+    dial_in("small", "has wiki 2 9000\ncapacity 4\n")
     expect ask("restart wiki") == "ok\n" and receive("small") == "stop wiki\n"
-    wake_on_small("")
+    redial("small", "capacity 4\n")
     expect receive("small") == ""
   })
 }
 
 test "a restart is forgotten if the relay stops" with scenarios {
   with_showroom(["small"], () => {
-    wake_on_small("has wiki 2 9000\n")
+    redial("small", "has wiki 2 9000\ncapacity 4\n")
     expect ask("restart wiki") == "ok\n" and receive("small") == "stop wiki\n"
     kill()
     start([])
     sign_in_staff("sam")
     expect ask("restart wiki") == "error not-now\n"
-    bring_online("small", "capacity 4\n")
+    dial_in("small", "capacity 4\n")
     expect receive("small") == "" and ask("restart wiki") == "error asleep\n"
   })
 }
 
 test "a restart ends nobody's visit, and isn't saved up until they leave" with scenarios {
   with_showroom(["small"], () => {
-    wake_on_small("has wiki 2 9000\n")
+    redial("small", "has wiki 2 9000\ncapacity 4\n")
     begin_visit("wiki")
     expect ask("restart wiki") == "error not-now\n"
     expect send("guest", "more") == "" and receive("wiki") == "more"
@@ -1230,7 +1214,7 @@ test "a visitor who races with two restarts gets the old run untouched, or else 
   lines = [("sam", "restart wiki\n"), ("kim", "restart wiki\n"), ("ann", "visit wiki\nhello")]
   first = each(0..3)
   with_showroom(["small"], () => {
-    wake_on_small("has wiki 2 9000\n")
+    redial("small", "has wiki 2 9000\ncapacity 4\n")
     sign_in_staff("kim")
     listen_at("old", 9000)
     listen_at("new", 9001)
@@ -1251,16 +1235,11 @@ test "a visitor who races with two restarts gets the old run untouched, or else 
 
 // Keeping room
 
-const warming_json = """
-  \{
-    "hosts": \{ADDRESSES},
-    "services": \{"db": \{"size": 2, "start_seconds": 60}},
-    "demos": \{
-      "crm": \{"size": 2, "start_seconds": 60, "services": ["db"]},
-      "wiki": \{"size": 2, "start_seconds": 10}
-    }
-  }
-  """
+const slow_service: List<Environment> = [
+  samples.service("db", 2, 1m),
+  samples.demo("crm", 2, ["db"], 1m),
+  samples.demo("wiki", 2, [], 10s),
+]
 
 fn book_in(demo: Str, time_left: Duration) {
   expect ask("book {demo} {Clock.now() + time_left} 30") == "ok\n"
@@ -1269,7 +1248,7 @@ fn book_in(demo: Str, time_left: Duration) {
 
 test "a booked demo keeps its room while its service starts" with scenarios {
   is_called = each(true, false)
-  with_hosts(warming_json, [("big", 4), ("small", 3)], () => {
+  with_hosts(slow_service, [("big", 4), ("small", 3)], () => {
     book_in("crm", 7m)
     expect receive("big") == "start db 2\n"
     if is_called { expect send("ann", "visit wiki\n") == "" } else { book_in("wiki", 5m) }
@@ -1280,47 +1259,20 @@ test "a booked demo keeps its room while its service starts" with scenarios {
 
 test "a visitor with nowhere else to go displaces a booking whose service is starting"
     with scenarios {
-  with_hosts(warming_json, [("big", 4)], () => {
+  with_hosts(slow_service, [("big", 4)], () => {
     book_in("crm", 7m)
     expect receive("big") == "start db 2\n"
     expect send("ann", "visit wiki\n") == "" and receive("big") == "start wiki 2\n"
   })
 }
 
-const borrowing_json = """
-  \{
-    "hosts": \{ADDRESSES},
-    "services": \{"db": \{"size": 1, "start_seconds": 10}},
-    "demos": \{
-      "crm": \{"size": 2, "start_seconds": 60, "services": ["db"]},
-      "blog": \{"size": 1, "start_seconds": 10},
-      "wiki": \{"size": 1, "start_seconds": 10},
-      "chat": \{"size": 1, "start_seconds": 60}
-    }
-  }
-  """
-
-// The host's agent dials in again.
-fn redial(name: Str, inventory: Str) {
-  close(name)
-  wait(500ms)
-  bring_online(name, inventory)
-}
-
-// Lets time pass while these agents ping, and returns the orders that they get.
-fn orders_until(hosts: [Str], deadline: MonotonicTime) -> List<Text> {
-  var orders = List<Text>()
-  while Clock.monotonic() < deadline {
-    wait(min(10s, deadline - Clock.monotonic()))
-    for name in hosts {
-      for line in send(name, "ping\n").lines() {
-        if line != "pong" { orders.push("{name} {line}") }
-      }
-    }
-  }
-
-  orders
-}
+const small_demos: List<Environment> = [
+  samples.service("db", 1),
+  samples.demo("crm", 2, ["db"], 1m),
+  samples.demo("blog", 1, [], 10s),
+  samples.demo("wiki", 1, [], 10s),
+  samples.demo("chat", 1, [], 1m),
+]
 
 // A visitor joins crm, whose service then dies and fails to restart. Returns when that was.
 fn lose_visited_service() -> MonotonicTime {
@@ -1338,7 +1290,7 @@ fn expect_service_retried(failed_at: MonotonicTime) {
 }
 
 test "a caller waits for their own stop, and doesn't borrow a lost service's room" with scenarios {
-  with_hosts(borrowing_json, [("small", 4)], () => {
+  with_hosts(small_demos, [("small", 4)], () => {
     redial("small", "{db_and_crm}has blog 1 9001\ncapacity 4\n")
     failed_at = lose_visited_service()
     expect send("ann", "visit wiki\n") == "" and receive("small") == "stop blog\n"
@@ -1348,7 +1300,7 @@ test "a caller waits for their own stop, and doesn't borrow a lost service's roo
 }
 
 test "a restart isn't lost to a caller whose stop is slow" with scenarios {
-  with_hosts(borrowing_json, [("small", 5)], () => {
+  with_hosts(small_demos, [("small", 5)], () => {
     redial("small", "{db_and_crm}has blog 1 9001\nhas chat 1 9002\ncapacity 5\n")
     failed_at = lose_visited_service()
     expect ask("restart chat") == "ok\n" and receive("small") == "stop chat\n"
@@ -1364,7 +1316,7 @@ test "a restart isn't lost to a caller whose stop is slow" with scenarios {
 }
 
 test "a later caller doesn't borrow the room of one who waits for a service" with scenarios {
-  with_hosts(borrowing_json, [("small", 4)], () => {
+  with_hosts(small_demos, [("small", 4)], () => {
     redial("small", "has blog 1 9002\ncapacity 4\n")
     listen_at("crm", 9000)
     listen_at("wiki", 9001)
@@ -1379,7 +1331,7 @@ test "a later caller doesn't borrow the room of one who waits for a service" wit
 
 // Failed starts
 
-const both: List<Str> = ["big", "small"]
+const both: List<Text> = ["big", "small"]
 
 test "a reserved demo that's ready elsewhere isn't sent back to the host that failed it"
     with scenarios {
@@ -1442,7 +1394,7 @@ type Wish = booked | reserved | called
 
 test "after a hung start, the next host is tried however slow the stop" with scenarios {
   wish = each(Wish.all)
-  quick_wiki = showroom_json.replace(`2, "start_seconds": 10`, `2, "start_seconds": 1`)
+  quick_wiki = showroom.filter(one => one.name != "wiki") + [samples.demo("wiki", 2, [], 1s)]
   with_hosts(quick_wiki, [("big", 8), ("small", 4)], () => {
     listen_at("wiki", 9000)
     began = Clock.monotonic()
@@ -1463,7 +1415,7 @@ test "after a hung start, the next host is tried however slow the stop" with sce
 }
 
 test "an agent that dials in again doesn't earn a failed host a second try" with scenarios {
-  with_hosts(showroom_json, [("a", 4), ("b", 5), ("c", 6)], () => {
+  with_hosts(showroom, [("a", 4), ("b", 5), ("c", 6)], () => {
     expect send("ann", "visit erp\n") == "" and receive("a") == "start erp 4\n"
     expect send("a", "stopped erp\n") == "" and receive("b") == "start erp 4\n"
     redial("b", "has erp 4\ncapacity 5\n")
