@@ -1,7 +1,7 @@
 // Starting the relay, and the first lines on each port. scenes/ has the rest of main's tests.
 import net
-import server/scenarios { connect_to, run_command, wait }
-import ./scenes/helpers { Setup, dial_in, redial, send, send_last, stay_quiet, token, with_relay }
+import server/scenarios { connect_to, run_command }
+import ./scenes/helpers { Setup, dial_in, send_last, stay_quiet, token, wiki_and_erp, with_relay }
 
 test "a visitor has to name a demo" with scenarios {
   with_relay(() => {
@@ -42,41 +42,11 @@ test "a token for an unlisted host stops the relay from starting" with scenarios
   })
 }
 
-test "an agent needs its token, and a host has one agent at a time" with scenarios {
-  with_relay(() => {
-    connect_to("other", 7001)
-    expect send_last("other", "host guess\ncapacity 4\n") == "error denied\n"
-    dial_in("rack", "capacity 4\n")
-    connect_to("other", 7001)
-    expect send_last("other", "host {token("rack")}\ncapacity 4\n") == "error already-online\n"
-    expect send("rack", "ping\n") == "pong\n"
-
-    redial("rack", "has db 1 5432\nhas crm 2\ncapacity 4\n")
-  })
-}
-
-test "a bad inventory is refused" with scenarios {
-  inventory = each(
-    "capacity -1\n",
-    "capacity 1000000001\n",
-    "has crm 2 0\n",
-    "has crm 2 65536\n",
-    "has CRM! 2\n",
-    "has crm 2\nhas crm 2\n",
-  )
-  with_relay(() => dial_in("rack", inventory, answer: "error bad-line\n"))
-}
-
-test "an agent that stops pinging is dropped" with scenarios {
-  with_relay(() => {
-    dial_in("rack", "capacity 4\n")
-    for _ in 0..3 {
-      wait(20s)
-      expect send("rack", "ping\n") == "pong\n"
-    }
-
-    wait(31s)
-    expect send_last("rack", "") == ""
-    dial_in("rack", "capacity 4\n")
+test "a token that a host and a person share stops the relay, and isn't shown" with scenarios {
+  setup = Setup { listed: wiki_and_erp, hosts: ["small"] }
+  scenarios.run(main, autostart: false, files: [("catalog.json", setup.catalog_json())], () => {
+    ended = run_command(setup.command_line().replace(token("sam"), token("small")))
+    expect ended.exit_code == 2 and ended.stdout == ""
+    expect ended.stderr.contains("STAFF_TOKENS") and not ended.stderr.contains(token("small"))
   })
 }

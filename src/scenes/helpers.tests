@@ -14,9 +14,11 @@ const office: List<Environment> = [
   samples.demo("wiki", 2, [], 10s),
 ]
 
+pub const wiki_and_erp: List<Environment> = showroom.filter(one => one.name is "wiki" | "erp")
+
 pub fn token(owner: Str) -> Text { "{owner}-0123456789abcdef" }
 
-// What a relay is started with. Its one staff member is sam.
+// What a relay is started with. Its staff are sam and ann.
 pub data Setup {
   listed: List<Environment> = office,
   hosts: List<Text> = ["rack"],
@@ -47,10 +49,11 @@ pub fn Setup.catalog_json(self) -> Text {
     """
 }
 
+fn tokens(owners: [Text]) -> Text { owners.map(name => "{name}:{token(name)}").join(",") }
+
 pub fn Setup.command_line(self) -> Text {
-  host_tokens = @hosts.map(name => "{name}:{token(name)}").join(",")
-  "HOST_TOKENS={host_tokens} STAFF_TOKENS=sam:{token("sam")} --data data --catalog catalog.json "
-    + "--listen 0.0.0.0:8090 --control 127.0.0.1:7001 {@flags}"
+  "HOST_TOKENS={tokens(@hosts)} STAFF_TOKENS={tokens(["sam", "ann"])} --data data "
+    + "--catalog catalog.json --listen 0.0.0.0:8090 --control 127.0.0.1:7001 {@flags}"
 }
 
 pub fn Setup.run(self, scene: fn()) {
@@ -67,8 +70,8 @@ pub fn Setup.run(self, scene: fn()) {
 pub fn with_relay(scene: fn()) { Setup {}.run(scene) }
 
 // These are the only hosts, with their capacities. They're online and empty, and sam has signed in.
-pub fn with_hosts(listed: [Environment], hosts: [(Text, Int)], scene: fn()) {
-  Setup { listed, hosts: hosts.map(((name, _)) => name) }.run(() => {
+pub fn with_hosts(listed: [Environment], hosts: [(Text, Int)], flags: Str = "", scene: fn()) {
+  Setup { listed, hosts: hosts.map(((name, _)) => name), flags }.run(() => {
     for (name, capacity) in hosts { dial_in(name, "capacity {capacity}\n") }
     sign_in_staff("sam")
     scene()
@@ -137,9 +140,9 @@ pub fn stay_quiet(name: Str, time: Duration) {
 
 // Staff
 
-pub fn sign_in_staff(connection: Str) {
+pub fn sign_in_staff(connection: Str, person: Str = "sam") {
   connect_to(connection, 7001)
-  expect send(connection, "staff {token("sam")}\n") == "ok\n"
+  expect send(connection, "staff {token(person)}\n") == "ok\n"
 }
 
 pub fn ask(line: Str) -> Text { send("sam", "{line}\n") }

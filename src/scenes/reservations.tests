@@ -3,7 +3,7 @@ import tasks
 import server/scenarios { close, kill, move_clock, power_loss, start, wait }
 import ./helpers {
   ask, begin_visit, dial_in, end_visit, expect_reserved, hang_up, listing, receive, redial, send,
-  send_last, sign_in_staff, with_showroom,
+  send_last, sign_in_staff, wiki_and_erp, with_hosts, with_showroom,
 }
 
 fn tomorrow(clock: Str) -> Text { "2027-03-02T{clock}.000Z" }
@@ -53,6 +53,16 @@ test "reserving refuses what booking does, and a host that isn't online" with sc
     expect_reserved("erp {two} 90", "big")
     expect_reserved("erp 9999-12-31T23:59:59Z 1440", "small")
     expect send_last("sam", "reserve erp {two} {each("0", "60 big small")}\n") == "error bad-line\n"
+  })
+}
+
+test "anyone can replace or cancel a reservation, however its time is written" with scenarios {
+  with_hosts(wiki_and_erp, [("small", 4)], () => {
+    sign_in_staff("ann", person: "ann")
+    expect_reserved("wiki 2030-01-01T10:00:00Z 30", "small")
+    expect send("ann", "reserve wiki 2030-01-01T11:00:00+01:00 45\n") == "reserved small\nok\n"
+    expect ask("bookings") == "booking wiki 2030-01-01T10:00:00.000Z 45 ann reserved small\nok\n"
+    expect ask("cancel wiki 2030-01-01T05:00:00-05:00") == "ok\n" and ask("bookings") == "ok\n"
   })
 }
 

@@ -7,7 +7,7 @@ import server/scenarios {
 }
 import ./helpers {
   Setup, accept, ask, call_from_laptop, dial_in, listen_on, orders_until, receive, send, send_last,
-  sign_in_staff, stay_quiet, with_relay,
+  sign_in_staff, stay_quiet, wiki_and_erp, with_hosts, with_relay,
 }
 
 test "a visitor is held while the demo wakes, and their early bytes arrive first" with scenarios {
@@ -123,6 +123,19 @@ test "a visitor is told why they can't be put through" with scenarios {
     send_sigterm()
     expect send_last("cy", "") == "error shutting-down\n"
     expect since.exit_codes() == [0]
+  })
+}
+
+test "a demo that wakes after its caller has timed out is open for the next one" with scenarios {
+  with_hosts(wiki_and_erp, [("small", 4)], flags: "--max-wait=3s", () => {
+    listen_at("wiki", 9000)
+    ann = call_from_laptop("wiki", pause: 2900ms)
+    expect Net.peek(ann) is :quiet
+    wait(200ms)
+    expect Net.peek(ann) is :has_input and ann.next() == some("error timed-out\n".bytes)
+
+    expect receive("small") == "start wiki 2\n" and send("small", "ready wiki 9000\n") == ""
+    expect send("bo", "visit wiki\n") == "ok\n" and receive("small") == ""
   })
 }
 
