@@ -9,11 +9,29 @@ type Bench {
   reserved: Map<Text, InSpan> = Map(),
 }
 
+// No agent has dialed in yet.
+fn Bench.just_started(listed: [Environment], host_count: Size) -> Bench {
+  Bench { fleet: Fleet(Catalog(listed), List.filled_by(host_count, i => "h{i}"), at(0s)) }
+}
+
+// Each host is online and empty.
 fn Bench.new(listed: [Environment], capacities: [Units]) -> Bench {
-  names = List.filled_by(capacities.size, i => "h{i}")
-  var fleet = Fleet(Catalog(listed), names, at(0s))
-  for i, capacity in capacities { expect fleet.join(names[i], capacity, [], at(0s)) }
-  Bench { fleet }
+  var bench = Bench.just_started(listed, capacities.size)
+  for i, capacity in capacities { bench.dial_in("h{i}", capacity, []) }
+  bench
+}
+
+// The agent has `running` ready, at the catalog's sizes, and lists `others` as they're given.
+fn Bench.dial_in(edit self, host: Str, capacity: Units, running: [Text], others: [Found] = []) {
+  found = running.map(name => Found { name, size: @fleet.catalog.at(name).size, port: 9000 })
+  expect @fleet.join(host, capacity, found + others, at(@elapsed))
+}
+
+fn Bench.hang_up(edit self, host: Str) { @fleet.hang_up(host, at(@elapsed)) }
+
+fn Bench.return_with(edit self, host: Str, capacity: Units, running: [Text], others: [Found] = []) {
+  @hang_up(host)
+  @dial_in(host, capacity, running, others)
 }
 
 fn Bench.take_orders(edit self) -> List<(Text, Order)> {
@@ -117,8 +135,7 @@ test "a later visitor can't take the room of a demo that waits for its service" 
 test "what an agent already runs is used, and takes the room that the agent says" {
   var bench = Bench([demo("crm", 1), demo("wiki", 1)], [4])
   expect not bench.fleet.join("h0", 9, [], at(0s))
-  bench.fleet.hang_up("h0", at(0s))
-  expect bench.fleet.join("h0", 4, [Found { name: "crm", size: 4, port: 9000 }], at(0s))
+  bench.return_with("h0", 4, [], [Found { name: "crm", size: 4, port: 9000 }])
   expect bench.enter("crm") == ""
   bench.fleet.arrive("wiki")
   expect bench.step() == ""
@@ -181,18 +198,15 @@ test "a demo that's called while it stops is started again afterward" {
   expect bench.settle() == "h0 start big, h1 start a"
 }
 
-const running_crm: List<Found> = [Found { name: "crm", size: 1, port: 9000 }]
-const running_db: List<Found> = [Found { name: "db", size: 1, port: 5432 }]
-
 test "a new relay gives every host time to say what it runs" {
-  var bench = Bench { fleet: Fleet(Catalog([demo("crm", 1)]), ["h0", "h1"], at(0s)) }
-  expect bench.fleet.join("h0", 1, [], at(0s))
+  var bench = Bench.just_started([demo("crm", 1)], 2)
+  bench.dial_in("h0", 1, [])
   bench.fleet.arrive("crm")
   bench.elapsed = 29s
   expect bench.step() == ""
 
   if each(true, false) {
-    expect bench.fleet.join("h1", 1, running_crm, at(29s))
+    bench.dial_in("h1", 1, ["crm"])
     expect bench.step() == "" and bench.fleet.open_host("crm") == "h1"
   } else {
     bench.elapsed = 30s
@@ -203,13 +217,13 @@ test "a new relay gives every host time to say what it runs" {
 test "a lost host's demo starts elsewhere, and its old visitor is still safe if it returns" {
   var bench = Bench([demo("crm", 1), demo("wiki", 1)], [1, 1])
   expect bench.enter("crm") == "h0 start crm"
-  bench.fleet.hang_up("h0", at(0s))
+  bench.hang_up("h0")
   bench.fleet.arrive("crm")
   expect bench.step() == "" and bench.fleet.admit("crm") is none
 
   bench.elapsed = 30s
   expect bench.enter("crm") == "h1 start crm" and bench.fleet.admit("crm") is not none
-  expect bench.fleet.join("h0", 1, running_crm, at(30s))
+  bench.dial_in("h0", 1, ["crm"])
   expect bench.fleet.open_host("crm") == "h1"
 
   bench.fleet.arrive("wiki")
@@ -221,10 +235,10 @@ test "a lost host's demo starts elsewhere, and its old visitor is still safe if 
 test "the spare copy of a demo that's visited or booked makes way for a booking" {
   var bench = Bench([demo("crm", 1), demo("wiki", 1)], [1, 1])
   expect bench.enter("crm") == "h0 start crm"
-  bench.fleet.hang_up("h0", at(0s))
+  bench.hang_up("h0")
   bench.elapsed = 30s
   expect bench.drop_in("crm") == "h1 start crm"
-  expect bench.fleet.join("h0", 1, running_crm, at(31s))
+  bench.dial_in("h0", 1, ["crm"])
 
   bench.appointments["wiki"] = 4m
   is_still_visited = each(true, false)
@@ -239,13 +253,7 @@ test "the spare copy of a demo that's visited or booked makes way for a booking"
 
 test "a host that returns overfull is cleared before anything starts on it" {
   var bench = Bench([demo("crm", 1), demo("wiki", 1)], [9])
-  bench.fleet.hang_up("h0", at(0s))
-  expect bench.fleet.join(
-    "h0",
-    2,
-    running_crm + [Found { name: "retired", size: 5, port: 9001 }],
-    at(0s),
-  )
+  bench.return_with("h0", 2, ["crm"], [Found { name: "retired", size: 5, port: 9001 }])
   expect bench.drop_in("crm") == ""
   expect bench.drop_in("wiki") == "h0 stop retired, h0 start wiki"
 }
@@ -302,7 +310,7 @@ test "a visitor is held if the second host that's tried is briefly out of touch"
   expect bench.step() == "h0 start crm"
   bench.report("h0", :stopped("crm"))
   expect bench.step() == "h1 start crm"
-  bench.fleet.hang_up("h1", at(0s))
+  bench.hang_up("h1")
   expect bench.step() == "" and bench.fleet.failed.is_empty()
   bench.elapsed = 30s
   expect bench.step() == "" and bench.fleet.failed.has("crm")
@@ -363,8 +371,7 @@ test "a failure is forgotten if the agent returns with that service ready" {
   expect bench.step() == ""
   bench.fleet.stop_waiting("erp")
 
-  bench.fleet.hang_up("h0", at(0s))
-  expect bench.fleet.join("h0", 3, running_db + running_crm, at(0s))
+  bench.return_with("h0", 3, ["db", "crm"])
   expect bench.enter("erp") == "h0 start erp"
 }
 
@@ -415,9 +422,9 @@ test "a service that dies between a crowd's turns doesn't lose its room to an ea
   var bench = Bench([service("db", 1), demo("crm", 1, ["db"]), demo("wiki", 1)], [2])
   _ = bench.enter("crm")
   bench.fleet.arrive("wiki")
-  bench.fleet.hang_up("h0", at(0s))
+  bench.hang_up("h0")
   bench.fleet.arrive("crm")
-  expect bench.fleet.join("h0", 2, running_db + running_crm, at(0s))
+  bench.dial_in("h0", 2, ["db", "crm"])
   expect bench.drop_in("crm") == ""
   bench.leave("crm")
 
@@ -430,10 +437,10 @@ test "a service that dies between a crowd's turns doesn't lose its room to an ea
 test "each visited copy of a demo has its service restarted" {
   var bench = Bench([service("db", 1), demo("crm", 1, ["db"])], [2, 2])
   _ = bench.enter("crm")
-  bench.fleet.hang_up("h0", at(0s))
+  bench.hang_up("h0")
   bench.elapsed = 30s
   expect bench.enter("crm") == "h1 start db, h1 start crm"
-  expect bench.fleet.join("h0", 2, running_db + running_crm, at(30s))
+  bench.dial_in("h0", 2, ["db", "crm"])
 
   host = each("h0", "h1")
   bench.report(host, :stopped("db"))
@@ -483,10 +490,9 @@ test "whoever else wants the room, nothing of a crowd's is put away between its 
   }
 
   // The host returns full, and without the service that wiki needs.
-  bench.fleet.hang_up("h0", at(0s))
+  bench.hang_up("h0")
   for _ in 0..=crashes.size { bench.fleet.arrive("crm") }
-  running = ["db", "mail", "crm", "wiki"].map(name => Found { name, size: 1, port: 9000 })
-  expect bench.fleet.join("h0", 4, running, at(0s))
+  bench.dial_in("h0", 4, ["db", "mail", "crm", "wiki"])
   _ = bench.drop_in("crm")
 
   for (is_db, is_mail) in crashes {
@@ -499,9 +505,9 @@ test "whoever else wants the room, nothing of a crowd's is put away between its 
 test "a demo that's waited for moves, if its lost service no longer fits beside it" {
   (capacity, orders) = each((3, "h0 start db"), (2, "h0 stop crm, h1 start db, h1 start crm"))
   var bench = Bench([service("db", 2), demo("crm", 1, ["db"])], [3, 3])
-  bench.fleet.hang_up("h0", at(0s))
+  bench.hang_up("h0")
   bench.fleet.arrive("crm")
-  expect bench.fleet.join("h0", Units(capacity), running_crm, at(0s))
+  bench.dial_in("h0", Units(capacity), ["crm"])
   expect bench.enter("crm") == orders
 }
 
@@ -580,13 +586,6 @@ fn Bench.reserve(edit self, name: Str, host: Str, time_left: Duration = -1m) {
   @reserved[name] = InSpan { host, starts: Set.of([Moment.epoch()]) }
 }
 
-// The host's agent dials in again, and has these ready.
-fn Bench.return_with(edit self, host: Str, capacity: Units, running: [Text]) {
-  @fleet.hang_up(host, at(@elapsed))
-  found = running.map(name => Found { name, size: @fleet.catalog.at(name).size, port: 9000 })
-  expect @fleet.join(host, capacity, found, at(@elapsed))
-}
-
 test "a reserved demo goes ahead of a visitor whose services alone have started" {
   var bench = Bench(showroom, [4])
   bench.fleet.arrive("crm")
@@ -656,8 +655,7 @@ test "a walk-in waits for a stop, and doesn't borrow the room of a demo whose se
 
 test "a reserved demo that runs at an older, smaller size keeps the room to restart" {
   var bench = Bench(showroom, [4])
-  bench.fleet.hang_up("h0", at(0s))
-  expect bench.fleet.join("h0", 4, [Found { name: "erp", size: 2, port: 9000 }], at(0s))
+  bench.return_with("h0", 4, [], [Found { name: "erp", size: 2, port: 9000 }])
   bench.reserve("erp", "h0")
   bench.fleet.arrive("wiki")
   expect bench.step() == ""
@@ -700,7 +698,7 @@ type Trouble = offline | too_small | visited | failed_start | stuck_stop
 // Keeps h0, whose capacity is 4, from running crm, and then reserves that there.
 fn Bench.reserve_crm_despite(edit self, trouble: Trouble) {
   match trouble {
-    :offline => @fleet.hang_up("h0", at(@elapsed))
+    :offline => @hang_up("h0")
     :too_small => @return_with("h0", 2, [])
     :visited => expect @enter("wiki") == "h0 start wiki"
     :failed_start => {}
@@ -811,7 +809,7 @@ test "nothing is put away in vain for a reserved demo that can run elsewhere" {
 test "a reserved demo isn't made late by its host's return while a slow service starts elsewhere" {
   (time_left, orders) = each((21m, "h0 start db, h0 start crm"), (10m, "h1 start crm"))
   var bench = Bench([service("db", 1, 20m), demo("crm", 1, ["db"], 1m)], [2, 2])
-  bench.fleet.hang_up("h0", at(0s))
+  bench.hang_up("h0")
   bench.reserve("crm", "h0", 26m)
   expect bench.step() == "h1 start db"
 
@@ -857,9 +855,7 @@ test "a demo that's on its way up isn't restarted" {
   bench.restart("crm")
   expect bench.step() == ""
 
-  bench.fleet.hang_up("h0", at(0s))
-  found = [Found { name: "db", size: 1, port: 5432 }, Found { name: "crm", size: 2, port: none }]
-  expect bench.fleet.join("h0", 4, found, at(0s))
+  bench.return_with("h0", 4, ["db"], [Found { name: "crm", size: 2, port: none }])
   expect bench.restart("crm") fails :not_now
 }
 
@@ -941,7 +937,7 @@ test "a restart that has gone to another host is forgotten if either agent hangs
 test "of two copies, the one that a caller would join is restarted, and callers wait for it" {
   var bench = Bench(showroom, [4, 4])
   for host in ["h0", "h1"] { bench.return_with(host, 4, ["wiki"]) }
-  if each(true, false) { bench.fleet.hang_up(each("h0", "h1"), at(0s)) }
+  if each(true, false) { bench.hang_up(each("h0", "h1")) }
   bench.fleet.arrive("wiki")
   host = bench.fleet.admit("wiki")?.host else panic("it's open")
   expect bench.restart("wiki") fails :not_now
@@ -960,7 +956,7 @@ test "of two copies, the one that a caller would join is restarted, and callers 
 test "those who were held join the new run, though a busier copy has come back meanwhile" {
   var bench = Bench(showroom, [4, 4])
   _ = bench.enter("wiki")
-  bench.fleet.hang_up("h0", at(0s))
+  bench.hang_up("h0")
   bench.return_with("h1", 4, ["wiki"])
   bench.restart("wiki")
   for _ in 0..2 { bench.fleet.arrive("wiki") }
@@ -988,7 +984,7 @@ test "if a restart's start fails, its callers join the other copy, and no third 
 }
 
 test "a restart keeps its room while a new relay waits for its other hosts" {
-  var bench = Bench { fleet: Fleet(Catalog(showroom), ["h0", "h1"], at(0s)) }
+  var bench = Bench.just_started(showroom, 2)
   bench.return_with("h0", 4, ["wiki"])
   bench.restart("wiki")
   bench.fleet.arrive("erp")
@@ -1012,8 +1008,7 @@ test "on an overfull host, a demo is only restarted if what's merely idle can ma
 
 test "a demo that has outgrown its host isn't restarted" {
   var bench = Bench(showroom, [4])
-  bench.fleet.hang_up("h0", at(0s))
-  expect bench.fleet.join("h0", 4, [Found { name: "suite", size: 2, port: 9000 }], at(0s))
+  bench.return_with("h0", 4, [], [Found { name: "suite", size: 2, port: 9000 }])
   expect bench.restart("suite") fails :not_now
   expect bench.enter("suite") == ""
 }
@@ -1132,9 +1127,9 @@ test "a demo whose service is starting keeps its room while its agent dials in a
   if is_reserved { bench.reserve("crm", "attic", 1m) } else { bench.appointments["crm"] = 1m }
   expect bench.step() == "h0 start db"
   if is_reserved { bench.fleet.arrive("wiki") } else { bench.appointments["wiki"] = 0s }
-  bench.fleet.hang_up("h0", at(0s))
+  bench.hang_up("h0")
   expect bench.step() == ""
-  expect bench.fleet.join("h0", 4, running_db, at(0s))
+  bench.dial_in("h0", 4, ["db"])
   expect bench.settle() == "h0 start crm"
 }
 
