@@ -5,17 +5,17 @@ It needs 16,000 file descriptors, and a machine that isn't busy, since an overlo
 visitors away. It uses $PORT and the two ports after it.
 """
 import asyncio
-import json
 import os
 import resource
-import subprocess
-import tempfile
+import sys
+from pathlib import Path
+
+sys.path.append(str(Path(__file__).parent.parent / "test"))
+from harness import PORT, agent_greeting, encode, running_relay, staff_greeting
 
 DEMOS, SERVICES, HOSTS, CAPACITY = 950, 50, 20, 10
 VISITORS, BOOKINGS = 3000, 10_000
-PORT = int(os.environ.get("PORT", 17000))
-CONTROL_PORT, DEMO_PORT = PORT + 1, PORT + 2
-SECRET = "0123456789abcdef"
+DEMO_PORT = PORT + 2
 
 
 async def exchange(port, request):
@@ -27,9 +27,9 @@ async def exchange(port, request):
     return reply
 
 
-async def play_agent(number):
-    reader, writer = await asyncio.open_connection("127.0.0.1", CONTROL_PORT)
-    writer.write(f"host {SECRET}{number}\ncapacity {CAPACITY}\n".encode())
+async def play_agent(relay, number):
+    reader, writer = await asyncio.open_connection("127.0.0.1", relay.control_port)
+    writer.write(encode(agent_greeting(f"h{number}", CAPACITY)))
     running = {}
     while words := (await reader.readline()).decode().split():
         if words[0] == "start":
@@ -48,23 +48,23 @@ async def echo(reader, writer):
     writer.close()
 
 
-async def visit(number):
+async def visit(relay, number):
     await asyncio.sleep(number / VISITORS)
     payload = os.urandom(70_000)
-    reply = await exchange(PORT, f"visit d{number % DEMOS}\n".encode() + payload)
+    reply = await exchange(relay.visitor_port, f"visit d{number % DEMOS}\n".encode() + payload)
     assert reply == b"ok\n" + payload, reply[:30]
 
 
-async def play():
+async def play(relay):
     await asyncio.start_server(echo, "127.0.0.1", DEMO_PORT, backlog=4096)
     days = [f"{2100 + i // 2}-01-0{1 + i % 2}" for i in range(BOOKINGS + 1)]
-    books = "".join(f"book d0 {day}T00:00:00Z 5\n" for day in days)
-    reply = await exchange(CONTROL_PORT, f"staff sam{SECRET}\n{books}bookings\n".encode())
+    books = [f"book d0 {day}T00:00:00Z 5" for day in days]
+    reply = await exchange(relay.control_port, encode([*staff_greeting(), *books, "bookings"]))
     assert reply.count(b"booking ") == BOOKINGS and reply.count(b"error calendar-full") == 1
 
-    visits = asyncio.gather(*map(visit, range(VISITORS)))
+    visits = asyncio.gather(*(visit(relay, number) for number in range(VISITORS)))
     await asyncio.sleep(3)  # Everyone is held until the agents dial in.
-    agents = [asyncio.create_task(play_agent(number)) for number in range(HOSTS)]
+    agents = [asyncio.create_task(play_agent(relay, number)) for number in range(HOSTS)]
     await asyncio.wait_for(visits, 25)
     assert not any(agent.done() for agent in agents)
 
@@ -80,26 +80,8 @@ def main():
             for i in range(DEMOS)
         },
     }
-    tokens = {
-        "HOST_TOKENS": ",".join(f"h{i}:{SECRET}{i}" for i in range(HOSTS)),
-        "STAFF_TOKENS": f"sam:sam{SECRET}",
-    }
-    command = [
-        os.path.abspath(os.environ["PROGRAM"]),
-        "--catalog=catalog.json",
-        "--data=data",
-        f"--listen=127.0.0.1:{PORT}",
-        f"--control=127.0.0.1:{CONTROL_PORT}",
-    ]
-    with tempfile.TemporaryDirectory() as folder:
-        with open(f"{folder}/catalog.json", "w") as file:
-            json.dump(catalog, file)
-        with subprocess.Popen(command, cwd=folder, env=tokens, stdout=subprocess.PIPE) as relay:
-            try:
-                assert relay.stdout.readline() and relay.stdout.readline()
-                asyncio.run(play())
-            finally:
-                relay.terminate()
+    with running_relay(catalog) as relay:
+        asyncio.run(play(relay))
     print("passed")
 
 

@@ -7,7 +7,7 @@ from pathlib import Path
 
 sys.path.append(str(Path(__file__).parent.parent / "test"))
 from endings import endings
-from harness import expect_stream, payload, play, reset
+from visits import expect_stream, payload, play, reset
 
 
 def download(demo, size, pause, bytes_per_second):

@@ -9,7 +9,7 @@ import itertools
 import socket
 import time
 
-from harness import expect_stream, payload, play, reset
+from visits import expect_stream, payload, play
 
 # A closed socket's system drops what it hasn't sent if it's sent anything. So these all fit the
 # buffers beyond it, which take about 550,000 bytes.

@@ -1,128 +1,117 @@
-"""Runs the relay in $PROGRAM for the scripts that try how a visit ends, a demo for each case."""
+"""Runs the relay in $PROGRAM and signs in to it, for the scripts here and in slow/."""
 import contextlib
 import json
 import os
-import random
 import socket
-import struct
 import subprocess
-import sys
 import tempfile
-import threading
-import time
-from concurrent.futures import ThreadPoolExecutor
+from pathlib import Path
 
-PORT = int(os.environ.get("PORT", 17000))
-CONTROL_PORT = PORT + 1
-HOST_TOKEN, STAFF_TOKEN = "rack-0123456789abcdef", "sam-0123456789abcdef"
-PATIENCE = 20
+PORT = int(os.environ.get("PORT", 17000))  # A script may use the next few as well.
 
 
-def new_socket():
-    """Its segments are like a real network's, which keeps the system's buffers small."""
-    fresh = socket.socket()
-    fresh.setsockopt(socket.IPPROTO_TCP, socket.TCP_MAXSEG, 1400)
-    fresh.settimeout(PATIENCE)
-    return fresh
+def token(owner):
+    return f"{owner}-0123456789abcdef"
 
 
-def call(port, text):
-    caller = new_socket()
-    caller.connect(("127.0.0.1", port))
-    caller.sendall(text.encode())
-    assert caller.recv(3) == b"ok\n"
-    return caller
+def agent_greeting(host, capacity, inventory=()):
+    return [f"host {token(host)}", *inventory, f"capacity {capacity}"]
 
 
-def reset(side):
-    side.setsockopt(socket.SOL_SOCKET, socket.SO_LINGER, struct.pack("ii", 1, 0))
-    side.close()
+def staff_greeting():
+    return [f"staff {token('sam')}"]
 
 
-def payload(size):
-    return random.Random(size).randbytes(size)
+def encode(lines):
+    return "".join(f"{line}\n" for line in lines).encode()
 
 
-def expect_stream(reader, sent, ending="a clean end", bytes_per_second=None):
-    received, seen = bytearray(), "a clean end"
-    try:
-        while chunk := reader.recv(bytes_per_second or 65536):
-            received += chunk
-            if bytes_per_second:
-                time.sleep(len(chunk) / bytes_per_second)
-    except ConnectionError:
-        seen = "a reset"
-    assert (received, seen) == (sent, ending), f"{len(received)} of {len(sent)} bytes, and {seen}"
+class Peer:
+    """An agent's or a staff member's connection."""
+
+    def __init__(self, connection, greeting):
+        self.socket = connection
+        self.stream = connection.makefile()
+        self.send(greeting)
+        assert self.read_line() == "ok"
+
+    def send(self, lines):
+        self.socket.sendall(encode(lines))
+
+    def read_line(self):
+        line = self.stream.readline()
+        assert line.endswith("\n"), "the relay hung up"
+        return line[:-1]
+
+    def read(self, count):
+        return [self.read_line() for _ in range(count)]
+
+    def read_until(self, last):
+        """Returns the lines that come before `last`."""
+        return list(iter(self.read_line, last))
+
+    def ask(self, command):
+        """Returns the lines that come before the `ok`."""
+        self.send([command])
+        return self.read_until("ok")
+
+    def ping(self):
+        """Returns the orders that come before the `pong`."""
+        self.send(["ping"])
+        return self.read_until("pong")
+
+    def close(self):
+        self.stream.close()
+        self.socket.close()
 
 
-class Demo:
-    def __init__(self, name):
-        self.name = name
-        self.listener = new_socket()
-        self.listener.bind(("127.0.0.1", 0))
-        self.listener.listen()
+class Relay:
+    def __init__(self, port, timeout):
+        self.visitor_port, self.control_port, self.timeout = port, port + 1, timeout
 
-    def visit(self):
-        """Returns the visitor's end of a new visit, and the demo's."""
-        visitor = call(PORT, f"visit {self.name}\n")
-        own, _ = self.listener.accept()
-        own.settimeout(PATIENCE)
-        return visitor, own
+    def connect(self, port):
+        return socket.create_connection(("127.0.0.1", port), self.timeout)
 
-    def has_visitor(self):
-        with call(CONTROL_PORT, f"staff {STAFF_TOKEN}\n") as staff:
-            staff.sendall(b"status\n")
-            staff.shutdown(socket.SHUT_WR)
-            return f"run rack {self.name} ready 0\n" not in staff.makefile().read()
+    def sign_in_agent(self, capacity, inventory=()):
+        return Peer(self.connect(self.control_port), agent_greeting("rack", capacity, inventory))
 
-    def expect_no_visitor(self, seconds=5):
-        deadline = time.monotonic() + seconds
-        while self.has_visitor():
-            assert time.monotonic() < deadline, "the visitor wasn't counted out"
-            time.sleep(0.5)
+    def sign_in_staff(self):
+        return Peer(self.connect(self.control_port), staff_greeting())
+
+    def call(self, demo, early=b""):
+        """Returns a stream of what the visitor is sent."""
+        with self.connect(self.visitor_port) as visitor:
+            visitor.sendall(encode([f"visit {demo}"]) + early)
+            return visitor.makefile("rb")  # The connection stays open for as long as this does.
 
 
 @contextlib.contextmanager
-def running_relay(demos):
-    catalog = {
-        "hosts": {"rack": "127.0.0.1"},
-        "demos": {demo.name: {"size": 1, "start_seconds": 10} for demo in demos},
-    }
+def running(command, **options):
+    """Yields the program's output."""
+    with subprocess.Popen(command, stdout=subprocess.PIPE, **options) as process:
+        try:
+            yield process.stdout
+        finally:
+            process.terminate()
+
+
+@contextlib.contextmanager
+def running_relay(catalog, port=PORT, timeout=60):
+    """Yields a relay with no bookings, which listens on `port` and the next."""
+    relay = Relay(port, timeout)
     command = [
         os.path.abspath(os.environ["PROGRAM"]),
         "--catalog=catalog.json",
         "--data=data",
-        f"--listen=127.0.0.1:{PORT}",
-        f"--control=127.0.0.1:{CONTROL_PORT}",
+        f"--listen=127.0.0.1:{relay.visitor_port}",
+        f"--control=127.0.0.1:{relay.control_port}",
     ]
-    tokens = {"HOST_TOKENS": f"rack:{HOST_TOKEN}", "STAFF_TOKENS": f"sam:{STAFF_TOKEN}"}
+    tokens = {
+        "HOST_TOKENS": ",".join(f"{host}:{token(host)}" for host in catalog["hosts"]),
+        "STAFF_TOKENS": f"sam:{token('sam')}",
+    }
     with tempfile.TemporaryDirectory() as folder:
-        with open(f"{folder}/catalog.json", "w") as file:
-            json.dump(catalog, file)
-        with subprocess.Popen(command, cwd=folder, env=tokens, stdout=subprocess.PIPE) as relay:
-            try:
-                assert relay.stdout.readline() and relay.stdout.readline()
-                yield
-            finally:
-                relay.terminate()
-
-
-def keep_pinging(agent):
-    while True:
-        time.sleep(10)
-        agent.sendall(b"ping\n")
-
-
-def play(cases):
-    """Runs the cases side by side. Each is a function, and its arguments after the demo."""
-    demos = [Demo(f"d{number}") for number in range(len(cases))]
-    inventory = "".join(f"has {demo.name} 1 {demo.listener.getsockname()[1]}\n" for demo in demos)
-    with running_relay(demos), ThreadPoolExecutor(len(cases)) as pool:
-        agent = call(CONTROL_PORT, f"host {HOST_TOKEN}\n{inventory}capacity {len(demos)}\n")
-        threading.Thread(target=keep_pinging, args=[agent], daemon=True).start()
-        runs = [pool.submit(case[0], demo, *case[1:]) for demo, case in zip(demos, cases)]
-        failures = [(case, run.exception()) for case, run in zip(cases, runs) if run.exception()]
-    for case, failure in failures:
-        print(f"{case[0].__name__}{case[1:]}: {failure!r}")
-    print(f"{len(cases) - len(failures)} of {len(cases)} passed")
-    sys.exit(1 if failures else 0)
+        Path(folder, "catalog.json").write_text(json.dumps(catalog))
+        with running(command, cwd=folder, env=tokens) as output:
+            assert output.readline() and output.readline()  # Each port gets a line once it's open.
+            yield relay
