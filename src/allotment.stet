@@ -1,7 +1,7 @@
 // Which of the reservations whose spans have begun get room on their host.
 import ./catalog { Catalog, Units }
 import ./host { Host }
-import ./reservation { InSpan }
+import ./outlook { InSpan }
 import ./restart { Restart }
 
 // Those of `demos` that fit beside `taken` and one another, where the earlier ones go first.

@@ -3,7 +3,8 @@ import server/saved_state
 import server/store
 import ./agenda
 import ./catalog { Catalog, Units }
-import ./reservation { InSpan, Reservation, Span }
+import ./outlook { InSpan, Outlook }
+import ./reservation { Reservation, Span }
 
 const max_bookings = 10_000
 const max_minutes = 24 * 60
@@ -162,24 +163,30 @@ pub fn Calendar.upcoming(self, now: Moment) -> List<Booking> {
   upcoming
 }
 
-// The time until each of these demos' next appointment. It's negative once that has begun.
-pub fn Calendar.time_until_next(self, demos: [Text], now: Moment) -> Map<Text, Duration> {
-  var times = Map<Text, Duration>()
-  for demo in demos {
-    for row in @bookings.all().under(demo).from((demo, now - 1m * max_minutes)) {
-      (_, start) = row.key()
-      if is_over(start, row.value().minutes, now) { continue }
-      times[demo] = start - now
-      break
+pub fn Calendar.outlook(self, catalog: Catalog, now: Moment) -> Outlook {
+  var appointments = Map<Text, Duration>()
+  for name, environment in catalog.environments {
+    if environment.kind is :demo and @time_until_next(name, now) is some(time_left) {
+      appointments[name] = time_left
     }
   }
 
-  times
+  reserved = @reservations_in_span(catalog, appointments, now)
+  Outlook { appointments, reserved }
 }
 
-// Each demo that's in a reservation's span, the earliest appointment first and then by name.
-// `appointments` is from `time_until_next`, and saves looking at demos that aren't due.
-pub fn Calendar.reserved_hosts(
+// The time until the demo's next appointment. It's negative once that has begun.
+fn Calendar.time_until_next(self, demo: Str, now: Moment) -> Duration? {
+  for row in @bookings.all().under(demo).from((demo, now - 1m * max_minutes)) {
+    (_, start) = row.key()
+    if not is_over(start, row.value().minutes, now) { return start - now }
+  }
+
+  none
+}
+
+// `appointments` saves looking at demos that aren't due.
+fn Calendar.reservations_in_span(
   self,
   catalog: Catalog,
   appointments: Map<Text, Duration>,

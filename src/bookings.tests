@@ -29,10 +29,10 @@ test "the next appointment is the earliest that isn't over" {
   var calendar = Calendar {}
   for start in [nine + 2h, nine] { calendar.book(booking("crm", start), nine) }
   calendar.book(booking("crm2", nine, 1440), nine)
-  demos: List<Text> = ["crm", "crm2", "wiki"]
-  expect calendar.time_until_next(demos, nine + 29m).get("crm") == -29m
-  expect calendar.time_until_next(demos, nine + 30m).get("crm") == 90m
-  expect calendar.time_until_next(demos, nine + 1439m).keys() == ["crm2"]
+  expect calendar.time_until_next("crm", nine + 29m) == -29m
+  expect calendar.time_until_next("crm", nine + 30m) == 90m
+  catalog = Catalog(["crm", "crm2", "wiki"].map(name => samples.demo(name, 1)))
+  expect calendar.outlook(catalog, nine + 1439m).appointments.keys() == ["crm2"]
 }
 
 fn Calendar.reserve_small(edit self, wanted: Booking, now: Moment, limit: Int = max_bookings) {
@@ -123,7 +123,5 @@ test "a demo is reserved from its warming to its end, and the earlier appointmen
     (30m + 1s, "shop"),
     (61m, ""),
   )
-  appointments = calendar.time_until_next(["shop", "crm"], nine + elapsed)
-  reserved = calendar.reserved_hosts(Catalog(showroom), appointments, nine + elapsed)
-  expect reserved.keys().join(" ") == expected
+  expect calendar.outlook(Catalog(showroom), nine + elapsed).reserved.keys().join(" ") == expected
 }

@@ -5,8 +5,8 @@ import ./agenda { Agenda }
 import ./catalog { Catalog, Environment, Units }
 import ./host { Host, Order }
 import ./lineup
+import ./outlook { InSpan, Outlook }
 import ./plan { Demand, LostService, Plan }
-import ./reservation { InSpan }
 import ./restart { Restart, RestartError }
 import ./setbacks { Setback, Setbacks }
 
@@ -235,14 +235,7 @@ pub fn Fleet.release(edit self, host: Str, demo: Str, now: MonotonicTime) {
 }
 
 // Orders the demo's stop, unless it's starting or being restarted already. Plans see to the rest.
-// `appointments` and `reserved` are as for `advance`.
-pub fn Fleet.restart(
-  edit self,
-  demo: Str,
-  appointments: Map<Text, Duration>,
-  reserved: Map<Text, InSpan>,
-  now: MonotonicTime,
-) {
+pub fn Fleet.restart(edit self, demo: Str, outlook: Outlook, now: MonotonicTime) {
   // A refusal changes nothing, and nor does asking again during a restart.
   claim if fails { identical(self, old self) }
   claim if (old @restarts).has(demo) { succeeds and identical(self, old self) }
@@ -271,7 +264,7 @@ pub fn Fleet.restart(
   // It isn't stopped unless a plan would give it its room back.
   var trial = copy self
   trial.begin_restart(demo, host, now)
-  trial.advance(appointments, reserved, now)
+  trial.advance(outlook, now)
   if trial.restarts.get(demo) != (Restart { origin: host }) { fail RestartError.not_now }
 
   @begin_restart(demo, host, now)
@@ -324,24 +317,18 @@ fn Fleet.end_finished_restarts(edit self) {
   @restarts.retain((demo, _) => not finished.has(demo))
 }
 
-// Makes a plan, and orders each step of it that can be taken now. `appointments` has the time until
-// each booked demo's next one, and `reserved` each one whose span has begun.
-pub fn Fleet.advance(
-  edit self,
-  appointments: Map<Text, Duration>,
-  reserved: Map<Text, InSpan>,
-  now: MonotonicTime,
-) {
-  agenda = Agenda(@catalog, appointments)
+// Makes a plan, and orders each step of it that can be taken now.
+pub fn Fleet.advance(edit self, outlook: Outlook, now: MonotonicTime) {
+  agenda = Agenda(@catalog, outlook.appointments)
   wanted = Set.of(@waiting.keys() + agenda.due + @restarts.keys())
   @tidy(wanted, now)
-  @note_setbacks(wanted, reserved)
+  @note_setbacks(wanted, outlook.reserved)
   @taking_turns = @waiting.keys().filter(demo => @is_taking_turns(demo))
   demand = Demand {
     waiting: @waiting.keys(),
     taking_turns: @taking_turns,
     agenda,
-    reserved,
+    reserved: outlook.reserved,
     restarts: @restarts,
     destinations: @destinations,
     setbacks: @setbacks,

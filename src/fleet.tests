@@ -2,12 +2,7 @@ import random
 import ./samples { at, demo, service, showroom }
 
 // A fleet with a clock, whose hosts are named h0, h1 and so on.
-type Bench {
-  fleet: Fleet,
-  elapsed: Duration = 0s,
-  appointments: Map<Text, Duration> = Map(),
-  reserved: Map<Text, InSpan> = Map(),
-}
+type Bench { fleet: Fleet, elapsed: Duration = 0s, outlook: Outlook = Outlook {} }
 
 // No agent has dialed in yet.
 fn Bench.just_started(listed: [Environment], host_count: Size) -> Bench {
@@ -34,8 +29,10 @@ fn Bench.return_with(edit self, host: Str, capacity: Units, running: [Text], oth
   @dial_in(host, capacity, running, others)
 }
 
+fn Bench.book(edit self, name: Str, time_left: Duration) { @outlook.appointments[name] = time_left }
+
 fn Bench.take_orders(edit self) -> List<(Text, Order)> {
-  @fleet.advance(@appointments, @reserved, at(@elapsed))
+  @fleet.advance(@outlook, at(@elapsed))
   var orders = List<(Text, Order)>()
   for host in @fleet.hosts.keys() {
     if @fleet.hosts[host].link is not :online { continue }
@@ -240,13 +237,13 @@ test "the spare copy of a demo that's visited or booked makes way for a booking"
   expect bench.drop_in("crm") == "h1 start crm"
   bench.dial_in("h0", 1, ["crm"])
 
-  bench.appointments["wiki"] = 4m
+  bench.book("wiki", 4m)
   is_still_visited = each(true, false)
   if is_still_visited {
     expect bench.settle() == "h1 stop crm, h1 start wiki"
   } else {
     bench.fleet.release("h0", "crm", at(31s))
-    bench.appointments["crm"] = 3m
+    bench.book("crm", 3m)
     expect bench.settle() == "h0 stop crm, h0 start wiki"
   }
 }
@@ -282,7 +279,7 @@ test "a failed service holds up a booking for a minute, however long others wait
   bench.report("h0", :stopped("db"))
   expect bench.step() == "h1 start db"
 
-  bench.appointments["crm"] = 8m
+  bench.book("crm", 8m)
   bench.elapsed = 59s
   expect bench.step() == ""
   bench.elapsed = 1m
@@ -318,7 +315,7 @@ test "a visitor is held if the second host that's tried is briefly out of touch"
 
 test "a booking gets to a third host, though the first two are slow to fail" {
   var bench = Bench([demo("crm", 1, [], 2m)], [1, 1, 1])
-  bench.appointments["crm"] = 7m
+  bench.book("crm", 7m)
   for host in ["h0", "h1"] {
     expect bench.step() == "{host} start crm"
     bench.elapsed += 90s
@@ -335,7 +332,7 @@ test "whatever fails on the other hosts, each is tried once, and the demo reache
   is_booked: Bool,
 ) {
   var bench = Bench([service("db", 1, 2m), demo("crm", 1, ["db"], 2m)], [2, 2, 2, 2])
-  if is_booked { bench.appointments["crm"] = 0s } else { bench.fleet.arrive("crm") }
+  if is_booked { bench.book("crm", 0s) } else { bench.fleet.arrive("crm") }
   for i, drawn in faults {
     host = "h{i}"
     fault = drawn else {
@@ -449,7 +446,7 @@ test "each visited copy of a demo has its service restarted" {
 
 test "a warmed demo stays while its lost service is restarted" {
   var bench = Bench([service("db", 1), demo("crm", 1, ["db"], 20m)], [2])
-  bench.appointments["crm"] = 3m
+  bench.book("crm", 3m)
   expect bench.settle() == "h0 start db, h0 start crm"
   bench.report("h0", :stopped("db"))
   expect bench.settle() == "h0 start db"
@@ -466,7 +463,7 @@ test "however a demo is wanted, it's never stopped over services that can be res
   match want {
     :visited => _ = bench.enter("crm")
     :waited_for => bench.fleet.arrive("crm")
-    :booked => bench.appointments["crm"] = 0s
+    :booked => bench.book("crm", 0s)
   }
 
   for (is_db, is_mail) in crashes {
@@ -486,7 +483,7 @@ test "whoever else wants the room, nothing of a crowd's is put away between its 
   match want {
     :visited => _ = bench.enter("wiki")
     :waited_for => bench.fleet.arrive("wiki")
-    :booked => bench.appointments["wiki"] = 0s
+    :booked => bench.book("wiki", 0s)
   }
 
   // The host returns full, and without the service that wiki needs.
@@ -515,7 +512,7 @@ test "a near appointment outweighs a slow restart, and a distant one doesn't" {
   (time_left, victim) = each((20m, "slow"), (24h, "quick"))
   var bench = Bench([demo("slow", 1, [], 5m), demo("quick", 1, [], 1m), demo("new", 1)], [2])
   for name in ["slow", "quick"] { _ = bench.drop_in(name) }
-  bench.appointments["quick"] = time_left
+  bench.book("quick", time_left)
   expect bench.drop_in("new") == "h0 stop {victim}, h0 start new"
 }
 
@@ -523,7 +520,7 @@ test "warming puts away idle demos, but not visited or warmed ones" {
   var bench = Bench([demo("a", 1), demo("b", 1), demo("c", 1), demo("d", 1)], [2])
   _ = bench.enter("a")
   _ = bench.drop_in("b")
-  bench.appointments = Map.of_pairs([("d", 4m), ("c", 3m)])
+  bench.outlook.appointments = Map.of_pairs([("d", 4m), ("c", 3m)])
   expect bench.settle() == "h0 stop b, h0 start c"
   bench.leave("a")
   expect bench.settle() == "h0 stop a, h0 start d"
@@ -531,7 +528,7 @@ test "warming puts away idle demos, but not visited or warmed ones" {
 
 test "a visitor displaces a warmed demo only as a last resort, and it's warmed again afterward" {
   var bench = Bench([demo("booked", 1, [], 1s), demo("slow", 1, [], 1h), demo("new", 1)], [2])
-  bench.appointments["booked"] = 4m
+  bench.book("booked", 4m)
   expect bench.drop_in("slow") == "h0 start slow, h0 start booked"
   expect bench.enter("new") == "h0 stop slow, h0 start new"
   expect bench.enter("slow") == "h0 stop booked, h0 start slow"
@@ -542,7 +539,7 @@ test "a visitor displaces a warmed demo only as a last resort, and it's warmed a
 test "a warmed demo isn't displaced if an idle one can go in its place" {
   listed = [demo("a", 1, [], 1s), demo("b", 2), demo("idle", 1, [], 5m), demo("big", 3)]
   var bench = Bench(listed, [4])
-  bench.appointments = Map.of_pairs([("a", 4m), ("b", 4m)])
+  bench.outlook.appointments = Map.of_pairs([("a", 4m), ("b", 4m)])
   _ = bench.drop_in("idle")
   expect bench.enter("big") == "h0 stop idle, h0 stop b, h0 start big"
 }
@@ -568,7 +565,7 @@ test "nothing is put away only to be started again on the same host" (seed: u32)
   var bench = Bench(services + demos, [Units(5 + rng.below(5))])
   for one in demos { _ = bench.drop_in(one.name) }
   for one in demos {
-    if rng.below(3) == 0 { bench.appointments[one.name] = 1m * rng.below(6) }
+    if rng.below(3) == 0 { bench.book(one.name, 1m * rng.below(6)) }
     if rng.below(4) == 0 { bench.fleet.arrive(one.name) }
   }
 
@@ -582,8 +579,8 @@ test "nothing is put away only to be started again on the same host" (seed: u32)
 
 // Those that are reserved first count as the earlier appointments.
 fn Bench.reserve(edit self, name: Str, host: Str, time_left: Duration = -1m) {
-  @appointments[name] = time_left
-  @reserved[name] = InSpan { host, starts: Set.of([Moment.epoch()]) }
+  @book(name, time_left)
+  @outlook.reserved[name] = InSpan { host, starts: Set.of([Moment.epoch()]) }
 }
 
 test "a reserved demo goes ahead of a visitor whose services alone have started" {
@@ -619,7 +616,7 @@ test "a demo that's visited or waited for has its lost service restarted in rese
 test "a reservation displaces a warmed demo only if an idle one can't go in its place" {
   var bench =
     Bench([demo("booked", 1, [], 1s), demo("slow", 1, [], 1h), demo("a", 1), demo("b", 1)], [2])
-  bench.appointments["booked"] = 0s
+  bench.book("booked", 0s)
   _ = bench.drop_in("slow")
   bench.reserve("a", "h0")
   expect bench.settle() == "h0 stop slow, h0 start a"
@@ -634,7 +631,7 @@ test "reserved room stays free while its demo is down, and the rest can be used"
   bench.report("h0", :ready("db", 5432))
   expect bench.step() == "h0 start crm"
   bench.report("h0", :stopped("crm"))
-  if each(true, false) { bench.fleet.arrive("wiki") } else { bench.appointments["wiki"] = -5m }
+  if each(true, false) { bench.fleet.arrive("wiki") } else { bench.book("wiki", -5m) }
   expect bench.enter("shop") == "h0 start shop"
   bench.elapsed = 1m
   expect bench.settle() == "h0 start crm"
@@ -679,7 +676,7 @@ test "on a host that returns too small, a reservation that doesn't fit sets noth
   bench.return_with("h0", 5, [])
   expect bench.settle() == "h0 start wiki, h0 start db, h0 start shop"
 
-  bench.reserved.retain((name, _) => name == "erp")
+  bench.outlook.reserved.retain((name, _) => name == "erp")
   bench.return_with("h0", 3, [])
   expect bench.enter("crm") == "h0 start db, h0 start crm"
 }
@@ -721,7 +718,7 @@ test "whatever ails its host, a reserved demo is warmed elsewhere, and is safe t
   bench.reserve_crm_despite(each(Trouble.all))
   expect bench.settle() == "h1 start db, h1 start crm"
   bench.fleet.arrive("suite")
-  bench.appointments["suite"] = -5m
+  bench.book("suite", -5m)
   bench.elapsed += 1m
   expect bench.settle() == ""
 
@@ -731,7 +728,7 @@ test "whatever ails its host, a reserved demo is warmed elsewhere, and is safe t
 
 test "a reserved demo that's warmed elsewhere comes after visitors and displaces no booking" {
   var bench = Bench(showroom, [4])
-  if each(true, false) { bench.fleet.arrive("wiki") } else { bench.appointments["wiki"] = -5m }
+  if each(true, false) { bench.fleet.arrive("wiki") } else { bench.book("wiki", -5m) }
 
   bench.reserve("erp", "attic")
   expect bench.settle() == "h0 start wiki"
@@ -788,7 +785,7 @@ test "on a host that returns full, only a crowd's lost service displaces a reser
 test "demos that are visited by turns can't keep a reserved demo from running" {
   var bench = Bench(showroom, [4])
   for name in ["wiki", "shop"] { _ = bench.enter(name) }
-  bench.appointments["wiki"] = -5m
+  bench.book("wiki", -5m)
   bench.reserve("erp", "h0")
   bench.leave("wiki")
   expect bench.settle() == "h0 stop wiki"
@@ -814,7 +811,7 @@ test "a reserved demo isn't made late by its host's return while a slow service 
   expect bench.step() == "h1 start db"
 
   bench.elapsed = 26m - time_left
-  bench.appointments["crm"] = time_left
+  bench.book("crm", time_left)
   bench.return_with("h0", 2, [])
   on_return = bench.settle()
   bench.report("h1", :ready("db", 5432))
@@ -823,9 +820,7 @@ test "a reserved demo isn't made late by its host's return while a slow service 
 
 // Restarts
 
-fn Bench.restart(edit self, name: Str) {
-  @fleet.restart(name, @appointments, @reserved, at(@elapsed))
-}
+fn Bench.restart(edit self, name: Str) { @fleet.restart(name, @outlook, at(@elapsed)) }
 
 // Restarts it on h0, whose agent is then told to start it.
 fn Bench.restart_up_to_start(edit self, name: Str) {
@@ -871,7 +866,7 @@ test "a restart keeps its room through a late report, a stuck stop and the loss 
   var bench = Bench(showroom, [4])
   _ = bench.drop_in("crm")
   bench.restart("crm")
-  if each(true, false) { bench.fleet.arrive("wiki") } else { bench.appointments["wiki"] = 0s }
+  if each(true, false) { bench.fleet.arrive("wiki") } else { bench.book("wiki", 0s) }
   bench.fleet.arrive("crm")
   expect bench.step() == "h0 stop crm"
   bench.report("h0", :ready("crm", 9000))
@@ -997,11 +992,11 @@ test "on an overfull host, a demo is only restarted if what's merely idle can ma
   var bench = Bench(showroom, [6, 8])
   bench.return_with("h0", 4, ["wiki", "erp"])
   is_visited = each(true, false)
-  if is_visited { _ = bench.enter("erp") } else { bench.appointments["erp"] = 0s }
+  if is_visited { _ = bench.enter("erp") } else { bench.book("erp", 0s) }
   expect bench.restart("wiki") fails :not_now
   expect bench.drop_in("wiki") == ""
 
-  if is_visited { bench.leave("erp") } else { bench.appointments.clear() }
+  if is_visited { bench.leave("erp") } else { bench.outlook.appointments.clear() }
   bench.restart("wiki")
   expect bench.settle() == "h0 stop wiki, h0 stop erp, h0 start wiki"
 }
@@ -1087,7 +1082,7 @@ fn Bench.warm_against(edit self, rival: Rival, is_slow: Bool) -> (Bool, Bool)? {
 
   match rival {
     :caller => @fleet.arrive("rival")
-    :booking => @appointments["rival"] = -5m
+    :booking => @book("rival", -5m)
     :reservation => @reserve("rival", host)
   }
 
@@ -1107,10 +1102,10 @@ test "from its service's start, a demo that's being warmed keeps its room as if 
     var slow = Bench(listed, List.filled_by(1 + rng.below(2), _ => Units(4 + rng.below(4))))
     if rng.below(2) == 0 { _ = slow.drop_in("idle") }
     if rng.below(2) == 0 {
-      slow.appointments["crm"] = 1m
+      slow.book("crm", 1m)
     } else {
       // It's warmed away from its own host, and outranks an ordinary booking.
-      if rng.below(2) == 0 { slow.appointments["booked"] = 2m }
+      if rng.below(2) == 0 { slow.book("booked", 2m) }
       _ = slow.settle()
       slow.reserve("crm", "attic", 1m)
     }
@@ -1124,9 +1119,9 @@ test "from its service's start, a demo that's being warmed keeps its room as if 
 test "a demo whose service is starting keeps its room while its agent dials in again" {
   var bench = Bench(showroom, [4])
   is_reserved = each(true, false)
-  if is_reserved { bench.reserve("crm", "attic", 1m) } else { bench.appointments["crm"] = 1m }
+  if is_reserved { bench.reserve("crm", "attic", 1m) } else { bench.book("crm", 1m) }
   expect bench.step() == "h0 start db"
-  if is_reserved { bench.fleet.arrive("wiki") } else { bench.appointments["wiki"] = 0s }
+  if is_reserved { bench.fleet.arrive("wiki") } else { bench.book("wiki", 0s) }
   bench.hang_up("h0")
   expect bench.step() == ""
   bench.dial_in("h0", 4, ["db"])
@@ -1151,7 +1146,7 @@ fn Bench.claim_room(edit self, claimant: Claimant) -> List<(Text, Order)> {
       @report("h0", :stopped("db"))
     }
     :caller => @fleet.arrive("crm")
-    :booking => @appointments["crm"] = 1m
+    :booking => @book("crm", 1m)
   }
 
   @take_orders()
@@ -1201,7 +1196,7 @@ test "however slow the stops are, nobody is held up by those who come after them
       if may_be_called and rng.below(2) == 0 {
         crowded.fleet.arrive(name)
       } else {
-        crowded.appointments[name] = 2m
+        crowded.book(name, 2m)
       }
     }
 
@@ -1223,7 +1218,7 @@ test "a caller isn't held up by a booking whose service has started during their
   for name in ["old", "slow"] { _ = bench.drop_in(name) }
   bench.fleet.arrive("wiki")
   expect bench.step() == "h0 stop old"
-  bench.appointments["crm"] = 1m
+  bench.book("crm", 1m)
   expect bench.step() == "h0 stop slow, h0 start db"
   bench.report("h0", :ready("db", 5432))
   expect bench.step() == ""
@@ -1255,7 +1250,7 @@ fn Mishap.culprit(self) -> Str {
 test "a reserved demo goes back to the host that failed it, if the other's room is set aside" {
   var bench = Bench(showroom, [4, 4])
   bench.return_with("h1", 0, [])
-  bench.appointments["erp"] = 0s
+  bench.book("erp", 0s)
   expect bench.step() == "h0 start erp"
   bench.report("h0", :stopped("erp"))
   expect bench.enter("wiki") == "h0 start wiki"

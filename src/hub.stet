@@ -7,7 +7,7 @@ import ./crowd { Crowd }
 import ./fleet { Fleet, Found, Report, Route }
 import ./host { Order }
 import ./listing
-import ./reservation { InSpan }
+import ./outlook { Outlook }
 import ./status
 
 const plan_outdated = tasks.Notify.new()
@@ -128,9 +128,9 @@ pub fn describe_bookings(calendar: Calendar, now: Moment) -> Text {
 }
 
 // The demo is found idle and its stop is ordered in one change, so no visitor can come between.
-pub fn restart(demo: Str, appointments: Map<Text, Duration>, reserved: Map<Text, InSpan>) {
+pub fn restart(demo: Str, outlook: Outlook) {
   shared_state.change(Hub, (state, tx) => {
-    state.fleet.restart(demo, appointments, reserved, Clock.monotonic())
+    state.fleet.restart(demo, outlook, Clock.monotonic())
     state.ask_for_plan(edit tx)
   })
 }
@@ -154,10 +154,10 @@ pub fn wait_for_event(timeout: Duration) {
   )
 }
 
-pub fn advance(appointments: Map<Text, Duration>, reserved: Map<Text, InSpan>) {
+pub fn advance(outlook: Outlook) {
   shared_state.change(Hub, (state, tx) => {
     state.is_plan_outdated = false
-    state.fleet.advance(appointments, reserved, Clock.monotonic())
+    state.fleet.advance(outlook, Clock.monotonic())
     for name, host in state.fleet.hosts {
       if host.has_orders() { tx.wake_all(orders_added.derive_from_text(name)) }
     }

@@ -3,7 +3,8 @@ import ./allotment
 import ./bookings { Booking, Calendar }
 import ./catalog { Catalog }
 import ./fleet { Fleet }
-import ./reservation { InSpan, Reservation, Span }
+import ./outlook { Outlook }
+import ./reservation { Reservation, Span }
 
 // What's amiss on a host that's online.
 data Trouble {
@@ -13,9 +14,7 @@ data Trouble {
 
 pub fn describe(calendar: Calendar, fleet: Fleet, now: Moment) -> Text {
   upcoming = calendar.upcoming(now)
-  appointments = calendar.time_until_next(fleet.catalog.demo_names(), now)
-  troubles =
-    find_troubles(upcoming, calendar.reserved_hosts(fleet.catalog, appointments, now), fleet)
+  troubles = find_troubles(upcoming, calendar.outlook(fleet.catalog, now), fleet)
 
   var lines = ""
   for one in upcoming {
@@ -31,11 +30,7 @@ pub fn describe(calendar: Calendar, fleet: Fleet, now: Moment) -> Text {
   lines
 }
 
-fn find_troubles(
-  upcoming: [Booking],
-  reserved: Map<Text, InSpan>,
-  fleet: Fleet,
-) -> Map<Text, Trouble> {
+fn find_troubles(upcoming: [Booking], outlook: Outlook, fleet: Fleet) -> Map<Text, Trouble> {
   reservations = upcoming.filter_map(one => {
     if not fleet.catalog.has_demo(one.demo) { return none }
     some(Reservation { host: try one.host, demo: one.demo, span: one.span(fleet.catalog) })
@@ -44,7 +39,8 @@ fn find_troubles(
   var troubles = Map<Text, Trouble>()
   for name, host in fleet.hosts {
     if host.link is not :online { continue }
-    granted = allotment.granted(fleet.catalog, reserved, fleet.restarts, name, host.capacity)
+    granted =
+      allotment.granted(fleet.catalog, outlook.reserved, fleet.restarts, name, host.capacity)
     troubles[name] = Trouble {
       overloads: reservation.overloads(fleet.catalog, reservations, name, host.capacity),
       crowded_out: allotment.crowded_out(fleet.catalog, granted, host, fleet.waiting.keys()),

@@ -68,8 +68,6 @@ test "a restart doesn't change which reservation is at risk" {
   var fleet = fleet_of(6, ["db", "shop", "wiki"])
   fleet.arrive("shop")
   expect at_risk(calendar, fleet) == "erp"
-  appointments = calendar.time_until_next(fleet.catalog.demo_names(), nine)
-  reserved = calendar.reserved_hosts(fleet.catalog, appointments, nine)
-  fleet.restart("wiki", appointments, reserved, at(0s))
+  fleet.restart("wiki", calendar.outlook(fleet.catalog, nine), at(0s))
   expect at_risk(calendar, fleet) == "erp"
 }

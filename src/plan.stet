@@ -7,7 +7,7 @@ import ./allotment
 import ./catalog { Catalog, Environment }
 import ./eviction { Eviction }
 import ./host { Host }
-import ./reservation { InSpan }
+import ./outlook { InSpan }
 import ./restart { Restart }
 import ./room { Evictable, Hold, Room }
 import ./setbacks { Setbacks }

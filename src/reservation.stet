@@ -16,9 +16,6 @@ pub fn Span.overlaps(self, other: Span) -> Bool {
 
 pub data Reservation { demo: Text, host: Text, span: Span }
 
-// A demo's reservations whose spans are running: the earliest one's host, and when each is for.
-pub data InSpan { host: Text, starts: Set<Moment> }
-
 spec fn is_needed(
   catalog: Catalog,
   reservations: [Reservation],

@@ -4,7 +4,7 @@ import random
 import ./catalog { Catalog, Units }
 import ./fleet { Fleet, Found }
 import ./host { Order }
-import ./reservation { InSpan }
+import ./outlook { InSpan, Outlook }
 import ./samples { at, demo, service }
 
 const tick = 10s
@@ -109,13 +109,13 @@ fn Trial.obey(edit self, host: Str, order: Order) {
 }
 
 fn Trial.run_relay(edit self) {
-  var appointments = Map<Text, Duration>(), reserved = Map<Text, InSpan>()
-  if @want is not :called { appointments["crm"] = 1m }
+  var outlook = Outlook {}
+  if @want is not :called { outlook.appointments["crm"] = 1m }
   if @want is :reserved {
-    reserved["crm"] = InSpan { host: "h0", starts: Set.of([Moment.epoch()]) }
+    outlook.reserved["crm"] = InSpan { host: "h0", starts: Set.of([Moment.epoch()]) }
   }
 
-  @fleet.advance(appointments, reserved, at(@elapsed))
+  @fleet.advance(outlook, at(@elapsed))
 
   // A plan's orders go out together, so a hung start has failed by the time the next is ordered.
   var orders = List<(Text, Order)>()

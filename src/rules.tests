@@ -261,11 +261,9 @@ fn World.note_displaced_restarts(edit self) {
 }
 
 fn World.restart(edit self, name: Str) {
-  appointments = @calendar.time_until_next(@fleet.catalog.demo_names(), @now())
-  reserved = @calendar.reserved_hosts(@fleet.catalog, appointments, @now())
   open = @fleet.open_host(name)
   was_under_way = @fleet.restarts.has(name)
-  @fleet.restart(name, appointments, reserved, at(@elapsed)) catch reason {
+  @fleet.restart(name, @calendar.outlook(@fleet.catalog, @now()), at(@elapsed)) catch reason {
     // Staff aren't refused without cause.
     expect not @restarts.has(name)
     host = open else return
@@ -285,9 +283,7 @@ fn World.restart(edit self, name: Str) {
 }
 
 fn World.run_relay(edit self) {
-  appointments = @calendar.time_until_next(@fleet.catalog.demo_names(), @now())
-  reserved = @calendar.reserved_hosts(@fleet.catalog, appointments, @now())
-  @fleet.advance(appointments, reserved, at(@elapsed))
+  @fleet.advance(@calendar.outlook(@fleet.catalog, @now()), at(@elapsed))
   @note_failures()
   @note_displaced_restarts()
   @note_ended_turns()

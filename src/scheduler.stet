@@ -8,10 +8,9 @@ const tick = 1s
 
 pub fn run() {
   catalog = hub.shared_catalog()
-  demos = catalog.demo_names()
   while not tasks.is_canceled() {
     // A bug in planning mustn't end the process, and with it every visit.
-    tasks.isolated(() => plan(catalog, demos)) catch tasks.StopReport(report) {
+    tasks.isolated(() => plan(catalog)) catch tasks.StopReport(report) {
       Log.line("planning stopped: {report}")
       _ = tasks.sleep(tick)
     }
@@ -20,9 +19,4 @@ pub fn run() {
   }
 }
 
-fn plan(catalog: Catalog, demos: [Text]) {
-  calendar = database.state()
-  now = Clock.now()
-  appointments = calendar.time_until_next(demos, now)
-  hub.advance(appointments, calendar.reserved_hosts(catalog, appointments, now))
-}
+fn plan(catalog: Catalog) { hub.advance(database.state().outlook(catalog, Clock.now())) }

@@ -1,6 +1,6 @@
 // What the relay remembers of failed starts, beyond the minute for which a host is left alone.
 import ./catalog { Catalog }
-import ./reservation { InSpan }
+import ./outlook { InSpan }
 
 // A start that came to nothing. If its agent dialed in again midway, it may not have failed.
 pub data Setback { host: Text, name: Text, is_failure: Bool }

@@ -114,12 +114,8 @@ fn cancel(demo: Str, start: Moment) {
 fn restart_demo(demo: Str) {
   // Each restart tries a plan, so a long batch of them mustn't keep the other connections waiting.
   _ = tasks.yield_now()
-  catalog = hub.shared_catalog()
-  calendar = database.state()
-  now = Clock.now()
-  appointments = calendar.time_until_next(catalog.demo_names(), now)
-  reserved = calendar.reserved_hosts(catalog, appointments, now)
-  hub.restart(demo, appointments, reserved) catch RestartError(reason) {
+  outlook = database.state().outlook(hub.shared_catalog(), Clock.now())
+  hub.restart(demo, outlook) catch RestartError(reason) {
     fail match reason {
       :unknown_demo => Refusal.unknown_demo
       :asleep => Refusal.asleep
