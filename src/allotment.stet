@@ -26,7 +26,7 @@ fn fitting(
 
 // The demos that have room set aside on the host. That's all that are reserved there, unless it has
 // returned too small. Those being restarted there come first, since what already runs stays.
-pub fn granted(
+pub fn reserved_on(
   catalog: Catalog,
   reserved: Map<Text, InSpan>,
   restarts: Map<Text, Restart>,
@@ -37,15 +37,15 @@ pub fn granted(
     .sorted_by(demo => restarts.get(demo)?.host() != host)
 }
 
-// Those of the host's `granted` demos whose room other demos' visitors have, connected or waiting.
-pub fn crowded_out(catalog: Catalog, granted: [Text], host: Host, waiting: [Text]) -> Set<Text> {
-  promised = Set.of(granted.flat_map(demo => catalog.needs(demo)).map(need => need.name))
+// Those of the host's `reserved` demos whose room other demos' visitors have, connected or waiting.
+pub fn crowded_out(catalog: Catalog, reserved: [Text], host: Host, waiting: [Text]) -> Set<Text> {
+  reserved_needs = Set.of(reserved.flat_map(demo => catalog.needs(demo)).map(need => need.name))
   var taken = Map<Text, Units>()
   for name, run in host.runs {
     if run.is_leaving() { continue }
     is_busy = host.is_in_use(name) or waiting.has(name)
-    if is_busy or promised.has(name) { taken[name] = run.environment.size }
-    if not is_busy or promised.has(name) { continue }
+    if is_busy or reserved_needs.has(name) { taken[name] = run.environment.size }
+    if not is_busy or reserved_needs.has(name) { continue }
 
     // A service that it has lost will be restarted.
     for service in run.environment.services {
@@ -53,5 +53,5 @@ pub fn crowded_out(catalog: Catalog, granted: [Text], host: Host, waiting: [Text
     }
   }
 
-  Set.of(granted).difference(Set.of(fitting(catalog, granted, taken, host.capacity)))
+  Set.of(reserved).difference(Set.of(fitting(catalog, reserved, taken, host.capacity)))
 }

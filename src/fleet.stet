@@ -368,7 +368,7 @@ fn Fleet.carry_out(edit self, next: Plan, now: MonotonicTime) {
 
   for demo, host in next.destinations {
     for need in @catalog.needs(demo) {
-      if with_room[host].has(need.name) { @wake(host, need, next.promised[host], now) }
+      if with_room[host].has(need.name) { @wake(host, need, next.set_aside[host], now) }
     }
   }
 }
@@ -418,7 +418,7 @@ fn Fleet.wake(
   edit self,
   host: Str,
   environment: Environment,
-  promised: [Environment],
+  set_aside: [Environment],
   now: MonotonicTime,
 ) {
   proved require @catalog.environments.get(environment.name) == environment
@@ -428,30 +428,30 @@ fn Fleet.wake(
   spec is_origin = (old @restarts).get(environment.name) == Restart { origin: host }
   claim every _, other in old @hosts {
     if environment.kind is :demo
-        and ((other.runs.has(environment.name) and not is_origin) or other.link is :awaited(_)) {
+        and ((other.runs.has(environment.name) and not is_origin) or other.link is :unheard(_)) {
       identical(self, old self)
     }
   }
 
-  // Whatever else is started, there's room beside it for all that's promised and not yet running.
+  // Whatever else is started leaves all the room that's set aside and not yet in use.
   claim if @has_run(host, environment.name)
       and not (old self).has_run(host, environment.name)
-      and not catalog.lists(promised, environment.name) {
+      and not catalog.lists(set_aside, environment.name) {
     (old @hosts)[host].load()
         + environment.size
-        + promised.sum(need => if (old self).has_run(host, need.name) { 0 } else { need.size })
+        + set_aside.sum(need => if (old self).has_run(host, need.name) { 0 } else { need.size })
       <= @hosts[host].capacity
   }
 
   if environment.kind is :demo and not @may_start(environment.name, host) { return }
 
   // A plan counts what's stopping as free, but a reserved demo mustn't be left to wait for that.
-  if @hosts[host].leaves_room(environment, promised) { @hosts[host].wake(environment, now) }
+  if @hosts[host].leaves_room(environment, set_aside) { @hosts[host].wake(environment, now) }
 }
 
 fn Fleet.may_start(self, demo: Str, host: Str) -> Bool {
   if @restarts.get(demo) is some(Restart { origin, fallback: none }) {
-    return host == origin and not @hosts.any((_, other) => other.link is :awaited(_))
+    return host == origin and not @hosts.any((_, other) => other.is_unheard())
   }
 
   not @hosts.any((_, other) => other.may_be_running(demo))

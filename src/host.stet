@@ -35,7 +35,7 @@ pub type Order = start(name: Text, size: Units) | stop(name: Text)
 
 // Whether the host's agent is connected.
 pub type Link =
-  | awaited(since: MonotonicTime)  // The relay has just started, so the host may run anything.
+  | unheard(since: MonotonicTime)  // The relay has just started, so the host may run anything.
   | online
   | away(since: MonotonicTime)  // The host probably still runs what it did.
   | gone
@@ -130,7 +130,7 @@ fn Run.is_hung(self, now: MonotonicTime) -> Bool {
   @phase is :starting | :unsettled(_) and now - @since >= @environment.start_time * 3 + patience
 }
 
-pub fn Host.new(now: MonotonicTime) -> Host { Host { link: :awaited(now) } }
+pub fn Host.new(now: MonotonicTime) -> Host { Host { link: :unheard(now) } }
 
 pub fn Host.load(self) -> Int {
   claim result == total_size(@runs)
@@ -148,10 +148,13 @@ pub fn Host.is_in_use(self, name: Str) -> Bool {
 
 pub fn Host.visitor_count(self, demo: Str) -> Int { @parties.get(demo)?.count else 0 }
 
-// Whether it's out of touch, and not yet given up.
-pub fn Host.is_awaited(self) -> Bool { @link is :awaited(_) | :away(_) }
+// Whether the relay has yet to hear from it at all, and hasn't given it up.
+pub fn Host.is_unheard(self) -> Bool { @link is :unheard(_) }
 
-pub fn Host.may_be_running(self, name: Str) -> Bool { @link is :awaited(_) or @runs.has(name) }
+// Whether it's out of touch, and not yet given up. `status` calls that awaited too.
+pub fn Host.is_awaited(self) -> Bool { @link is :unheard(_) | :away(_) }
+
+pub fn Host.may_be_running(self, name: Str) -> Bool { @is_unheard() or @runs.has(name) }
 
 // Whether it's here, and isn't being put away.
 pub fn Host.keeps(self, name: Str) -> Bool { @runs.get(name) is some(run) and not run.is_leaving() }
@@ -202,18 +205,18 @@ pub fn Host.hang_up(edit self, now: MonotonicTime) { @link = :away(now) }
 pub fn Host.forget_if_overdue(edit self, now: MonotonicTime) {
   // A host is only given up once it has been out of touch for 30 seconds.
   claim identical(self, old self)
-    or ((old @link) is :awaited(since) | :away(since) and now - since >= 30s)
+    or ((old @link) is :unheard(since) | :away(since) and now - since >= 30s)
 
-  if @link is :awaited(since) | :away(since) and now - since >= grace_period {
+  if @link is :unheard(since) | :away(since) and now - since >= grace_period {
     @link = :gone
     @runs.clear()
   }
 }
 
-// Whether this would fit beside what's here, and all that `promised` puts ahead of it.
-pub fn Host.leaves_room(self, environment: Environment, promised: [Environment]) -> Bool {
-  place = promised.find_where(other => other.name == environment.name) else promised.size
-  unused = promised[..place].sum(other => if @runs.has(other.name) { 0 } else { Int(other.size) })
+// Whether this would fit beside what's here, and all that `set_aside` puts ahead of it.
+pub fn Host.leaves_room(self, environment: Environment, set_aside: [Environment]) -> Bool {
+  place = set_aside.find_where(other => other.name == environment.name) else set_aside.size
+  unused = set_aside[..place].sum(other => if @runs.has(other.name) { 0 } else { Int(other.size) })
   @load() + environment.size + unused <= @capacity
 }
 

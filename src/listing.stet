@@ -39,11 +39,11 @@ fn find_troubles(upcoming: [Booking], outlook: Outlook, fleet: Fleet) -> Map<Tex
   var troubles = Map<Text, Trouble>()
   for name, host in fleet.hosts {
     if host.link is not :online { continue }
-    granted =
-      allotment.granted(fleet.catalog, outlook.reserved, fleet.restarts, name, host.capacity)
+    reserved =
+      allotment.reserved_on(fleet.catalog, outlook.reserved, fleet.restarts, name, host.capacity)
     troubles[name] = Trouble {
       overloads: reservation.overloads(fleet.catalog, reservations, name, host.capacity),
-      crowded_out: allotment.crowded_out(fleet.catalog, granted, host, fleet.waiting.keys()),
+      crowded_out: allotment.crowded_out(fleet.catalog, reserved, host, fleet.waiting.keys()),
     }
   }
 

@@ -9,7 +9,7 @@ import ./eviction { Eviction }
 import ./host { Host }
 import ./outlook { InSpan }
 import ./restart { Restart }
-import ./room { Evictable, Hold, Room }
+import ./room { Evictable, WarmingHold, Room }
 import ./setbacks { Setbacks }
 
 pub data Demand {
@@ -30,10 +30,10 @@ pub data Plan {
   destinations: Map<Text, Text>,            // the host for each demo that has room, in order
   evictions: Map<Text, List<Environment>>,  // what each host should put away
   lost_services: List<LostService>,
-  lines: Map<Text, List<Environment>>,     // all that's given room on each host, in order
-  promised: Map<Text, List<Environment>>,  // what each host keeps room for, in order
-  failed: Set<Text>,                       // the demos whose visitors wait in vain
-  out_of_hosts: List<Text>,                // those whose round of tries is over
+  lines: Map<Text, List<Environment>>,      // all that's given room on each host, in order
+  set_aside: Map<Text, List<Environment>>,  // what each host keeps room for, in order
+  failed: Set<Text>,                        // the demos whose visitors wait in vain
+  out_of_hosts: List<Text>,                 // those whose round of tries is over
 }
 
 // What it would take to run a demo on one host.
@@ -52,7 +52,7 @@ type Planner {
   catalog: read Catalog,
   hosts: read Map<Text, Host>,
   demand: read Demand,
-  granted: read Map<Text, List<Text>>,  // the demos with room set aside, for each host that has any
+  reserved_on: read Map<Text, List<Text>>,  // by host, if it has any: the reserved demos that fit
   now: MonotonicTime,
   rooms: Map<Text, Room>,
   destinations: Map<Text, Text> = Map(),
@@ -66,17 +66,17 @@ type Planner {
 pub fn make(catalog: Catalog, hosts: Map<Text, Host>, demand: Demand, now: MonotonicTime) -> Plan {
   proved require every _, host in hosts { host.follows(catalog) }
 
-  var rooms = Map<Text, Room>(), granted = Map<Text, List<Text>>()
+  var rooms = Map<Text, Room>(), reserved_on = Map<Text, List<Text>>()
   for name, host in hosts {
     if host.link is :online {
       rooms[name] =
         Room.of(host, catalog, now, environment => demand.agenda.cost_of_putting_away(environment))
-      demos = allotment.granted(catalog, demand.reserved, demand.restarts, name, host.capacity)
-      if not demos.is_empty() { granted[name] = demos }
+      demos = allotment.reserved_on(catalog, demand.reserved, demand.restarts, name, host.capacity)
+      if not demos.is_empty() { reserved_on[name] = demos }
     }
   }
 
-  var planner = Planner { catalog, hosts, demand, granted, now, rooms }
+  var planner = Planner { catalog, hosts, demand, reserved_on, now, rooms }
   planner.anchor_restarts()
   planner.protect_work_done(:outside_reserved_room)
   planner.protect_warmed()
@@ -109,13 +109,13 @@ pub fn make(catalog: Catalog, hosts: Map<Text, Host>, demand: Demand, now: Monot
   planner.line_up(ahead_of_visitors)
 
   evictions = Map.of_pairs(planner.rooms.map((host, room) => (host, room.evicted)))
-  promised = Map.of_pairs(planner.rooms.map((host, room) => (host, room.promised.values())))
+  set_aside = Map.of_pairs(planner.rooms.map((host, room) => (host, room.set_aside.values())))
   Plan {
     destinations: planner.destinations,
     evictions,
     lost_services: planner.lost_services,
     lines: planner.lines,
-    promised,
+    set_aside,
     failed,
     out_of_hosts: demand.setbacks.demos().filter(demo => planner.is_out_of_hosts(demo)),
   }
@@ -146,8 +146,8 @@ type Reach = outside_reserved_room | everywhere
 fn Planner.protect_work_done(edit self, reach: Reach) {
   for demo in @demand.waiting {
     for host in @homes(demo) {
-      if reach is :everywhere or not @granted.has(host) or @rooms[host].has(demo) {
-        @rooms[host].pin(@catalog.needs(demo))
+      if reach is :everywhere or not @reserved_on.has(host) or @rooms[host].has(demo) {
+        @rooms[host].keep_from_eviction(@catalog.needs(demo))
       }
     }
   }
@@ -156,21 +156,19 @@ fn Planner.protect_work_done(edit self, reach: Reach) {
 // Warming displaces no other warmed demo. One that a visitor has displaced no longer holds its
 // services. A reserved demo is safe from visitors too, on whichever host it is.
 fn Planner.protect_warmed(edit self) {
-  for _, edit room in @rooms { room.keep_nothing_warm() }
+  for _, edit room in @rooms { room.clear_marks() }
   for demo in @demand.agenda.due {
     if @demand.reserved.has(demo) {
       for host in @homes(demo) {
-        if not @rooms[host].is_evicting(demo) {
-          @rooms[host].keep_for_reservation(@catalog.needs(demo))
-        }
+        if not @rooms[host].is_evicting(demo) { @rooms[host].mark_reserved(@catalog.needs(demo)) }
       }
     } else if @main_home(demo) is some(host) and not @rooms[host].is_evicting(demo) {
-      @rooms[host].keep_warm(@catalog.needs(demo))
+      @rooms[host].mark_warmed(@catalog.needs(demo))
     }
   }
 
-  for host, demos in @granted {
-    for demo in demos { @rooms[host].keep_for_reservation(@catalog.needs(demo)) }
+  for host, demos in @reserved_on {
+    for demo in demos { @rooms[host].mark_reserved(@catalog.needs(demo)) }
   }
 }
 
@@ -179,7 +177,7 @@ fn Planner.protect_warmed(edit self) {
 fn Planner.hold_room_for_warming(edit self) {
   due = Set.of(@demand.agenda.due)
   for host in @rooms.keys() {
-    var holds = List<Hold>()
+    var holds = List<WarmingHold>()
     for demo, last in @demand.destinations {
       if last != host { continue }
       missing = @rooms[host].missing(@catalog.needs(demo))
@@ -193,10 +191,10 @@ fn Planner.hold_room_for_warming(edit self) {
       }
 
       if yields_to is not :not_warmed { @begun.add(demo) }
-      for need in missing { holds.push(Hold { need, yields_to }) }
+      for need in missing { holds.push(WarmingHold { need, yields_to }) }
     }
 
-    @rooms[host].hold(holds)
+    @rooms[host].hold_for_warming(holds)
   }
 }
 
@@ -205,7 +203,7 @@ fn Planner.hold_room_for_warming(edit self) {
 fn Planner.has_begun(self, demo: Str, host: Str) -> Bool {
   needs = @catalog.needs(demo)
   needs.any(need => @rooms[host].has(need.name))
-    and not (@granted.get(host) is some(demos) and demos.has(demo))
+    and not (@reserved_on.get(host) is some(demos) and demos.has(demo))
     and @usable_hosts(demo, needs).has(host)
 }
 
@@ -223,7 +221,7 @@ fn Planner.restore_services(edit self, host: Str, demo: Str, last_resort: Evicta
     }
   }
 
-  room.reserve(needs, victims)
+  room.move_in(needs, victims)
 }
 
 // Does nothing if the demo has a place already, or none can be made.
@@ -236,7 +234,7 @@ fn Planner.place(edit self, demo: Str, evictable: Evictable) {
   // Work that was done for the last plan shouldn't go to waste.
   home = @main_home(demo)
   best = offers.first_where(offer => offer.host == home) else cheapest
-  @rooms[best.host].reserve(needs, best.victims)
+  @rooms[best.host].move_in(needs, best.victims)
   @destinations[demo] = best.host
 }
 

@@ -6,24 +6,24 @@ part of plan
 fn Planner.keep_reserved_whole(edit self) {
   for demo, _ in @demand.reserved {
     for host in @holders(demo) {
-      if @granted.get(host) is some(demos) and not demos.has(demo) { continue }
+      if @reserved_on.get(host) is some(demos) and not demos.has(demo) { continue }
       @restore_services(host, demo, :not_reserved)
     }
   }
 }
 
 fn Planner.honor_reservations(edit self) {
-  for host, demos in @granted {
+  for host, demos in @reserved_on {
     // A demo that's here already stays whole for those who wait for it.
     for demo in @demand.waiting { @restore_services(host, demo, :not_reserved) }
-    for demo in demos { @rooms[host].pin(@catalog.needs(demo)) }
+    for demo in demos { @rooms[host].keep_from_eviction(@catalog.needs(demo)) }
   }
 
   // One reserved demo may displace another, which is then free to go to its own host.
   put_off = @with_untried_host()
   loop {
     placed = @destinations.size
-    for host, demos in @granted {
+    for host, demos in @reserved_on {
       for demo in demos { @place_on_own_host(demo, host, put_off) }
     }
 
@@ -55,18 +55,18 @@ fn Planner.place_on_own_host(edit self, demo: Str, host: Str, put_off: Set<Text>
     }
 
     if @candidates(demo).has(host) and not @needs_head_start(demo, host) {
-      @rooms[host].reserve(needs, victims)
+      @rooms[host].move_in(needs, victims)
       @destinations[demo] = host
     }
   }
 
-  @set_aside(demo, host)
+  @set_room_aside(demo, host)
 }
 
 // The demos whose own host has let them down, and has to wait for another's try.
 fn Planner.with_untried_host(self) -> Set<Text> {
   setbacks = @demand.setbacks
-  let_down = @granted
+  let_down = @reserved_on
     .map((own, demos) => demos.filter(demo => setbacks.has_let_down(demo, own)))
     .flat_map(demos => demos)
   if let_down.is_empty() { return Set() }
@@ -110,20 +110,20 @@ fn Planner.warming_offers(self, demo: Str) -> List<Offer> {
   @offers(demo, @catalog.needs(demo), :not_warmed)
 }
 
-fn Planner.set_aside(edit self, demo: Str, host: Str) {
-  @rooms[host].set_aside(@catalog.needs(demo), @hosts[host], @now)
+fn Planner.set_room_aside(edit self, demo: Str, host: Str) {
+  @rooms[host].set_room_aside(@catalog.needs(demo), @hosts[host], @now)
 }
 
 fn Planner.set_all_aside(edit self) {
-  for host, demos in @granted {
-    for demo in demos { @set_aside(demo, host) }
+  for host, demos in @reserved_on {
+    for demo in demos { @set_room_aside(demo, host) }
   }
 }
 
 // While visitors leave a reserved demo with nowhere to run, what falls idle on its host goes at
 // once. Otherwise demos that are visited by turns might never all be idle together.
 fn Planner.reclaim_reserved_room(edit self) {
-  for host, demos in @granted {
+  for host, demos in @reserved_on {
     stranded = demos.filter(demo => @has_nowhere_to_run(demo))
     if stranded.is_empty() { continue }
     crowded_out = allotment.crowded_out(@catalog, demos, @hosts[host], @demand.waiting)

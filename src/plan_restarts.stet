@@ -17,7 +17,7 @@ fn Planner.anchor_restarts(edit self) {
 fn Planner.keep_room_for_restarts(edit self) {
   for demo, host in copy @anchors {
     if @make_room_to_restart(demo, host) {
-      @set_aside(demo, host)
+      @set_room_aside(demo, host)
       @destinations[demo] = host
     } else {
       @anchors.swap_remove(demo)
@@ -29,6 +29,6 @@ fn Planner.make_room_to_restart(edit self, demo: Str, host: Str) -> Bool {
   if @hosts[host].is_stuck_on(demo, @now) { return true }  // The old run still has the room.
   needs = @catalog.needs(demo)
   victims = @rooms[host].eviction_for(needs, :not_warmed) else return false
-  @rooms[host].reserve(needs, victims)
+  @rooms[host].move_in(needs, victims)
   true
 }

@@ -1,17 +1,31 @@
 // A host's room as a plan sees it: what will be there once the plan has been carried out.
+//
+// The plan can protect a demo and its services here in four ways, from the weakest:
+// - A mark keeps what's idle from being put away, except by someone whose `Evictable` reaches it.
+// - A warming hold does the same for the room of what has yet to start.
+// - What's kept from eviction isn't put away for anyone. That saves no room for what isn't running.
+// - Room that's set aside, for a reservation or a restart, goes to nobody else, used or not.
 import ./catalog { Catalog, Environment, lists }
 import ./eviction { Eviction, Resident }
 import ./host { Host }
 
-// Whether what's being kept warm may be put away too, if it's for an ordinary booking or for any.
-pub type Evictable = not_warmed | not_reserved | any_idle
+// What may be put away to make room. The order matters: each case allows all that those before it
+// do, and `gentlest_eviction` tries them in turn.
+pub type Evictable =
+  | not_warmed    // what's merely idle
+  | not_reserved  // also what's warmed for an ordinary booking
+  | any_idle      // also what's warmed for a reservation
 
-// Room that's kept for something that has yet to start. A hold gives way to whoever may put away
-// what's `yields_to`, or more than that.
-pub data Hold { need: Environment, yields_to: Evictable }
+fn Evictable.reach(self) -> Int { Int(self) }
 
-fn Hold.size_against(self, evictable: Evictable) -> Int {
-  if Int(@yields_to) > Int(evictable) { @need.size } else { 0 }
+expect Evictable.all == [:not_warmed, :not_reserved, :any_idle]
+
+// Room for the part of a warming demo that has yet to start. It gives way to whoever's `Evictable`
+// reaches as far as `yields_to`.
+pub data WarmingHold { need: Environment, yields_to: Evictable }
+
+fn WarmingHold.size_against(self, evictable: Evictable) -> Int {
+  if @yields_to.reach() > evictable.reach() { @need.size } else { 0 }
 }
 
 pub type Room {
@@ -22,8 +36,8 @@ pub type Room {
   idle: List<Resident> = [],  // those of `kept` that may still be put away
   warmed: Set<Text> = Set(),
   reserved: Set<Text> = Set(),  // what's warmed for a reservation, on this host or another
-  holds: List<Hold> = [],  // These aren't taken off `free`, and none is kept or promised.
-  pub readonly promised: Map<Text, Environment> = Map(),  // what has room set aside here, in order
+  holds: List<WarmingHold> = [],  // These aren't taken off `free`, and none is kept or set_aside.
+  pub readonly set_aside: Map<Text, Environment> = Map(),  // what has room set aside here, in order
   pub readonly evicted: List<Environment> = [],
   pub readonly catalog: ProofOnly<Catalog>,
 }
@@ -121,7 +135,7 @@ fn Room.candidates(self, needs: [Environment], evictable: Evictable) -> List<Res
 
 // The room that these take, beyond what's set aside for them.
 fn Room.size_to_find(self, missing: [Environment]) -> Int {
-  missing.sum(need => if @promised.has(need.name) { 0 } else { Int(need.size) })
+  missing.sum(need => if @set_aside.has(need.name) { 0 } else { Int(need.size) })
 }
 
 // The room that has to be left for others, by someone who needs `missing`.
@@ -132,7 +146,7 @@ fn Room.size_held(self, missing: [Environment], evictable: Evictable) -> Int {
 
 spec fn Room.would_fit(self, needs: [Environment], evictable: Evictable, gone: [Resident]) -> Bool {
   @missing(needs).is_empty()
-    or @missing(needs).sum(need => if @promised.has(need.name) { 0 } else { need.size })
+    or @missing(needs).sum(need => if @set_aside.has(need.name) { 0 } else { need.size })
         + @size_held(@missing(needs), evictable)
       <= @free + eviction.total_size(gone)
 }
@@ -176,43 +190,43 @@ pub fn Room.gentlest_eviction(self, needs: [Environment], last_resort: Evictable
 }
 
 // Keeps these from being put away by the rest of the plan.
-pub fn Room.pin(edit self, needs: [Environment]) {
+pub fn Room.keep_from_eviction(edit self, needs: [Environment]) {
   proved require @catalog.is_self_contained(needs)
 
-  pinned = names_of(needs)
-  @idle.retain(resident => not pinned.has(resident.environment.name))
+  staying = names_of(needs)
+  @idle.retain(resident => not staying.has(resident.environment.name))
 }
 
-pub fn Room.keep_warm(edit self, needs: [Environment]) {
+pub fn Room.mark_warmed(edit self, needs: [Environment]) {
   proved require @catalog.is_self_contained(needs)
 
   @warmed.add_all(names_of(needs))
 }
 
-pub fn Room.keep_for_reservation(edit self, needs: [Environment]) {
+pub fn Room.mark_reserved(edit self, needs: [Environment]) {
   proved require @catalog.is_self_contained(needs)
 
   @reserved.add_all(names_of(needs))
 }
 
-pub fn Room.keep_nothing_warm(edit self) {
+pub fn Room.clear_marks(edit self) {
   @warmed = Set()
   @reserved = Set()
 }
 
 // Takes as many of these as there's room for, in order. One that yields to everyone only keeps
 // those behind it from counting on its room.
-pub fn Room.hold(edit self, holds: [Hold]) {
-  var firmest = Map<Text, Hold>()
+pub fn Room.hold_for_warming(edit self, holds: [WarmingHold]) {
+  var firmest = Map<Text, WarmingHold>()
   for hold in holds {
     edit first = firmest.get_or_insert(hold.need.name, hold)
-    if Int(hold.yields_to) > Int(first.yields_to) { first.yields_to = hold.yields_to }
+    if hold.yields_to.reach() > first.yields_to.reach() { first.yields_to = hold.yields_to }
   }
 
   @holds = firmest.values()
   @trim_holds()
   @holds.retain(hold => hold.yields_to is not :not_warmed)
-  @holds.sort_by(hold => -Int(hold.yields_to))
+  @holds.sort_by(hold => -hold.yields_to.reach())
 }
 
 fn Room.end_hold(edit self, name: Str) {
@@ -231,16 +245,16 @@ fn Room.trim_holds(edit self) {
 }
 
 // Keeps the room that these need from the rest of the plan, whether or not they run.
-pub fn Room.set_aside(edit self, needs: [Environment], host: Host, now: MonotonicTime) {
+pub fn Room.set_room_aside(edit self, needs: [Environment], host: Host, now: MonotonicTime) {
   proved require @catalog.is_self_contained(needs)
 
-  @pin(needs)
+  @keep_from_eviction(needs)
   for need in needs {
-    if @promised.has(need.name) { continue }
+    if @set_aside.has(need.name) { continue }
 
     // What's running may be smaller than the catalog says, which is what it would need to restart.
     @free -= max(need.size - @size_counted(need, host, now), 0)
-    @promised[need.name] = need
+    @set_aside[need.name] = need
     @end_hold(need.name)
   }
 
@@ -270,10 +284,11 @@ pub fn Room.move_out(edit self, demo: Environment) {
 pub fn Room.put_away_unreserved(edit self) {
   idle = @candidates([], :not_reserved)
   size = idle.sum(resident => Int(resident.environment.size))
-  @reserve([], eviction.choose(idle, size) else panic("together they free that much"))
+  @move_in([], eviction.choose(idle, size) else panic("together they free that much"))
 }
 
-pub fn Room.reserve(edit self, needs: [Environment], victims: Eviction) {
+// Puts the victims away, and gives `needs` their room for the rest of the plan.
+pub fn Room.move_in(edit self, needs: [Environment], victims: Eviction) {
   proved require @catalog.is_self_contained(needs)
 
   for victim in victims.residents {
@@ -287,7 +302,7 @@ pub fn Room.reserve(edit self, needs: [Environment], victims: Eviction) {
   @evicted.retain(environment => not needs.has(environment))
   @free += victims.freed() - @size_to_find(@missing(needs))
   @idle = @idle.filter(resident => @has(resident.environment.name))
-  @pin(needs)
+  @keep_from_eviction(needs)
   for need in @missing(needs) { @end_hold(need.name) }
   @kept.add_all(names_of(needs))
   @trim_holds()

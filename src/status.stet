@@ -4,7 +4,7 @@ import ./host { Link, Phase }
 
 table link_word(link: Link) -> Str {
   :online                 => "online"
-  :awaited(_) or :away(_) => "awaited"
+  :unheard(_) or :away(_) => "awaited"
   :gone                   => "offline"
 }
 
