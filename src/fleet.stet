@@ -3,12 +3,12 @@
 import net
 import ./agenda { Agenda }
 import ./catalog { Catalog, Environment, Units }
+import ./failures { Tries }
 import ./host { Host, Order }
 import ./lineup
-import ./outlook { InSpan, Outlook }
+import ./outlook { Outlook }
 import ./plan { Demand, LostService, Plan }
 import ./restart { Restart, RestartError }
-import ./setbacks { Setback, Setbacks }
 
 // Something that an agent was already running when it dialed in. It has a port if it's ready.
 pub data Found { name: Text, size: Units, port: net.Port? }
@@ -24,7 +24,7 @@ pub type Fleet {
   pub readonly waiting: Map<Text, Int> = Map(),  // visitors by demo, the longest wait first
   taking_turns: List<Text> = [],  // those of `waiting` that have been open during the wait
   destinations: Map<Text, Text> = Map(),  // the last plan's host for each demo, in order
-  setbacks: Setbacks = Setbacks(),
+  tries: Tries = Tries(),
   pub readonly restarts: Map<Text, Restart> = Map(),  // those under way, by demo, the oldest first
   new_runs: Map<Text, Text> = Map(),  // the host of each restarted demo whose callers still wait
   pub readonly failed: Set<Text> = Set(),  // demos whose visitors wait in vain
@@ -296,7 +296,7 @@ fn Fleet.begin_restart(edit self, demo: Str, host: Str, now: MonotonicTime) {
   @put_away(host, demo, now)
   @restarts[demo] = Restart { origin: host }
   @destinations[demo] = host
-  @setbacks.forget_tries(demo)
+  @tries.forget_standings(demo)
 }
 
 // A restart goes where the plan has put its demo, and is over if that's nowhere.
@@ -322,7 +322,7 @@ pub fn Fleet.advance(edit self, outlook: Outlook, now: MonotonicTime) {
   agenda = Agenda(@catalog, outlook.appointments)
   wanted = Set.of(@waiting.keys() + agenda.due + @restarts.keys())
   @tidy(wanted, now)
-  @note_setbacks(wanted, outlook.reserved)
+  @note_failures(wanted, outlook)
   @taking_turns = @waiting.keys().filter(demo => @is_taking_turns(demo))
   demand = Demand {
     waiting: @waiting.keys(),
@@ -331,7 +331,7 @@ pub fn Fleet.advance(edit self, outlook: Outlook, now: MonotonicTime) {
     reserved: outlook.reserved,
     restarts: @restarts,
     destinations: @destinations,
-    setbacks: @setbacks,
+    tries: @tries,
   }
 
   next = plan.make(@catalog, @hosts, demand, now)
@@ -376,31 +376,30 @@ fn Fleet.carry_out(edit self, next: Plan, now: MonotonicTime) {
 fn Fleet.tidy(edit self, wanted: Set<Text>, now: MonotonicTime) {
   for _, edit host in @hosts {
     host.forget_if_overdue(now)
-    host.forgive_failures(now)
+    host.forgive_old_failures(now)
   }
 
   @put_away_broken(wanted, now)
 }
 
-fn Fleet.note_setbacks(edit self, wanted: Set<Text>, reserved: Map<Text, InSpan>) {
-  @setbacks.forget_past_spans(reserved)
+fn Fleet.note_failures(edit self, wanted: Set<Text>, outlook: Outlook) {
+  @tries.forget_past_spans(outlook)
   for host in @hosts.keys() {
-    for name in @hosts[host].take_setbacks() {
-      setback = Setback { host, name, is_failure: @hosts[host].has_failed(name) }
-      @setbacks.note(setback, @catalog, reserved, @destinations)
+    for failure in @hosts[host].take_new_failures() {
+      @tries.note_failure(host, failure, @catalog, outlook, @destinations)
     }
   }
 
-  for demo in @setbacks.demos() {
-    if not wanted.has(demo) { @setbacks.end_round(demo) }
-    if @open_host(demo) is not none { @setbacks.forget_tries(demo) }
+  for demo in @tries.demos() {
+    if not wanted.has(demo) { @tries.end_round(demo) }
+    if @open_host(demo) is not none { @tries.forget_standings(demo) }
   }
 }
 
 fn Fleet.note_tries(edit self, next: Plan) {
-  for demo in next.out_of_hosts { @setbacks.end_round(demo) }
+  for demo in next.out_of_hosts { @tries.end_round(demo) }
   for demo, host in next.destinations {
-    if not @hosts[host].keeps(demo) { @setbacks.note_placed(demo, host) }
+    if not @hosts[host].keeps(demo) { @tries.note_sent(demo, host) }
   }
 }
 

@@ -1,4 +1,5 @@
 import random
+import ./outlook { InSpan }
 import ./samples { at, demo, service, showroom }
 
 // A fleet with a clock, whose hosts are named h0, h1 and so on.

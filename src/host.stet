@@ -2,15 +2,13 @@
 // agent is owed. Every order comes from here, so these rules hold whatever a plan asks for.
 import net
 import ./catalog { Catalog, Environment, Units }
+import ./failures { Failure, RecentFailures }
 
 // How long an agent has to dial in, before its host's demos may be started elsewhere.
 const grace_period = 30s
 
 // How long a stop may take. A start gets this too, on top of three times its usual time.
 const patience = 2m
-
-// How long a host is left alone after it has failed to start something.
-const retry_delay = 1m
 
 pub type Phase =
   | to_start  // The agent has yet to be told.
@@ -45,8 +43,7 @@ pub type Host {
   pub readonly capacity: Units = 0,
   pub readonly runs: Map<Text, Run> = Map(),
   pub readonly parties: Map<Text, Party> = Map(),
-  failures: Map<Text, MonotonicTime> = Map(),  // when each recent start failed
-  setbacks: Set<Text> = Set(),  // the starts that came to nothing since `take_setbacks`
+  failures: RecentFailures = RecentFailures(),
 }
   // Nothing that a visitor uses is being put to sleep.
   claim every name, run in @runs {
@@ -77,7 +74,7 @@ pub type Host {
 
   // Nothing that works is held to have failed.
   claim every name, run in @runs {
-    if run.phase is :ready(_) { not @failures.has(name) }
+    if run.phase is :ready(_) { not @failures.times.has(name) }
   }
 
   // A demo stops being held awake when its last visitor leaves.
@@ -120,7 +117,7 @@ pub spec fn Host.follows(self, catalog: Catalog) -> Bool {
   }) and every demo, party in @parties { party.services == catalog.services_of(demo) }
 }
 
-pub fn Run.is_starting(self) -> Bool { @phase is :starting | :unsettled(true) }
+fn Run.is_starting(self) -> Bool { @phase is :starting | :unsettled(true) }
 
 pub fn Run.is_leaving(self) -> Bool { @phase is :to_stop | :stopping }
 
@@ -192,11 +189,11 @@ pub fn Host.join(
     was_starting = @runs.get(environment.name) is some(last) and last.is_starting()
     phase: Phase = if port is some(number) { :ready(number) } else { :unsettled(was_starting) }
     runs[environment.name] = Run { environment, phase, since: now }
+    if phase is :ready(_) { @failures.forgive(environment.name) }
   }
 
   @link = :online
   @capacity = capacity
-  @failures.retain((name, _) => runs.get(name)?.phase is not some(:ready(_)))
   @runs = runs
 }
 
@@ -298,7 +295,7 @@ pub fn Host.report_ready(edit self, name: Str, port: net.Port, now: MonotonicTim
   if run.phase is :starting | :unsettled(_) | :ready(_) {
     run.phase = :ready(port)
     run.since = now
-    @failures.swap_remove(name)
+    @failures.forgive(name)
   }
 }
 
@@ -307,21 +304,19 @@ pub fn Host.report_stopped(edit self, name: Str, now: MonotonicTime) {
   claim every other: Text { other == name or @runs.get(other) == (old @runs).get(other) }
 
   run = @runs.get(name) else return
-  if run.phase is :starting { @failures[name] = now }
-  if run.is_starting() { @setbacks.add(name) }
+  if run.phase is :starting { @failures.add(name, now) }
+  if run.phase == :unsettled(was_starting: true) { @failures.add_uncertain(name) }
   if run.phase is not :to_start { @runs.swap_remove(name) }
 }
 
-pub fn Host.has_failed(self, name: Str) -> Bool { @failures.has(name) }
+pub fn Host.has_just_failed(self, name: Str) -> Bool { @failures.times.has(name) }
 
-pub fn Host.take_setbacks(edit self) -> Set<Text> { replace(edit @setbacks, Set()) }
+pub fn Host.take_new_failures(edit self) -> List<Failure> { @failures.take_news() }
+
+pub fn Host.forgive_old_failures(edit self, now: MonotonicTime) { @failures.forgive_old(now) }
 
 pub fn Host.is_stuck_on(self, name: Str, now: MonotonicTime) -> Bool {
   @runs.get(name) is some(run) and run.is_stuck(now)
-}
-
-pub fn Host.forgive_failures(edit self, now: MonotonicTime) {
-  @failures.retain((_, when) => now - when < retry_delay)
 }
 
 // Puts away each start that has hung, and each demo that has lost a service. If such a demo is
@@ -331,14 +326,13 @@ pub fn Host.put_away_broken(edit self, wanted: Set<Text>, now: MonotonicTime) {
   for name in hung {
     invariant every other in hung { @runs.get(other)?.phase is not some(:ready(_)) }
 
-    @failures[name] = now
-    @setbacks.add(name)
+    @failures.add(name, now)
     @put_away(name, now)
   }
 
   broken = @runs.filter(
     (name, run) => run.environment.services.any(
-      service => @has_failed(service) or not (@runs.has(service) or wanted.has(name))
+      service => @has_just_failed(service) or not (@runs.has(service) or wanted.has(name))
     )
   )
   for name in broken.keys() { @put_away(name, now) }

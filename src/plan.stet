@@ -1,16 +1,16 @@
 // Chooses a host for each demo that's wanted, and what to put away for it. A plan is made afresh
 // after every event, and gives no orders itself.
-part plan_reserved, plan_restarts
+part plan_reserved, plan_restarts, plan_tries
 
 import ./agenda { Agenda }
 import ./allotment
 import ./catalog { Catalog, Environment }
 import ./eviction { Eviction }
+import ./failures { Standing, Tries }
 import ./host { Host }
 import ./outlook { InSpan }
 import ./restart { Restart }
 import ./room { Evictable, WarmingHold, Room }
-import ./setbacks { Setbacks }
 
 pub data Demand {
   waiting: List<Text>,       // the demos that visitors wait for, the longest wait first
@@ -19,7 +19,7 @@ pub data Demand {
   reserved: Map<Text, InSpan>,    // each demo whose span has begun, in order
   restarts: Map<Text, Restart>,   // by demo, the oldest first
   destinations: Map<Text, Text>,  // the last plan's choices
-  setbacks: Setbacks,
+  tries: Tries,
 }
 
 // A service that has been lost by a demo that has to stay, such as one that's visited. It may be
@@ -117,7 +117,7 @@ pub fn make(catalog: Catalog, hosts: Map<Text, Host>, demand: Demand, now: Monot
     lines: planner.lines,
     set_aside,
     failed,
-    out_of_hosts: demand.setbacks.demos().filter(demo => planner.is_out_of_hosts(demo)),
+    out_of_hosts: demand.tries.demos().filter(demo => planner.is_out_of_hosts(demo)),
   }
 }
 
@@ -216,7 +216,7 @@ fn Planner.restore_services(edit self, host: Str, demo: Str, last_resort: Evicta
   victims = room.gentlest_eviction(needs, last_resort) else return
   for lost in room.missing(needs) {
     @lines.get_or_insert(host, []).push(lost)
-    if not @hosts[host].has_failed(lost.name) {
+    if not @hosts[host].has_just_failed(lost.name) {
       @lost_services.push(LostService { host, service: lost.name })
     }
   }
@@ -261,30 +261,6 @@ fn Planner.line_up(edit self, fixed: Int) {
   for demo, host in @destinations { @lines.get_or_insert(host, []).extend(@catalog.needs(demo)) }
 }
 
-// A host that has let the demo down waits until the others have had their try.
-fn Planner.offers(self, demo: Str, needs: [Environment], evictable: Evictable) -> List<Offer> {
-  proved require @catalog.is_self_contained(needs)
-
-  offers = @usable_hosts(demo, needs).filter_map(host => @offer(host, needs, evictable))
-  untried = offers.filter(offer => not @demand.setbacks.has_let_down(demo, offer.host))
-  if not untried.is_empty() { return untried }
-  offers.filter(offer => not @awaits_untried_host(demo, offer.host))
-}
-
-// Whether a retry on this host is put off for one that's out of touch, and may be back in a moment.
-fn Planner.awaits_untried_host(self, demo: Str, retried: Str) -> Bool {
-  @hosts.any((name, host) => host.is_awaited() and not @demand.setbacks.has_let_down(demo, name))
-    and not @is_holder(retried, demo)
-}
-
-fn Planner.usable_hosts(self, demo: Str, needs: [Environment]) -> List<Text> {
-  @candidates(demo).filter(host => @may_try(demo, host, needs))
-}
-
-fn Planner.may_try(self, demo: Str, host: Str, needs: [Environment]) -> Bool {
-  not @demand.setbacks.has_failed_in_round(demo, host) and not @is_barred(@hosts[host], needs)
-}
-
 // A demo that's awake, or may be on a host that's out of touch or stuck, doesn't start elsewhere.
 fn Planner.candidates(self, demo: Str) -> List<Text> {
   if @anchors.get(demo) is some(host) { return [host] }
@@ -297,54 +273,14 @@ fn Planner.holders(self, demo: Str) -> List<Text> {
 }
 
 fn Planner.is_holder(self, host: Str, demo: Str) -> Bool {
-  @rooms[host].has(demo) and not @has_failed_run(host, demo)
-}
-
-// Whether the host has what's left of a start that failed. The demo's next host needn't wait for
-// that to go before it's chosen, and keeps its room meanwhile.
-fn Planner.has_failed_run(self, host: Str, demo: Str) -> Bool {
-  if not @demand.setbacks.has_let_down(demo, host) { return false }
-  run = @hosts[host].runs.get(demo) else return false
-  run.phase is :unsettled(false)
-    or (run.phase is not :ready(_) and @demand.setbacks.has_failed_in_round(demo, host))
+  @rooms[host].has(demo) and not @is_leftover(host, demo)
 }
 
 fn Planner.is_in_doubt(self, demo: Str) -> Bool {
   @hosts.any(
     (name, host) => host.may_be_running(demo)
       and (host.link is not :online or host.is_stuck_on(demo, @now))
-      and not @has_failed_run(name, demo)
-  )
-}
-
-fn has_failed_any(host: Host, needs: [Environment]) -> Bool {
-  needs.any(need => host.has_failed(need.name))
-}
-
-fn Planner.is_barred(self, host: Host, needs: [Environment]) -> Bool {
-  has_failed_any(host, needs) or needs.any(need => host.is_stuck_on(need.name, @now))
-}
-
-// Whether a start has failed, and there's no host left to try, even once a stop has ended. A host
-// that's out of touch may yet have room, and one that has the demo hasn't finished its try.
-fn Planner.is_out_of_hosts(self, demo: Str) -> Bool {
-  setbacks = @demand.setbacks
-  setbacks.is_in_round(demo)
-    and not @destinations.has(demo)
-    and @hosts.all(
-      (name, host) => not host.is_awaited()
-        and (setbacks.has_failed_in_round(demo, name) or not host.runs.has(demo))
-    )
-}
-
-// Whether the demo has no place because a start has failed, and not just for lack of room.
-fn Planner.is_hopeless(self, demo: Str) -> Bool {
-  if @destinations.has(demo) or @hosts.any((_, host) => host.is_awaited()) { return false }
-  if @is_out_of_hosts(demo) { return true }
-
-  needs = @catalog.needs(demo)
-  @candidates(demo).any(
-    host => has_failed_any(@hosts[host], needs) and @offer(host, needs, :not_reserved) is not none
+      and not @is_leftover(name, demo)
   )
 }
 

@@ -20,7 +20,7 @@ fn Planner.honor_reservations(edit self) {
   }
 
   // One reserved demo may displace another, which is then free to go to its own host.
-  put_off = @with_untried_host()
+  put_off = @reserved_to_try_elsewhere()
   loop {
     placed = @destinations.size
     for host, demos in @reserved_on {
@@ -63,30 +63,11 @@ fn Planner.place_on_own_host(edit self, demo: Str, host: Str, put_off: Set<Text>
   @set_room_aside(demo, host)
 }
 
-// The demos whose own host has let them down, and has to wait for another's try.
-fn Planner.with_untried_host(self) -> Set<Text> {
-  setbacks = @demand.setbacks
-  let_down = @reserved_on
-    .map((own, demos) => demos.filter(demo => setbacks.has_let_down(demo, own)))
-    .flat_map(demos => demos)
-  if let_down.is_empty() { return Set() }
-
-  // That other host's reservations come first there.
-  var trial = copy self
-  trial.set_all_aside()
-  Set.of(
-    let_down.filter(
-      demo => @awaits_untried_host(demo, @demand.reserved[demo].host)
-        or trial.warming_offers(demo).any(offer => not setbacks.has_let_down(demo, offer.host))
-    )
-  )
-}
-
 // Whether it's awake and idle on this host, and could start on its own before it's needed. There's
 // no telling whether a host that has failed it has recovered.
 fn Planner.may_move(self, demo: Str, from: Str, own: Str) -> Bool {
   @hosts[from].is_ready(demo)
-    and not @demand.setbacks.has_failed_in_span(demo, own)
+    and not @demand.tries.bars_move(demo, own)
     and not @hosts[from].is_in_use(demo)
     and not @demand.waiting.has(demo)
     and not @is_in_doubt(demo)

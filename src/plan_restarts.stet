@@ -7,9 +7,7 @@ fn Planner.anchor_restarts(edit self) {
   for demo, restart in @demand.restarts {
     host = restart.host()
     is_needless = restart.fallback is not none and @holders(demo).any(other => other != host)
-    if not is_needless and not @demand.setbacks.has_failed_in_round(demo, host) {
-      @anchors[demo] = host
-    }
+    if not is_needless and @standing(demo, host) is not :ruled_out { @anchors[demo] = host }
   }
 }
 

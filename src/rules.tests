@@ -210,7 +210,7 @@ fn World.check_stop_spares_reservations(self, host: Str, name: Str) {
   machine = @machines[host]
   promised = @promised(host)
   for one in @in_span().filter(booking => needs(booking.demo).has(name)) {
-    if needs(one.demo).any(need => @fleet.hosts[host].has_failed(need)) { continue }
+    if needs(one.demo).any(need => @fleet.hosts[host].has_just_failed(need)) { continue }
 
     // A machine that has shrunk may have no room for its lost service, or for a crowd's.
     is_any_broken = (@waiting + [one.demo]).any(other => machine.lacks_service_of(other))
@@ -225,7 +225,7 @@ fn World.check_stop_spares_reservations(self, host: Str, name: Str) {
 fn World.note_failures(edit self) {
   for host, machine in @machines {
     for one in demos {
-      has_failed = needs(one.name).any(need => @fleet.hosts[host].has_failed(need))
+      has_failed = needs(one.name).any(need => @fleet.hosts[host].has_just_failed(need))
       if has_failed and machine.could_take(one.name) { @let_down.add(one.name) }
     }
   }
@@ -240,7 +240,7 @@ fn World.note_ended_turns(edit self) {
     (name, host) => @waiting.has(name)
       and @machines[host].processes.has(name)
       and not @machines[host].has_shrunk
-      and not needs(name).any(need => @fleet.hosts[host].has_failed(need))
+      and not needs(name).any(need => @fleet.hosts[host].has_just_failed(need))
       and @machines.count((_, machine) => machine.processes.has(name)) == 1
   )
 }
@@ -256,7 +256,7 @@ fn World.note_displaced_restarts(edit self) {
     wanted = (promised + [name]).flat_map(one => needs(one))
     is_blocked = host.runs.any((other, run) => other != name and run.is_stuck(at(@elapsed)))
       and size_of(host.runs.keys() + wanted) > host.capacity
-    not is_contested and not is_blocked and not needs(name).any(need => host.has_failed(need))
+    not is_contested and not is_blocked and not needs(name).any(need => host.has_just_failed(need))
   })
 }
 
