@@ -1,6 +1,6 @@
 // Chooses a host for each demo that's wanted, and what to put away for it. A plan is made afresh
 // after every event, and gives no orders itself.
-part plan_reserved, plan_restarts, plan_tries
+part plan_reserved, plan_restarts, plan_tries, plan_warming
 
 import ./agenda { Agenda }
 import ./allotment
@@ -60,65 +60,132 @@ type Planner {
   lines: Map<Text, List<Environment>> = Map(),
   begun: Set<Text> = Set(),          // the demos that are being warmed, and have their room held
   anchors: Map<Text, Text> = Map(),  // the host that each restart has to stay on, by demo
+  ahead_of_visitors: Int = 0,        // how many demos were placed before any visitor's
+  failed: Set<Text> = Set(),
 }
   claim every _, room in @rooms { identical(room.catalog, @catalog) }
 
 pub fn make(catalog: Catalog, hosts: Map<Text, Host>, demand: Demand, now: MonotonicTime) -> Plan {
   proved require every _, host in hosts { host.follows(catalog) }
 
-  var rooms = Map<Text, Room>(), reserved_on = Map<Text, List<Text>>()
+  rooms = online_rooms(catalog, hosts, demand.agenda, now)
+  reserved_on = reserved_by_host(catalog, hosts, demand)
+  var planner = Planner { catalog, hosts, demand, reserved_on, now, rooms }
+
+  // What's on the hosts already is protected first.
+  planner.anchor_restarts()
+  planner.protect_work_done(:outside_reserved_room)
+  planner.mark_warmed_demos()
+
+  // This is the order for room. Each step gets what those above it have left, except that a
+  // reservation or a visitor can take what's only held for warming.
+  planner.place_lost_services()
+  planner.hold_room_for_warming()
+  planner.place_reservations()
+  planner.place_restarts()
+  planner.place_visitors()
+  planner.reclaim_reserved_room()
+  planner.place_bookings()
+
+  planner.finish()
+}
+
+fn online_rooms(
+  catalog: Catalog,
+  hosts: Map<Text, Host>,
+  agenda: Agenda,
+  now: MonotonicTime,
+) -> Map<Text, Room> {
+  proved require every _, host in hosts { host.follows(catalog) }
+  claim every _, room in result { identical(room.catalog, catalog) }
+
+  var rooms = Map<Text, Room>()
   for name, host in hosts {
-    if host.link is :online {
-      rooms[name] =
-        Room.of(host, catalog, now, environment => demand.agenda.cost_of_putting_away(environment))
-      demos = allotment.reserved_on(catalog, demand.reserved, demand.restarts, name, host.capacity)
-      if not demos.is_empty() { reserved_on[name] = demos }
+    if host.link is not :online { continue }
+    rooms[name] =
+      Room.of(host, catalog, now, environment => agenda.cost_of_putting_away(environment))
+  }
+
+  rooms
+}
+
+type Reach = outside_reserved_room | everywhere
+
+// What has been started for one demo shouldn't be put away for another that's placed before it. But
+// services alone make way for a reservation.
+fn Planner.protect_work_done(edit self, reach: Reach) {
+  for demo in @demand.waiting {
+    for host in @homes(demo) {
+      if reach is :everywhere or not @reserved_on.has(host) or @rooms[host].has(demo) {
+        @rooms[host].keep_from_eviction(@catalog.needs(demo))
+      }
+    }
+  }
+}
+
+// A demo that has to stay where it is gets room there for the services that it has lost.
+fn Planner.place_lost_services(edit self) {
+  // A crowd's demo may have no visitor between turns, and would be put away if it couldn't have its
+  // services. So it may even displace a reserved demo.
+  for demo in @demand.taking_turns {
+    if @main_home(demo) is some(host) { @restore_services(host, demo, :any_idle) }
+  }
+
+  // A reserved demo would be put away too. But one that's a guest among a host's own reservations
+  // has to wait until those are placed.
+  for demo, _ in @demand.reserved {
+    for host in @holders(demo) {
+      if @reserved_on.get(host) is some(demos) and not demos.has(demo) { continue }
+      @restore_services(host, demo, :not_reserved)
     }
   }
 
-  var planner = Planner { catalog, hosts, demand, reserved_on, now, rooms }
-  planner.anchor_restarts()
-  planner.protect_work_done(:outside_reserved_room)
-  planner.protect_warmed()
+  // A visited demo comes last, since it stays whether or not there's room for its services.
+  for host in @rooms.keys() {
+    for demo, _ in @hosts[host].parties { @restore_services(host, demo, :not_reserved) }
+  }
+}
 
-  // These come first, since a demo with no visitor is put away if it can't have its services.
-  for demo in demand.taking_turns {
-    if planner.main_home(demo) is some(host) { planner.restore_services(host, demo, :any_idle) }
+// If the demo is on the host, a service that it has lost gets its room there, even while it's too
+// soon to try that again.
+fn Planner.restore_services(edit self, host: Str, demo: Str, last_resort: Evictable) {
+  edit room = @rooms[host]
+  if not room.has(demo) { return }
+  needs = @catalog.needs(demo)
+  victims = room.gentlest_eviction(needs, last_resort) else return
+  for lost in room.missing(needs) {
+    @lines.get_or_insert(host, []).push(lost)
+    if not @hosts[host].has_just_failed(lost.name) {
+      @lost_services.push(LostService { host, service: lost.name })
+    }
   }
 
-  planner.keep_reserved_whole()
-  for host in planner.rooms.keys() {
-    for demo, _ in hosts[host].parties { planner.restore_services(host, demo, :not_reserved) }
+  room.move_in(needs, victims)
+}
+
+fn Planner.place_visitors(edit self) {
+  @ahead_of_visitors = @destinations.size
+  for demo in @demand.waiting {
+    @place_ahead_of_bookings(demo)
+    if @is_hopeless(demo) { @failed.add(demo) }
   }
 
-  planner.hold_room_for_warming()
-  if not demand.reserved.is_empty() { planner.honor_reservations() }
-  planner.keep_room_for_restarts()
+  // The bookings that they displaced no longer keep their services.
+  @mark_warmed_demos()
+}
 
-  var failed = Set<Text>()
-  ahead_of_visitors = planner.destinations.size
-  for demo in demand.waiting {
-    planner.place(demo, :not_warmed)
-    planner.place(demo, :not_reserved)
-    if planner.is_hopeless(demo) { failed.add(demo) }
-  }
+// A reservation or a restart that has no place yet looks for one as a booking does.
+fn Planner.place_bookings(edit self) {
+  for demo in @demand.agenda.due + @demand.restarts.keys() { @place(demo, :not_warmed) }
+}
 
-  planner.protect_warmed()
-  planner.reclaim_reserved_room()
-  for demo in demand.agenda.due + demand.restarts.keys() { planner.place(demo, :not_warmed) }
-  planner.line_up(ahead_of_visitors)
-
-  evictions = Map.of_pairs(planner.rooms.map((host, room) => (host, room.evicted)))
-  set_aside = Map.of_pairs(planner.rooms.map((host, room) => (host, room.set_aside.values())))
-  Plan {
-    destinations: planner.destinations,
-    evictions,
-    lost_services: planner.lost_services,
-    lines: planner.lines,
-    set_aside,
-    failed,
-    out_of_hosts: demand.tries.demos().filter(demo => planner.is_out_of_hosts(demo)),
-  }
+fn Planner.finish(take self) -> Plan {
+  @line_up(@ahead_of_visitors)
+  evictions = Map.of_pairs(@rooms.map((host, room) => (host, room.evicted)))
+  set_aside = Map.of_pairs(@rooms.map((host, room) => (host, room.set_aside.values())))
+  out_of_hosts = @demand.tries.demos().filter(demo => @is_out_of_hosts(demo))
+  Planner { destinations, lost_services, lines, failed, .. } = take self
+  Plan { destinations, evictions, lost_services, lines, set_aside, failed, out_of_hosts }
 }
 
 // The hosts that have the demo, and the one that it was on its way to.
@@ -139,91 +206,6 @@ fn Planner.main_home(self, demo: Str) -> Text? {
   )
 }
 
-type Reach = outside_reserved_room | everywhere
-
-// What has been started for one demo shouldn't be put away for another that's placed before it. But
-// services alone make way for a reservation.
-fn Planner.protect_work_done(edit self, reach: Reach) {
-  for demo in @demand.waiting {
-    for host in @homes(demo) {
-      if reach is :everywhere or not @reserved_on.has(host) or @rooms[host].has(demo) {
-        @rooms[host].keep_from_eviction(@catalog.needs(demo))
-      }
-    }
-  }
-}
-
-// Warming displaces no other warmed demo. One that a visitor has displaced no longer holds its
-// services. A reserved demo is safe from visitors too, on whichever host it is.
-fn Planner.protect_warmed(edit self) {
-  for _, edit room in @rooms { room.clear_marks() }
-  for demo in @demand.agenda.due {
-    if @demand.reserved.has(demo) {
-      for host in @homes(demo) {
-        if not @rooms[host].is_evicting(demo) { @rooms[host].mark_reserved(@catalog.needs(demo)) }
-      }
-    } else if @main_home(demo) is some(host) and not @rooms[host].is_evicting(demo) {
-      @rooms[host].mark_warmed(@catalog.needs(demo))
-    }
-  }
-
-  for host, demos in @reserved_on {
-    for demo in demos { @rooms[host].mark_reserved(@catalog.needs(demo)) }
-  }
-}
-
-// Once part of a demo that's being warmed is on its host, the rest keeps its room as if it were
-// awake. It can't count on the room of those who were ahead of it.
-fn Planner.hold_room_for_warming(edit self) {
-  due = Set.of(@demand.agenda.due)
-  for host in @rooms.keys() {
-    var holds = List<WarmingHold>()
-    for demo, last in @demand.destinations {
-      if last != host { continue }
-      missing = @rooms[host].missing(@catalog.needs(demo))
-      if missing.is_empty() { continue }
-      yields_to: Evictable = if not due.has(demo) or not @has_begun(demo, host) {
-        :not_warmed
-      } else if @demand.reserved.has(demo) {
-        :any_idle
-      } else {
-        :not_reserved
-      }
-
-      if yields_to is not :not_warmed { @begun.add(demo) }
-      for need in missing { holds.push(WarmingHold { need, yields_to }) }
-    }
-
-    @rooms[host].hold_for_warming(holds)
-  }
-}
-
-// Whether part of the demo is on the host, and the rest can follow. Its own host isn't counted,
-// since that sets its room aside anyway.
-fn Planner.has_begun(self, demo: Str, host: Str) -> Bool {
-  needs = @catalog.needs(demo)
-  needs.any(need => @rooms[host].has(need.name))
-    and not (@reserved_on.get(host) is some(demos) and demos.has(demo))
-    and @usable_hosts(demo, needs).has(host)
-}
-
-// A demo in use mustn't move, so a service that it has lost gets its room here, even while it's too
-// soon to try that again.
-fn Planner.restore_services(edit self, host: Str, demo: Str, last_resort: Evictable) {
-  edit room = @rooms[host]
-  if not room.has(demo) { return }
-  needs = @catalog.needs(demo)
-  victims = room.gentlest_eviction(needs, last_resort) else return
-  for lost in room.missing(needs) {
-    @lines.get_or_insert(host, []).push(lost)
-    if not @hosts[host].has_just_failed(lost.name) {
-      @lost_services.push(LostService { host, service: lost.name })
-    }
-  }
-
-  room.move_in(needs, victims)
-}
-
 // Does nothing if the demo has a place already, or none can be made.
 fn Planner.place(edit self, demo: Str, evictable: Evictable) {
   if @destinations.has(demo) { return }
@@ -236,6 +218,12 @@ fn Planner.place(edit self, demo: Str, evictable: Evictable) {
   best = offers.first_where(offer => offer.host == home) else cheapest
   @rooms[best.host].move_in(needs, best.victims)
   @destinations[demo] = best.host
+}
+
+// It only displaces a warmed demo if no host has room otherwise.
+fn Planner.place_ahead_of_bookings(edit self, demo: Str) {
+  @place(demo, :not_warmed)
+  @place(demo, :not_reserved)
 }
 
 // Puts each host's demos in line behind its lost services, in the order that they were placed. But

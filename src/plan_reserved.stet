@@ -1,20 +1,28 @@
 // The steps of a plan that look after the reservations whose spans have begun.
 part of plan
 
-// A reserved demo would be put away if the room of a service that it has lost went to someone else.
-// One that's a guest among a host's own reservations has to wait until those are placed.
-fn Planner.keep_reserved_whole(edit self) {
-  for demo, _ in @demand.reserved {
-    for host in @holders(demo) {
-      if @reserved_on.get(host) is some(demos) and not demos.has(demo) { continue }
-      @restore_services(host, demo, :not_reserved)
-    }
+// It leaves out a host that has none, or isn't online.
+fn reserved_by_host(
+  catalog: Catalog,
+  hosts: Map<Text, Host>,
+  demand: Demand,
+) -> Map<Text, List<Text>> {
+  var reserved_on = Map<Text, List<Text>>()
+  for name, host in hosts {
+    if host.link is not :online { continue }
+    demos = allotment.reserved_on(catalog, demand.reserved, demand.restarts, name, host.capacity)
+    if not demos.is_empty() { reserved_on[name] = demos }
   }
+
+  reserved_on
 }
 
-fn Planner.honor_reservations(edit self) {
+fn Planner.place_reservations(edit self) {
+  if @demand.reserved.is_empty() { return }
+
   for host, demos in @reserved_on {
-    // A demo that's here already stays whole for those who wait for it.
+    // A demo that's here already stays whole for those who wait for it. On other hosts it gets its
+    // lost services in its visitors' turn, but here their room would be gone by then.
     for demo in @demand.waiting { @restore_services(host, demo, :not_reserved) }
     for demo in demos { @rooms[host].keep_from_eviction(@catalog.needs(demo)) }
   }
@@ -32,14 +40,15 @@ fn Planner.honor_reservations(edit self) {
 
   // Those that can't fit yet come last, so that they hold up no other reservation.
   @set_all_aside()
+
+  // The reservations have taken what they need, so protect what they've left.
   @protect_work_done(:everywhere)
-  @protect_warmed()
+  @mark_warmed_demos()
 
   // What's awake on another host stays there. The rest are left to be warmed as bookings.
   for demo, _ in @demand.reserved {
     if @destinations.has(demo) or @holders(demo).is_empty() { continue }
-    @place(demo, :not_warmed)
-    @place(demo, :not_reserved)
+    @place_ahead_of_bookings(demo)
   }
 }
 

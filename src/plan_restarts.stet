@@ -12,7 +12,7 @@ fn Planner.anchor_restarts(edit self) {
 }
 
 // One that has lost its room, as it can to a reservation, is free to go elsewhere.
-fn Planner.keep_room_for_restarts(edit self) {
+fn Planner.place_restarts(edit self) {
   for demo, host in copy @anchors {
     if @make_room_to_restart(demo, host) {
       @set_room_aside(demo, host)
