@@ -23,7 +23,7 @@ pub type Fleet {
   pub readonly hosts: Map<Text, Host>,
   pub readonly waiting: Map<Text, Int> = Map(),  // visitors by demo, the longest wait first
   taking_turns: List<Text> = [],  // those of `waiting` that have been open during the wait
-  destinations: Map<Text, Text> = Map(),  // the last plan's host for each demo, in order
+  destinations: Map<Text, Text> = Map(),  // where the last plan, or a restart since, sent each
   tries: Tries = Tries(),
   pub readonly restarts: Map<Text, Restart> = Map(),  // those under way, by demo, the oldest first
   new_runs: Map<Text, Text> = Map(),  // the host of each restarted demo whose callers still wait
@@ -300,10 +300,10 @@ fn Fleet.begin_restart(edit self, demo: Str, host: Str, now: MonotonicTime) {
 }
 
 // A restart goes where the plan has put its demo, and is over if that's nowhere.
-fn Fleet.redirect_restarts(edit self) {
-  @restarts = @restarts.filter((demo, _) => @destinations.has(demo))
+fn Fleet.redirect_restarts(edit self, placed: Map<Text, Text>) {
+  @restarts = @restarts.filter((demo, _) => placed.has(demo))
   for demo, edit restart in @restarts {
-    host = @destinations[demo]
+    host = placed[demo]
     if host != restart.host() { restart.fallback = host }
   }
 
@@ -327,6 +327,7 @@ pub fn Fleet.advance(edit self, outlook: Outlook, now: MonotonicTime) {
   demand = Demand {
     waiting: @waiting.keys(),
     taking_turns: @taking_turns,
+    wanted,
     agenda,
     reserved: outlook.reserved,
     restarts: @restarts,
@@ -335,21 +336,15 @@ pub fn Fleet.advance(edit self, outlook: Outlook, now: MonotonicTime) {
   }
 
   next = plan.make(@catalog, @hosts, demand, now)
-  on_hold = @destinations.filter((demo, host) => wanted.has(demo) and @hosts[host].is_awaited())
-  @destinations = next.destinations
   @note_tries(next)
-  @redirect_restarts()
+  @redirect_restarts(next.placed)
   @carry_out(next, now)
 
   // A demo with no room for the service that it has lost has to stop, so that it can start
   // elsewhere.
-  @put_away_broken(Set.of(@destinations.keys()), now)
+  @put_away_broken(Set.of(next.placed.keys()), now)
+  @destinations = next.destinations
   @failed = next.failed
-
-  // One whose host is out of touch keeps its place there, unless it has found another.
-  for demo, host in on_hold {
-    if not @destinations.has(demo) { @destinations[demo] = host }
-  }
 }
 
 fn Fleet.carry_out(edit self, next: Plan, now: MonotonicTime) {
@@ -366,7 +361,7 @@ fn Fleet.carry_out(edit self, next: Plan, now: MonotonicTime) {
     if with_room[host].has(service) { @wake(host, @catalog.at(service), [], now) }
   }
 
-  for demo, host in next.destinations {
+  for demo, host in next.placed {
     for need in @catalog.needs(demo) {
       if with_room[host].has(need.name) { @wake(host, need, next.set_aside[host], now) }
     }
@@ -398,7 +393,7 @@ fn Fleet.note_failures(edit self, wanted: Set<Text>, outlook: Outlook) {
 
 fn Fleet.note_tries(edit self, next: Plan) {
   for demo in next.out_of_hosts { @tries.end_round(demo) }
-  for demo, host in next.destinations {
+  for demo, host in next.placed {
     if not @hosts[host].keeps(demo) { @tries.note_sent(demo, host) }
   }
 }

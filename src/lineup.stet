@@ -1,7 +1,44 @@
 // Who may have the room that's free on a host now. A plan also gives out the room of what's being
 // put away, so without this a start could leave someone who's ahead of it to wait for its stop.
-import ./catalog { Environment }
+import ./catalog { Catalog, Environment }
 import ./host { Host }
+
+// The least place goes first, compared field by field.
+data Place {
+  position: Int,  // in the order of placing. One that moves up shares that of the demo ahead of it.
+  has_moved_up: Bool = false,
+  seniority: Int = 0,  // among those that have moved up: its position in the last plan
+}
+
+Place is Ordered
+
+// Puts the `placed` demos, each with its host, in line. They keep their order, but one whose
+// warming has `begun` moves up. It only stays behind those that were placed ahead of all visitors,
+// and those who were ahead of it on its host in the `last` plan and still wait for a start.
+pub fn in_order(
+  catalog: Catalog,
+  hosts: Map<Text, Host>,
+  placed: Map<Text, Text>,
+  ahead_of_visitors: Int,
+  begun: Set<Text>,
+  last: Map<Text, Text>,
+) -> Map<Text, Text> {
+  var places = Map<Text, Place>(), last_ahead = Map<Text, Int>()
+  for position, demo in placed.keys() { places[demo] = Place { position } }
+  for seniority, demo in last.keys() {
+    host = last[demo]
+    if placed.get(demo) != host { continue }
+    behind = last_ahead.get(host) else ahead_of_visitors - 1
+    position = places[demo].position
+    if begun.has(demo) and position > behind {
+      places[demo] = Place { position: behind, has_moved_up: true, seniority }
+    } else if not catalog.needs(demo).all(need => hosts[host].keeps(need.name)) {
+      last_ahead[host] = max(behind, position)
+    }
+  }
+
+  Map.of(placed.keys().sorted_by(demo => places[demo]), demo => (demo, placed[demo]))
+}
 
 // The names of those in `line` that have their room already. It lists all that the plan has given
 // room on the host, in order, and `victims` are what it's putting away there.

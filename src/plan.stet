@@ -8,17 +8,19 @@ import ./catalog { Catalog, Environment }
 import ./eviction { Eviction }
 import ./failures { Standing, Tries }
 import ./host { Host }
+import ./lineup
 import ./outlook { InSpan }
 import ./restart { Restart }
-import ./room { Evictable, WarmingHold, Room }
+import ./room { Evictable, Room, WarmingHold }
 
 pub data Demand {
   waiting: List<Text>,       // the demos that visitors wait for, the longest wait first
   taking_turns: List<Text>,  // those whose visitors have begun to go through
+  wanted: Set<Text>,         // all that are waited for, warmed or being restarted
   agenda: Agenda,
   reserved: Map<Text, InSpan>,    // each demo whose span has begun, in order
   restarts: Map<Text, Restart>,   // by demo, the oldest first
-  destinations: Map<Text, Text>,  // the last plan's choices
+  destinations: Map<Text, Text>,  // where each demo was headed until now, in order
   tries: Tries,
 }
 
@@ -27,7 +29,8 @@ pub data Demand {
 pub data LostService { host: Text, service: Text }
 
 pub data Plan {
-  destinations: Map<Text, Text>,            // the host for each demo that has room, in order
+  placed: Map<Text, Text>,  // the host for each demo that has room, in order
+  destinations: Map<Text, Text>,  // those, and the demos that wait for their host to return
   evictions: Map<Text, List<Environment>>,  // what each host should put away
   lost_services: List<LostService>,
   lines: Map<Text, List<Environment>>,      // all that's given room on each host, in order
@@ -55,7 +58,7 @@ type Planner {
   reserved_on: read Map<Text, List<Text>>,  // by host, if it has any: the reserved demos that fit
   now: MonotonicTime,
   rooms: Map<Text, Room>,
-  destinations: Map<Text, Text> = Map(),
+  placed: Map<Text, Text> = Map(),
   lost_services: List<LostService> = [],
   lines: Map<Text, List<Environment>> = Map(),
   begun: Set<Text> = Set(),          // the demos that are being warmed, and have their room held
@@ -164,7 +167,7 @@ fn Planner.restore_services(edit self, host: Str, demo: Str, last_resort: Evicta
 }
 
 fn Planner.place_visitors(edit self) {
-  @ahead_of_visitors = @destinations.size
+  @ahead_of_visitors = @placed.size
   for demo in @demand.waiting {
     @place_ahead_of_bookings(demo)
     if @is_hopeless(demo) { @failed.add(demo) }
@@ -180,12 +183,28 @@ fn Planner.place_bookings(edit self) {
 }
 
 fn Planner.finish(take self) -> Plan {
-  @line_up(@ahead_of_visitors)
+  @placed =
+    lineup.in_order(@catalog, @hosts, @placed, @ahead_of_visitors, @begun, @demand.destinations)
+  for demo, host in @placed { @lines.get_or_insert(host, []).extend(@catalog.needs(demo)) }
+
+  destinations = @destinations()
   evictions = Map.of_pairs(@rooms.map((host, room) => (host, room.evicted)))
   set_aside = Map.of_pairs(@rooms.map((host, room) => (host, room.set_aside.values())))
   out_of_hosts = @demand.tries.demos().filter(demo => @is_out_of_hosts(demo))
-  Planner { destinations, lost_services, lines, failed, .. } = take self
-  Plan { destinations, evictions, lost_services, lines, set_aside, failed, out_of_hosts }
+  Planner { placed, lost_services, lines, failed, .. } = take self
+  Plan { placed, destinations, evictions, lost_services, lines, set_aside, failed, out_of_hosts }
+}
+
+// A demo whose host is out of touch is still headed there, unless it has been placed on another.
+fn Planner.destinations(self) -> Map<Text, Text> {
+  var destinations = @placed
+  for demo, host in @demand.destinations {
+    if @hosts[host].is_awaited() and @demand.wanted.has(demo) and not @placed.has(demo) {
+      destinations[demo] = host
+    }
+  }
+
+  destinations
 }
 
 // The hosts that have the demo, and the one that it was on its way to.
@@ -208,7 +227,7 @@ fn Planner.main_home(self, demo: Str) -> Text? {
 
 // Does nothing if the demo has a place already, or none can be made.
 fn Planner.place(edit self, demo: Str, evictable: Evictable) {
-  if @destinations.has(demo) { return }
+  if @placed.has(demo) { return }
   needs = @catalog.needs(demo)
   offers = @offers(demo, needs, evictable)
   cheapest = offers.min_by(offer => offer.rank) else return
@@ -217,36 +236,13 @@ fn Planner.place(edit self, demo: Str, evictable: Evictable) {
   home = @main_home(demo)
   best = offers.first_where(offer => offer.host == home) else cheapest
   @rooms[best.host].move_in(needs, best.victims)
-  @destinations[demo] = best.host
+  @placed[demo] = best.host
 }
 
 // It only displaces a warmed demo if no host has room otherwise.
 fn Planner.place_ahead_of_bookings(edit self, demo: Str) {
   @place(demo, :not_warmed)
   @place(demo, :not_reserved)
-}
-
-// Puts each host's demos in line behind its lost services, in the order that they were placed. But
-// one whose warming has begun only stays behind the first `fixed`, and those who have been waiting
-// there since before it.
-fn Planner.line_up(edit self, fixed: Int) {
-  var places = Map<Text, (Int, Int)>(), last_ahead = Map<Text, Int>()
-  for place, demo in @destinations.keys() { places[demo] = (place, 0) }
-  for seniority, demo in @demand.destinations.keys() {
-    host = @demand.destinations[demo]
-    if @destinations.get(demo) != host { continue }
-    behind = last_ahead.get(host) else fixed - 1
-    place = places[demo].0
-    if @begun.has(demo) and place > behind {
-      places[demo] = (behind, 1 + seniority)
-    } else if not @catalog.needs(demo).all(need => @hosts[host].keeps(need.name)) {
-      last_ahead[host] = max(behind, place)
-    }
-  }
-
-  in_order = @destinations.keys().sorted_by(demo => places[demo])
-  @destinations = Map.of(in_order, demo => (demo, @destinations[demo]))
-  for demo, host in @destinations { @lines.get_or_insert(host, []).extend(@catalog.needs(demo)) }
 }
 
 // A demo that's awake, or may be on a host that's out of touch or stuck, doesn't start elsewhere.

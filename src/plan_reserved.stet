@@ -30,12 +30,12 @@ fn Planner.place_reservations(edit self) {
   // One reserved demo may displace another, which is then free to go to its own host.
   put_off = @reserved_to_try_elsewhere()
   loop {
-    placed = @destinations.size
+    count = @placed.size
     for host, demos in @reserved_on {
       for demo in demos { @place_on_own_host(demo, host, put_off) }
     }
 
-    if @destinations.size == placed { break }
+    if @placed.size == count { break }
   }
 
   // Those that can't fit yet come last, so that they hold up no other reservation.
@@ -47,14 +47,14 @@ fn Planner.place_reservations(edit self) {
 
   // What's awake on another host stays there. The rest are left to be warmed as bookings.
   for demo, _ in @demand.reserved {
-    if @destinations.has(demo) or @holders(demo).is_empty() { continue }
+    if @placed.has(demo) or @holders(demo).is_empty() { continue }
     @place_ahead_of_bookings(demo)
   }
 }
 
 // If the demo would fit, it keeps its room even while it can't be started.
 fn Planner.place_on_own_host(edit self, demo: Str, host: Str, put_off: Set<Text>) {
-  if @destinations.has(demo) { return }
+  if @placed.has(demo) { return }
   needs = @catalog.needs(demo)
   victims = @rooms[host].gentlest_eviction(needs, :any_idle) else return
   if @may_try(demo, host, needs) and not put_off.has(demo) {
@@ -65,7 +65,7 @@ fn Planner.place_on_own_host(edit self, demo: Str, host: Str, put_off: Set<Text>
 
     if @candidates(demo).has(host) and not @needs_head_start(demo, host) {
       @rooms[host].move_in(needs, victims)
-      @destinations[demo] = host
+      @placed[demo] = host
     }
   }
 
@@ -122,5 +122,5 @@ fn Planner.reclaim_reserved_room(edit self) {
 }
 
 fn Planner.has_nowhere_to_run(self, demo: Str) -> Bool {
-  not @destinations.has(demo) and @warming_offers(demo).is_empty()
+  not @placed.has(demo) and @warming_offers(demo).is_empty()
 }

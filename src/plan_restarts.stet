@@ -16,7 +16,7 @@ fn Planner.place_restarts(edit self) {
   for demo, host in copy @anchors {
     if @make_room_to_restart(demo, host) {
       @set_room_aside(demo, host)
-      @destinations[demo] = host
+      @placed[demo] = host
     } else {
       @anchors.swap_remove(demo)
     }

@@ -68,7 +68,7 @@ fn Planner.is_leftover(self, host: Str, demo: Str) -> Bool {
 // that's out of touch may yet have room, and one that has the demo hasn't finished its try.
 fn Planner.is_out_of_hosts(self, demo: Str) -> Bool {
   @demand.tries.is_in_round(demo)
-    and not @destinations.has(demo)
+    and not @placed.has(demo)
     and @hosts.all(
       (name, host) => not host.is_awaited()
         and (@standing(demo, name) is :ruled_out or not host.runs.has(demo))
@@ -77,7 +77,7 @@ fn Planner.is_out_of_hosts(self, demo: Str) -> Bool {
 
 // Whether the demo has no place because a start has failed, and not just for lack of room.
 fn Planner.is_hopeless(self, demo: Str) -> Bool {
-  if @destinations.has(demo) or @hosts.any((_, host) => host.is_awaited()) { return false }
+  if @placed.has(demo) or @hosts.any((_, host) => host.is_awaited()) { return false }
   if @is_out_of_hosts(demo) { return true }
 
   needs = @catalog.needs(demo)
