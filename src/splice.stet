@@ -1,4 +1,5 @@
-// Carries bytes both ways between a visitor and a demo.
+// Carries bytes both ways between a visitor and a demo. `carry` runs a pump in each direction, and
+// `watch` looks for a side that has gone unnoticed. Whichever returns first ends the visit.
 //
 // A side that has closed cleanly also comes to look broken, once its system has forgotten the
 // connection or it's sent something more. Only reading to the end of its bytes tells the two apart.
@@ -19,7 +20,19 @@ const max_read_ahead = 8 << 20
 
 pub data BrokenOff {}
 
-shared port Streams = Progress { stage, set_stage, size_put_by, put_by, take_put_by }
+// How a visit ended, as `carry` or `watch` saw it.
+type Outcome =
+  | both_finished  // Both sides finished sending.
+  | one_left       // One side closed cleanly and has gone, and the other has all that it sent.
+  | cut_short      // A side broke off, or this task was canceled.
+
+shared port Streams = Progress {
+  stage,
+  set_stage,
+  size_read_ahead,
+  add_read_ahead,
+  take_read_ahead,
+}
 
 // What a side's pump is doing.
 type Stage = writing | reading | ended
@@ -33,16 +46,16 @@ fn Progress.stage(self, source: net.ConnKey) -> Stage { @stages.get(source) else
 
 fn Progress.set_stage(edit self, source: net.ConnKey, stage: Stage) { @stages[source] = stage }
 
-fn Progress.size_put_by(self, source: net.ConnKey) -> Int {
+fn Progress.size_read_ahead(self, source: net.ConnKey) -> Int {
   chunks = @read_ahead.get(source) else return 0
   chunks.map(chunk => chunk.size).sum()
 }
 
-fn Progress.put_by(edit self, source: net.ConnKey, take chunk: List<u8>) {
+fn Progress.add_read_ahead(edit self, source: net.ConnKey, take chunk: List<u8>) {
   @read_ahead.get_or_insert(source, Deque()).push_back(chunk)
 }
 
-fn Progress.take_put_by(edit self, source: net.ConnKey) -> List<u8>? {
+fn Progress.take_read_ahead(edit self, source: net.ConnKey) -> List<u8>? {
   edit chunks = @read_ahead.get(source) else return none
   chunks.pop_front()
 }
@@ -67,11 +80,11 @@ pub fn run(visitor: net.Conn, demo: net.Conn, early: [u8]) {
 
   with Streams = Progress {} {
     // Either side may stop reading for as long as it likes, as it could without the relay.
-    (have_both_finished, has_one_left) = tasks.idle_write_timeout(
+    (carried, watched) = tasks.idle_write_timeout(
       forever,
       () => tasks.race(() => carry(visitor, demo, early), () => watch(visitor, demo)),
     )
-    if not have_both_finished and not has_one_left { fail BrokenOff {} }
+    if carried is :cut_short and watched is :cut_short { fail BrokenOff {} }
   }
 }
 
@@ -86,60 +99,60 @@ fn wait_until(sink: net.Conn, is_done: fn() -> Bool) {
   }
 }
 
-// Returns whether both sides finished sending.
-fn carry(visitor: net.Conn, demo: net.Conn, early: [u8]) -> Bool {
+fn carry(visitor: net.Conn, demo: net.Conn, early: [u8]) -> Outcome {
   _ = tasks.all(() => pump(early, visitor, demo), () => pump([], demo, visitor)) catch _ {
-    return false
+    return :cut_short
   }
 
   wait_until_received(demo)
-  true
+  :both_finished
 }
 
 // A pump doesn't read from a side that has finished sending, or whose bytes the other won't take.
-// So without this its death would go unseen, and keep the demo awake. Returns whether it left
-// cleanly.
-fn watch(visitor: net.Conn, demo: net.Conn) -> Bool {
+// So without this its death would go unseen, and keep the demo awake.
+fn watch(visitor: net.Conn, demo: net.Conn) -> Outcome {
   while tasks.sleep(health_check_interval) is :woke {
     if Net.peek(visitor) is :broken { return see_off(visitor, demo) }
     if Net.peek(demo) is :broken { return see_off(demo, visitor) }
-    keep_flowing(visitor)
-    keep_flowing(demo)
+    read_ahead_one_step(visitor)
+    read_ahead_one_step(demo)
   }
 
-  false
+  :cut_short
 }
 
-fn keep_flowing(source: net.Conn) {
-  _ = read_ahead(source, min(read_ahead_step, max_read_ahead - Streams.size_put_by(key(source))))
-}
+// If the side that has gone had closed cleanly, this waits for the other to get all that it sent.
+fn see_off(gone: net.Conn, other: net.Conn) -> Outcome {
+  if read_ahead_to_end(gone) is not :closed { return :cut_short }
+  if has_all_arrived(gone, other) { return :one_left }
 
-fn see_off(gone: net.Conn, other: net.Conn) -> Bool {
-  if not closed_cleanly(gone) { return false }
-  if has_all_arrived(gone, other) { return true }
   wait_until(other, () => has_all_arrived(gone, other))
-  Net.peek(other) is not :broken and tasks.sleep(reading_time) is :woke
+  if Net.peek(other) is :broken { return :cut_short }
+  if tasks.sleep(reading_time) is :woke { :one_left } else { :cut_short }
 }
 
 fn has_all_arrived(source: net.Conn, sink: net.Conn) -> Bool {
   Streams.stage(key(source)) is :ended and Net.unacked_bytes(sink) == 0
 }
 
-// Whether a broken side had closed first. Nothing more comes from it, so this reads no more than
-// the system was holding.
-fn closed_cleanly(gone: net.Conn) -> Bool {
+// How a side's bytes end, if reading has got that far.
+type Ending = closed | broken | unknown
+
+fn read_ahead_one_step(source: net.Conn) {
+  space = max_read_ahead - Streams.size_read_ahead(key(source))
+  _ = read_ahead(source, min(read_ahead_step, space))
+}
+
+// Nothing more comes from a side that has gone, so this reads no more than the system was holding.
+// The ending is only unknown if the task is canceled.
+fn read_ahead_to_end(gone: net.Conn) -> Ending {
   loop {
-    match read_ahead(gone, Int.max_value()) {
-      :closed => return true
-      :broken => return false
-      :unknown => if tasks.sleep(1ms) is not :woke { return false }
-    }
+    ending = read_ahead(gone, Int.max_value())
+    if ending is not :unknown or tasks.sleep(1ms) is not :woke { return ending }
   }
 }
 
-type Ending = closed | broken | unknown
-
-// Puts by what has arrived for the source's pump, unless that's reading. This never waits.
+// Stores what has arrived for the source's pump, unless that's reading. This never waits.
 fn read_ahead(source: net.Conn, max_bytes: Int) -> Ending {
   var left = max_bytes
   while left > 0 and Streams.stage(key(source)) is not :reading {
@@ -151,7 +164,7 @@ fn read_ahead(source: net.Conn, max_bytes: Int) -> Ending {
       :broken => return :broken
     }
 
-    Streams.put_by(key(source), chunk)
+    Streams.add_read_ahead(key(source), chunk)
   }
 
   :unknown
@@ -189,16 +202,16 @@ fn pump(early: [u8], source: net.Conn, sink: net.Conn) {
 fn next_chunk(source: net.Conn) -> List<u8>? {
   claim before net.Conn.next(socket) { socket == source }
 
-  // What was put by comes first. Otherwise this is the outcome of one read.
+  // What was read ahead comes first. Otherwise this is the outcome of one read.
   claim if succeeds {
-    if last Streams.take_put_by returned some(chunk) {
+    if last Streams.take_read_ahead returned some(chunk) {
       result == chunk and net.Conn.next never called
     } else {
       net.Conn.next.calls.size == 1 and last net.Conn.next returned fresh and result == fresh
     }
   }
 
-  if Streams.take_put_by(key(source)) is some(chunk) { return chunk }
+  if Streams.take_read_ahead(key(source)) is some(chunk) { return chunk }
   Streams.set_stage(key(source), :reading)
   chunk = source.next()
   Streams.set_stage(key(source), :writing)
@@ -209,7 +222,7 @@ fn next_chunk(source: net.Conn) -> List<u8>? {
 // when a demo refuses an upload, or as long as it needs if `sink` had closed cleanly.
 fn deliver(source: net.Conn, sink: net.Conn, bytes: [u8]) {
   sink.add(bytes) catch e {
-    if tasks.sleep(last_words_time) is :woke and closed_cleanly(sink) {
+    if tasks.sleep(last_words_time) is :woke and read_ahead_to_end(sink) is :closed {
       tasks.cancel_when(
         () => wait_until(source, () => has_all_arrived(sink, source)),
         () => discard(source),
