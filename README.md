@@ -1,25 +1,25 @@
 # Wake the Demo
 
-A TCP relay for a team with more demo environments than machines. A visitor calls a demo by name.
-The relay holds the connection, puts idle environments away if it needs room, has a host start the
-demo and its shared services, and then splices the visitor through. Booked demos are warmed ahead,
-and staff can reserve room for a meeting, or restart a demo that has hung.
+Wake the Demo is a TCP relay for a team with more demo environments than machines. A visitor calls a
+demo by name. The relay holds the connection, puts idle environments away if it needs room, has a
+host start the demo and its shared services, and then puts the visitor through. It warms booked
+demos ahead of time, and staff can reserve room for a meeting or restart a demo that has hung.
+
+You supply two small programs, which speak [the protocol](#the-protocol):
+- A **host agent** runs on each machine, and starts and stops things when the relay tells it to.
+- A **forwarder** lets a browser visit. It takes the browser's connection on a local port, sends the
+  relay `visit DEMO`, reads the `ok`, and then passes bytes both ways.
 
 ## Running it
 
-Build it with `stet build`, and then:
+Build the relay and start it, from this folder:
 
+    stet build
     export HOST_TOKENS=rack:rack-0123456789abcdef STAFF_TOKENS=sam:sam-0123456789abcdef
     tmp/main --catalog example/catalog.json --data data \
       --listen 127.0.0.1:7000 --control 127.0.0.1:7001
 
-The [catalog](example/catalog.json) gives each host's address, and each service's and demo's size
-and usual start time. Sizes and capacities are in any unit you like. The two variables hold
-`name:token` pairs, with commas between them. Make each real token from 16 random bytes. `--data` is
-where bookings are saved, and `--max-wait` (10m by default) is the longest that a visitor is held.
-Nothing is encrypted, so keep the control port on a private network.
-
-To try it, play the agent, the demo and a visitor from another bash:
+Then paste this into another bash in the same folder, to play the agent, the demo and a visitor:
 
     exec 3<>/dev/tcp/127.0.0.1/7001 4<>/dev/tcp/127.0.0.1/7000
     hear() { read -r line <&3; echo "$line"; }
@@ -29,6 +29,19 @@ To try it, play the agent, the demo and a visitor from another bash:
     timeout 10 python3 -m http.server -b 127.0.0.1 -d example 9000 & sleep 1
     echo 'ready crm 9000' >&3; cat <&4                            # ok, and the demo's answer
 
+The [catalog](example/catalog.json) gives each host's address, and each service's and demo's size
+and usual start time. Sizes and capacities are in any unit you like. The two variables hold
+`name:token` pairs, with commas between them. Make each real token from 16 random bytes. `--data` is
+where bookings are saved, and `--max-wait` (10m by default) is the longest that a visitor is held.
+Nothing is encrypted, so keep the control port on a private network.
+
+The first start asks you to set two more variables, though the relay runs without them:
+- Set `DATA_THERE=1` from the second start on. If the data folder is then mistyped or missing, the
+  relay refuses to start, where it would otherwise begin with no bookings.
+- Set `BACKUP_SENT=none` if your bookings need no backup. Otherwise `stet release --verify` and then
+  `stet deploy backup` write `out/backup`. Set the variable to the folder where `out/backup send`
+  writes its receipt.
+
 ## The protocol
 
 Each line is words with spaces between them, and has at most 256 bytes. One that makes no sense gets
@@ -37,8 +50,7 @@ relay can't take now gets `error busy`.
 
 A browser is the exception. On either port, a connection that begins as HTTP, TLS or STUN does, such
 as with `GET / HTTP/1.1`, is closed with no answer, and nothing that it sent is acted on. If its
-first line is too long to arrive in one piece, it may get `error bad-line` first. To visit from a
-browser, use a local forwarder that sends the `visit` line.
+first line is too long to arrive in one piece, it may get `error bad-line` first.
 
 ### Visitors
 
@@ -72,8 +84,7 @@ without the relay.
 
 ### Host agents
 
-An agent is a program of yours that starts and stops things on one host. It connects to the
-`--control` port, and sends:
+An agent connects to the `--control` port, and sends these lines:
 
 | Line | Meaning |
 |-|-|
@@ -167,58 +178,65 @@ demo from a slow one. The way out is to end the demo on its host.
 
 [NOTES.md](NOTES.md) says how room is made, and what happens when something fails.
 
-## What's proved, and what's tested
+## What's proved, and what's only tested
 
 The proofs are about the relay's own records of its hosts and visitors. They assume the claims of
-Stet's libraries, and that `shared_state` commits each change. Two gaps apply to every row below:
+Stet's libraries, and that `shared_state` commits each change. These things are proved:
 
-- **That the records match the real machines and connections is only tested,** with races, crashes,
-  late reports and lost agents.
-- **Deciding who gets room is only tested.** The *plan* does that, after each event. The first three
-  rows hold whatever it decides, even for a reservation or a restart. But nothing proves that a
-  visitor, a booking, a reservation or a restart gets its room, or keeps it.
+- **A visited demo stays awake.** While a visitor is on record, their host gets no stop for their
+  demo or its services. They stay on record until they're counted out.
+- **A demo is started once.** A second copy is never recorded, unless an agent dials in with one or
+  a restart replaces one of the two. Each order is handed out once.
+- **No host is overfilled.** When a start is ordered, all that the host has fits the capacity that
+  it last gave. What its agent knows of keeps its room until the agent says otherwise, or has been
+  out of touch for 30 seconds.
+- **Bytes are passed on in order.** The demo is first sent the early bytes that were buffered. Each
+  chunk that's taken from one side is written to the other once, before the next. A clean end is
+  only passed on once one has been read.
+- **Visitors get a ready demo.** They're only admitted on an online host where the demo and its
+  services are recorded as ready, and the relay dials that host at the demo's port.
+- **Held visitors take turns.** An open demo admits one who tries exactly when nobody recorded
+  earlier is still held for it, and its last turn was at least 10 ms ago.
+- **A choice of what to put away frees enough room,** and takes no service from a demo that stays.
+  One is found whenever putting away all that may go would be enough.
+- **No room is reserved twice,** given the other reservations that were found. A host is only chosen
+  if all that's reserved there fits throughout the span, and the demo isn't reserved on another
+  then. One is chosen whenever any that may be used is like that.
+- **What's marked as reserved isn't chosen to make room,** unless the relay's plan allows that. A
+  start leaves free whatever room it's told to keep for others.
+- **Nobody joins a demo while its restart is on record,** and asking again then changes nothing. Nor
+  does a refusal. An open demo isn't restarted while anyone waits for it.
 
-| Rule | Proved | Only tested |
-|-|-|-|
-| A visited demo stays awake | While a visitor is recorded on a host, it's given no stop for their demo or its services. They stay on record until they're counted out, and the counts of visitors are exact. | A visitor is counted out when they leave, reset or vanish, and not before. A demo isn't put away for room while someone waits for it. |
-| A demo is started once | The relay never records a second copy of a demo, unless an agent dials in with one, or a restart replaces one of the two. The step that starts a demo does nothing while a new relay still waits for a host. When a host's orders are collected, each is handed out once. | A crowd causes exactly one start. Orders reach the agent. |
-| No host is overfilled | When a start is ordered, all that the host has fits the capacity that it last gave. What its agent knows of keeps its room until the agent says otherwise, or has been out of touch for 30 seconds. A host's record accepts any start that's new, fits and has its services ready. | An agent's capacity, list and reports get into the records. A visited demo's lost service is started again, and keeps its room between tries. |
-| Bytes arrive in order | The demo is first sent the early bytes that were buffered. Each chunk that's taken from one side, from what was read ahead or else from its socket, is written to the other, once, before the next is taken. A clean end is only passed on once one has been read, and both sockets are set to reset otherwise. | Buffering the early bytes. What's read ahead is all kept, in order. All that's sent before a clean close arrives, however slowly it's read. A side's last words arrive before its reset. |
-| Visitors get a ready demo | A visitor is only admitted on an online host where the demo and all its services are recorded as ready. If there is one, a visitor who tries is admitted, unless they have to wait for a turn or a restart. The relay dials that host's address, at the demo's port. | Waiting visitors are woken to try, or told why not. A failed start is tried on each other host with room before any is retried, and nobody gets `start-failed` without cause. |
-| Held visitors take turns | A visitor is held exactly if their demo isn't open when they're recorded. An open demo admits a held visitor who tries exactly when nobody recorded earlier is still held for it, and its last turn was at least 10 ms ago. Nothing else puts off a turn: not a departure, a new caller or another demo's crowd. | Visitors are recorded as their lines are read, so two who call almost together may swap. The first in line tries on time and is dialed, whatever became of the dials before. Nothing of a crowd's is put away between its turns. |
-| Making room frees enough | A choice of what to put away on a host frees enough room, counts nothing twice, and takes no service from a demo that stays. One is found whenever putting away all that may go would be enough. The search always ends, and only a sum that overflowed could make it panic. | Working out how much room is free or held and what may go, picking the host, and carrying the choice out. The choice is cheap, and has nothing to spare. A demo that's being warmed keeps its room, and no start takes that of someone ahead. |
-| No room is reserved twice | Given the other reservations that were found, a host is only chosen for a new one if, at every moment of its span, all that's reserved there fits and the demo isn't reserved on another. One is chosen whenever any that it may use is like that. The times at which a host's reservations don't fit are worked out exactly. | Finding those reservations, their spans and the online hosts' capacities. Which qualifying host is taken. Saving the choice, staff who race for a room, and `at-risk`. |
-| A reservation keeps its room | What the plan marks as reserved isn't chosen to make room, unless the plan allows that. A start leaves free whatever room it's told to keep for others. | That the right things are marked and kept, and so that no walk-in or booking gets a reserved demo's room. Warming the demo, and moving it, but not back to a host that failed it. |
-| A restart happens once, and nobody joins the old run | While a restart is on record, nobody is admitted to any copy of its demo, and asking again succeeds and changes nothing. A refusal changes nothing either. Restarting an open demo is refused if anyone waits for it. If it's accepted, the copy that a caller would join is marked to stop, and that run never counts as ready again unless an agent dials in with it. | A restart is only refused with cause, and stays on record for just as long as it should. It gets one start after the stop, tries other hosts, and its held callers join the new run. Its services stay, and idle demos only make way if it wouldn't fit otherwise. It keeps its room. |
+These things are only tested:
 
-Bookings, warming, tokens, timeouts, closing on browsers, and reading and writing lines are only
-tested.
+- **The records match the real machines and connections.** That includes counting visitors out,
+  taking in an agent's reports and getting orders to it.
+- **The plan gives room to the right demos.** Nothing proves that a visitor, a booking, a
+  reservation or a restart gets its room or keeps it. Working out what's free, what's reserved and
+  what may go is only tested too, as is making a cheap choice.
+- Early bytes are buffered whole, and all that's sent before a clean close arrives.
+- Waiting visitors are woken for their turns, or told why not. They're recorded as their lines are
+  read, so two who call almost together may swap.
+- A crowd causes exactly one start. A failed start is tried on each other host with room, and a lost
+  service is started again.
+- `reserve` finds the other reservations and saves its choice, even when staff race for a room.
+- A restart is only refused with cause, and is one stop and one start.
+- Bookings, warming, moves, `at-risk`, tokens, timeouts, closing on browsers, and reading and
+  writing lines all work as described above.
 
-`src/rules.tests` plays random days, in which agents also return with other capacities. In their
-calm spells, it checks that a booked demo is awake four minutes ahead whenever there has been room.
-On days with reservations, it also checks every start and stop against their spans, and on days with
-restarts, that each is one stop and one start, and keeps its room. `src/retries.tests` plays hosts
-that fail to start a demo.
+## Working on it
 
-`test/run.stet` runs the built program, and so does `PROGRAM=tmp/main slow/load.py`, with 3,000 held
-visitors. `test/crowd.py` has it put 300 through to Python's http.server, and
-`test/full_calendar.py` gives it 10,000 reservations. `slow/restart_all.py` has it restart 999 demos
-at once. `test/endings.py` tries the ways that a visit can end, and `slow/slow_readers.py` does so
-with readers who take minutes. Visitors who vanish are only tested on a simulated network.
+`stet prove --thorough` checks the proofs, and `stet prove --list-claims` gives their exact terms.
+`stet test --thorough --scripts` runs the tests. Those in `src/scenes/` run the whole relay on a
+simulated network, which is the only place where visitors vanish. `src/rules.tests` plays random
+days of crashes, late reports and lost agents. The scripts in `test/` use real sockets, as do those
+in `slow/`, which you run by hand, as in `PROGRAM=tmp/main slow/load.py`.
 
-## The code
-
-`host.stet` has the rules that every order obeys. `plan.stet` proposes what to run where, with
-`room.stet`, `eviction.stet` and `agenda.stet`, and `fleet.stet` carries that out. `crowd.stet` is
-one demo's line of held visitors. `lineup.stet` says which starts have to wait for a stop, and
-`setbacks.stet` remembers which hosts have failed a demo. None of those does any input or output.
-`hub.stet` shares the fleet and the crowds among the connections, which are served by
-`visitor.stet`, `splice.stet`, `agent.stet` and `staff.stet`.
-
-`bookings.stet` saves the calendar, and `reservation.stet` chooses a reservation's host. Once spans
-begin, `allotment.stet` says which get room, and `plan_reserved.stet` has the plan's steps for them.
-`listing.stet` says which are at risk. `src/proofs/` has the lemmas for `eviction.stet` and
-`reservation.stet`.
-
-`fleet.stet` also begins and ends each restart. `restart.stet` is its record, and
-`plan_restarts.stet` has the plan's steps that keep its room.
+The code in `src/` has four parts:
+- `visitor.stet`, `splice.stet`, `agent.stet` and `staff.stet` serve the connections, which share
+  their state through `hub.stet`.
+- `fleet.stet` keeps the records, and `host.stet` has the rules that every order obeys.
+  `failures.stet` remembers failed starts.
+- `plan.stet` proposes what to run where after each event, and its `make` gives the order for room.
+  `plan_tries.stet` says which host gets the next try. The fleet carries the plan out.
+- `bookings.stet` saves the calendar, and `reservation.stet` chooses a reservation's host.
