@@ -18,10 +18,10 @@ pub data Demand {
   taking_turns: List<Text>,  // those whose visitors have begun to go through
   wanted: Set<Text>,         // all that are waited for, warmed or being restarted
   agenda: Agenda,
-  reserved: Map<Text, InSpan>,    // each demo whose span has begun, in order
-  restarts: Map<Text, Restart>,   // by demo, the oldest first
-  destinations: Map<Text, Text>,  // where each demo was headed until now, in order
-  tries: Tries,
+  reserved: read Map<Text, InSpan>,    // each demo whose span has begun, in order
+  restarts: read Map<Text, Restart>,   // by demo, the oldest first
+  destinations: read Map<Text, Text>,  // where each demo was headed until now, in order
+  tries: read Tries,
 }
 
 // A service that has been lost by a demo that has to stay, such as one that's visited. It may be
