@@ -164,25 +164,25 @@ pub fn Calendar.upcoming(self, now: Moment) -> List<Booking> {
 }
 
 pub fn Calendar.outlook(self, catalog: Catalog, now: Moment) -> Outlook {
-  var appointments = Map<Text, Duration>()
-  for name, environment in catalog.environments {
-    if environment.kind is :demo and @time_until_next(name, now) is some(time_left) {
-      appointments[name] = time_left
-    }
-  }
-
+  appointments = @time_until_next(catalog, now)
   reserved = @reservations_in_span(catalog, appointments, now)
   Outlook { appointments, reserved }
 }
 
-// The time until the demo's next appointment. It's negative once that has begun.
-fn Calendar.time_until_next(self, demo: Str, now: Moment) -> Duration? {
-  for row in @bookings.all().under(demo).from((demo, now - 1m * max_minutes)) {
-    (_, start) = row.key()
-    if not is_over(start, row.value().minutes, now) { return start - now }
+// The time until each booked demo's next appointment. It's negative once that has begun.
+fn Calendar.time_until_next(self, catalog: Catalog, now: Moment) -> Map<Text, Duration> {
+  var times = Map<Text, Duration>()
+  for demo, environment in catalog.environments {
+    if environment.kind is not :demo { continue }
+    for row in @bookings.all().under(demo).from((demo, now - 1m * max_minutes)) {
+      (_, start) = row.key()
+      if is_over(start, row.value().minutes, now) { continue }
+      times[demo] = start - now
+      break
+    }
   }
 
-  none
+  times
 }
 
 // `appointments` saves looking at demos that aren't due.

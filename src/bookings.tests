@@ -29,9 +29,9 @@ test "the next appointment is the earliest that isn't over" {
   var calendar = Calendar {}
   for start in [nine + 2h, nine] { calendar.book(booking("crm", start), nine) }
   calendar.book(booking("crm2", nine, 1440), nine)
-  expect calendar.time_until_next("crm", nine + 29m) == -29m
-  expect calendar.time_until_next("crm", nine + 30m) == 90m
   catalog = Catalog(["crm", "crm2", "wiki"].map(name => samples.demo(name, 1)))
+  expect calendar.outlook(catalog, nine + 29m).appointments.get("crm") == -29m
+  expect calendar.outlook(catalog, nine + 30m).appointments.get("crm") == 90m
   expect calendar.outlook(catalog, nine + 1439m).appointments.keys() == ["crm2"]
 }
 
